@@ -1,0 +1,22 @@
+# Notes
+
+## Open questions about the spec
+- **Is "its only child" counted in the source or in the view?** In the view. A hidden sibling
+  doesn't break a chain, and a dissolved wrapper counts as its children.
+- **What if a node is to be merged, but has no child or several?** It's shown on its own. So an edit
+  that leaves it with exactly one child is refused, since the view would collapse further than the
+  edit asked.
+- **Is a merged node a "shown ancestor"?** Yes, since its value is in the view. Deleting a chain
+  deletes all of its nodes, and loses the hidden nodes under any of them.
+- **What if the root is hidden or dissolved?** A view has to be a tree, so the root is always shown
+  on its own, and is never classified.
+
+## Rules that must always hold
+1. After my edit, the source looks exactly like the view that I made, or else I'm refused and
+   nothing has changed.
+2. Nothing that's hidden from me is lost or changed, unless I delete something that holds it.
+3. I'm told of each hidden node that's lost, and of none that's still there.
+4. If I edit nothing, the source stays identical.
+5. Making the source edits that I'm given, in order, gives the source that I'm given.
+6. Where a position could mean several places, I get the one that my policy names.
+7. I'm never refused an edit without a reason that the README states.
