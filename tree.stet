@@ -1,0 +1,104 @@
+// Ordered trees, and the edits that can be made to one. A source and its view are both Trees, so an
+// edit means the same in either.
+
+pub data Tree<T: Owned> { value: T, children: List<Tree<T>> = [] }
+
+// The index of each child on the way down from the root, whose own path is empty.
+pub type TreePath = List<Int>
+
+pub type Edit<T: Owned> =
+  // Adds a subtree, which then has this path.
+  | insert(TreePath, Tree<T>)
+  // Takes the subtree at the first path out, and then inserts it at the second.
+  | move(TreePath, TreePath)
+  // Replaces a node's value, and keeps its children.
+  | update(TreePath, T)
+  // Removes a node and all that's under it.
+  | delete(TreePath)
+
+// Says which edit was refused, by its index in the list, and why.
+pub data BadEdit { step: Int, reason: Reason }
+
+pub type Reason =
+  // There's no node at this path.
+  | no_node(TreePath)
+  // A node can't be put at this path, since it has no parent or is past the end of its siblings.
+  | no_place(TreePath)
+  // The root can't be moved or deleted.
+  | root
+
+BadEdit is Shown {
+  fn text(self) -> Text { "edit {@step} was refused: {@reason}" }
+}
+
+Reason is Shown {
+  fn text(self) -> Text {
+    match self {
+      :no_node(path) => "there's no node at {path}"
+      :no_place(path) => "a node can't be put at {path}"
+      :root => "the root can't be moved or deleted"
+    }
+  }
+}
+
+// Returns the tree that results from making the edits in order. Each edit's paths refer to the tree
+// as the earlier ones left it.
+pub fn Tree.edited<T: Owned + Copy>(take self, edits: [Edit<T>]) -> Tree<T> fails BadEdit {
+  var tree = take self
+  for step, change in edits {
+    tree.apply(change) catch reason { fail BadEdit { step, reason } }
+  }
+
+  tree
+}
+
+// Returns the node at a path, if there is one.
+pub fn Tree.get(self, path: [Int]) -> read Tree<T>? {
+  [index, ..] = path else return self
+  (try @children.get(index)).get(path[1..])
+}
+
+// A move that fails may already have taken its subtree out, so the caller has to drop the tree.
+internal fn Tree.apply<T: Owned + Copy>(edit self, change: Edit<T>) fails Reason {
+  match change {
+    :insert(path, node) => @insert(path, node)
+    :move(from, to) => @insert(to, @remove(from))
+    :update(path, value) => if not @try_update(path, value) { fail :no_node(path) }
+    :delete(path) => _ = @remove(path)
+  }
+}
+
+internal fn Tree.insert(edit self, path: [Int], take node: Tree<T>) fails Reason {
+  if not @try_insert(path, node) { fail :no_place(path) }
+}
+
+internal fn Tree.remove(edit self, path: [Int]) -> Tree<T> fails Reason {
+  if path.is_empty() { fail :root }
+  @try_remove(path) else fail :no_node(path)
+}
+
+fn Tree.try_insert(edit self, path: [Int], take node: Tree<T>) -> Bool {
+  [index, ..] = path else return false
+  if path.size > 1 {
+    return 0 <= index < @children.size and @children[index].try_insert(path[1..], node)
+  }
+
+  if not 0 <= index <= @children.size { return false }
+  @children.insert(index, node)
+  true
+}
+
+fn Tree.try_remove(edit self, path: [Int]) -> Tree<T>? {
+  [index, ..] = path else return none
+  if not 0 <= index < @children.size { return none }
+  if path.size == 1 { @children.remove(index) } else { @children[index].try_remove(path[1..]) }
+}
+
+fn Tree.try_update(edit self, path: [Int], take value: T) -> Bool {
+  [index, ..] = path else {
+    @value = value
+    return true
+  }
+
+  0 <= index < @children.size and @children[index].try_update(path[1..], value)
+}
