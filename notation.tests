@@ -1,6 +1,7 @@
 // Lets tests write trees as text, such as "r(a b(c d))". In a view, "a/b" is a label of two values.
 import scan
 import ./tree { Tree }
+import ./views { Role, View }
 
 const word_bytes = ascii_set_where(c => c > ' ' and c != '(' and c != ')')
 
@@ -24,4 +25,20 @@ fn parse_node(edit input: scan.Scanner) -> Tree<Text> {
 pub fn show(node: Tree<Text>) -> Text {
   if node.children.is_empty() { return node.value }
   "{node.value}({node.children.map(show).join(" ")})"
+}
+
+pub fn show_view(node: View<Text>) -> Text {
+  label = node.value.join("/")
+  if node.children.is_empty() { return label }
+  "{label}({node.children.map(show_view).join(" ")})"
+}
+
+// A value's first character gives its role: #hidden, ~dissolved or +merged.
+pub fn by_prefix(node: Tree<Text>) -> Role {
+  match node.value[0] {
+    '#' => :hidden
+    '~' => :dissolved
+    '+' => :merged
+    else => :shown
+  }
 }

@@ -1,0 +1,49 @@
+// Derives the view of a source.
+import ./tree { Tree }
+
+pub type Role =
+  // The node is in the view.
+  | shown
+  // Neither the node nor anything under it is in the view.
+  | hidden
+  // The node's children take its place.
+  | dissolved
+  // If the node has exactly one child in the view, the two are one node there. If not, it's shown.
+  | merged
+
+// The values of the source nodes that one node of a view stands for, outermost first. There's only
+// one, unless a chain was collapsed.
+pub type Label<T: Owned> = List<T>
+
+pub type View<T: Owned> = Tree<Label<T>>
+
+// The root is always shown on its own, so role_of is never asked about it.
+pub fn view_of<T: Owned + Copy>(source: Tree<T>, role_of: pure fn(Tree<T>) -> Role) -> View<T> {
+  var children = List<View<T>>()
+  add_children(source, role_of, edit children)
+  Tree { value: [source.value], children }
+}
+
+// Adds what the view shows of a node's children to the end of a list.
+fn add_children<T: Owned + Copy>(
+  parent: Tree<T>,
+  role_of: pure fn(Tree<T>) -> Role,
+  edit visible: List<View<T>>,
+) {
+  for node in parent.children {
+    match role_of(node) {
+      :shown => visible.push(view_of(node, role_of))
+      :hidden => {}
+      :dissolved => add_children(node, role_of, edit visible)
+      :merged => visible.push(collapsed(view_of(node, role_of)))
+    }
+  }
+}
+
+fn collapsed<T: Owned + Copy>(take node: View<T>) -> View<T> {
+  if node.children.size != 1 { return node }
+  Tree { value, children } = take node
+  var rest = take children
+  only = rest.remove(0)
+  Tree { value: value + only.value, children: take only.children }
+}
