@@ -2,6 +2,7 @@
 
 pub module
 
+import ./marks
 import ./tree
 import ./views
 
@@ -18,4 +19,15 @@ pub type View<T: Owned> = views.View<T>
 // other node that isn't under a hidden one.
 pub fn view<T: Owned + Copy>(source: Tree<T>, role_of: pure fn(Tree<T>) -> Role) -> View<T> {
   views.view_of(source, role_of)
+}
+
+// Returns the paths of the source nodes that a node of the view stands for, one for each value of
+// its label. Returns none if the view has no node at that path.
+pub fn source_paths<T: Owned + Copy>(
+  source: Tree<T>,
+  role_of: pure fn(Tree<T>) -> Role,
+  view_path: [Int],
+) -> List<TreePath>? {
+  chain = try marks.find_chain(marks.mark(source, role_of), view_path)
+  chain.paths()
 }

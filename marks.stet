@@ -1,0 +1,93 @@
+// Marks each node of a source with the part that it plays in the view, and follows a view's paths
+// through those marks.
+import ./tree { Tree, TreePath }
+import ./views { Role }
+
+// Here :merged means that the node really has an only child in the view, and :hidden also covers
+// all that's under a hidden node.
+pub data Mark<T: Owned> { role: Role, value: T }
+
+pub type Marked<T: Owned> = Tree<Mark<T>>
+
+pub fn mark<T: Owned + Copy>(source: Tree<T>, role_of: pure fn(Tree<T>) -> Role) -> Marked<T> {
+  mark_as(:shown, source, role_of)
+}
+
+fn mark_as<T: Owned + Copy>(
+  role: Role,
+  node: Tree<T>,
+  role_of: pure fn(Tree<T>) -> Role,
+) -> Marked<T> {
+  var children = List<Marked<T>>()
+  for child in node.children {
+    children.push(mark_as(if role == :hidden { :hidden } else { role_of(child) }, child, role_of))
+  }
+
+  stands_alone = role == :merged and children.sum(width) != 1
+  Tree {
+    value: Mark { role: if stands_alone { :shown } else { role }, value: node.value },
+    children,
+  }
+}
+
+// How many children a node gives to its parent in the view.
+pub fn width<T: Owned>(node: Marked<T>) -> Int {
+  match node.value.role {
+    :shown | :merged => 1
+    :hidden => 0
+    :dissolved => node.children.sum(width)
+  }
+}
+
+// The source nodes that one node of the view stands for. They all lie on the way to the last one,
+// so each of their paths is the first so many indexes of its path.
+pub data Chain { last: TreePath, depths: List<Int> }
+
+pub fn Chain.first(self) -> TreePath { @last[..@depths[0]] }
+
+pub fn Chain.paths(self) -> List<TreePath> { @depths.map(depth => copy @last[..depth]) }
+
+// Returns the source nodes that are at a path of the view, if it has a node there.
+pub fn find_chain<T: Owned>(root: Marked<T>, view_path: [Int]) -> Chain? {
+  var chain = Chain { last: [], depths: [0] }, node: read Marked<T> = root
+  for index in view_path {
+    chain.depths.clear()
+    var wanted = index
+    loop {
+      start = chain.last.size
+      if not find_child(node, edit wanted, edit chain.last) { return none }
+      for step in chain.last[start..] { node = node.children[step] }
+      chain.depths.push(chain.last.size)
+      if node.value.role != :merged { break }
+      wanted = 0
+    }
+  }
+
+  chain
+}
+
+// Skips so many of a node's visible children, and adds the way to the next one to path. If there's
+// none, it returns false, with skip counted down by those that it passed.
+fn find_child<T: Owned>(parent: Marked<T>, edit skip: Int, edit path: TreePath) -> Bool {
+  if skip < 0 { return false }
+  for index, child in parent.children {
+    match child.value.role {
+      :shown | :merged => {
+        if skip == 0 {
+          path.push(index)
+          return true
+        }
+
+        skip -= 1
+      }
+      :hidden => {}
+      :dissolved => {
+        path.push(index)
+        if find_child(child, edit skip, edit path) { return true }
+        _ = path.pop()
+      }
+    }
+  }
+
+  false
+}
