@@ -1,7 +1,7 @@
 // Marks each node of a source with the part that it plays in the view, and follows a view's paths
 // through those marks.
 import ./tree { Tree, TreePath }
-import ./views { Role }
+import ./views { Role, View }
 
 // Here :merged means that the node really has an only child in the view, and :hidden also covers
 // all that's under a hidden node.
@@ -90,4 +90,22 @@ fn find_child<T: Owned>(parent: Marked<T>, edit skip: Int, edit path: TreePath) 
   }
 
   false
+}
+
+// Returns the source that was marked.
+pub fn unmark<T: Owned + Copy>(node: Marked<T>) -> Tree<T> {
+  Tree { value: node.value.value, children: node.children.map(unmark) }
+}
+
+// Returns the plainest source that has this view: a node for each value of each label. Returns none
+// if a label is empty.
+pub fn expand<T: Owned + Copy>(view: View<T>) -> Marked<T>? {
+  last = try view.value.last()
+  var node = Tree { value: Mark { role: :shown, value: last } }
+  for child in view.children { node.children.push(try expand(child)) }
+  for value in reverse view.value[..view.value.size - 1] {
+    node = Tree { value: Mark { role: :merged, value }, children: [node] }
+  }
+
+  node
 }

@@ -42,3 +42,12 @@ pub fn by_prefix(node: Tree<Text>) -> Role {
     else => :shown
   }
 }
+
+pub fn parse_view(text: Str) -> View<Text> { split_labels(parse(text)) }
+
+fn split_labels(node: Tree<Text>) -> View<Text> {
+  Tree {
+    value: node.value.split('/').map(part => Text(part)),
+    children: node.children.map(split_labels),
+  }
+}

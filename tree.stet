@@ -63,7 +63,7 @@ internal fn Tree.apply<T: Owned + Copy>(edit self, change: Edit<T>) fails Reason
   match change {
     :insert(path, node) => @insert(path, node)
     :move(from, to) => @insert(to, @remove(from))
-    :update(path, value) => if not @try_update(path, value) { fail :no_node(path) }
+    :update(path, value) => @update(path, value)
     :delete(path) => _ = @remove(path)
   }
 }
@@ -75,6 +75,10 @@ internal fn Tree.insert(edit self, path: [Int], take node: Tree<T>) fails Reason
 internal fn Tree.remove(edit self, path: [Int]) -> Tree<T> fails Reason {
   if path.is_empty() { fail :root }
   @try_remove(path) else fail :no_node(path)
+}
+
+internal fn Tree.update(edit self, path: [Int], take value: T) fails Reason {
+  if not @try_update(path, value) { fail :no_node(path) }
 }
 
 fn Tree.try_insert(edit self, path: [Int], take node: Tree<T>) -> Bool {

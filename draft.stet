@@ -1,0 +1,112 @@
+// Turns each edit of a view into edits of its source.
+//
+// Nodes keep their marks from one edit to the next, and aren't classified again. So a list of edits
+// may pass through a view that no source has, such as a merged node beside its only child, as long
+// as it doesn't end there. That's for the caller to check.
+import ./marks { Chain, Mark, Marked }
+import ./placement { Policy }
+import ./tree { Edit, Tree, TreePath }
+import ./views { Label, Role, View }
+
+// A hidden node, with all that's under it, which was lost to the view's edit at index step. Its
+// path is the one that it had in the source just before that edit.
+pub data Lost<T: Owned> { step: Int, path: TreePath, node: Tree<T> }
+
+// A source that's being edited, with the edits so far and what they've lost.
+pub data Draft<T: Owned> { root: Marked<T>, edits: List<Edit<T>> = [], lost: List<Lost<T>> = [] }
+
+// Returns false if a label doesn't fit: it's empty, or an update would change its size. The edit's
+// paths have to be valid in the draft's view.
+pub fn Draft.apply<T: Owned + Copy>(
+  edit self,
+  step: Int,
+  change: Edit<Label<T>>,
+  policy: Policy,
+) -> Bool {
+  match change {
+    :insert(path, node) => return @insert(path, node, policy)
+    :move(from, to) => @move(from, to, policy)
+    :update(path, label) => return @update(path, label)
+    :delete(path) => @delete(step, path)
+  }
+
+  true
+}
+
+fn Draft.insert<T: Owned + Copy>(edit self, path: [Int], view: View<T>, policy: Policy) -> Bool {
+  node = marks.expand(view) else return false
+  place = place_for(@root, path, policy)
+  @edits.push(:insert(place, marks.unmark(node)))
+  @root.insert(place, node) catch _ { panic("a place that was found is in the source") }
+  true
+}
+
+fn Draft.move<T: Owned + Copy>(edit self, from: [Int], to: [Int], policy: Policy) {
+  // The policy might choose another place for the same position.
+  if from == to { return }
+
+  origin = chain_at(@root, from).first()
+  node = @root.remove(origin) catch _ { panic("a node that was found is in the source") }
+  place = place_for(@root, to, policy)
+  @root.insert(place, node) catch _ { panic("a place that was found is in the source") }
+  @edits.push(:move(origin, place))
+}
+
+fn Draft.update<T: Owned + Copy>(edit self, path: [Int], label: [T]) -> Bool {
+  targets = chain_at(@root, path).paths()
+
+  // There's no telling which node of the chain to drop, or where to add one.
+  if label.size != targets.size { return false }
+
+  for index, target in targets {
+    role = if index < targets.size - 1 { Role.merged } else { :shown }
+    @root.update(target, Mark { role, value: label[index] }) catch _ {
+      panic("a node that was found is in the source")
+    }
+
+    @edits.push(:update(target, label[index]))
+  }
+
+  true
+}
+
+fn Draft.delete<T: Owned + Copy>(edit self, step: Int, path: [Int]) {
+  var origin = chain_at(@root, path).first()
+  node = @root.remove(origin) catch _ { panic("a node that was found is in the source") }
+  @edits.push(:delete(origin))
+  add_lost(node, step, edit origin, edit @lost)
+}
+
+// Adds the outermost hidden nodes of a deleted subtree, which was at path.
+fn add_lost<T: Owned + Copy>(
+  node: Marked<T>,
+  step: Int,
+  edit path: TreePath,
+  edit lost: List<Lost<T>>,
+) {
+  if node.value.role == :hidden {
+    lost.push(Lost { step, path, node: marks.unmark(node) })
+    return
+  }
+
+  for index, child in node.children {
+    path.push(index)
+    add_lost(child, step, edit path, edit lost)
+    _ = path.pop()
+  }
+}
+
+fn chain_at<T: Owned>(root: Marked<T>, view_path: [Int]) -> Chain {
+  marks.find_chain(root, view_path) else panic("the path was checked against the view")
+}
+
+// Returns the source path for a node that's to have this path in the view. A chain's children are
+// those of its last node.
+fn place_for<T: Owned>(root: Marked<T>, view_path: [Int], policy: Policy) -> TreePath {
+  index = view_path.last() else panic("the path was checked against the view")
+  chain = chain_at(root, view_path[..view_path.size - 1])
+  parent = root.get(chain.last) else panic("a node that was found is in the source")
+  options = placement.places(parent, index)
+  chosen = policy.choose(options) else panic("the path was checked against the view")
+  chain.last + options[chosen]
+}
