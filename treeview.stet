@@ -1,8 +1,11 @@
-// Editable views of trees.
+// Derives a simpler tree by hiding nodes, dissolving wrappers and collapsing chains, and carries
+// edits of that view back to the source.
 
 pub module
 
+import ./draft { Draft }
 import ./marks
+import ./placement
 import ./tree
 import ./views
 
@@ -14,11 +17,67 @@ pub type Reason = tree.Reason
 pub type Role = views.Role
 pub type Label<T: Owned> = views.Label<T>
 pub type View<T: Owned> = views.View<T>
+pub type Policy = placement.Policy
+pub type Nesting = placement.Nesting
+pub type Side = placement.Side
+pub type Lost<T: Owned> = draft.Lost<T>
+
+pub data Translation<T: Owned> {
+  // The edits to make to the old source, in order.
+  edits: List<Edit<T>>,
+  // The source that they give, and its view.
+  source: Tree<T>,
+  view: View<T>,
+  // The hidden nodes that were under something that was deleted.
+  lost: List<Lost<T>>,
+}
+
+pub type Refusal =
+  // An edit can't be made to the view itself.
+  | bad_edit(BadEdit)
+  // The edit at this index has an empty label, or updates a label to one of another size.
+  | bad_label(Int)
+  // The edited source wouldn't have the edited view. This is the first node of that view whose
+  // label or number of children would differ.
+  | view_differs(TreePath)
+
+Refusal is Shown {
+  fn text(self) -> Text {
+    match self {
+      :bad_edit(problem) => "{problem}"
+      :bad_label(step) => "edit {step} was refused: a label can't be empty or change its size"
+      :view_differs(path) => "the edits were refused: the source's view would differ at {path}"
+    }
+  }
+}
 
 // Returns the view of a source. The root is always shown on its own, and role_of classifies each
 // other node that isn't under a hidden one.
 pub fn view<T: Owned + Copy>(source: Tree<T>, role_of: pure fn(Tree<T>) -> Role) -> View<T> {
   views.view_of(source, role_of)
+}
+
+// Carries edits of the view back to the source, or refuses them all. Each edit's paths refer to the
+// view as the earlier ones left it, and only the last view has to be one that a source can have.
+pub fn translate<T: Owned + Copy + Equal>(
+  source: Tree<T>,
+  role_of: pure fn(Tree<T>) -> Role,
+  edits: [Edit<Label<T>>],
+  policy: Policy = Policy {},
+) -> Translation<T> fails Refusal {
+  wanted = view(source, role_of).edited(edits) catch problem { fail :bad_edit(problem) }
+
+  var work = Draft { root: marks.mark(source, role_of) }
+  for step, change in edits {
+    if not work.apply(step, change, policy) { fail :bad_label(step) }
+  }
+
+  // The edits may have changed the role of any node above them, so the view is derived afresh.
+  edited = marks.unmark(work.root)
+  actual = view(edited, role_of)
+  if tree.first_difference(wanted, actual) is some(path) { fail :view_differs(path) }
+
+  Translation { edits: take work.edits, source: edited, view: actual, lost: take work.lost }
 }
 
 // Returns the paths of the source nodes that a node of the view stands for, one for each value of

@@ -1,4 +1,4 @@
-import ./notation { by_prefix, parse, show_view }
+import ./notation { by_prefix, parse, parse_view, show, show_view }
 
 test "a node of the view leads back to the source nodes that it stands for" {
   source = parse("r(#h ~w(a ~x(b)) +c(#i ~y(+d(e(#j f)))) +g)")
@@ -14,4 +14,95 @@ test "a node of the view leads back to the source nodes that it stands for" {
 test "a path that isn't in the view leads nowhere" {
   path = each<TreePath>([2], [-1], [0, 0], [1, 0], [Int.min_value()], [Int.max_value()])
   expect source_paths(parse("r(#h a(#i) +b(c))"), by_prefix, path) is none
+}
+
+fn after(source: Str, edits: [Edit<Label<Text>>]) -> Text {
+  show(translate(parse(source), by_prefix, edits).source)
+}
+
+test "an empty edit leaves the source identical" {
+  source = parse("r(#h ~w +a(~x(b)) +c)")
+  expect translate(source, by_prefix, [])
+    == Translation { edits: [], source, view: view(source, by_prefix), lost: [] }
+}
+
+test "a translation has the source's edits, the new trees and what was lost" {
+  source = parse("r(#h ~w(a b(#i)) c)")
+  edits: List<Edit<Label<Text>>> = [:move([0], [2]), :delete([0]), :update([], ["s"])]
+  done = translate(source, by_prefix, edits, Policy { nesting: :outermost })
+  expect done.edits == [:move([1, 0], [3]), :delete([1, 0]), :update([], "s")]
+  expect show(done.source) == "s(#h ~w c a)" and show_view(done.view) == "s(c a)"
+  expect done.lost == [Lost { step: 1, path: [1, 0, 0], node: parse("#i") }]
+}
+
+test "a hidden node that's moved out first isn't lost" {
+  done = translate(parse("r(a(#h b(#i)))"), by_prefix, [:move([0, 0], [1]), :delete([0])])
+  expect show(done.source) == "r(b(#i))" and done.lost.map(lost => lost.node.value) == ["#h"]
+}
+
+test "a path that's only in the source is refused" {
+  expect after("r(a #h)", [:update([0], ["b"]), :delete([1])]) fails :bad_edit(BadEdit {
+    step: 1,
+    reason: :no_node([1]),
+  })
+}
+
+test "a label can't be empty, or change its size" {
+  empty = View<Text> { value: [] }
+  expect after("r", [:insert([0], empty)]) fails :bad_label(0)
+  expect after("r", [:insert([0], Tree { value: ["a"], children: [empty] })]) fails :bad_label(0)
+  expect after("r(a)", [:update([0], ["b"]), :update([0], [])]) fails :bad_label(1)
+  expect after("r(+a(b))", [:update([0], ["b"])]) fails :bad_label(0)
+  expect after("r(a)", [:update([0], ["+b", "a"])]) fails :bad_label(0)
+  expect after("r(a)", [:update([], ["+b", "r"])]) fails :bad_label(0)
+}
+
+test "a value that wouldn't be seen is refused" {
+  value: Text = each("#x", "~x")
+  expect after("r(a(b))", [:insert([0, 1], parse_view(value))]) fails :view_differs([0])
+  expect after("r(a(b))", [:update([0, 0], [value])]) fails :view_differs([0])
+}
+
+test "a chain that wouldn't collapse is refused" {
+  expect after("r", [:insert([0], parse_view("a/b"))]) fails :view_differs([0])
+  expect after("r(+a(b))", [:update([0], ["a", "b"])]) fails :view_differs([0])
+}
+
+test "an edit that would collapse another chain is refused" {
+  expect after("r(x +a(b c))", [:delete([1, 0])]) fails :view_differs([1])
+  expect after("r(x +a(b c))", [:move([1, 0], [0])]) fails :view_differs([2])
+  expect after("r(+a)", [:insert([0, 0], parse_view("b"))]) fails :view_differs([0])
+  expect after("r(a(b))", [:update([0], ["+a"])]) fails :view_differs([0])
+}
+
+test "only the last view has to be one that a source can have" {
+  expect after("r(+a(#h b c))", [:delete([0, 0]), :delete([0, 0])]) == "r(+a(#h))"
+  expect after("r(+a)", [:insert([0, 0], parse_view("b")), :insert([0, 1], parse_view("c"))])
+    == "r(+a(b c))"
+}
+
+fn hide_empty_groups(node: Tree<Text>) -> Role {
+  if node.value == "group" and node.children.is_empty() { :hidden } else { :shown }
+}
+
+test "an edit that changes an ancestor's role is refused" {
+  source = parse("r(group(a b))")
+  expect show(translate(source, hide_empty_groups, [:delete([0, 0])]).source) == "r(group(b))"
+  expect translate(source, hide_empty_groups, [
+    :delete([0, 0]),
+    :delete([0, 0]),
+  ]) fails :view_differs([])
+}
+
+test "a NaN in the tree doesn't stop it from being edited" {
+  source = Tree { value: 0.0 / 0.0, children: [Tree { value: 1.0 }] }
+  expect translate(source, _ => :shown, []).edits == []
+  expect translate(source, _ => :shown, [:delete([0])]).edits == [:delete([0])]
+}
+
+test "a refusal says what's wrong" {
+  expect "{Refusal.bad_edit(BadEdit { step: 2, reason: :no_place([0, 5]) })}"
+    == "edit 2 was refused: a node can't be put at [0, 5]"
+  expect "{Refusal.view_differs([1])}"
+    == "the edits were refused: the source's view would differ at [1]"
 }
