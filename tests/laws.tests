@@ -1,0 +1,212 @@
+// Compares the package with the plain model, on every small case and on generated larger ones.
+import treeview { Edit, Label, Nesting, Policy, Role, Side, Translation, Tree, View }
+import ./plain { Item }
+
+type ViewEdit = Edit<Label<Item>>
+
+fn role_of(node: Tree<Item>) -> Role { node.value.role }
+
+// Checks each rule for a list of edits whose paths and label sizes are valid. Returns none if the
+// list is rightly refused.
+fn check(source: Tree<Item>, edits: [ViewEdit], policy: Policy) -> Translation<Item>? {
+  var wanted = plain.view(source)
+  for change in edits { wanted = plain.edited(wanted, change) }
+
+  done = treeview.translate(source, role_of, edits, policy) catch refusal {
+    expect refusal is :view_differs(_) and not plain.is_possible(wanted)
+    return none
+  }
+
+  expect plain.view(done.source) == wanted and done.view == wanted
+
+  var replayed = copy source
+  for change in done.edits { replayed = plain.edited(replayed, change) }
+  expect replayed == done.source
+
+  // Each hidden subtree is either kept or reported, whole and only once.
+  accounted = hidden_nodes(done.source) + done.lost.map(lost => lost.node)
+  expect accounted.sorted_by(node => node.value.id)
+    == hidden_nodes(source).sorted_by(node => node.value.id)
+
+  // One that's kept has the same parent, and one that's lost went in a deletion.
+  for path in plain.hidden_paths(done.source) {
+    was = plain.path_of(source, plain.at(done.source, path).value)
+    expect plain.at(source, was[..was.size - 1]).value.id
+      == plain.at(done.source, path[..path.size - 1]).value.id
+  }
+
+  expect done.lost.all(lost => edits[lost.step] is :delete(_))
+  done
+}
+
+fn hidden_nodes(source: Tree<Item>) -> List<Tree<Item>> {
+  plain.hidden_paths(source).map(path => plain.at(source, path))
+}
+
+// For a single edit, the model also knows exactly what the source becomes.
+fn check_one(source: Tree<Item>, change: ViewEdit, policy: Policy) -> Tree<Item>? {
+  done = try check(source, [change], policy)
+  expect done.source == plain.source_after(source, change, policy)
+  expect done.lost.all(lost => plain.at(source, lost.path) == lost.node)
+  done.source
+}
+
+// Every source with this many nodes under its root, which are numbered in the order they're
+// written.
+fn all_sources(size: Int) -> List<Tree<Item>> {
+  if size == 0 { return [Tree { value: Item { id: 0, role: :shown } }] }
+  all_sources(size - 1).flat_map(source => {
+    last = plain.paths(source).last() else panic("a tree has a root")
+    var grown = List<Tree<Item>>()
+    for depth in 0..=last.size {
+      place = last[..depth] + [plain.at(source, last[..depth]).children.size]
+      for role in Role.all {
+        grown.push(plain.edited(source, :insert(place, Tree { value: Item { id: size, role } })))
+      }
+    }
+
+    grown
+  })
+}
+
+fn all_edits(view: View<Item>) -> List<ViewEdit> {
+  var edits = List<ViewEdit>()
+  for place in plain.places(view) {
+    for role in Role.all { edits.push(:insert(place, new_node(100, [role], []))) }
+    edits.push(:insert(place, new_node(100, [:merged, :shown], [])))
+  }
+
+  for path in plain.paths(view) {
+    for role in Role.all { edits.push(:update(path, relabeled(view, path, 0, role))) }
+    if path.is_empty() { continue }
+    edits.push(:delete(path))
+    for place in plain.places(plain.edited(view, :delete(path))) { edits.push(:move(path, place)) }
+  }
+
+  edits
+}
+
+fn new_node(first_id: Int, roles: [Role], children: [View<Item>]) -> View<Item> {
+  Tree {
+    value: List.filled_by(roles.size, at => Item { id: first_id + at, role: roles[at] }),
+    children,
+  }
+}
+
+// A node's label, with another role for one of its values.
+fn relabeled(view: View<Item>, path: [Int], pick: Int, role: Role) -> Label<Item> {
+  var label = plain.at(view, path).value
+  label[pick % label.size].role = role
+  label
+}
+
+test "every edit of every small source agrees with the model" {
+  set_time_limit(120s)
+  policy = Policy { nesting: each(Nesting.all), side: each(Side.all) }
+  sources = all_sources(each(0..=4))
+  expect [1, 4, 32, 320, 3584].has(sources.size)
+  for source in sources {
+    expect treeview.view(source, role_of) == plain.view(source)
+    expect check(source, [], policy)?.source == source
+    for change in all_edits(plain.view(source)) { _ = check_one(source, change, policy) }
+  }
+}
+
+// Each number picks one of the choices that there are at that point.
+type Step =
+  | insert(u8, Role)
+  | insert_chain(u8, Role)
+  | move(u8, u8)
+  | update(u8, u8, Role)
+  | delete(u8)
+
+// The model takes about cubic time, so its inputs are kept small.
+type Nodes = List<(u8, Role)> where it.size <= 30
+type Steps = List<Step> where it.size <= 12
+
+fn picked<T: Owned + Copy>(choices: [T], pick: u8) -> T { choices[Int(pick) % choices.size] }
+
+fn source_from(nodes: Nodes) -> Tree<Item> {
+  var source = Tree { value: Item { id: 0, role: :shown } }
+  for index, (pick, role) in nodes {
+    node = Tree { value: Item { id: index + 1, role } }
+    source = plain.edited(source, :insert(picked(plain.places(source), pick), node))
+  }
+
+  source
+}
+
+// Returns none if the step needs a node and the view has only its root.
+fn edit_from(step: Step, number: Int, view: View<Item>) -> ViewEdit? {
+  id = -10 * (number + 1)
+  movable = plain.paths(view)[1..]
+  match step {
+    :insert(place, role) => :insert(picked(plain.places(view), place), new_node(id, [role], []))
+    :insert_chain(place, role) => {
+      leaves = [new_node(id + 3, [:shown], []), new_node(id + 4, [:merged, :merged], [])]
+      :insert(picked(plain.places(view), place), new_node(id, [:merged, :merged, role], leaves))
+    }
+    :update(node, pick, role) => {
+      path = picked(plain.paths(view), node)
+      :update(path, relabeled(view, path, pick, role))
+    }
+    _ if movable.is_empty() => none
+    :move(node, place) => {
+      path = picked(movable, node)
+      :move(path, picked(plain.places(plain.edited(view, :delete(path))), place))
+    }
+    :delete(node) => :delete(picked(movable, node))
+  }
+}
+
+test "a list of edits keeps each rule, wherever it stops" (
+  nodes: Nodes,
+  steps: Steps,
+  policy: Policy,
+) {
+  source = source_from(nodes)
+  var view = plain.view(source), edits = List<ViewEdit>()
+  for number, step in steps {
+    change = edit_from(step, number, view) else continue
+    view = plain.edited(view, change)
+    edits.push(change)
+    _ = check(source, edits, policy)
+  }
+}
+
+test "edits give the same source one at a time as all at once" (
+  nodes: Nodes,
+  steps: Steps,
+  policy: Policy,
+) {
+  start = source_from(nodes)
+  var source = copy start, accepted = List<ViewEdit>()
+  for number, step in steps {
+    change = edit_from(step, number, plain.view(source)) else continue
+    source = check_one(source, change, policy) else continue
+    accepted.push(change)
+  }
+
+  expect check(start, accepted, policy)?.source == source
+}
+
+test "each node of a view leads back to its own values" (nodes: Nodes) {
+  source = source_from(nodes)
+  view = plain.view(source)
+  for path in plain.paths(view) {
+    expect treeview.source_paths(source, role_of, path)
+      == plain.at(view, path).value.map(item => plain.path_of(source, item))
+  }
+}
+
+test "any edits at all are either refused or give the edited view" (
+  nodes: Nodes,
+  edits: [ViewEdit],
+  policy: Policy,
+) {
+  source = source_from(nodes)
+  done = treeview.translate(source, role_of, edits, policy) catch _ { return }
+  var wanted = plain.view(source)
+  for change in edits { wanted = plain.edited(wanted, change) }
+  expect plain.view(done.source) == wanted
+}

@@ -1,0 +1,134 @@
+// A slow, plain model, written from the spec's words. It uses the package's types and none of its
+// functions. Each node has an id of its own, so the model finds nodes by searching for them, and
+// finds places by trying them all.
+import treeview { Edit, Label, Policy, Role, Tree, TreePath, View }
+
+pub data Item { id: Int, role: Role }
+
+pub fn view(source: Tree<Item>) -> View<Item> {
+  Tree { value: [source.value], children: source.children.flat_map(visible) }
+}
+
+fn visible(node: Tree<Item>) -> List<View<Item>> {
+  below = node.children.flat_map(visible)
+  match node.value.role {
+    :hidden => []
+    :dissolved => below
+    :merged if below.size == 1 => [
+      Tree { value: [node.value] + below[0].value, children: below[0].children },
+    ]
+    else => [Tree { value: [node.value], children: below }]
+  }
+}
+
+// Whether any source has this view.
+pub fn is_possible(view: View<Item>) -> Bool {
+  view.value.size == 1 and paths(view)[1..].all(path => {
+    node = at(view, path)
+    last = node.value.last() else return false
+    node.value[..node.value.size - 1].all(item => item.role == :merged)
+      and (last.role == :shown or (last.role == :merged and node.children.size != 1))
+  })
+}
+
+// Every node's path, in the order that the tree is written.
+pub fn paths<T: Owned>(tree: Tree<T>) -> List<TreePath> {
+  var all: List<TreePath> = [[]]
+  for index, child in tree.children { all.append(paths(child).map(rest => [index] + rest)) }
+  all
+}
+
+// Every path that a new node could have, in the same order.
+pub fn places<T: Owned + Copy>(tree: Tree<T>) -> List<TreePath> {
+  var all = List<TreePath>()
+  for path in paths(tree) {
+    for index in 0..=at(tree, path).children.size { all.push(path + [index]) }
+  }
+
+  all.sorted()
+}
+
+pub fn at<T: Owned + Copy>(tree: Tree<T>, path: [Int]) -> Tree<T> {
+  if path.is_empty() { tree } else { at(tree.children[path[0]], path[1..]) }
+}
+
+// Replaces so many siblings, from a path on, with others.
+fn spliced<T: Owned + Copy>(tree: Tree<T>, path: [Int], count: Int, nodes: [Tree<T>]) -> Tree<T> {
+  index = path[0]
+  var children = copy tree.children
+  if path.size == 1 {
+    children = tree.children[..index] + nodes + tree.children[index + count..]
+  } else {
+    children[index] = spliced(tree.children[index], path[1..], count, nodes)
+  }
+
+  Tree { value: tree.value, children }
+}
+
+pub fn edited<T: Owned + Copy>(tree: Tree<T>, change: Edit<T>) -> Tree<T> {
+  match change {
+    :insert(path, node) => spliced(tree, path, 0, [node])
+    :move(from, to) => spliced(spliced(tree, from, 1, []), to, 0, [at(tree, from)])
+    :update(path, value) => {
+      node = Tree { value, children: at(tree, path).children }
+      if path.is_empty() { node } else { spliced(tree, path, 1, [node]) }
+    }
+    :delete(path) => spliced(tree, path, 1, [])
+  }
+}
+
+// The paths of the hidden nodes that aren't under another.
+pub fn hidden_paths(source: Tree<Item>) -> List<TreePath> {
+  hidden = paths(source)[1..].filter(path => at(source, path).value.role == :hidden)
+  hidden.filter(path => not hidden.any(above => above != path and is_under(path, above)))
+}
+
+pub fn is_under(path: [Int], above: [Int]) -> Bool { path.first_items(above.size) == above }
+
+pub fn path_of(source: Tree<Item>, item: Item) -> TreePath {
+  paths(source).first_where(path => at(source, path).value == item) else panic("no such item")
+}
+
+// The source after one edit of its view, which has to lead to a view that's possible.
+pub fn source_after(source: Tree<Item>, change: Edit<Label<Item>>, policy: Policy) -> Tree<Item> {
+  before = view(source)
+  wanted = edited(before, change)
+  match change {
+    :insert(_, node) => placed(source, written_out(node), wanted, policy)
+    :move(from, to) => {
+      if from == to { return source }
+      origin = path_of(source, at(before, from).value[0])
+      placed(edited(source, :delete(origin)), at(source, origin), wanted, policy)
+    }
+    :update(path, label) => {
+      var after = copy source
+      for index, item in at(before, path).value {
+        after = edited(after, :update(path_of(source, item), label[index]))
+      }
+
+      after
+    }
+    :delete(path) => edited(source, :delete(path_of(source, at(before, path).value[0])))
+  }
+}
+
+fn written_out(node: View<Item>) -> Tree<Item> {
+  if node.value.size == 1 {
+    return Tree { value: node.value[0], children: node.children.map(written_out) }
+  }
+
+  rest = View<Item> { value: node.value[1..], children: node.children }
+  Tree { value: node.value[0], children: [written_out(rest)] }
+}
+
+// Tries the node everywhere, and has the policy choose among the places that give the wanted view.
+fn placed(source: Tree<Item>, node: Tree<Item>, wanted: View<Item>, policy: Policy) -> Tree<Item> {
+  fitting = places(source).filter(place => view(edited(source, :insert(place, node))) == wanted)
+  narrowed = fitting.filter(place => match policy.nesting {
+    :innermost => fitting.all(other => other.size <= place.size)
+    :outermost => fitting.all(other => other.size >= place.size)
+    :any_depth => true
+  })
+
+  edited(source, :insert(narrowed[if policy.side == :first { 0 } else { narrowed.size - 1 }], node))
+}
