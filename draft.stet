@@ -106,7 +106,5 @@ fn place_for<T: Owned>(root: Marked<T>, view_path: [Int], policy: Policy) -> Tre
   index = view_path.last() else panic("the path was checked against the view")
   chain = chain_at(root, view_path[..view_path.size - 1])
   parent = root.get(chain.last) else panic("a node that was found is in the source")
-  options = placement.places(parent, index)
-  chosen = policy.choose(options) else panic("the path was checked against the view")
-  chain.last + options[chosen]
+  chain.last + (policy.place(parent, index) else panic("the path was checked against the view"))
 }

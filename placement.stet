@@ -17,59 +17,74 @@ pub type Nesting =
 // The first or the last in the order that the source is written.
 pub type Side = first | last
 
-// Returns the way from a node to each place where a new node would be its visible child at index,
-// in the order that the source is written.
-pub fn places<T: Owned>(parent: Marked<T>, index: Int) -> List<TreePath> {
-  var search = Search { index }
-  search.visit(parent)
-  search.found
+// Returns the way from a node to the place where a new node would be its visible child at index, or
+// none if it has too few children for that.
+internal fn Policy.place<T: Owned>(self, parent: Marked<T>, index: Int) -> TreePath? {
+  // Keeping each place's whole path would take quadratic memory where wrappers are nested deeply,
+  // so one walk finds the depths, and another finds the path that's chosen.
+  var depths = List<Size>()
+  each_place(parent, index, path => depths.push(path.size))
+  chosen = try @choose(depths)
+
+  var found: TreePath? = none, count = 0
+  each_place(parent, index, path => {
+    if count == chosen { found = copy path }
+    count += 1
+  })
+
+  found
 }
 
-// passed counts the visible children so far, and path leads to the wrapper that's being visited.
-type Search { index: Int, passed: Int = 0, path: TreePath = [], found: List<TreePath> = [] }
-
-fn Search.visit<T: Owned>(edit self, node: Marked<T>) {
-  for at in 0..=node.children.size {
-    if @passed > @index { return }
-    @path.push(at)
-    if @passed == @index { @found.push(@path) }
-    if node.children.get(at) is some(child) {
-      match child.value.role {
-        :shown | :merged => @passed += 1
-        :hidden => {}
-        :dissolved => @visit(child)
-      }
-    }
-
-    _ = @path.pop()
-  }
-}
-
-// Returns the index of the place to use, or none if there are no places.
-pub fn Policy.choose(self, options: [TreePath]) -> Int? {
-  claim (result is none) == options.is_empty()
+// Returns the index of the place to use, given each one's depth, or none if there are no places.
+fn Policy.choose(self, depths: [Size]) -> Int? {
+  claim (result is none) == depths.is_empty()
   claim if result is some(chosen) {
-    0 <= chosen < options.size and every other, option in options {
-      (if @nesting == :innermost { option.size <= options[chosen].size })
-        and (if @nesting == :outermost { option.size >= options[chosen].size })
-        and if @nesting == :any_depth or option.size == options[chosen].size {
+    0 <= chosen < depths.size and every other, depth in depths {
+      (if @nesting == :innermost { depth <= depths[chosen] })
+        and (if @nesting == :outermost { depth >= depths[chosen] })
+        and if @nesting == :any_depth or depth == depths[chosen] {
           if @side == :first { chosen <= other } else { chosen >= other }
         }
     }
   }
 
-  best = try options.map(option => @nesting.rank(option)).min()
+  best = try depths.map(depth => @nesting.rank(depth)).min()
   match @side {
-    :first => options.find_where(option => @nesting.rank(option) == best)
-    :last => options.find_last_where(option => @nesting.rank(option) == best)
+    :first => depths.find_where(depth => @nesting.rank(depth) == best)
+    :last => depths.find_last_where(depth => @nesting.rank(depth) == best)
   }
 }
 
 // A place with a lower rank is better.
-fn Nesting.rank(self, place: TreePath) -> Int {
+fn Nesting.rank(self, depth: Size) -> Int {
   match self {
-    :innermost => -place.size
-    :outermost => place.size
+    :innermost => -depth
+    :outermost => depth
     :any_depth => 0
+  }
+}
+
+// Visits the way to each place that the position could mean, in the order that the source is
+// written.
+fn each_place<T: Owned>(parent: Marked<T>, index: Int, visit: fn([Int])) {
+  var skip = index, path = TreePath()
+  walk(parent, edit skip, edit path, visit)
+}
+
+// skip is how many visible nodes still come before the position.
+fn walk<T: Owned>(node: Marked<T>, edit skip: Int, edit path: TreePath, visit: fn([Int])) {
+  for at in 0..=node.children.size {
+    if skip < 0 { return }
+    path.push(at)
+    if skip == 0 { visit(path) }
+    if node.children.get(at) is some(child) {
+      match child.value.role {
+        :shown | :merged => skip -= 1
+        :hidden => {}
+        :dissolved => walk(child, edit skip, edit path, visit)
+      }
+    }
+
+    _ = path.pop()
   }
 }

@@ -3,9 +3,14 @@ import ./notation { by_prefix, parse, show }
 
 // Inserts x in the source, as the root's visible child at index.
 fn placed(source: Str, index: Int, policy: Policy) -> Text {
-  options = places(marks.mark(parse(source), by_prefix), index)
-  chosen = policy.choose(options) else return "nowhere"
-  show(parse(source).edited([:insert(options[chosen], parse("x"))]))
+  place = policy.place(marks.mark(parse(source), by_prefix), index) else return "nowhere"
+  show(parse(source).edited([:insert(place, parse("x"))]))
+}
+
+fn places(parent: Marked<Text>, index: Int) -> List<TreePath> {
+  var all = List<TreePath>()
+  each_place(parent, index, path => all.push(path))
+  all
 }
 
 test "a position means each place between its two neighbors" {

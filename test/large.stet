@@ -1,0 +1,55 @@
+// Runs large trees of each awkward shape through a built program, and checks the answers.
+import treeview { Edit, Label, Policy, Role, Translation, Tree }
+
+// In these trees, a node's value is its own role.
+type Node = Tree<Role>
+
+fn leaf(role: Role) -> Node { Tree { value: role } }
+
+// Each node has seven shown children, and one of each other role.
+fn bushy(depth: Int, role: Role) -> Node {
+  if depth == 0 { return leaf(role) }
+  Tree {
+    value: role,
+    children: List.filled_by(10, at => bushy(depth - 1, Role.all[max(at - 6, 0)])),
+  }
+}
+
+// So many nodes of one role, each inside the last, around a shown one.
+fn nested(depth: Int, role: Role) -> Node {
+  var node = leaf(:shown)
+  for _ in 0..depth { node = Tree { value: role, children: [node] } }
+  Tree { value: :shown, children: [node] }
+}
+
+fn timed(name: Str, source: Node, edits: [Edit<Label<Role>>]) -> Translation<Role> {
+  start = Clock.monotonic()
+  done = treeview.translate(source, node => node.value, edits, Policy { side: :last })
+  Console.print("{name}: {Clock.monotonic() - start}")
+  check(source.edited(done.edits) == done.source)
+  done
+}
+
+fn check(is_right: Bool) {
+  if not is_right { panic("wrong answer") }
+}
+
+fn main() {
+  addition: Edit<Label<Role>> = :insert([0], Tree { value: [:shown] })
+
+  // Nine in ten nodes aren't hidden, and each of those above the leaves has one hidden child.
+  deleted = timed("a million nodes", bushy(6, :shown), [:delete([0])])
+  check(deleted.edits == [:delete([0])] and deleted.lost.size == 1 + 9 + 81 + 729 + 6561)
+
+  gap = Node { value: :shown, children: List.filled(1_000_000, leaf(:hidden)) }
+  check(timed("a million places", gap, [addition]).edits == [:insert([1_000_000], leaf(:shown))])
+
+  appends = List.filled_by(10_000, at => Edit<Label<Role>>.insert([at], Tree { value: [:shown] }))
+  check(timed("10,000 appends", leaf(:shown), appends).source.children.size == 10_000)
+
+  for role in [Role.shown, :dissolved, :merged] {
+    done = timed("10,000 levels, {role}", nested(10_000, role), [addition])
+    place = List.filled(if role == :dissolved { 10_001 } else { 1 }, 0)
+    check(done.edits == [:insert(place, leaf(:shown))])
+  }
+}
