@@ -18,6 +18,8 @@ fn mark_as<T: Owned + Copy>(
   node: Tree<T>,
   role_of: pure fn(Tree<T>) -> Role,
 ) -> Marked<T> {
+  claim is_marking(result, node)
+
   var children = List<Marked<T>>()
   for child in node.children {
     children.push(mark_as(if role == :hidden { :hidden } else { role_of(child) }, child, role_of))
@@ -94,7 +96,11 @@ fn find_child<T: Owned>(parent: Marked<T>, edit skip: Int, edit path: TreePath) 
 
 // Returns the source that was marked.
 pub fn unmark<T: Owned + Copy>(node: Marked<T>) -> Tree<T> {
-  Tree { value: node.value.value, children: node.children.map(unmark) }
+  claim is_marking(node, result)
+
+  var children = List<Tree<T>>()
+  for child in node.children { children.push(unmark(child)) }
+  Tree { value: node.value.value, children }
 }
 
 // Returns the plainest source that has this view: a node for each value of each label. Returns none
@@ -108,4 +114,22 @@ pub fn expand<T: Owned + Copy>(view: View<T>) -> Marked<T>? {
   }
 
   node
+}
+
+// Whether a marked tree has a source's shape and values.
+pub spec fn is_marking<T: Owned>(marked: Marked<T>, source: Tree<T>) -> Bool {
+  identical(marked.value.value, source.value)
+    and marked.children.size == source.children.size
+    and every index, child in marked.children { is_marking(child, source.children[index]) }
+}
+
+pub proof fn has_one_source<T: Owned>(marked: Marked<T>, a: Tree<T>, b: Tree<T>) {
+  require is_marking(marked, a), is_marking(marked, b)
+  claim identical(a, b)
+
+  prove every index in 0..marked.children.size {
+    identical(a.children[index], b.children[index])
+  } by {
+    has_one_source(marked.children[index], a.children[index], b.children[index])
+  }
 }

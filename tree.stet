@@ -110,6 +110,8 @@ fn Tree.try_update(edit self, path: [Int], take value: T) -> Bool {
 // Returns the path of the first node whose value or number of children isn't the same in both
 // trees.
 pub fn first_difference<T: Owned + Equal>(a: Tree<T>, b: Tree<T>) -> TreePath? {
+  claim (result is none) == (a == b)
+
   if not is_same(a.value, b.value) or a.children.size != b.children.size { return [] }
   for index, child in a.children {
     if first_difference(child, b.children[index]) is some(rest) { return [index] + rest }

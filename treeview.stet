@@ -65,6 +65,20 @@ pub fn translate<T: Owned + Copy + Equal>(
   edits: [Edit<Label<T>>],
   policy: Policy = Policy {},
 ) -> Translation<T> fails Refusal {
+  // Viewing the edited source gives exactly the edited view.
+  claim if succeeds {
+    result.view == view(result.source, role_of)
+      and result.view == view(source, role_of).edited(edits)
+  }
+
+  // An empty edit is never refused, and leaves the source identical.
+  claim if edits.is_empty() {
+    succeeds
+      and identical(result.source, source)
+      and result.edits.is_empty()
+      and result.lost.is_empty()
+  }
+
   wanted = view(source, role_of).edited(edits) catch problem { fail :bad_edit(problem) }
 
   var work = Draft { root: marks.mark(source, role_of) }
@@ -74,6 +88,7 @@ pub fn translate<T: Owned + Copy + Equal>(
 
   // The edits may have changed the role of any node above them, so the view is derived afresh.
   edited = marks.unmark(work.root)
+  proof if edits.is_empty() { marks.has_one_source(work.root, source, edited) }
   actual = view(edited, role_of)
   if tree.first_difference(wanted, actual) is some(path) { fail :view_differs(path) }
 

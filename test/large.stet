@@ -7,8 +7,9 @@ type Node = Tree<Role>
 fn leaf(role: Role) -> Node { Tree { value: role } }
 
 // Each node has seven shown children, and one of each other role.
+// allow(may-not-terminate): depth counts down from a small constant.
 fn bushy(depth: Int, role: Role) -> Node {
-  if depth == 0 { return leaf(role) }
+  if depth <= 0 { return leaf(role) }
   Tree {
     value: role,
     children: List.filled_by(10, at => bushy(depth - 1, Role.all[max(at - 6, 0)])),
@@ -48,7 +49,7 @@ fn main() {
   check(timed("10,000 appends", leaf(:shown), appends).source.children.size == 10_000)
 
   for role in [Role.shown, :dissolved, :merged] {
-    done = timed("10,000 levels, {role}", nested(10_000, role), [addition])
+    done = timed("10,000 levels, {role}", nested(10_000, role), [copy addition])
     place = List.filled(if role == :dissolved { 10_001 } else { 1 }, 0)
     check(done.edits == [:insert(place, leaf(:shown))])
   }
