@@ -23,6 +23,9 @@ pub fn Draft.apply<T: Owned + Copy>(
   change: Edit<Label<T>>,
   policy: Policy,
 ) -> Bool {
+  claim every value: T { @accounted_for(value) >= (old self).accounted_for(value) }
+  claim change is :delete(_) or identical(@lost, old @lost)
+
   match change {
     :insert(path, node) => return @insert(path, node, policy)
     :move(from, to) => @move(from, to, policy)
@@ -60,10 +63,11 @@ fn Draft.update<T: Owned + Copy>(edit self, path: [Int], label: [T]) -> Bool {
 
   for index, target in targets {
     role = if index < targets.size - 1 { Role.merged } else { :shown }
-    @root.update(target, Mark { role, value: label[index] }) catch _ {
+    replaced = @root.update(target, Mark { role, value: label[index] }) catch _ {
       panic("a node that was found is in the source")
     }
 
+    if replaced.role != role { panic("a chain has merged nodes, and then a shown one") }
     @edits.push(:update(target, label[index]))
   }
 
@@ -84,6 +88,10 @@ fn add_lost<T: Owned + Copy>(
   edit path: TreePath,
   edit lost: List<Lost<T>>,
 ) {
+  claim every value: T {
+    lost_count(lost, value) >= lost_count(old lost, value) + marks.hidden_marks(node, value)
+  }
+
   if node.value.role == :hidden {
     lost.push(Lost { step, path, node: marks.unmark(node) })
     return
@@ -107,4 +115,14 @@ fn place_for<T: Owned>(root: Marked<T>, view_path: [Int], policy: Policy) -> Tre
   chain = chain_at(root, view_path[..view_path.size - 1])
   parent = root.get(chain.last) else panic("a node that was found is in the source")
   chain.last + (policy.place(parent, index) else panic("the path was checked against the view"))
+}
+
+// How many of the nodes with this value are reported as lost.
+pub spec fn lost_count<T: Owned>(lost: [Lost<T>], value: T) -> Int {
+  lost.sum(entry => entry.node.count_of(value))
+}
+
+// How many of the nodes with this value are either still hidden in the source or reported as lost.
+pub spec fn Draft.accounted_for(self, value: T) -> Int {
+  marks.hidden_marks(@root, value) + lost_count(@lost, value)
 }

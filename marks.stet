@@ -10,30 +10,41 @@ pub data Mark<T: Owned> { role: Role, value: T }
 pub type Marked<T: Owned> = Tree<Mark<T>>
 
 pub fn mark<T: Owned + Copy>(source: Tree<T>, role_of: pure fn(Tree<T>) -> Role) -> Marked<T> {
-  mark_as(:shown, source, role_of)
-}
-
-fn mark_as<T: Owned + Copy>(
-  role: Role,
-  node: Tree<T>,
-  role_of: pure fn(Tree<T>) -> Role,
-) -> Marked<T> {
-  claim is_marking(result, node)
+  claim result.value.role == :shown and is_marking(result, source)
+  claim every value: T {
+    hidden_marks(result, value) == views.hidden_count(source, role_of, value)
+  }
 
   var children = List<Marked<T>>()
-  for child in node.children {
-    children.push(mark_as(if role == :hidden { :hidden } else { role_of(child) }, child, role_of))
+  for index, node in source.children {
+    invariant every value: T {
+      children.sum(child => child.count_of(Mark { role: :hidden, value }))
+        == source.children[..index].sum(child => views.hidden_from(child, role_of, value))
+    }
+
+    role = role_of(node)
+    var marked = if role == :hidden { hide(node) } else { mark(node, role_of) }
+    if role == :dissolved or (role == :merged and marked.children.sum(width) == 1) {
+      marked.value.role = role
+    }
+
+    children.push(marked)
   }
 
-  stands_alone = role == :merged and children.sum(width) != 1
-  Tree {
-    value: Mark { role: if stands_alone { :shown } else { role }, value: node.value },
-    children,
-  }
+  Tree { value: Mark { role: :shown, value: source.value }, children }
+}
+
+fn hide<T: Owned + Copy>(node: Tree<T>) -> Marked<T> {
+  claim is_marking(result, node)
+  claim every value: T { hidden_marks(result, value) == node.count_of(value) }
+
+  var children = List<Marked<T>>()
+  for child in node.children { children.push(hide(child)) }
+  Tree { value: Mark { role: :hidden, value: node.value }, children }
 }
 
 // How many children a node gives to its parent in the view.
-pub fn width<T: Owned>(node: Marked<T>) -> Int {
+fn width<T: Owned>(node: Marked<T>) -> Int {
   match node.value.role {
     :shown | :merged => 1
     :hidden => 0
@@ -97,6 +108,7 @@ fn find_child<T: Owned>(parent: Marked<T>, edit skip: Int, edit path: TreePath) 
 // Returns the source that was marked.
 pub fn unmark<T: Owned + Copy>(node: Marked<T>) -> Tree<T> {
   claim is_marking(node, result)
+  claim every value: T { result.count_of(value) >= hidden_marks(node, value) }
 
   var children = List<Tree<T>>()
   for child in node.children { children.push(unmark(child)) }
@@ -132,4 +144,9 @@ pub proof fn has_one_source<T: Owned>(marked: Marked<T>, a: Tree<T>, b: Tree<T>)
   } by {
     has_one_source(marked.children[index], a.children[index], b.children[index])
   }
+}
+
+// How many of the nodes with this value are marked as hidden.
+pub spec fn hidden_marks<T: Owned>(marked: Marked<T>, value: T) -> Int {
+  marked.count_of(Mark { role: :hidden, value })
 }

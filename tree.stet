@@ -63,7 +63,7 @@ internal fn Tree.apply<T: Owned + Copy>(edit self, change: Edit<T>) fails Reason
   match change {
     :insert(path, node) => @insert(path, node)
     :move(from, to) => @insert(to, @remove(from))
-    :update(path, value) => @update(path, value)
+    :update(path, value) => _ = @update(path, value)
     :delete(path) => _ = @remove(path)
   }
 }
@@ -77,11 +77,18 @@ internal fn Tree.remove(edit self, path: [Int]) -> Tree<T> fails Reason {
   @try_remove(path) else fail :no_node(path)
 }
 
-internal fn Tree.update(edit self, path: [Int], take value: T) fails Reason {
-  if not @try_update(path, value) { fail :no_node(path) }
+// Returns the value that was there.
+internal fn Tree.update(edit self, path: [Int], take value: T) -> T fails Reason {
+  @try_update(path, value) else fail :no_node(path)
 }
 
 fn Tree.try_insert(edit self, path: [Int], take node: Tree<T>) -> Bool {
+  claim if result {
+    every value: T {
+      @count_of(value) == (old self).count_of(value) + (old node).count_of(value)
+    }
+  }
+
   [index, ..] = path else return false
   if path.size > 1 {
     return 0 <= index < @children.size and @children[index].try_insert(path[1..], node)
@@ -93,18 +100,27 @@ fn Tree.try_insert(edit self, path: [Int], take node: Tree<T>) -> Bool {
 }
 
 fn Tree.try_remove(edit self, path: [Int]) -> Tree<T>? {
+  claim if result is some(node) {
+    every value: T {
+      @count_of(value) == (old self).count_of(value) - node.count_of(value)
+    }
+  }
+
   [index, ..] = path else return none
   if not 0 <= index < @children.size { return none }
   if path.size == 1 { @children.remove(index) } else { @children[index].try_remove(path[1..]) }
 }
 
-fn Tree.try_update(edit self, path: [Int], take value: T) -> Bool {
-  [index, ..] = path else {
-    @value = value
-    return true
+fn Tree.try_update(edit self, path: [Int], take value: T) -> T? {
+  claim if result is some(replaced) {
+    every other: T {
+      identical(other, replaced) or @count_of(other) >= (old self).count_of(other)
+    }
   }
 
-  0 <= index < @children.size and @children[index].try_update(path[1..], value)
+  [index, ..] = path else return replace(edit @value, value)
+  if not 0 <= index < @children.size { return none }
+  @children[index].try_update(path[1..], value)
 }
 
 // Returns the path of the first node whose value or number of children isn't the same in both
@@ -123,3 +139,10 @@ pub fn first_difference<T: Owned + Equal>(a: Tree<T>, b: Tree<T>) -> TreePath? {
 // A value that holds a NaN isn't equal even to itself, and one such node would otherwise have every
 // edit of its tree refused.
 fn is_same<T: Equal>(a: T, b: T) -> Bool { a == b or (a != a and b != b) }
+
+// How many of a tree's nodes have this value.
+pub spec fn Tree.count_of(self, value: T) -> Int {
+  claim result >= 0
+
+  (if identical(@value, value) { 1 } else { 0 }) + @children.sum(child => child.count_of(value))
+}

@@ -71,6 +71,17 @@ pub fn translate<T: Owned + Copy + Equal>(
       and result.view == view(source, role_of).edited(edits)
   }
 
+  // Each hidden node's value is still in the source, or else the caller is told that it's lost.
+  claim if succeeds {
+    every value: T {
+      result.source.count_of(value) + draft.lost_count(result.lost, value)
+        >= views.hidden_count(source, role_of, value)
+    }
+  }
+
+  // Only a deletion loses anything.
+  claim if succeeds and not edits.any(change => change is :delete(_)) { result.lost.is_empty() }
+
   // An empty edit is never refused, and leaves the source identical.
   claim if edits.is_empty() {
     succeeds

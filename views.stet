@@ -47,3 +47,21 @@ fn collapsed<T: Owned + Copy>(take node: View<T>) -> View<T> {
   only = rest.remove(0)
   Tree { value: value + only.value, children: take only.children }
 }
+
+// How many of the nodes with this value are hidden, or are under one that is.
+pub spec fn hidden_count<T: Owned>(
+  source: Tree<T>,
+  role_of: pure fn(Tree<T>) -> Role,
+  value: T,
+) -> Int {
+  source.children.sum(node => hidden_from(node, role_of, value))
+}
+
+// The same for a subtree whose own root may be hidden.
+pub spec fn hidden_from<T: Owned>(
+  node: Tree<T>,
+  role_of: pure fn(Tree<T>) -> Role,
+  value: T,
+) -> Int {
+  if role_of(node) == :hidden { node.count_of(value) } else { hidden_count(node, role_of, value) }
+}
