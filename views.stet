@@ -19,6 +19,12 @@ pub type View<T: Owned> = Tree<Label<T>>
 
 // The root is always shown on its own, so role_of is never asked about it.
 pub fn view_of<T: Owned + Copy>(source: Tree<T>, role_of: pure fn(Tree<T>) -> Role) -> View<T> {
+  claim identical(result.value, [source.value])
+  claim identical(
+    result.children.map(outline),
+    source.children.flat_map(node => seen(node, role_of)),
+  )
+
   var children = List<View<T>>()
   add_children(source, role_of, edit children)
   Tree { value: [source.value], children }
@@ -30,7 +36,17 @@ fn add_children<T: Owned + Copy>(
   role_of: pure fn(Tree<T>) -> Role,
   edit visible: List<View<T>>,
 ) {
-  for node in parent.children {
+  claim identical(
+    visible.map(outline),
+    (old visible).map(outline) + parent.children.flat_map(node => seen(node, role_of)),
+  )
+
+  for index, node in parent.children {
+    invariant identical(
+      visible.map(outline),
+      (old visible).map(outline) + parent.children[..index].flat_map(child => seen(child, role_of)),
+    )
+
     match role_of(node) {
       :shown => visible.push(view_of(node, role_of))
       :hidden => {}
@@ -46,6 +62,29 @@ fn collapsed<T: Owned + Copy>(take node: View<T>) -> View<T> {
   var rest = take children
   only = rest.remove(0)
   Tree { value: value + only.value, children: take only.children }
+}
+
+// A view as proofs see it, with no limit on the size of its lists.
+pub spec data Outline<T: Owned> { label: List<T>, children: List<Outline<T>> }
+
+pub spec fn outline<T: Owned + Copy>(view: View<T>) -> Outline<T> {
+  Outline { label: view.value, children: view.children.map(child => outline(child)) }
+}
+
+// What the view shows in a node's place, as Role describes it.
+pub spec fn seen<T: Owned + Copy>(
+  node: Tree<T>,
+  role_of: pure fn(Tree<T>) -> Role,
+) -> [Outline<T>] {
+  below = node.children.flat_map(child => seen(child, role_of))
+  match role_of(node) {
+    :hidden => []
+    :dissolved => below
+    :merged if below.size == 1 => [
+      Outline { label: [node.value] + below[0].label, children: below[0].children },
+    ]
+    :shown | :merged => [Outline { label: [node.value], children: below }]
+  }
 }
 
 // How many of the nodes with this value are hidden, or are under one that is.
