@@ -210,3 +210,32 @@ test "any edits at all are either refused or give the edited view" (
   for change in edits { wanted = plain.edited(wanted, change) }
   expect plain.view(done.source) == wanted
 }
+
+// A node's role changes with its number of children, so an edit can change the roles above it.
+fn role_by_shape(node: Tree<Item>) -> Role {
+  Role.all[(Int(node.value.role) + node.children.size / 2) % Role.all.size]
+}
+
+test "the rules hold when a role depends on what's under the node" (
+  nodes: Nodes,
+  steps: Steps,
+  policy: Policy,
+) {
+  var source = source_from(nodes)
+  for number, step in steps {
+    view = treeview.view(source, role_by_shape)
+    change = edit_from(step, number, view) else continue
+    done = treeview.translate(source, role_by_shape, [change], policy) catch refusal {
+      expect refusal is :view_differs(_)
+      continue
+    }
+
+    expect treeview.view(done.source, role_by_shape) == plain.edited(view, change)
+    expect source.edited(done.edits) == done.source
+    expect done.lost.all(lost => {
+      plain.at(source, lost.path) == lost.node and role_by_shape(lost.node) == :hidden
+    })
+
+    source = done.source
+  }
+}
