@@ -20,3 +20,13 @@
 5. Making the source edits that I'm given, in order, gives the source that I'm given.
 6. Where a position could mean several places, I get the one that my policy names.
 7. I'm never refused an edit without a reason that the README states.
+
+## Other rules
+- A move to where the node already is makes no source edit, whatever the policy.
+- An update makes a source edit for each value of its label, even one that's equal to the old value,
+  since `==` can't tell all values apart (0.0 and -0.0, or a Map in another order).
+- When views are compared, two values that aren't equal to themselves (they hold a NaN) count as the
+  same. Otherwise one NaN would have every edit refused.
+- If a list has several faults, a bad path is reported before a bad label.
+- The policy's place is the only one that's tried. If roles depend on children and that place gives
+  the wrong view, the edit is refused, even if another place would do.

@@ -1,3 +1,112 @@
 # treeview
 
-Editable views of trees, as a Stet package. SPEC.md says what it's for.
+A Stet package for editors that show a simpler tree than the one they keep. You give each node a role, and it derives the view. It then translates inserts, moves, updates and deletions in that view into edits of the source, or refuses them if the source wouldn't look as edited.
+
+Add it to your project with `stet add PATH_TO_THIS_FOLDER you/treeview`.
+
+```stet
+import you/treeview { Role, Tree }
+
+fn role_of(node: Tree<Text>) -> Role {
+  match node.value {
+    "comment" => :hidden
+    "div" => :dissolved
+    "link" => :merged
+    else => :shown
+  }
+}
+
+fn node(value: Str, take children: List<Tree<Text>> = []) -> Tree<Text> { Tree { value, children } }
+
+fn main() {
+  page = node("page", [node("div", [node("title"), node("link", [node("comment"), node("logo")])])])
+
+  view = treeview.view(page, role_of)
+  Console.print("{view.children.map(child => child.value.join("/"))}")  // ["title", "link/logo"]
+
+  done = treeview.translate(page, role_of, [:delete([1])]) catch refusal {
+    Console.print("{refusal}")
+    return
+  }
+
+  for lost in done.lost { Console.print("lost {lost.node.value}") }  // lost comment
+  Console.print("{done.edits == [:delete([0, 1])]}")  // true
+  Console.print("{done.source == node("page", [node("div", [node("title")])])}")  // true
+}
+```
+
+demo/main.stet is a longer example, with each kind of edit and a refusal.
+
+## Roles
+A `Tree<T>` has a `value` of your own type, and `children`. Your function sees a node and all that's under it. The root is always shown on its own.
+
+| Role | In the view |
+|-|-|
+| `:shown` | The node is there. |
+| `:hidden` | Neither it nor anything under it is there. |
+| `:dissolved` | Its children take its place. |
+| `:merged` | If it has exactly one child in the view, the two are one node. If not, it's shown. |
+
+A view is a Tree too. Each of its values is a *label*: a list of the source values that the node stands for, outermost first. Only a collapsed chain has more than one.
+
+## Calls
+| Call | What it returns |
+|-|-|
+| `view(source, role_of)` | The view. |
+| `translate(source, role_of, edits, policy)` | The `edits` to make to the source, the new `source` and `view`, and the hidden nodes that were `lost`. Or it fails with a `Refusal`. It never changes its arguments, and the policy is optional. |
+| `source_paths(source, role_of, path)` | Where a node of the view is in the source: a path for each value of its label. |
+| `tree.edited(edits)`, `tree.get(path)` | A tree after some edits, and the node at a path. These work on sources and on views. |
+
+## Edits
+A path lists the index of each child on the way down, so the root's is `[]`. In a list of edits, each one's paths refer to the tree as the earlier ones left it.
+
+| Edit | In the view | In the source |
+|-|-|-|
+| `:insert(path, subtree)` | The subtree then has that path. | Each value of a label becomes a node. A chain's children go under its last node. |
+| `:move(from, to)` | The node is taken out, and then inserted at `to`. | Its whole chain moves, with the hidden nodes under it. Wrappers around it and hidden siblings stay. |
+| `:update(path, label)` | The node gets a new label of the same size. | Each node of its chain gets its new value. |
+| `:delete(path)` | The node goes, with all that's under it. | Its whole chain goes, and the hidden nodes under it are `lost`. Wrappers around it stay, even if they're empty. |
+
+Each entry of `lost` has a hidden `node` with all that's under it, the index of the edit that lost it (`step`), and its `path` in the source just before that edit.
+
+## Policies
+A position between two siblings in the view can mean several places in the source: on either side of a hidden node, and inside or outside of a dissolved wrapper. In `Policy { nesting, side }`, `nesting` keeps the places that are inside the most wrappers (`:innermost`), the fewest (`:outermost`) or all of them (`:any_depth`). Then `side` takes the `:first` or the `:last` of those.
+
+Here x goes between a and b in `div(a) comment div(b)`:
+
+| | `:first` | `:last` |
+|-|-|-|
+| `:innermost` | `div(a x) comment div(b)`, the default | `div(a) comment div(x b)` |
+| `:outermost` | `div(a) x comment div(b)` | `div(a) comment x div(b)` |
+
+With `:any_depth`, x comes right after the sibling before it (`:first`), or right before the one after it (`:last`), however deep the other places are.
+
+## Refusals
+A list of edits is accepted or refused as a whole.
+- `:bad_edit`: a path isn't in the view, or the edit moves or deletes the root.
+- `:bad_label`: a label is empty, or an update changes its size.
+- `:view_differs`: the edited source wouldn't have the edited view. A new value may be one that you hide or dissolve, or a `:merged` node may be left with exactly one child, which it would then merge with. Only the view after the last edit counts, so one list can delete both children of such a node.
+
+If roles depend on values alone, `:view_differs` means that no source at all has that view. If they depend on children too, an edit is also refused when it changes how a node above it is shown.
+
+## What's proved, and what's tested
+The proofs are checked for trees of Int, with any `role_of`, and are about calls that return or are refused.
+
+Proved:
+- A view is exactly what the table of roles says.
+- An empty list of edits is never refused, makes no source edits and leaves the source identical.
+- The value of each hidden node, and of each node under one, is still in the new source or is in `lost`. This counts values, so it can't tell equal ones apart. It relies on a check at run time that an update doesn't land on a hidden node.
+- `lost` is empty unless there's a deletion.
+- Of the places that were found for a position, the policy chooses the one described above. Finding them, and putting the node there, is only tested.
+
+Checked on every call, with a proof that no translation is returned without it:
+- The view of the new source equals `view.edited(edits)`. What `edited` does is only tested.
+
+Only tested, against a plain model, on each kind of edit at every position of every source with up to five nodes, and on generated lists of edits:
+- The source edits that are returned give the source that's returned.
+- A hidden subtree stays whole and keeps its parent, or else is reported once, with the right path. Nothing that's kept is reported.
+- An edit changes nothing else in the source, isn't refused without one of the reasons above, and doesn't panic.
+- `source_paths` finds the right nodes.
+
+## Size
+Each call looks at the whole source, which takes `translate` about 0.1 s for a million nodes, so pass many edits in one list. Each edit then costs time for the siblings along its path. The code recurses, so a tree's depth is limited by the stack: 10,000 levels are tested, and a million panic.
