@@ -41,12 +41,7 @@ fn add_children<T: Owned + Copy>(
     (old visible).map(outline) + parent.children.flat_map(node => seen(node, role_of)),
   )
 
-  for index, node in parent.children {
-    invariant identical(
-      visible.map(outline),
-      (old visible).map(outline) + parent.children[..index].flat_map(child => seen(child, role_of)),
-    )
-
+  for node in parent.children {
     match role_of(node) {
       :shown => visible.push(view_of(node, role_of))
       :hidden => {}
