@@ -25,8 +25,9 @@
 - A move to where the node already is makes no source edit, whatever the policy.
 - An update makes a source edit for each value of its label, even one that's equal to the old value,
   since `==` can't tell all values apart (0.0 and -0.0, or a Map in another order).
-- When views are compared, two values that aren't equal to themselves (they hold a NaN) count as the
-  same. Otherwise one NaN would have every edit refused.
+- The new view is as edited if it's `==` to the edited one, or if it shows the very same nodes in
+  the same way. A view that holds a NaN isn't equal to any, so it has to do the second. If all that's
+  wrong is that one such node took another's place, the refusal names the first node with a NaN.
 - If a list has several faults, a bad path is reported before a bad label.
 - The policy's place is the only one that's tried. If roles depend on children and that place gives
   the wrong view, the edit is refused, even if another place would do.

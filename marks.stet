@@ -52,6 +52,12 @@ fn width<T: Owned>(node: Marked<T>) -> Int {
   }
 }
 
+// Whether two markings of one source put the very same nodes in the view, in the same way.
+pub fn show_same_nodes<T: Owned>(a: Marked<T>, b: Marked<T>) -> Bool {
+  if a.value.role != b.value.role { return width(a) == 0 and width(b) == 0 }
+  every index, child in a.children { show_same_nodes(child, b.children[index]) }
+}
+
 // The source nodes that one node of the view stands for. They all lie on the way to the last one,
 // so each of their paths is the first so many indexes of its path.
 pub data Chain { last: TreePath, depths: List<Int> }

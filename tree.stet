@@ -123,23 +123,6 @@ fn Tree.try_update(edit self, path: [Int], take value: T) -> T? {
   @children[index].try_update(path[1..], value)
 }
 
-// Returns the path of the first node whose value or number of children isn't the same in both
-// trees.
-pub fn first_difference<T: Owned + Equal>(a: Tree<T>, b: Tree<T>) -> TreePath? {
-  claim (result is none) == (a == b)
-
-  if not is_same(a.value, b.value) or a.children.size != b.children.size { return [] }
-  for index, child in a.children {
-    if first_difference(child, b.children[index]) is some(rest) { return [index] + rest }
-  }
-
-  none
-}
-
-// A value that holds a NaN isn't equal even to itself, and one such node would otherwise have every
-// edit of its tree refused.
-fn is_same<T: Equal>(a: T, b: T) -> Bool { a == b or (a != a and b != b) }
-
 // How many of a tree's nodes have this value.
 pub spec fn Tree.count_of(self, value: T) -> Int {
   claim result >= 0

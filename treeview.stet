@@ -101,7 +101,16 @@ pub fn translate<T: Owned + Copy + Equal>(
   edited = marks.unmark(work.root)
   proof if edits.is_empty() { marks.has_one_source(work.root, source, edited) }
   actual = view(edited, role_of)
-  if tree.first_difference(wanted, actual) is some(path) { fail :view_differs(path) }
+  if views.first_difference(wanted, actual, skips_nan: false) is some(unequal) {
+    if views.first_difference(wanted, actual, skips_nan: true) is some(path) {
+      fail :view_differs(path)
+    }
+
+    // Values that hold a NaN can't be compared, so they have to be the very same nodes.
+    if not marks.show_same_nodes(work.root, marks.mark(edited, role_of)) {
+      fail :view_differs(unequal)
+    }
+  }
 
   Translation { edits: take work.edits, source: edited, view: actual, lost: take work.lost }
 }

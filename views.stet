@@ -1,5 +1,5 @@
 // Derives the view of a source.
-import ./tree { Tree }
+import ./tree { Tree, TreePath }
 
 pub type Role =
   // The node is in the view.
@@ -57,6 +57,26 @@ fn collapsed<T: Owned + Copy>(take node: View<T>) -> View<T> {
   var rest = take children
   only = rest.remove(0)
   Tree { value: value + only.value, children: take only.children }
+}
+
+// Returns the path of the first node whose label or number of children isn't the same in both
+// views. A value that holds a NaN isn't equal even to itself, and skips_nan passes over a pair of
+// those, which may or may not be the same.
+pub fn first_difference<T: Owned + Equal>(a: View<T>, b: View<T>, skips_nan: Bool) -> TreePath? {
+  claim if not skips_nan or a == a { (result is none) == (a == b) }
+
+  is_same = a.value == b.value or (skips_nan and may_be_same(a.value, b.value))
+  if not is_same or a.children.size != b.children.size { return [] }
+  for index, child in a.children {
+    if first_difference(child, b.children[index], skips_nan) is some(rest) { return [index] + rest }
+  }
+
+  none
+}
+
+fn may_be_same<T: Equal>(a: [T], b: [T]) -> Bool {
+  a.size == b.size
+    and every at in 0..a.size { a[at] == b[at] or (a[at] != a[at] and b[at] != b[at]) }
 }
 
 // A view as proofs see it, with no limit on the size of its lists.
