@@ -40,6 +40,20 @@ test "a hidden node that's moved out first isn't lost" {
   expect show(done.source) == "r(b(#i))" and done.lost.map(lost => lost.node.value) == ["#h"]
 }
 
+test "each loss has its own step, and the path that it had just then, even among equal values" {
+  source = parse("r(#h a(#h) ~w(a(#h #h(#h))) a(#h))")
+  edits: List<Edit<Label<Text>>> = [
+    :delete([0]),
+    :move([1], [0, 0]),
+    :insert([0], parse_view("a")),
+    :delete([1]),
+  ]
+  done = translate(source, by_prefix, edits, Policy { nesting: :outermost })
+  expect show(done.source) == "r(a #h ~w)"
+  expect done.lost.map(lost => "{lost.step}: {show(lost.node)} at {lost.path}")
+    == ["0: #h at [1, 0]", "3: #h at [2, 0, 0, 0]", "3: #h at [2, 0, 1]", "3: #h(#h) at [2, 0, 2]"]
+}
+
 test "a path that's only in the source is refused" {
   expect after("r(a #h)", [:update([0], ["b"]), :delete([1])]) fails :bad_edit(BadEdit {
     step: 1,

@@ -1,5 +1,5 @@
 // Compares the package with the plain model, on every small case and on generated larger ones.
-import treeview { Edit, Label, Nesting, Policy, Role, Side, Translation, Tree, View }
+import treeview { Edit, Label, Lost, Nesting, Policy, Role, Side, Translation, Tree, View }
 import ./plain { Item }
 
 type ViewEdit = Edit<Label<Item>>
@@ -238,4 +238,115 @@ test "the rules hold when a role depends on what's under the node" (
 
     source = done.source
   }
+}
+
+// A value with no id, so that most are equal to many others. If level is a NaN, none is.
+data Value { role: Role, level: F64 }
+
+fn role_of_value(node: Tree<Value>, by_shape: Bool) -> Role {
+  Role.all[(Int(node.value.role) + (if by_shape { node.children.size / 2 } else { 0 })) % 4]
+}
+
+fn mapped<A: Owned, B: Owned>(tree: Tree<A>, convert: pure fn(A) -> B) -> Tree<B> {
+  Tree { value: convert(tree.value), children: tree.children.map(child => mapped(child, convert)) }
+}
+
+fn mapped_edit<A: Owned, B: Owned>(change: Edit<A>, convert: pure fn(A) -> B) -> Edit<B> {
+  match change {
+    :insert(path, node) => :insert(path, mapped(node, convert))
+    :move(from, to) => :move(from, to)
+    :update(path, value) => :update(path, convert(value))
+    :delete(path) => :delete(path)
+  }
+}
+
+// Gives each item the role that its value plays in the view. The model then keeps to those through
+// a list of edits, so it can pass through a view that no source has.
+fn classified(source: Tree<Item>, by_shape: Bool) -> Tree<Item> {
+  var root = Tree { value: Item { ..source.value, role: :shown } }
+  for child in source.children {
+    var node = classified(child, by_shape)
+    role = role_of_value(mapped(child, item => Value { role: item.value, level: 0.0 }), by_shape)
+    if role != :merged or plain.view(node).children.size == 1 { node.value.role = role }
+    root.children.push(node)
+  }
+
+  root
+}
+
+// A new label is a chain to the model, whatever its values are.
+fn as_chain(label: Label<Item>) -> Label<Item> {
+  List.filled_by(label.size, at => Item {
+    id: label[at].id,
+    role: if at < label.size - 1 { :merged } else { :shown },
+    value: label[at].role,
+  })
+}
+
+// All that a list of edits does, as the model has it.
+data Outcome { source: Tree<Item>, edits: List<Edit<Item>> = [], lost: List<Lost<Role>> = [] }
+
+fn Outcome.after(self, step: Int, change: ViewEdit, policy: Policy) -> Outcome {
+  var next = copy self
+  for made in plain.source_edits(@source, change, policy) {
+    next.source = plain.edited(next.source, made)
+    next.edits.push(made)
+    :delete(deleted) = made else continue
+    for path in plain.hidden_paths(@source).filter(path => plain.is_under(path, deleted)) {
+      next.lost.push(Lost { step, path, node: mapped(plain.at(@source, path), item => item.value) })
+    }
+  }
+
+  next
+}
+
+test "a list of edits makes exactly the model's edits and losses, among equal values or NaNs" (
+  nodes: Nodes,
+  steps: Steps,
+  policy: Policy,
+  by_shape: Bool,
+  has_nan: Bool,
+  keeps_refused: Bool,
+) {
+  level = if has_nan { F64.nan() } else { 0.0 }
+  start =
+    classified(mapped(source_from(nodes), item => Item { ..item, value: item.role }), by_shape)
+  source = mapped(start, item => Value { role: item.value, level })
+  var model = Outcome { source: start }, edits = List<Edit<Label<Value>>>()
+  for number, step in steps {
+    change = mapped_edit(edit_from(step, number, plain.view(model.source)) else continue, as_chain)
+    next = model.after(edits.size, change, policy)
+    edits.push(mapped_edit(change, label => label.map(item => Value { role: item.value, level })))
+
+    wanted = mapped(plain.view(next.source), label => keys(label, has_nan))
+    actual = mapped(plain.view(classified(next.source, by_shape)), label => keys(label, has_nan))
+
+    done = treeview.translate(
+      source,
+      node => role_of_value(node, by_shape),
+      edits,
+      policy,
+    ) catch refusal {
+      expect refusal is :view_differs(_) and actual != wanted
+      if keeps_refused { model = next } else { _ = edits.pop() }
+      continue
+    }
+
+    expect actual == wanted
+    expect mapped(done.source, value => value.role) == mapped(next.source, item => item.value)
+    expect done.edits.map(made => mapped_edit(made, value => value.role))
+      == next.edits.map(made => mapped_edit(made, item => item.value))
+    expect done.lost.map(lost => Lost {
+      step: lost.step,
+      path: lost.path,
+      node: mapped(lost.node, value => value.role),
+    }) == next.lost
+
+    model = next
+  }
+}
+
+// Equal values can stand in for each other, but one with a NaN is only the same as its own node's.
+fn keys(label: Label<Item>, has_nan: Bool) -> List<Int> {
+  label.map(item => if has_nan { item.id } else { Int(item.value) })
 }

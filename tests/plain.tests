@@ -3,7 +3,8 @@
 // finds places by trying them all.
 import treeview { Edit, Label, Policy, Role, Tree, TreePath, View }
 
-pub data Item { id: Int, role: Role }
+// The model goes by role. A test that gives the package other values keeps those in value.
+pub data Item { id: Int, role: Role, value: Role = :shown }
 
 pub fn view(source: Tree<Item>) -> View<Item> {
   Tree { value: [source.value], children: source.children.flat_map(visible) }
@@ -91,24 +92,41 @@ pub fn path_of(source: Tree<Item>, item: Item) -> TreePath {
 
 // The source after one edit of its view, which has to lead to a view that's possible.
 pub fn source_after(source: Tree<Item>, change: Edit<Label<Item>>, policy: Policy) -> Tree<Item> {
+  var after = copy source
+  for made in source_edits(source, change, policy) { after = edited(after, made) }
+  after
+}
+
+pub fn source_edits(
+  source: Tree<Item>,
+  change: Edit<Label<Item>>,
+  policy: Policy,
+) -> List<Edit<Item>> {
   before = view(source)
   wanted = edited(before, change)
   match change {
-    :insert(_, node) => placed(source, written_out(node), wanted, policy)
+    :insert(_, node) => {
+      added = written_out(node)
+      [:insert(place_for(source, added, wanted, policy), added)]
+    }
     :move(from, to) => {
-      if from == to { return source }
+      if from == to { return [] }
       origin = path_of(source, at(before, from).value[0])
-      placed(edited(source, :delete(origin)), at(source, origin), wanted, policy)
+      [
+        :move(
+          origin,
+          place_for(edited(source, :delete(origin)), at(source, origin), wanted, policy),
+        ),
+      ]
     }
     :update(path, label) => {
-      var after = copy source
-      for index, item in at(before, path).value {
-        after = edited(after, :update(path_of(source, item), label[index]))
-      }
-
-      after
+      items = at(before, path).value
+      List.filled_by(
+        items.size,
+        index => Edit<Item>.update(path_of(source, items[index]), label[index]),
+      )
     }
-    :delete(path) => edited(source, :delete(path_of(source, at(before, path).value[0])))
+    :delete(path) => [:delete(path_of(source, at(before, path).value[0]))]
   }
 }
 
@@ -122,7 +140,7 @@ fn written_out(node: View<Item>) -> Tree<Item> {
 }
 
 // Tries the node everywhere, and has the policy choose among the places that give the wanted view.
-fn placed(source: Tree<Item>, node: Tree<Item>, wanted: View<Item>, policy: Policy) -> Tree<Item> {
+fn place_for(source: Tree<Item>, node: Tree<Item>, wanted: View<Item>, policy: Policy) -> TreePath {
   fitting = places(source).filter(place => view(edited(source, :insert(place, node))) == wanted)
   narrowed = fitting.filter(place => match policy.nesting {
     :innermost => fitting.all(other => other.size <= place.size)
@@ -130,5 +148,5 @@ fn placed(source: Tree<Item>, node: Tree<Item>, wanted: View<Item>, policy: Poli
     :any_depth => true
   })
 
-  edited(source, :insert(narrowed[if policy.side == :first { 0 } else { narrowed.size - 1 }], node))
+  narrowed[if policy.side == :first { 0 } else { narrowed.size - 1 }]
 }
