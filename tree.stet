@@ -1,5 +1,6 @@
 // Ordered trees, and the edits that can be made to one. A source and its view are both Trees, so an
 // edit means the same in either.
+import ./shapes { shape }
 
 pub data Tree<T: Owned> { value: T, children: List<Tree<T>> = [] }
 
@@ -44,8 +45,26 @@ Reason is Shown {
 // Returns the tree that results from making the edits in order. Each edit's paths refer to the tree
 // as the earlier ones left it.
 pub fn Tree.edited<T: Owned + Copy>(take self, edits: [Edit<T>]) -> Tree<T> fails BadEdit {
+  spec start = shape(old self)
+
+  claim succeeds == (start.after_all(edits) is not none)
+  claim if succeeds { identical(some(shape(result)), start.after_all(edits)) }
+
+  claim if succeeds and edits.is_empty() { identical(result, old self) } by {
+    shapes.has_one_tree(result, old self)
+  }
+
+  // A refusal names the first edit that can't be made.
+  claim if fails problem {
+    0 <= problem.step < edits.size
+      and start.after_all(edits[..problem.step]) is some(before)
+      and before.after(edits[problem.step]) is none
+  }
+
   var tree = take self
   for step, change in edits {
+    invariant identical(some(shape(tree)), start.after_all(edits[..step]))
+
     tree.apply(change) catch reason { fail BadEdit { step, reason } }
   }
 
@@ -54,12 +73,20 @@ pub fn Tree.edited<T: Owned + Copy>(take self, edits: [Edit<T>]) -> Tree<T> fail
 
 // Returns the node at a path, if there is one.
 pub fn Tree.get(self, path: [Int]) -> read Tree<T>? {
+  claim if result is some(node) {
+    identical(some(shape(node)), shape(self).at(path))
+  } else {
+    shape(self).at(path) is none
+  }
+
   [index, ..] = path else return self
   (try @children.get(index)).get(path[1..])
 }
 
 // A move that fails may already have taken its subtree out, so the caller has to drop the tree.
 internal fn Tree.apply<T: Owned + Copy>(edit self, change: Edit<T>) fails Reason {
+  claim identical(shape(old self).after(change), if succeeds { some(shape(self)) } else { none })
+
   match change {
     :insert(path, node) => @insert(path, node)
     :move(from, to) => @insert(to, @remove(from))
@@ -83,6 +110,10 @@ internal fn Tree.update(edit self, path: [Int], take value: T) -> T fails Reason
 }
 
 fn Tree.try_insert(edit self, path: [Int], take node: Tree<T>) -> Bool {
+  claim identical(
+    shape(old self).inserted(path, shape(node)),
+    if result { some(shape(self)) } else { none },
+  )
   claim if result {
     every value: T {
       @count_of(value) == (old self).count_of(value) + (old node).count_of(value)
@@ -100,6 +131,11 @@ fn Tree.try_insert(edit self, path: [Int], take node: Tree<T>) -> Bool {
 }
 
 fn Tree.try_remove(edit self, path: [Int]) -> Tree<T>? {
+  claim identical(
+    shape(old self).removed(path),
+    if result is none { none } else { some(shape(self)) },
+  )
+  claim if result is some(node) { identical(shape(old self).at(path), some(shape(node))) }
   claim if result is some(node) {
     every value: T {
       @count_of(value) == (old self).count_of(value) - node.count_of(value)
@@ -112,6 +148,10 @@ fn Tree.try_remove(edit self, path: [Int]) -> Tree<T>? {
 }
 
 fn Tree.try_update(edit self, path: [Int], take value: T) -> T? {
+  claim identical(
+    shape(old self).updated(path, value),
+    if result is none { none } else { some(shape(self)) },
+  )
   claim if result is some(replaced) {
     every other: T {
       identical(other, replaced) or @count_of(other) >= (old self).count_of(other)
