@@ -3,8 +3,9 @@
 // Nodes keep their marks from one edit to the next, and aren't classified again. So a list of edits
 // may pass through a view that no source has, such as a merged node beside its only child, as long
 // as it doesn't end there. That's for the caller to check.
-import ./marks { Chain, Mark, Marked }
+import ./marks { Chain, Mark, Marked, bare, value_of }
 import ./placement { Policy }
+import ./shapes { Shape, shape }
 import ./tree { Edit, Tree, TreePath }
 import ./views { Label, Role, View }
 
@@ -25,6 +26,9 @@ pub fn Draft.apply<T: Owned + Copy>(
 ) -> Bool {
   claim every value: T { @accounted_for(value) >= (old self).accounted_for(value) }
   claim change is :delete(_) or identical(@lost, old @lost)
+  claim every source: Tree<T> {
+    if (old self).comes_from(source) { @comes_from(source) }
+  }
 
   match change {
     :insert(path, node) => return @insert(path, node, policy)
@@ -37,25 +41,41 @@ pub fn Draft.apply<T: Owned + Copy>(
 }
 
 fn Draft.insert<T: Owned + Copy>(edit self, path: [Int], view: View<T>, policy: Policy) -> Bool {
+  claim every source: Tree<T> {
+    if (old self).comes_from(source) { @comes_from(source) }
+  }
+
   node = marks.expand(view) else return false
   place = place_for(@root, path, policy)
+  proof shapes.insert_then_map(shape(@root), place, shape(node), value_of)
   @edits.push(:insert(place, marks.unmark(node)))
   @root.insert(place, node) catch _ { panic("a place that was found is in the source") }
   true
 }
 
 fn Draft.move<T: Owned + Copy>(edit self, from: [Int], to: [Int], policy: Policy) {
+  claim every source: Tree<T> {
+    if (old self).comes_from(source) { @comes_from(source) }
+  }
+
   // The policy might choose another place for the same position.
   if from == to { return }
 
   origin = chain_at(@root, from).first()
+  proof shapes.at_then_map(shape(@root), origin, value_of)
+  proof shapes.remove_then_map(shape(@root), origin, value_of)
   node = @root.remove(origin) catch _ { panic("a node that was found is in the source") }
   place = place_for(@root, to, policy)
+  proof shapes.insert_then_map(shape(@root), place, shape(node), value_of)
   @root.insert(place, node) catch _ { panic("a place that was found is in the source") }
   @edits.push(:move(origin, place))
 }
 
 fn Draft.update<T: Owned + Copy>(edit self, path: [Int], label: [T]) -> Bool {
+  claim every source: Tree<T> {
+    if (old self).comes_from(source) { @comes_from(source) }
+  }
+
   targets = chain_at(@root, path).paths()
 
   // There's no telling which node of the chain to drop, or where to add one.
@@ -63,6 +83,7 @@ fn Draft.update<T: Owned + Copy>(edit self, path: [Int], label: [T]) -> Bool {
 
   for index, target in targets {
     role = if index < targets.size - 1 { Role.merged } else { :shown }
+    proof shapes.update_then_map(shape(@root), target, Mark { role, value: label[index] }, value_of)
     replaced = @root.update(target, Mark { role, value: label[index] }) catch _ {
       panic("a node that was found is in the source")
     }
@@ -75,7 +96,12 @@ fn Draft.update<T: Owned + Copy>(edit self, path: [Int], label: [T]) -> Bool {
 }
 
 fn Draft.delete<T: Owned + Copy>(edit self, step: Int, path: [Int]) {
+  claim every source: Tree<T> {
+    if (old self).comes_from(source) { @comes_from(source) }
+  }
+
   var origin = chain_at(@root, path).first()
+  proof shapes.remove_then_map(shape(@root), origin, value_of)
   node = @root.remove(origin) catch _ { panic("a node that was found is in the source") }
   @edits.push(:delete(origin))
   add_lost(node, step, edit origin, edit @lost)
@@ -125,4 +151,9 @@ pub spec fn lost_count<T: Owned>(lost: [Lost<T>], value: T) -> Int {
 // How many of the nodes with this value are either still hidden in the source or reported as lost.
 pub spec fn Draft.accounted_for(self, value: T) -> Int {
   marks.hidden_marks(@root, value) + lost_count(@lost, value)
+}
+
+// Whether the edits so far turn a source into the one that's marked.
+pub spec fn Draft.comes_from(self, source: Tree<T>) -> Bool {
+  identical(shape(source).after_all(@edits), some(bare(shape(@root))))
 }

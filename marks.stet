@@ -1,5 +1,6 @@
 // Marks each node of a source with the part that it plays in the view, and follows a view's paths
 // through those marks.
+import ./shapes { Shape, shape }
 import ./tree { Tree, TreePath }
 import ./views { Role, View }
 
@@ -10,7 +11,7 @@ pub data Mark<T: Owned> { role: Role, value: T }
 pub type Marked<T: Owned> = Tree<Mark<T>>
 
 pub fn mark<T: Owned + Copy>(source: Tree<T>, role_of: pure fn(Tree<T>) -> Role) -> Marked<T> {
-  claim result.value.role == :shown and is_marking(result, source)
+  claim result.value.role == :shown and identical(bare(shape(result)), shape(source))
   claim every value: T {
     hidden_marks(result, value) == views.hidden_count(source, role_of, value)
   }
@@ -35,7 +36,7 @@ pub fn mark<T: Owned + Copy>(source: Tree<T>, role_of: pure fn(Tree<T>) -> Role)
 }
 
 fn hide<T: Owned + Copy>(node: Tree<T>) -> Marked<T> {
-  claim is_marking(result, node)
+  claim identical(bare(shape(result)), shape(node))
   claim every value: T { hidden_marks(result, value) == node.count_of(value) }
 
   var children = List<Marked<T>>()
@@ -113,7 +114,7 @@ fn find_child<T: Owned>(parent: Marked<T>, edit skip: Int, edit path: TreePath) 
 
 // Returns the source that was marked.
 pub fn unmark<T: Owned + Copy>(node: Marked<T>) -> Tree<T> {
-  claim is_marking(node, result)
+  claim identical(shape(result), bare(shape(node)))
   claim every value: T { result.count_of(value) >= hidden_marks(node, value) }
 
   var children = List<Tree<T>>()
@@ -134,23 +135,10 @@ pub fn expand<T: Owned + Copy>(view: View<T>) -> Marked<T>? {
   node
 }
 
-// Whether a marked tree has a source's shape and values.
-pub spec fn is_marking<T: Owned>(marked: Marked<T>, source: Tree<T>) -> Bool {
-  identical(marked.value.value, source.value)
-    and marked.children.size == source.children.size
-    and every index, child in marked.children { is_marking(child, source.children[index]) }
-}
+// The source that was marked.
+pub spec fn bare<T: Owned>(node: Shape<Mark<T>>) -> Shape<T> { node.map(value_of) }
 
-pub proof fn has_one_source<T: Owned>(marked: Marked<T>, a: Tree<T>, b: Tree<T>) {
-  require is_marking(marked, a), is_marking(marked, b)
-  claim identical(a, b)
-
-  prove every index in 0..marked.children.size {
-    identical(a.children[index], b.children[index])
-  } by {
-    has_one_source(marked.children[index], a.children[index], b.children[index])
-  }
-}
+pub spec fn value_of<T: Owned>(mark: Mark<T>) -> T { mark.value }
 
 // How many of the nodes with this value are marked as hidden.
 pub spec fn hidden_marks<T: Owned>(marked: Marked<T>, value: T) -> Int {

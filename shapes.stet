@@ -1,4 +1,7 @@
 // Says what each edit does to a tree, in the words that claims use. None of this runs.
+
+part proofs/shapes
+
 import ./tree { Edit, Tree }
 
 // A tree as proofs see it, with no limit on the size of its lists.
@@ -56,11 +59,7 @@ pub spec fn Shape.with_child(self, index: Int, child: Shape<T>) -> Shape<T> {
   Shape { value: @value, children: @children.with_item_at(index, child) }
 }
 
-pub proof fn has_one_tree<T: Owned>(a: Tree<T>, b: Tree<T>) {
-  require identical(shape(a), shape(b))
-  claim identical(a, b)
-
-  prove every index in 0..a.children.size { identical(a.children[index], b.children[index]) } by {
-    has_one_tree(a.children[index], b.children[index])
-  }
+// The same tree with other values.
+pub spec fn Shape.map<T: Owned, U: Owned>(self, convert: pure fn(T) -> U) -> Shape<U> {
+  Shape { value: convert(@value), children: @children.map(child => child.map(convert)) }
 }

@@ -6,6 +6,7 @@ pub module
 import ./draft { Draft }
 import ./marks
 import ./placement
+import ./shapes { shape }
 import ./tree
 import ./views
 
@@ -71,6 +72,11 @@ pub fn translate<T: Owned + Copy + Equal>(
       and result.view == view(source, role_of).edited(edits)
   }
 
+  // Making the source's edits, in order, gives the new source.
+  claim if succeeds {
+    identical(shape(source).after_all(result.edits), some(shape(result.source)))
+  }
+
   // Each hidden node's value is still in the source, or else the caller is told that it's lost.
   claim if succeeds {
     every value: T {
@@ -94,12 +100,14 @@ pub fn translate<T: Owned + Copy + Equal>(
 
   var work = Draft { root: marks.mark(source, role_of) }
   for step, change in edits {
+    invariant work.comes_from(source)
+
     if not work.apply(step, change, policy) { fail :bad_label(step) }
   }
 
   // The edits may have changed the role of any node above them, so the view is derived afresh.
   edited = marks.unmark(work.root)
-  proof if edits.is_empty() { marks.has_one_source(work.root, source, edited) }
+  proof if edits.is_empty() { shapes.has_one_tree(source, edited) }
   actual = view(edited, role_of)
   if views.first_difference(wanted, actual, skips_nan: false) is some(unequal) {
     if views.first_difference(wanted, actual, skips_nan: true) is some(path) {
