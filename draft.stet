@@ -3,7 +3,8 @@
 // Nodes keep their marks from one edit to the next, and aren't classified again. So a list of edits
 // may pass through a view that no source has, such as a merged node beside its only child, as long
 // as it doesn't end there. That's for the caller to check.
-import ./marks { Chain, Mark, Marked, bare, value_of }
+import ./markings { bare, value_of }
+import ./marks { Chain, Mark, Marked }
 import ./placement { Policy }
 import ./shapes { Shape, shape }
 import ./tree { Edit, Tree, TreePath }

@@ -1,6 +1,7 @@
 // Marks each node of a source with the part that it plays in the view, and follows a view's paths
 // through those marks.
-import ./shapes { Shape, shape }
+import ./markings { as_hidden, bare, marking, shows }
+import ./shapes { shape }
 import ./tree { Tree, TreePath }
 import ./views { Role, View }
 
@@ -11,13 +12,14 @@ pub data Mark<T: Owned> { role: Role, value: T }
 pub type Marked<T: Owned> = Tree<Mark<T>>
 
 pub fn mark<T: Owned + Copy>(source: Tree<T>, role_of: pure fn(Tree<T>) -> Role) -> Marked<T> {
-  claim result.value.role == :shown and identical(bare(shape(result)), shape(source))
+  claim identical(shape(result), marking(source, role_of))
   claim every value: T {
     hidden_marks(result, value) == views.hidden_count(source, role_of, value)
   }
 
   var children = List<Marked<T>>()
   for index, node in source.children {
+    invariant identical(children.map(shape), marking(source, role_of).children[..index])
     invariant every value: T {
       children.sum(child => child.count_of(Mark { role: :hidden, value }))
         == source.children[..index].sum(child => views.hidden_from(child, role_of, value))
@@ -25,10 +27,12 @@ pub fn mark<T: Owned + Copy>(source: Tree<T>, role_of: pure fn(Tree<T>) -> Role)
 
     role = role_of(node)
     var marked = if role == :hidden { hide(node) } else { mark(node, role_of) }
+    proof markings.widths_add_up(marked.children)
     if role == :dissolved or (role == :merged and marked.children.sum(width) == 1) {
       marked.value.role = role
     }
 
+    prove identical(shape(marked), marking(source, role_of).children[index])
     children.push(marked)
   }
 
@@ -36,7 +40,7 @@ pub fn mark<T: Owned + Copy>(source: Tree<T>, role_of: pure fn(Tree<T>) -> Role)
 }
 
 fn hide<T: Owned + Copy>(node: Tree<T>) -> Marked<T> {
-  claim identical(bare(shape(result)), shape(node))
+  claim identical(shape(result), shape(node).map(as_hidden))
   claim every value: T { hidden_marks(result, value) == node.count_of(value) }
 
   var children = List<Marked<T>>()
@@ -46,6 +50,8 @@ fn hide<T: Owned + Copy>(node: Tree<T>) -> Marked<T> {
 
 // How many children a node gives to its parent in the view.
 fn width<T: Owned>(node: Marked<T>) -> Int {
+  claim result == shows(shape(node)).size by { markings.widths_add_up(node.children) }
+
   match node.value.role {
     :shown | :merged => 1
     :hidden => 0
@@ -134,11 +140,6 @@ pub fn expand<T: Owned + Copy>(view: View<T>) -> Marked<T>? {
 
   node
 }
-
-// The source that was marked.
-pub spec fn bare<T: Owned>(node: Shape<Mark<T>>) -> Shape<T> { node.map(value_of) }
-
-pub spec fn value_of<T: Owned>(mark: Mark<T>) -> T { mark.value }
 
 // How many of the nodes with this value are marked as hidden.
 pub spec fn hidden_marks<T: Owned>(marked: Marked<T>, value: T) -> Int {

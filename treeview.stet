@@ -4,6 +4,7 @@
 pub module
 
 import ./draft { Draft }
+import ./markings
 import ./marks
 import ./placement
 import ./shapes { shape }
@@ -98,6 +99,7 @@ pub fn translate<T: Owned + Copy + Equal>(
 
   wanted = view(source, role_of).edited(edits) catch problem { fail :bad_edit(problem) }
 
+  proof markings.marks_keep_the_source(source, role_of)
   var work = Draft { root: marks.mark(source, role_of) }
   for step, change in edits {
     invariant work.comes_from(source)

@@ -1,4 +1,5 @@
 // Derives the view of a source.
+import ./shapes { Shape, shape }
 import ./tree { Tree, TreePath }
 
 pub type Role =
@@ -79,12 +80,13 @@ fn may_be_same<T: Equal>(a: [T], b: [T]) -> Bool {
     and every at in 0..a.size { a[at] == b[at] or (a[at] != a[at] and b[at] != b[at]) }
 }
 
-// A view as proofs see it, with no limit on the size of its lists.
-pub spec data Outline<T: Owned> { label: List<T>, children: List<Outline<T>> }
+// A label and a view as proofs see them, with no limit on the size of their lists.
+pub spec data Values<T: Owned> { items: List<T> }
+pub type Outline<T: Owned> = Shape<Values<T>>
 
-pub spec fn outline<T: Owned + Copy>(view: View<T>) -> Outline<T> {
-  Outline { label: view.value, children: view.children.map(child => outline(child)) }
-}
+pub spec fn values_of<T: Owned>(label: Label<T>) -> Values<T> { Values { items: label } }
+
+pub spec fn outline<T: Owned>(view: View<T>) -> Outline<T> { shape(view).map(values_of) }
 
 // What the view shows in a node's place, as Role describes it.
 pub spec fn seen<T: Owned + Copy>(
@@ -96,9 +98,12 @@ pub spec fn seen<T: Owned + Copy>(
     :hidden => []
     :dissolved => below
     :merged if below.size == 1 => [
-      Outline { label: [node.value] + below[0].label, children: below[0].children },
+      Shape {
+        value: Values { items: [node.value] + below[0].value.items },
+        children: below[0].children,
+      },
     ]
-    :shown | :merged => [Outline { label: [node.value], children: below }]
+    :shown | :merged => [Shape { value: Values { items: [node.value] }, children: below }]
   }
 }
 
