@@ -64,3 +64,8 @@ pub spec fn is_sound<T: Owned>(node: Marking<T>) -> Bool {
     or ((node.value.role != :merged or below(node).size == 1)
       and every child in node.children { is_sound(child) })
 }
+
+// Whether these could be the marks of a whole source.
+pub spec fn is_root<T: Owned>(node: Marking<T>) -> Bool {
+  node.value.role == :shown and is_sound(node)
+}

@@ -1,7 +1,11 @@
 // Marks each node of a source with the part that it plays in the view, and follows a view's paths
 // through those marks.
-import ./markings { as_hidden, bare, marking, shows }
+
+part proofs/marks
+
+import ./markings { Marking, as_hidden, bare, below, is_root, is_sound, marking, shows, viewed }
 import ./shapes { shape }
+import ./spots { is_link }
 import ./tree { Tree, TreePath }
 import ./views { Role, View }
 
@@ -75,15 +79,61 @@ pub fn Chain.paths(self) -> List<TreePath> { @depths.map(depth => copy @last[..d
 
 // Returns the source nodes that are at a path of the view, if it has a node there.
 pub fn find_chain<T: Owned>(root: Marked<T>, view_path: [Int]) -> Chain? {
+  spec marked = shape(root)
+
+  claim if is_root(marked) {
+    if result is some(chain) {
+      chain.is_at(marked, view_path)
+    } else {
+      viewed(marked).at(view_path) is none
+    }
+  }
+
   var chain = Chain { last: [], depths: [0] }, node: read Marked<T> = root
-  for index in view_path {
+  for at, index in view_path {
+    invariant if is_root(marked) { chain.is_at(marked, view_path[..at]) }
+    invariant identical(marked.at(chain.last), some(shape(node)))
+
+    spec parent = chain
+    proof if is_root(marked) { ends_or_goes_on(marked, parent, view_path, at) }
     chain.depths.clear()
     var wanted = index
     loop {
+      invariant identical(marked.at(chain.last), some(shape(node)))
+      invariant if chain.depths.is_empty() {
+        chain.last == parent.last and wanted == index
+      } else {
+        wanted == 0
+          and if is_root(marked) {
+            chain.leads_to(marked, view_path[..at + 1], :merged) and below(shape(node)).size == 1
+          }
+      }
+
       start = chain.last.size
+      spec (before, above, sought) = (chain, shape(node), wanted)
       if not find_child(node, edit wanted, edit chain.last) { return none }
-      for step in chain.last[start..] { node = node.children[step] }
+      for done, step in chain.last[start..] {
+        invariant identical(
+          shape(node).at(chain.last[start + done..]),
+          above.at(chain.last[start..]),
+        )
+
+        node = node.children[step]
+      }
+
       chain.depths.push(chain.last.size)
+      proof {
+        prove before.last + chain.last[start..] == chain.last
+        shapes.at_joined(marked, before.last, chain.last[start..])
+        if is_root(marked) {
+          if before.depths.is_empty() {
+            starts_a_chain(marked, parent, chain, view_path[..at], index, above, shape(node))
+          } else {
+            extends_a_chain(marked, before, chain, view_path[..at + 1], above, shape(node))
+          }
+        }
+      }
+
       if node.value.role != :merged { break }
       wanted = 0
     }
@@ -92,11 +142,36 @@ pub fn find_chain<T: Owned>(root: Marked<T>, view_path: [Int]) -> Chain? {
   chain
 }
 
+// Whether this is the whole chain at a path of the view.
+pub spec fn Chain.is_at<T: Owned>(self, root: Marking<T>, view_path: [Int]) -> Bool {
+  @leads_to(root, view_path, :shown)
+}
+
+// Whether this is the chain at a path of the view, as far as a node with the given role.
+pub spec fn Chain.leads_to<T: Owned>(self, root: Marking<T>, view_path: [Int], role: Role) -> Bool {
+  @depths.last() == @last.size and every link, depth in @depths {
+    0 <= depth <= @last.size
+      and is_link(root, @last[..depth], view_path, link)
+      and root.at(@last[..depth]) is some(node)
+      and node.value.role == if link < @depths.size - 1 { Role.merged } else { role }
+  }
+}
+
 // Skips so many of a node's visible children, and adds the way to the next one to path. If there's
 // none, it returns false, with skip counted down by those that it passed.
 fn find_child<T: Owned>(parent: Marked<T>, edit skip: Int, edit path: TreePath) -> Bool {
+  claim result == (0 <= old skip < below(shape(parent)).size)
+  claim if result {
+    (old path).is_prefix_of(path) and is_link(shape(parent), path[old path.size..], [old skip], 0)
+  } else {
+    path == old path and (old skip < 0 or skip == old skip - below(shape(parent)).size)
+  }
+
   if skip < 0 { return false }
   for index, child in parent.children {
+    invariant path == old path and 0 <= skip == old skip - spots.shown_before(shape(parent), index)
+
+    proof spots.split_at(shape(parent), index)
     match child.value.role {
       :shown | :merged => {
         if skip == 0 {

@@ -8,6 +8,7 @@ import ./markings
 import ./marks
 import ./placement
 import ./shapes { shape }
+import ./spots
 import ./tree
 import ./views
 
@@ -132,6 +133,16 @@ pub fn source_paths<T: Owned + Copy>(
   role_of: pure fn(Tree<T>) -> Role,
   view_path: [Int],
 ) -> List<TreePath>? {
+  spec marked = markings.marking(source, role_of)
+
+  claim (result is none) == (markings.viewed(marked).at(view_path) is none)
+  claim if result is some(paths) and markings.viewed(marked).at(view_path) is some(seen) {
+    paths.size == seen.value.items.size
+      and every link, path in paths { spots.is_link(marked, path, view_path, link) }
+  }
+
+  proof markings.marks_show_the_view(source, role_of)
   chain = try marks.find_chain(marks.mark(source, role_of), view_path)
+  proof marks.chain_is_in_view(marked, chain, view_path)
   chain.paths()
 }

@@ -69,3 +69,15 @@ pub proof fn update_then_map<T: Owned, U: Owned>(
     update_then_map(child, path[1..], value, convert)
   }
 }
+
+pub proof fn at_joined<T: Owned>(root: Shape<T>, path: [Int], rest: [Int]) {
+  claim identical(
+    root.at(path + rest),
+    if root.at(path) is some(node) { node.at(rest) } else { none },
+  )
+
+  if path.size > 0 and root.children.get(path[0]) is some(child) {
+    prove (path + rest)[1..] == path[1..] + rest
+    at_joined(child, path[1..], rest)
+  }
+}

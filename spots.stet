@@ -1,0 +1,49 @@
+// Says where a path of the source comes out in the view, in the words that claims use. None of this
+// runs.
+
+part proofs/spots
+
+import ./markings { Marking, below, is_sound, shows, viewed }
+
+// A path of the view, and an index in the label there.
+pub spec data Spot { path: List<Int>, link: Int }
+
+// Where the view would have a shown node that was put at this path of the source. It's none if no
+// node can be put there, or if it would be under a hidden one.
+pub spec fn spot<T: Owned>(root: Marking<T>, path: [Int]) -> Spot? {
+  claim if result is some(found) {
+    found.link >= 0 and (found.path.size == 0) == (path.size == 0)
+  }
+
+  index = path.first() else return Spot { path: [], link: 0 }
+  if not 0 <= index <= root.children.size { return none }
+  before = shown_before(root, index)
+  if path.size == 1 { return Spot { path: [before], link: 0 } }
+
+  child = try root.children.get(index)
+  inner = try spot(child, path[1..])
+  match child.value.role {
+    :hidden => none
+    :shown => Spot { path: [before] + inner.path, link: inner.link }
+    :dissolved => Spot { path: [before + inner.path[0]] + inner.path[1..], link: inner.link }
+    :merged if inner.path.size == 1 => Spot { path: [before], link: inner.link + 1 }
+    :merged => Spot { path: [before] + inner.path[1..], link: inner.link }
+  }
+}
+
+// How many nodes the view has for a node's children before this index.
+pub spec fn shown_before<T: Owned>(node: Marking<T>, index: Int) -> Int {
+  require 0 <= index <= node.children.size
+
+  node.children[..index].flat_map(shows).size
+}
+
+// Whether the source has a node at path, whose value is at index link of the label at view_path. So
+// it's false of a wrapper, of a hidden node and of all that's under one.
+pub spec fn is_link<T: Owned>(root: Marking<T>, path: [Int], view_path: [Int], link: Int) -> Bool {
+  spot(root, path) is some(found)
+    and found.path == view_path
+    and found.link == link
+    and root.at(path) is some(node)
+    and node.value.role is :shown | :merged
+}
