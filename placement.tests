@@ -7,17 +7,18 @@ fn placed(source: Str, index: Int, policy: Policy) -> Text {
   show(parse(source).edited([:insert(place, parse("x"))]))
 }
 
-fn places(parent: Marked<Text>, index: Int) -> List<TreePath> {
-  var all = List<TreePath>()
-  each_place(parent, index, path => all.push(path))
-  all
+fn all_places(parent: Marked<Text>, index: Int) -> List<TreePath> {
+  List.filled_by(
+    survey(parent, index, none).depths.size,
+    at => survey(parent, index, at).found else panic("each depth has its place"),
+  )
 }
 
 test "a position means each place between its two neighbors" {
   root = marks.mark(parse("r(~v(a #h) #i(c) ~e ~w(b))"), by_prefix)
-  expect places(root, 0) == [[0], [0, 0]]
-  expect places(root, 1) == [[0, 1], [0, 2], [1], [2], [2, 0], [3], [3, 0]]
-  expect places(root, 2) == [[3, 1], [4]]
+  expect all_places(root, 0) == [[0], [0, 0]]
+  expect all_places(root, 1) == [[0, 1], [0, 2], [1], [2], [2, 0], [3], [3, 0]]
+  expect all_places(root, 2) == [[3, 1], [4]]
 }
 
 test "a position that's out of range means no place" {

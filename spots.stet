@@ -38,6 +38,11 @@ pub spec fn shown_before<T: Owned>(node: Marking<T>, index: Int) -> Int {
   node.children[..index].flat_map(shows).size
 }
 
+// Whether a node that's put at path would be at view_path, and not in the middle of a chain.
+pub spec fn is_place<T: Owned>(root: Marking<T>, path: [Int], view_path: [Int]) -> Bool {
+  path.size > 0 and spot(root, path) is some(found) and found.path == view_path and found.link == 0
+}
+
 // Whether the source has a node at path, whose value is at index link of the label at view_path. So
 // it's false of a wrapper, of a hidden node and of all that's under one.
 pub spec fn is_link<T: Owned>(root: Marking<T>, path: [Int], view_path: [Int], link: Int) -> Bool {

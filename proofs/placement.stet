@@ -1,0 +1,81 @@
+part of placement
+
+// The ways to the places for a node's visible child at index, as a walk finds them, that start with
+// a number below count.
+spec fn places<T: Owned>(node: Marking<T>, count: Int, index: Int) -> [List<Int>] {
+  if not 0 < count <= node.children.size + 1 { return [] }
+  at = count - 1
+  left = index - shown_before(node, at)
+  inside = if at < node.children.size and node.children[at].value.role == :dissolved {
+    under([at], places(node.children[at], node.children[at].children.size + 1, left))
+  } else {
+    []
+  }
+
+  places(node, at, index) + (if left == 0 { [[at]] } else { [] }) + inside
+}
+
+spec fn under(path: [Int], ways: [List<Int>]) -> [List<Int>] { ways.map(way => path + way) }
+
+proof fn next_places<T: Owned>(node: Marking<T>, at: Int, index: Int, path: [Int]) {
+  require 0 <= at <= node.children.size
+
+  spec left = index - shown_before(node, at)
+  claim under(path, places(node, at + 1, index))
+    == under(path, places(node, at, index))
+      + (if left == 0 { [path + [at]] } else { [] })
+      + if node.children.get(at) is some(child) and child.value.role == :dissolved {
+        under(path + [at], places(child, child.children.size + 1, left))
+      } else {
+        []
+      }
+
+  if node.children.get(at) is some(child) {
+    inside = places(child, child.children.size + 1, left)
+    prove under(path, under([at], inside)) == under(path + [at], inside)
+  }
+}
+
+// Once a walk has passed the position, there's no place left.
+proof fn none_are_later<T: Owned>(node: Marking<T>, at: Int, count: Int, index: Int) {
+  require 0 <= at < count <= node.children.size + 1
+  claim shown_before(node, at) <= shown_before(node, count - 1)
+  claim if index < shown_before(node, at) { places(node, count, index) == places(node, at, index) }
+
+  last = count - 1
+  if at < last {
+    none_are_later(node, at, last, index)
+    spots.split_at(node, last - 1)
+  }
+
+  if last < node.children.size {
+    child = node.children[last]
+    none_are_later(child, 0, child.children.size + 1, index - shown_before(node, last))
+  }
+}
+
+// A walk finds all of the places and nothing else, in order.
+proof fn finds_every_place<T: Owned>(node: Marking<T>, count: Int, index: Int) {
+  require 0 <= count <= node.children.size + 1
+
+  spec found = places(node, count, index)
+  claim every way in found { is_place(node, way, [index]) and way[0] < count }
+  claim every way: TreePath {
+    if is_place(node, way, [index]) and way[0] < count { found.has(way) }
+  }
+
+  claim every later in 0..found.size {
+    every earlier in 0..later { is_before(found[earlier], found[later]) }
+  }
+
+  claim if count > 0 and 0 <= index <= shown_before(node, count - 1) { found.size > 0 }
+
+  if count > 0 {
+    at = count - 1
+    finds_every_place(node, at, index)
+    if at < node.children.size {
+      child = node.children[at]
+      finds_every_place(child, child.children.size + 1, index - shown_before(node, at))
+    }
+  }
+}
