@@ -3,7 +3,7 @@
 // Nodes keep their marks from one edit to the next, and aren't classified again. So a list of edits
 // may pass through a view that no source has, such as a merged node beside its only child, as long
 // as it doesn't end there. That's for the caller to check.
-import ./markings { bare, value_of }
+import ./markings { bare, is_root, value_of }
 import ./marks { Chain, Mark, Marked }
 import ./placement { Policy }
 import ./shapes { Shape, shape }
@@ -138,10 +138,19 @@ fn chain_at<T: Owned>(root: Marked<T>, view_path: [Int]) -> Chain {
 // Returns the source path for a node that's to have this path in the view. A chain's children are
 // those of its last node.
 fn place_for<T: Owned>(root: Marked<T>, view_path: [Int], policy: Policy) -> TreePath {
+  claim if is_root(shape(root)) { policy.chooses(shape(root), view_path, result) }
+
   index = view_path.last() else panic("the path was checked against the view")
   chain = chain_at(root, view_path[..view_path.size - 1])
   parent = root.get(chain.last) else panic("a node that was found is in the source")
-  chain.last + (policy.place(parent, index) else panic("the path was checked against the view"))
+  way = policy.place(parent, index) else panic("the path was checked against the view")
+  proof if is_root(shape(root)) {
+    above = view_path[..view_path.size - 1]
+    prove above + [index] == view_path
+    placement.chooses_in_source(policy, shape(root), chain, above, shape(parent), way, index)
+  }
+
+  chain.last + way
 }
 
 // How many of the nodes with this value are reported as lost.

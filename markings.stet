@@ -69,3 +69,7 @@ pub spec fn is_sound<T: Owned>(node: Marking<T>) -> Bool {
 pub spec fn is_root<T: Owned>(node: Marking<T>) -> Bool {
   node.value.role == :shown and is_sound(node)
 }
+
+pub spec fn has_sound_children<T: Owned>(node: Marking<T>) -> Bool {
+  every child in node.children { is_sound(child) }
+}

@@ -3,8 +3,8 @@
 
 part proofs/placement
 
-import ./markings { Marking, below, shows }
-import ./marks { Marked }
+import ./markings { Marking, below, is_root }
+import ./marks { Chain, Marked }
 import ./shapes { shape }
 import ./spots { is_place, shown_before }
 import ./tree { TreePath }

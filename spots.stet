@@ -3,7 +3,7 @@
 
 part proofs/spots
 
-import ./markings { Marking, below, is_sound, shows, viewed }
+import ./markings { Marking, below, has_sound_children, is_sound, shows, viewed }
 
 // A path of the view, and an index in the label there.
 pub spec data Spot { path: List<Int>, link: Int }

@@ -79,3 +79,43 @@ proof fn finds_every_place<T: Owned>(node: Marking<T>, count: Int, index: Int) {
     }
   }
 }
+
+// The best place under a chain's last node is the best in the whole source.
+pub proof fn chooses_in_source<T: Owned>(
+  policy: Policy,
+  root: Marking<T>,
+  chain: Chain,
+  view_path: [Int],
+  node: Marking<T>,
+  way: [Int],
+  index: Int,
+) {
+  require is_root(root), chain.is_at(root, view_path), identical(root.at(chain.last), some(node))
+  require policy.chooses(node, [index], way)
+  claim policy.chooses(root, view_path + [index], chain.last + way)
+
+  link = chain.depths.size - 1
+  marks.chain_is_in_view(root, chain, view_path)
+  spots.link_after(root, chain.last, view_path, link, node, way, index)
+  prove every other: TreePath {
+    if is_place(root, other, view_path + [index]) and other != chain.last + way {
+      policy.prefers(chain.last + way, other)
+    }
+  } by {
+    spots.place_is_under_chain(root, chain.last, view_path, link, node, other, index)
+    rest = other[chain.last.size..]
+    prove other == chain.last + rest
+    prove policy.prefers(way, rest)
+    same_start_same_order(chain.last, way, rest)
+    same_start_same_order(chain.last, rest, way)
+  }
+}
+
+proof fn same_start_same_order(start: [Int], a: [Int], b: [Int]) {
+  claim is_before(start + a, start + b) == is_before(a, b)
+
+  if start.size > 0 {
+    prove (start + a)[1..] == start[1..] + a and (start + b)[1..] == start[1..] + b
+    same_start_same_order(start[1..], a, b)
+  }
+}

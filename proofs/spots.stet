@@ -62,3 +62,66 @@ pub proof fn link_after<T: Owned>(
     }
   }
 }
+
+// A spot that's at or under a node of the view is among those that its first step shows.
+proof fn spot_is_in_child<T: Owned>(root: Marking<T>, path: [Int], view_path: [Int], link: Int) {
+  require path.size > 0, view_path.size > 0
+  require is_link(root, path, view_path, link)
+    or (is_place(root, path, view_path) and view_path.size > 1)
+  claim 0 <= path[0] < root.children.size
+    and shown_before(root, path[0])
+      <= view_path[0]
+      < shown_before(root, path[0] + 1)
+      <= below(root).size
+
+  split_at(root, path[0])
+  child = root.children[path[0]]
+  if path.size > 1 and child.value.role == :dissolved and spot(child, path[1..]) is some(inner) {
+    spot_is_in_child(child, path[1..], inner.path, inner.link)
+  }
+}
+
+proof fn shown_before_grows<T: Owned>(node: Marking<T>, low: Int, high: Int) {
+  require 0 <= low <= high <= node.children.size
+  claim shown_before(node, low) <= shown_before(node, high)
+
+  if low < high {
+    shown_before_grows(node, low, high - 1)
+    split_at(node, high - 1)
+  }
+}
+
+// Every place for a chain's child is under that chain's last node.
+pub proof fn place_is_under_chain<T: Owned>(
+  root: Marking<T>,
+  last: [Int],
+  view_path: [Int],
+  link: Int,
+  node: Marking<T>,
+  place: [Int],
+  index: Int,
+) {
+  require has_sound_children(root), is_link(root, last, view_path, link)
+  require identical(root.at(last), some(node)), node.value.role == :shown
+  require is_place(root, place, view_path + [index])
+  claim last.is_prefix_of(place) and is_place(node, place[last.size..], [index])
+
+  if last.size > 0 {
+    spot_is_in_child(root, last, view_path, link)
+    spot_is_in_child(root, place, view_path + [index], 0)
+    if last[0] < place[0] { shown_before_grows(root, last[0] + 1, place[0]) }
+    if place[0] < last[0] { shown_before_grows(root, place[0] + 1, last[0]) }
+    prove place[0] == last[0] and place.size > 1
+
+    child = root.children[last[0]]
+    if last.size > 1
+        and spot(child, last[1..]) is some(inner)
+        and spot(child, place[1..]) is some(other) {
+      spot_is_in_child(child, last[1..], inner.path, inner.link)
+      spot_is_in_child(child, place[1..], other.path, 0)
+      prove other.path == inner.path + [index]
+      place_is_under_chain(child, last[1..], inner.path, inner.link, node, place[1..], index)
+      prove place[1..][last.size - 1..] == place[last.size..]
+    }
+  }
+}
