@@ -1,9 +1,12 @@
 // Says where a path of the source comes out in the view, in the words that claims use. None of this
 // runs.
 
-part proofs/spots
+part proofs/spots, proofs/spots_edited
 
 import ./markings { Marking, below, has_sound_children, is_sound, shows, viewed }
+import ./marks { Mark }
+import ./shapes { Shape }
+import ./views { Values }
 
 // A path of the view, and an index in the label there.
 pub spec data Spot { path: List<Int>, link: Int }
