@@ -3,6 +3,7 @@
 // Nodes keep their marks from one edit to the next, and aren't classified again. So a list of edits
 // may pass through a view that no source has, such as a merged node beside its only child, as long
 // as it doesn't end there. That's for the caller to check.
+import ./carrying { Loss, hidden_before, hidden_in }
 import ./markings { bare, is_root, value_of }
 import ./marks { Chain, Mark, Marked }
 import ./placement { Policy }
@@ -119,12 +120,21 @@ fn add_lost<T: Owned + Copy>(
     lost_count(lost, value) >= lost_count(old lost, value) + marks.hidden_marks(node, value)
   }
 
+  claim path == old path
+  claim identical(lost.map(loss), (old lost).map(loss) + hidden_in(shape(node), step, path))
+
   if node.value.role == :hidden {
     lost.push(Lost { step, path, node: marks.unmark(node) })
     return
   }
 
   for index, child in node.children {
+    invariant path == old path
+    invariant identical(
+      lost.map(loss),
+      (old lost).map(loss) + hidden_before(shape(node), index, step, path),
+    )
+
     path.push(index)
     add_lost(child, step, edit path, edit lost)
     _ = path.pop()
@@ -166,4 +176,8 @@ pub spec fn Draft.accounted_for(self, value: T) -> Int {
 // Whether the edits so far turn a source into the one that's marked.
 pub spec fn Draft.comes_from(self, source: Tree<T>) -> Bool {
   identical(shape(source).after_all(@edits), some(bare(shape(@root))))
+}
+
+pub spec fn loss<T: Owned>(entry: Lost<T>) -> Loss<T> {
+  Loss { step: entry.step, path: entry.path, node: shape(entry.node) }
 }

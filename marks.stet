@@ -3,6 +3,7 @@
 
 part proofs/marks
 
+import ./carrying { chained, has_labels, written_out }
 import ./markings { Marking, as_hidden, bare, below, is_root, is_sound, marking, shows, viewed }
 import ./shapes { shape }
 import ./spots { is_link }
@@ -206,10 +207,16 @@ pub fn unmark<T: Owned + Copy>(node: Marked<T>) -> Tree<T> {
 // Returns the plainest source that has this view: a node for each value of each label. Returns none
 // if a label is empty.
 pub fn expand<T: Owned + Copy>(view: View<T>) -> Marked<T>? {
+  claim (result is none) == not has_labels(shape(view))
+  claim if result is some(node) { identical(shape(node), written_out(shape(view))) }
+
   last = try view.value.last()
   var node = Tree { value: Mark { role: :shown, value: last } }
   for child in view.children { node.children.push(try expand(child)) }
-  for value in reverse view.value[..view.value.size - 1] {
+  spec children = shape(node).children
+  for link, value in reverse view.value[..view.value.size - 1] {
+    invariant identical(shape(node), chained(view.value[link..], children))
+
     node = Tree { value: Mark { role: :merged, value }, children: [node] }
   }
 

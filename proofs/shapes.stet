@@ -81,3 +81,26 @@ pub proof fn at_joined<T: Owned>(root: Shape<T>, path: [Int], rest: [Int]) {
     at_joined(child, path[1..], rest)
   }
 }
+
+pub proof fn move_to_same_path<T: Owned>(root: Shape<T>, path: [Int]) {
+  claim if root.removed(path) is some(rest) and root.at(path) is some(node) {
+    identical(rest.inserted(path, node), some(root))
+  }
+
+  if path.size > 1 and root.children.get(path[0]) is some(child) {
+    move_to_same_path(child, path[1..])
+  }
+}
+
+pub proof fn last_update_counts<T: Owned>(root: Shape<T>, path: [Int], first: T, second: T) {
+  require root.at(path) is not none
+  claim root.at(path) is some(node) and identical(root.updated(path, node.value), some(root))
+  claim root.updated(path, first) is some(once)
+    and once.at(path) is some(node)
+    and identical(node.value, first)
+    and identical(once.updated(path, second), root.updated(path, second))
+
+  if path.size > 0 {
+    last_update_counts(root.children[path[0]], path[1..], first, second)
+  }
+}

@@ -1,0 +1,161 @@
+// Says which source edits and losses a list of view edits calls for, in the words that claims use.
+// None of this runs. It judges the source edits that it's given, and doesn't work them out.
+//
+// Each path in those edits has to be a link or a place, so none is of a hidden node or under one.
+
+part proofs/carrying
+
+import ./markings { Marking, bare, below, has_sound_children, is_root, is_sound, shows, viewed }
+import ./marks { Mark }
+import ./placement { Policy }
+import ./shapes { Shape, shape }
+import ./spots { is_link }
+import ./tree { Edit }
+import ./views { Label, Outline, Values, values_of }
+
+pub spec data Outcome<T: Owned> { marks: Marking<T>, lost: List<Loss<T>> }
+
+// The marked source after a list of edits of its view, with all that they've lost. It's none unless
+// made are the right source edits for each in turn.
+pub spec fn outcome<T: Owned>(
+  start: Marking<T>,
+  edits: [Edit<Label<T>>],
+  made: [Edit<T>],
+  policy: Policy,
+) -> Outcome<T>? {
+  if edits.size == 0 {
+    return if made.size == 0 { Outcome { marks: start, lost: [] } } else { none }
+  }
+
+  step = edits.size - 1
+  split = made.size - edit_count(edits[step])
+  if split < 0 { return none }
+  before = try outcome(start, edits[..step], made[..split], policy)
+  Outcome {
+    marks: try carried(before.marks, edits[step], made[split..], policy),
+    lost: before.lost + losses(before.marks, step, made[split..]),
+  }
+}
+
+// The marked source after one edit of its view, or none unless made are the right source edits.
+pub spec fn carried<T: Owned>(
+  root: Marking<T>,
+  change: Edit<Label<T>>,
+  made: [Edit<T>],
+  policy: Policy,
+) -> Marking<T>? {
+  if made.size != edit_count(change) or not labels_fit(viewed(root), change) { return none }
+  match change {
+    :insert(view_path, view) => {
+      :insert(path, node) = made[0] else return none
+      added = written_out(shape(view))
+      if not identical(shape(node), bare(added)) or not policy.chooses(root, view_path, path) {
+        return none
+      }
+
+      root.inserted(path, added)
+    }
+    :move(from, to) => {
+      if from == to { return root }
+      :move(origin, path) = made[0] else return none
+      rest = try root.removed(origin)
+      if not is_link(root, origin, from, 0) or not policy.chooses(rest, to, path) { return none }
+      rest.inserted(path, try root.at(origin))
+    }
+    :update(view_path, label) => relabeled(root, view_path, label, made)
+    :delete(view_path) => {
+      :delete(path) = made[0] else return none
+      if is_link(root, path, view_path, 0) { root.removed(path) } else { none }
+    }
+  }
+}
+
+// How many source edits an edit of the view takes.
+pub spec fn edit_count<T: Owned>(change: Edit<Label<T>>) -> Int {
+  match change {
+    :insert(_, _) | :delete(_) => 1
+    :move(from, to) => if from == to { 0 } else { 1 }
+    :update(_, label) => label.size
+  }
+}
+
+// Whether no new label is empty, and an update keeps its label's size.
+pub spec fn labels_fit<T: Owned>(view: Outline<T>, change: Edit<Label<T>>) -> Bool {
+  match change {
+    :insert(_, added) => has_labels(shape(added))
+    :update(path, label) => view.at(path) is some(node) and node.value.items.size == label.size
+    :move(_, _) | :delete(_) => true
+  }
+}
+
+pub spec fn has_labels<T: Owned>(view: Shape<Label<T>>) -> Bool {
+  view.value.size > 0 and every child in view.children { has_labels(child) }
+}
+
+// A new part of the view, with a node for each value of each label.
+pub spec fn written_out<T: Owned>(view: Shape<Label<T>>) -> Marking<T> {
+  require has_labels(view)
+
+  chained(view.value, view.children.map(child => written_out(child)))
+}
+
+pub spec fn chained<T: Owned>(label: [T], children: [Marking<T>]) -> Marking<T> {
+  require label.size > 0
+
+  if label.size == 1 {
+    return Shape { value: Mark { role: :shown, value: label[0] }, children }
+  }
+
+  Shape {
+    value: Mark { role: :merged, value: label[0] },
+    children: [chained(label[1..], children)],
+  }
+}
+
+// The marked source once the first links of a chain have their new values, one edit for each.
+pub spec fn relabeled<T: Owned>(
+  root: Marking<T>,
+  view_path: [Int],
+  label: [T],
+  made: [Edit<T>],
+) -> Marking<T>? {
+  if made.size == 0 { return root }
+  link = made.size - 1
+  before = try relabeled(root, view_path, label, made[..link])
+  :update(path, value) = made[link] else return none
+  if not is_link(before, path, view_path, link) or not identical(value, try label.get(link)) {
+    return none
+  }
+
+  before.updated(path, Mark { role: (try before.at(path)).value.role, value })
+}
+
+// A Lost as proofs see it.
+pub spec data Loss<T: Owned> { step: Int, path: List<Int>, node: Shape<T> }
+
+// What a step's source edits lose, which is nothing unless they're a deletion.
+pub spec fn losses<T: Owned>(root: Marking<T>, step: Int, made: [Edit<T>]) -> [Loss<T>] {
+  if made is [:delete(path)] and root.at(path) is some(node) {
+    hidden_in(node, step, path)
+  } else {
+    []
+  }
+}
+
+// The outermost hidden nodes of the subtree at a path, in the order that they're written.
+pub spec fn hidden_in<T: Owned>(node: Marking<T>, step: Int, path: [Int]) -> [Loss<T>] {
+  if node.value.role == :hidden { return [Loss { step, path, node: bare(node) }] }
+  hidden_before(node, node.children.size, step, path)
+}
+
+// The same for a node's children before an index.
+pub spec fn hidden_before<T: Owned>(
+  node: Marking<T>,
+  index: Int,
+  step: Int,
+  path: [Int],
+) -> [Loss<T>] {
+  if not 0 < index <= node.children.size { return [] }
+  last = index - 1
+  hidden_before(node, last, step, path) + hidden_in(node.children[last], step, path + [last])
+}
