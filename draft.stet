@@ -3,11 +3,12 @@
 // Nodes keep their marks from one edit to the next, and aren't classified again. So a list of edits
 // may pass through a view that no source has, such as a merged node beside its only child, as long
 // as it doesn't end there. That's for the caller to check.
-import ./carrying { Loss, hidden_before, hidden_in }
-import ./markings { bare, is_root, value_of }
+import ./carrying { Loss, carried, hidden_before, hidden_in, labels_fit, losses, relabeled }
+import ./markings { bare, is_root, value_of, viewed }
 import ./marks { Chain, Mark, Marked }
 import ./placement { Policy }
 import ./shapes { Shape, shape }
+import ./spots
 import ./tree { Edit, Tree, TreePath }
 import ./views { Label, Role, View }
 
@@ -32,6 +33,17 @@ pub fn Draft.apply<T: Owned + Copy>(
     if (old self).comes_from(source) { @comes_from(source) }
   }
 
+  claim if is_root(shape(old @root)) {
+    result == labels_fit(viewed(shape(old @root)), change)
+      and if result {
+        @has_carried(old self, change, policy)
+          and identical(
+            @lost.map(loss),
+            (old @lost).map(loss) + losses(shape(old @root), step, @edits[old @edits.size..]),
+          )
+      }
+  }
+
   match change {
     :insert(path, node) => return @insert(path, node, policy)
     :move(from, to) => @move(from, to, policy)
@@ -47,6 +59,11 @@ fn Draft.insert<T: Owned + Copy>(edit self, path: [Int], view: View<T>, policy: 
     if (old self).comes_from(source) { @comes_from(source) }
   }
 
+  claim result == carrying.has_labels(shape(view))
+  claim if result and is_root(shape(old @root)) {
+    @has_carried(old self, :insert(path, view), policy)
+  }
+
   node = marks.expand(view) else return false
   place = place_for(@root, path, policy)
   proof shapes.insert_then_map(shape(@root), place, shape(node), value_of)
@@ -60,10 +77,16 @@ fn Draft.move<T: Owned + Copy>(edit self, from: [Int], to: [Int], policy: Policy
     if (old self).comes_from(source) { @comes_from(source) }
   }
 
+  claim if is_root(shape(old @root)) { @has_carried(old self, :move(from, to), policy) }
+
   // The policy might choose another place for the same position.
   if from == to { return }
 
   origin = chain_at(@root, from).first()
+  proof if is_root(shape(@root)) and origin.size > 0 {
+    spots.remove_shows(shape(@root), origin, from)
+  }
+
   proof shapes.at_then_map(shape(@root), origin, value_of)
   proof shapes.remove_then_map(shape(@root), origin, value_of)
   node = @root.remove(origin) catch _ { panic("a node that was found is in the source") }
@@ -78,12 +101,36 @@ fn Draft.update<T: Owned + Copy>(edit self, path: [Int], label: [T]) -> Bool {
     if (old self).comes_from(source) { @comes_from(source) }
   }
 
-  targets = chain_at(@root, path).paths()
+  claim if is_root(shape(old @root)) {
+    result == labels_fit(viewed(shape(old @root)), :update(path, label))
+      and if result {
+        (old @edits).is_prefix_of(@edits)
+          and @edits.size == old @edits.size + label.size
+          and identical(
+            relabeled(shape(old @root), path, label, @edits[old @edits.size..]),
+            some(shape(@root)),
+          )
+      }
+  }
+
+  chain = chain_at(@root, path)
+  proof if is_root(shape(@root)) { marks.chain_is_in_view(shape(@root), chain, path) }
+  targets = chain.paths()
 
   // There's no telling which node of the chain to drop, or where to add one.
   if label.size != targets.size { return false }
 
   for index, target in targets {
+    invariant (old @edits).is_prefix_of(@edits) and @edits.size == old @edits.size + index
+    invariant if is_root(shape(old @root)) {
+      chain.is_at(shape(@root), path)
+        and identical(
+          relabeled(shape(old @root), path, label, @edits[old @edits.size..]),
+          some(shape(@root)),
+        )
+    }
+
+    spec (before, made) = (shape(@root), @edits[old @edits.size..])
     role = if index < targets.size - 1 { Role.merged } else { :shown }
     proof shapes.update_then_map(shape(@root), target, Mark { role, value: label[index] }, value_of)
     replaced = @root.update(target, Mark { role, value: label[index] }) catch _ {
@@ -92,6 +139,17 @@ fn Draft.update<T: Owned + Copy>(edit self, path: [Int], label: [T]) -> Bool {
 
     if replaced.role != role { panic("a chain has merged nodes, and then a shown one") }
     @edits.push(:update(target, label[index]))
+    proof if is_root(shape(old @root)) {
+      marks.update_keeps_chain(
+        before,
+        chain,
+        path,
+        index,
+        Mark { role, value: label[index] },
+        shape(@root),
+      )
+      prove identical(@edits[old @edits.size..][..index], made)
+    }
   }
 
   true
@@ -101,6 +159,15 @@ fn Draft.delete<T: Owned + Copy>(edit self, step: Int, path: [Int]) {
   claim every source: Tree<T> {
     if (old self).comes_from(source) { @comes_from(source) }
   }
+
+  claim if is_root(shape(old @root)) {
+    every policy: Policy { @has_carried(old self, :delete(path), policy) }
+  }
+
+  claim identical(
+    @lost.map(loss),
+    (old @lost).map(loss) + losses(shape(old @root), step, @edits[old @edits.size..]),
+  )
 
   var origin = chain_at(@root, path).first()
   proof shapes.remove_then_map(shape(@root), origin, value_of)
@@ -130,6 +197,12 @@ fn add_lost<T: Owned + Copy>(
 
   for index, child in node.children {
     invariant path == old path
+    invariant every value: T {
+      lost_count(lost, value)
+        >= lost_count(old lost, value)
+          + node.children[..index].sum(done => done.count_of(Mark { role: :hidden, value }))
+    }
+
     invariant identical(
       lost.map(loss),
       (old lost).map(loss) + hidden_before(shape(node), index, step, path),
@@ -180,4 +253,18 @@ pub spec fn Draft.comes_from(self, source: Tree<T>) -> Bool {
 
 pub spec fn loss<T: Owned>(entry: Lost<T>) -> Loss<T> {
   Loss { step: entry.step, path: entry.path, node: shape(entry.node) }
+}
+
+// Whether the edits since an earlier draft are the right ones for an edit of its view.
+pub spec fn Draft.has_carried(
+  self,
+  before: Draft<T>,
+  change: Edit<Label<T>>,
+  policy: Policy,
+) -> Bool {
+  before.edits.is_prefix_of(@edits)
+    and identical(
+      carried(shape(before.root), change, @edits[before.edits.size..], policy),
+      some(shape(@root)),
+    )
 }

@@ -212,8 +212,20 @@ pub fn expand<T: Owned + Copy>(view: View<T>) -> Marked<T>? {
 
   last = try view.value.last()
   var node = Tree { value: Mark { role: :shown, value: last } }
-  for child in view.children { node.children.push(try expand(child)) }
+  for index, child in view.children {
+    invariant identical(node.value, Mark { role: :shown, value: last })
+      and node.children.size == index
+    invariant every done in 0..index {
+      has_labels(shape(view.children[done]))
+        and identical(shape(node.children[done]), written_out(shape(view.children[done])))
+    }
+
+    node.children.push(try expand(child))
+  }
+
   spec children = shape(node).children
+  prove has_labels(shape(view))
+  prove identical(written_out(shape(view)), chained(view.value, children))
   for link, value in reverse view.value[..view.value.size - 1] {
     invariant identical(shape(node), chained(view.value[link..], children))
 

@@ -32,7 +32,7 @@ internal fn Policy.place<T: Owned>(self, parent: Marked<T>, index: Int) -> TreeP
     not 0 <= index <= below(shape(parent)).size
   }
 
-  proof finds_every_place(shape(parent), parent.children.size + 1, index)
+  proof finds_every_place(shape(parent), index)
 
   // Keeping each place's whole path would take quadratic memory where wrappers are nested deeply,
   // so one walk finds the depths, and another finds the path that's chosen.

@@ -42,13 +42,21 @@ fn add_children<T: Owned + Copy>(
     (old visible).map(outline) + parent.children.flat_map(node => seen(node, role_of)),
   )
 
-  for node in parent.children {
+  for index, node in parent.children {
+    invariant identical(
+      visible.map(outline),
+      (old visible).map(outline) + parent.children[..index].flat_map(done => seen(done, role_of)),
+    )
+
+    spec before = visible.map(outline)
     match role_of(node) {
       :shown => visible.push(view_of(node, role_of))
       :hidden => {}
       :dissolved => add_children(node, role_of, edit visible)
       :merged => visible.push(collapsed(view_of(node, role_of)))
     }
+
+    prove identical(visible.map(outline), before + seen(node, role_of))
   }
 }
 
@@ -87,6 +95,14 @@ pub type Outline<T: Owned> = Shape<Values<T>>
 pub spec fn values_of<T: Owned>(label: Label<T>) -> Values<T> { Values { items: label } }
 
 pub spec fn outline<T: Owned>(view: View<T>) -> Outline<T> { shape(view).map(values_of) }
+
+proof fn outline_has_parts<T: Owned>(view: View<T>) {
+  about outline(view)
+  claim identical(outline(view), Shape {
+    value: Values { items: view.value },
+    children: view.children.map(outline),
+  })
+}
 
 // What the view shows in a node's place, as Role describes it.
 pub spec fn seen<T: Owned + Copy>(

@@ -71,3 +71,29 @@ proof fn extends_a_chain<T: Owned>(
   spots.link_is_in_view(root, chain.last, view_path, before.depths.size)
   prove every depth in before.depths { chain.last[..depth] == before.last[..depth] }
 }
+
+pub proof fn update_keeps_chain<T: Owned>(
+  root: Marking<T>,
+  chain: Chain,
+  view_path: [Int],
+  link: Int,
+  mark: Mark<T>,
+  after: Marking<T>,
+) {
+  require chain.is_at(root, view_path), 0 <= link < chain.depths.size
+
+  spec path = chain.last[..chain.depths[link]]
+
+  require root.at(path) is some(node) and node.value.role == mark.role
+  require identical(root.updated(path, mark), some(after))
+
+  claim chain.is_at(after, view_path)
+
+  prove every other, depth in chain.depths {
+    is_link(after, chain.last[..depth], view_path, other)
+      and after.at(chain.last[..depth]).map(node => node.value.role)
+        == root.at(chain.last[..depth]).map(node => node.value.role)
+  } by {
+    spots.update_keeps_spots(root, path, mark, after, chain.last[..depth])
+  }
+}

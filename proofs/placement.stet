@@ -54,16 +54,57 @@ proof fn none_are_later<T: Owned>(node: Marking<T>, at: Int, count: Int, index: 
   }
 }
 
-// A walk finds all of the places and nothing else, in order.
-proof fn finds_every_place<T: Owned>(node: Marking<T>, count: Int, index: Int) {
+proof fn place_in_wrapper<T: Owned>(node: Marking<T>, way: [Int], index: Int) {
+  require way.size > 1
+  claim is_place(node, way, [index])
+    == (node.children.get(way[0]) is some(child)
+      and child.value.role == :dissolved
+      and is_place(child, way[1..], [index - shown_before(node, way[0])]))
+}
+
+proof fn finds_only_places<T: Owned>(node: Marking<T>, count: Int, index: Int) {
+  claim every way in places(node, count, index) { is_place(node, way, [index]) and way[0] < count }
+
+  if 0 < count <= node.children.size + 1 {
+    at = count - 1
+    left = index - shown_before(node, at)
+    finds_only_places(node, at, index)
+    prove left != 0 or is_place(node, [at], [index])
+    if at < node.children.size and node.children[at].value.role == :dissolved {
+      child = node.children[at]
+      finds_only_places(child, child.children.size + 1, left)
+      prove every way in places(child, child.children.size + 1, left) {
+        is_place(node, [at] + way, [index])
+      } by {
+        prove ([at] + way)[1..] == way
+        place_in_wrapper(node, [at] + way, index)
+      }
+    }
+  }
+}
+
+proof fn finds_each_place<T: Owned>(node: Marking<T>, count: Int, index: Int, way: [Int]) {
+  require is_place(node, way, [index]), way[0] < count <= node.children.size + 1
+  claim places(node, count, index).has(way)
+
+  at = count - 1
+  if way[0] < at {
+    finds_each_place(node, at, index, way)
+  } else if way.size > 1 {
+    place_in_wrapper(node, way, index)
+    child = node.children[at]
+    left = index - shown_before(node, at)
+    finds_each_place(child, child.children.size + 1, left, way[1..])
+    prove [at] + way[1..] == way
+    prove under([at], places(child, child.children.size + 1, left)).has(way)
+  }
+}
+
+proof fn finds_places_in_order<T: Owned>(node: Marking<T>, count: Int, index: Int) {
   require 0 <= count <= node.children.size + 1
 
   spec found = places(node, count, index)
-  claim every way in found { is_place(node, way, [index]) and way[0] < count }
-  claim every way: TreePath {
-    if is_place(node, way, [index]) and way[0] < count { found.has(way) }
-  }
-
+  claim every way in found { way.size > 0 and way[0] < count }
   claim every later in 0..found.size {
     every earlier in 0..later { is_before(found[earlier], found[later]) }
   }
@@ -72,12 +113,33 @@ proof fn finds_every_place<T: Owned>(node: Marking<T>, count: Int, index: Int) {
 
   if count > 0 {
     at = count - 1
-    finds_every_place(node, at, index)
+    finds_places_in_order(node, at, index)
+    if at > 0 { spots.split_at(node, at - 1) }
     if at < node.children.size {
       child = node.children[at]
-      finds_every_place(child, child.children.size + 1, index - shown_before(node, at))
+      finds_places_in_order(child, child.children.size + 1, index - shown_before(node, at))
     }
   }
+}
+
+// A walk finds all of the places and nothing else, in order.
+proof fn finds_every_place<T: Owned>(node: Marking<T>, index: Int) {
+  spec found = places(node, node.children.size + 1, index)
+  claim every way in found { is_place(node, way, [index]) }
+  claim every way: TreePath {
+    if is_place(node, way, [index]) { found.has(way) }
+  } by {
+    finds_each_place(node, node.children.size + 1, index, way)
+  }
+
+  claim every later in 0..found.size {
+    every earlier in 0..later { is_before(found[earlier], found[later]) }
+  }
+
+  claim if 0 <= index <= below(node).size { found.size > 0 }
+
+  finds_only_places(node, node.children.size + 1, index)
+  finds_places_in_order(node, node.children.size + 1, index)
 }
 
 // The best place under a chain's last node is the best in the whole source.
