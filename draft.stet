@@ -4,7 +4,7 @@
 // may pass through a view that no source has, such as a merged node beside its only child, as long
 // as it doesn't end there. That's for the caller to check.
 import ./carrying { Loss, carried, hidden_before, hidden_in, labels_fit, losses, relabeled }
-import ./markings { bare, is_root, value_of, viewed }
+import ./markings { Marking, bare, is_root, value_of, viewed }
 import ./marks { Chain, Mark, Marked }
 import ./placement { Policy }
 import ./shapes { Shape, shape }
@@ -267,4 +267,16 @@ pub spec fn Draft.has_carried(
       carried(shape(before.root), change, @edits[before.edits.size..], policy),
       some(shape(@root)),
     )
+}
+
+// Whether this draft has just what a list of edits calls for, given the marks that it began with.
+pub spec fn Draft.follows(
+  self,
+  start: Marking<T>,
+  edits: [Edit<Label<T>>],
+  policy: Policy,
+) -> Bool {
+  carrying.outcome(start, edits, @edits, policy) is some(called_for)
+    and identical(called_for.marks, shape(@root))
+    and identical(called_for.lost, @lost.map(loss))
 }

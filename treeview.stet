@@ -3,8 +3,9 @@
 
 pub module
 
+import ./carrying { labels_fit, outcome }
 import ./draft { Draft }
-import ./markings
+import ./markings { bare, marking, viewed }
 import ./marks
 import ./placement
 import ./shapes { shape }
@@ -68,6 +69,9 @@ pub fn translate<T: Owned + Copy + Equal>(
   edits: [Edit<Label<T>>],
   policy: Policy = Policy {},
 ) -> Translation<T> fails Refusal {
+  spec marked = marking(source, role_of)
+  spec first_view = shape(view(source, role_of))
+
   // Viewing the edited source gives exactly the edited view.
   claim if succeeds {
     result.view == view(result.source, role_of)
@@ -77,6 +81,37 @@ pub fn translate<T: Owned + Copy + Equal>(
   // Making the source's edits, in order, gives the new source.
   claim if succeeds {
     identical(shape(source).after_all(result.edits), some(shape(result.source)))
+  }
+
+  // The source's edits are just those that the view's call for, at the places that the policy
+  // chooses, so none is of a hidden node. The losses are just the hidden nodes under each deletion.
+  claim if succeeds {
+    outcome(marked, edits, result.edits, policy) is some(called_for)
+      and identical(shape(result.source), bare(called_for.marks))
+      and identical(result.lost.map(draft.loss), called_for.lost)
+  }
+
+  // Each refusal has its reason.
+  claim (fails :bad_edit(_)) == (first_view.after_all(edits) is none)
+  claim if fails :bad_edit(problem) {
+    0 <= problem.step < edits.size
+      and first_view.after_all(edits[..problem.step]) is some(before)
+      and before.after(edits[problem.step]) is none
+  }
+
+  claim if fails :bad_label(step) {
+    0 <= step < edits.size
+      and first_view.after_all(edits[..step]) is some(before)
+      and not labels_fit(before.map(views.values_of), edits[step])
+  }
+
+  claim if fails :view_differs(_) {
+    any made: List<Edit<T>> {
+      outcome(marked, edits, made, policy) is some(called_for) and any edited: Tree<T> {
+        identical(shape(edited), bare(called_for.marks))
+          and view(edited, role_of) != view(source, role_of).edited(edits)
+      }
+    }
   }
 
   // Each hidden node's value is still in the source, or else the caller is told that it's lost.
@@ -100,10 +135,20 @@ pub fn translate<T: Owned + Copy + Equal>(
 
   wanted = view(source, role_of).edited(edits) catch problem { fail :bad_edit(problem) }
 
-  proof markings.marks_keep_the_source(source, role_of)
+  proof {
+    markings.marks_keep_the_source(source, role_of)
+    markings.marks_show_the_view(source, role_of)
+    prove identical(viewed(marked), first_view.map(views.values_of))
+  }
+
   var work = Draft { root: marks.mark(source, role_of) }
   for step, change in edits {
-    invariant work.comes_from(source)
+    invariant work.comes_from(source) and work.follows(marked, edits[..step], policy)
+
+    proof {
+      shapes.first_edits_can_be_made(first_view, edits, step)
+      carrying.outcome_shows(marked, first_view, edits[..step], work.edits, policy)
+    }
 
     if not work.apply(step, change, policy) { fail :bad_label(step) }
   }
@@ -133,10 +178,10 @@ pub fn source_paths<T: Owned + Copy>(
   role_of: pure fn(Tree<T>) -> Role,
   view_path: [Int],
 ) -> List<TreePath>? {
-  spec marked = markings.marking(source, role_of)
+  spec marked = marking(source, role_of)
 
-  claim (result is none) == (markings.viewed(marked).at(view_path) is none)
-  claim if result is some(paths) and markings.viewed(marked).at(view_path) is some(seen) {
+  claim (result is none) == (viewed(marked).at(view_path) is none)
+  claim if result is some(paths) and viewed(marked).at(view_path) is some(seen) {
     paths.size == seen.value.items.size
       and every link, path in paths { spots.is_link(marked, path, view_path, link) }
   }

@@ -118,3 +118,28 @@ proof fn relabeled_shows<T: Owned>(
     }
   }
 }
+
+pub proof fn outcome_shows<T: Owned>(
+  start: Marking<T>,
+  view: Shape<Label<T>>,
+  edits: [Edit<Label<T>>],
+  made: [Edit<T>],
+  policy: Policy,
+) {
+  require is_root(start), identical(viewed(start), view.map(values_of))
+  require view.after_all(edits) is not none, outcome(start, edits, made, policy) is not none
+  claim outcome(start, edits, made, policy) is some(after)
+    and view.after_all(edits) is some(edited)
+    and is_root(after.marks)
+    and identical(viewed(after.marks), edited.map(values_of))
+
+  if edits.size > 0 {
+    step = edits.size - 1
+    split = made.size - edit_count(edits[step])
+    outcome_shows(start, view, edits[..step], made[..split], policy)
+    if outcome(start, edits[..step], made[..split], policy) is some(before)
+        and view.after_all(edits[..step]) is some(current) {
+      carried_shows(before.marks, current, edits[step], made[split..], policy)
+    }
+  }
+}
