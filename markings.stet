@@ -73,3 +73,10 @@ pub spec fn is_root<T: Owned>(node: Marking<T>) -> Bool {
 pub spec fn has_sound_children<T: Owned>(node: Marking<T>) -> Bool {
   every child in node.children { is_sound(child) }
 }
+
+// Whether two markings of one source put the very same nodes in the view, in the same way.
+pub spec fn same_nodes<T: Owned>(a: Marking<T>, b: Marking<T>) -> Bool {
+  if a.value.role != b.value.role { return shows(a).size == 0 and shows(b).size == 0 }
+  a.children.size == b.children.size
+    and every index, child in a.children { same_nodes(child, b.children[index]) }
+}

@@ -66,6 +66,19 @@ fn width<T: Owned>(node: Marked<T>) -> Int {
 
 // Whether two markings of one source put the very same nodes in the view, in the same way.
 pub fn show_same_nodes<T: Owned>(a: Marked<T>, b: Marked<T>) -> Bool {
+  claim if identical(bare(shape(a)), bare(shape(b))) {
+    result == markings.same_nodes(shape(a), shape(b))
+  }
+
+  proof if identical(bare(shape(a)), bare(shape(b))) {
+    prove a.children.size == b.children.size
+    prove every index, child in a.children {
+      identical(bare(shape(child)), bare(shape(b.children[index])))
+    } by {
+      prove identical(bare(shape(a)).children[index], bare(shape(b)).children[index])
+    }
+  }
+
   if a.value.role != b.value.role { return width(a) == 0 and width(b) == 0 }
   every index, child in a.children { show_same_nodes(child, b.children[index]) }
 }

@@ -72,10 +72,12 @@ pub fn translate<T: Owned + Copy + Equal>(
   spec marked = marking(source, role_of)
   spec first_view = shape(view(source, role_of))
 
-  // Viewing the edited source gives exactly the edited view.
+  // Viewing the edited source gives exactly the edited view. One that holds a NaN isn't equal to
+  // any, so it has to be identical.
   claim if succeeds {
-    result.view == view(result.source, role_of)
-      and result.view == view(source, role_of).edited(edits)
+    asked = view(source, role_of).edited(edits)
+    identical(result.view, view(result.source, role_of))
+      and (asked == result.view or identical(result.view, asked))
   }
 
   // Making the source's edits, in order, gives the new source.
@@ -109,7 +111,8 @@ pub fn translate<T: Owned + Copy + Equal>(
     any made: List<Edit<T>> {
       outcome(marked, edits, made, policy) is some(called_for) and any edited: Tree<T> {
         identical(shape(edited), bare(called_for.marks))
-          and view(edited, role_of) != view(source, role_of).edited(edits)
+          and view(source, role_of).edited(edits) != view(edited, role_of)
+          and not markings.same_nodes(called_for.marks, marking(edited, role_of))
       }
     }
   }
@@ -157,6 +160,21 @@ pub fn translate<T: Owned + Copy + Equal>(
   edited = marks.unmark(work.root)
   proof if edits.is_empty() { shapes.has_one_tree(source, edited) }
   actual = view(edited, role_of)
+  proof {
+    fresh = marking(edited, role_of)
+    carrying.outcome_shows(marked, first_view, edits, work.edits, policy)
+    markings.marks_keep_the_source(edited, role_of)
+    markings.marks_show_the_view(edited, role_of)
+    prove identical(views.outline(wanted), viewed(shape(work.root)))
+    prove identical(views.outline(actual), viewed(fresh))
+    if markings.same_nodes(shape(work.root), fresh) {
+      markings.same_nodes_show_the_same(shape(work.root), fresh)
+      views.has_one_view(wanted, actual)
+    }
+
+    if edits.is_empty() { markings.has_its_own_nodes(marked) }
+  }
+
   if views.first_difference(wanted, actual, skips_nan: false) is some(unequal) {
     if views.first_difference(wanted, actual, skips_nan: true) is some(path) {
       fail :view_differs(path)

@@ -1,4 +1,7 @@
 // Derives the view of a source.
+
+part proofs/views
+
 import ./shapes { Shape, shape }
 import ./tree { Tree, TreePath }
 
@@ -73,6 +76,7 @@ fn collapsed<T: Owned + Copy>(take node: View<T>) -> View<T> {
 // those, which may or may not be the same.
 pub fn first_difference<T: Owned + Equal>(a: View<T>, b: View<T>, skips_nan: Bool) -> TreePath? {
   claim if not skips_nan or a == a { (result is none) == (a == b) }
+  claim if skips_nan and identical(a, b) { result is none }
 
   is_same = a.value == b.value or (skips_nan and may_be_same(a.value, b.value))
   if not is_same or a.children.size != b.children.size { return [] }
@@ -95,14 +99,6 @@ pub type Outline<T: Owned> = Shape<Values<T>>
 pub spec fn values_of<T: Owned>(label: Label<T>) -> Values<T> { Values { items: label } }
 
 pub spec fn outline<T: Owned>(view: View<T>) -> Outline<T> { shape(view).map(values_of) }
-
-proof fn outline_has_parts<T: Owned>(view: View<T>) {
-  about outline(view)
-  claim identical(outline(view), Shape {
-    value: Values { items: view.value },
-    children: view.children.map(outline),
-  })
-}
 
 // What the view shows in a node's place, as Role describes it.
 pub spec fn seen<T: Owned + Copy>(

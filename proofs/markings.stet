@@ -43,3 +43,25 @@ proof fn hiding_keeps_the_source<T: Owned>(node: Shape<T>) {
 pub proof fn widths_add_up<T: Owned>(nodes: [Tree<Mark<T>>]) {
   claim nodes.sum(node => shows(shape(node)).size) == nodes.map(shape).flat_map(shows).size
 }
+
+pub proof fn same_nodes_show_the_same<T: Owned>(a: Marking<T>, b: Marking<T>) {
+  require identical(bare(a), bare(b)), same_nodes(a, b)
+  claim identical(shows(a), shows(b))
+
+  if a.value.role == b.value.role {
+    prove every index, child in a.children {
+      identical(shows(child), shows(b.children[index]))
+    } by {
+      prove identical(bare(a).children[index], bare(b).children[index])
+      same_nodes_show_the_same(child, b.children[index])
+    }
+
+    flat_map_same(a.children, shows, b.children, shows)
+  }
+}
+
+pub proof fn has_its_own_nodes<T: Owned>(node: Marking<T>) {
+  claim same_nodes(node, node)
+
+  prove every child in node.children { same_nodes(child, child) } by { has_its_own_nodes(child) }
+}

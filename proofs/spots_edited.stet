@@ -21,8 +21,19 @@ pub proof fn insert_shows<T: Owned>(
     flat_map_join(root.children[..index], root.children[index..], shows)
   } else {
     child = root.children[index]
-    if spot(child, path[1..]) is some(inner) { insert_shows(child, path[1..], inner.path, node) }
-    if child.inserted(path[1..], node) is some(changed) { child_shows(root, index, changed) }
+    if spot(child, path[1..]) is some(inner) {
+      insert_shows(child, path[1..], inner.path, node)
+      if child.inserted(path[1..], node) is some(changed) {
+        child_shows(root, index, changed)
+        prove is_sound(changed)
+        prove identical(
+          viewed(root).inserted(view_path, shows(node)[0]),
+          some(viewed(root.with_child(index, changed))),
+        ) by {
+          cases child.value.role, inner.path.size == 1
+        }
+      }
+    }
   }
 }
 

@@ -1,0 +1,24 @@
+// This file is only here for its proofs. A generic function is proved for the types that it's
+// given, so this gives the package one whose values may hold a NaN, and so not be equal to
+// themselves.
+import ./treeview { Edit, Label, Policy, Refusal, Role, Translation, Tree }
+
+pub data Reading { id: Int, level: F64 }
+
+pub fn translate_readings(
+  source: Tree<Reading>,
+  role_of: pure fn(Tree<Reading>) -> Role,
+  edits: [Edit<Label<Reading>>],
+  policy: Policy,
+) -> Translation<Reading> fails Refusal {
+  treeview.translate(source, role_of, edits, policy)
+}
+
+pub fn translate_numbers(
+  source: Tree<Int>,
+  role_of: pure fn(Tree<Int>) -> Role,
+  edits: [Edit<Label<Int>>],
+  policy: Policy,
+) -> Translation<Int> fails Refusal {
+  treeview.translate(source, role_of, edits, policy)
+}
