@@ -3,15 +3,17 @@
 //
 // Each path in those edits has to be a link or a place, so none is of a hidden node or under one.
 
-part proofs/carrying
+part proofs/carrying, proofs/by_value
 
-import ./markings { Marking, bare, below, has_sound_children, is_root, is_sound, shows, viewed }
+import ./markings {
+  Marking, as_hidden, bare, below, has_sound_children, is_root, is_sound, marking, shows, viewed,
+}
 import ./marks { Mark }
 import ./placement { Policy }
 import ./shapes { Shape, shape }
 import ./spots { is_link }
-import ./tree { Edit }
-import ./views { Label, Outline, Values, values_of }
+import ./tree { Edit, Tree }
+import ./views { Label, Outline, Role, Values, values_of }
 
 pub spec data Outcome<T: Owned> { marks: Marking<T>, lost: List<Loss<T>> }
 

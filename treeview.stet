@@ -117,6 +117,13 @@ pub fn translate<T: Owned + Copy + Equal>(
     }
   }
 
+  // If roles depend on values alone, a view is only refused if no source at all has it.
+  claim if fails :view_differs(_) and views.goes_by_value(role_of) {
+    first_view.after_all(edits) is some(asked) and every other: Tree<T> {
+      not identical(viewed(marking(other, role_of)), asked.map(views.values_of))
+    }
+  }
+
   // Each hidden node's value is still in the source, or else the caller is told that it's lost.
   claim if succeeds {
     every value: T {
@@ -172,7 +179,24 @@ pub fn translate<T: Owned + Copy + Equal>(
       views.has_one_view(wanted, actual)
     }
 
-    if edits.is_empty() { markings.has_its_own_nodes(marked) }
+    markings.has_its_own_nodes(fresh)
+    prove every other: Tree<T> {
+      if views.goes_by_value(role_of)
+          and identical(viewed(marking(other, role_of)), views.outline(wanted)) {
+        identical(shape(work.root), fresh)
+      }
+    } by {
+      carrying.possible_view_is_reached(
+        source,
+        role_of,
+        edits,
+        work.edits,
+        policy,
+        shape(work.root),
+        edited,
+        other,
+      )
+    }
   }
 
   if views.first_difference(wanted, actual, skips_nan: false) is some(unequal) {

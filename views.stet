@@ -119,6 +119,11 @@ pub spec fn seen<T: Owned + Copy>(
   }
 }
 
+// Whether a node's role depends on its value alone.
+pub spec fn goes_by_value<T: Owned>(role_of: pure fn(Tree<T>) -> Role) -> Bool {
+  every node: Tree<T> { role_of(node) == role_of(Tree { value: node.value }) }
+}
+
 // How many of the nodes with this value are hidden, or are under one that is.
 pub spec fn hidden_count<T: Owned>(
   source: Tree<T>,

@@ -32,7 +32,7 @@ pub proof fn marks_keep_the_source<T: Owned>(source: Tree<T>, role_of: pure fn(T
   }
 }
 
-proof fn hiding_keeps_the_source<T: Owned>(node: Shape<T>) {
+pub proof fn hiding_keeps_the_source<T: Owned>(node: Shape<T>) {
   claim identical(bare(node.map(as_hidden)), node)
 
   prove every child in node.children { identical(bare(child.map(as_hidden)), child) } by {
