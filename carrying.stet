@@ -3,7 +3,7 @@
 //
 // Each path in those edits has to be a link or a place, so none is of a hidden node or under one.
 
-part proofs/carrying, proofs/by_value
+part proofs/carrying, proofs/by_value, proofs/hidden
 
 import ./markings {
   Marking, as_hidden, bare, below, has_sound_children, is_root, is_sound, marking, shows, viewed,
@@ -160,4 +160,15 @@ pub spec fn hidden_before<T: Owned>(
   if not 0 < index <= node.children.size { return [] }
   last = index - 1
   hidden_before(node, last, step, path) + hidden_in(node.children[last], step, path + [last])
+}
+
+// How many of the outermost hidden nodes are this very subtree.
+pub spec fn copies<T: Owned>(node: Marking<T>, hidden: Shape<T>) -> Int {
+  if node.value.role != :hidden { return node.children.sum(child => copies(child, hidden)) }
+  if identical(bare(node), hidden) { 1 } else { 0 }
+}
+
+// How many of the losses are this very subtree.
+pub spec fn reports<T: Owned>(lost: [Loss<T>], hidden: Shape<T>) -> Int {
+  lost.count(loss => identical(loss.node, hidden))
 }

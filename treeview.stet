@@ -3,7 +3,7 @@
 
 pub module
 
-import ./carrying { labels_fit, outcome }
+import ./carrying { copies, labels_fit, outcome, reports }
 import ./draft { Draft }
 import ./markings { bare, marking, viewed }
 import ./marks
@@ -58,6 +58,10 @@ Refusal is Shown {
 // Returns the view of a source. The root is always shown on its own, and role_of classifies each
 // other node that isn't under a hidden one.
 pub fn view<T: Owned + Copy>(source: Tree<T>, role_of: pure fn(Tree<T>) -> Role) -> View<T> {
+  claim identical(views.outline(result), viewed(marking(source, role_of))) by {
+    markings.marks_show_the_view(source, role_of)
+  }
+
   views.view_of(source, role_of)
 }
 
@@ -122,6 +126,16 @@ pub fn translate<T: Owned + Copy + Equal>(
     first_view.after_all(edits) is some(asked) and every other: Tree<T> {
       not identical(viewed(marking(other, role_of)), asked.map(views.values_of))
     }
+  }
+
+  // Each hidden subtree is either still there, whole, or is reported, whole and only once.
+  claim every hidden: Tree<T> {
+    if succeeds and outcome(marked, edits, result.edits, policy) is some(called_for) {
+      copies(called_for.marks, shape(hidden)) + reports(result.lost.map(draft.loss), shape(hidden))
+        == copies(marked, shape(hidden))
+    }
+  } by {
+    carrying.outcome_keeps_hidden(marked, edits, result.edits, policy, shape(hidden))
   }
 
   // Each hidden node's value is still in the source, or else the caller is told that it's lost.
