@@ -121,7 +121,6 @@ fn Draft.update<T: Owned + Copy>(edit self, path: [Int], label: [T]) -> Bool {
   if label.size != targets.size { return false }
 
   for index, target in targets {
-    invariant (old @edits).is_prefix_of(@edits) and @edits.size == old @edits.size + index
     invariant if is_root(shape(old @root)) {
       chain.is_at(shape(@root), path)
         and identical(
@@ -148,7 +147,6 @@ fn Draft.update<T: Owned + Copy>(edit self, path: [Int], label: [T]) -> Bool {
         Mark { role, value: label[index] },
         shape(@root),
       )
-      prove identical(@edits[old @edits.size..][..index], made)
     }
   }
 
@@ -196,13 +194,13 @@ fn add_lost<T: Owned + Copy>(
   }
 
   for index, child in node.children {
-    invariant path == old path
     invariant every value: T {
       lost_count(lost, value)
         >= lost_count(old lost, value)
           + node.children[..index].sum(done => done.count_of(Mark { role: :hidden, value }))
     }
 
+    // The hidden nodes under the earlier children have been added.
     invariant identical(
       lost.map(loss),
       (old lost).map(loss) + hidden_before(shape(node), index, step, path),
@@ -229,7 +227,6 @@ fn place_for<T: Owned>(root: Marked<T>, view_path: [Int], policy: Policy) -> Tre
   way = policy.place(parent, index) else panic("the path was checked against the view")
   proof if is_root(shape(root)) {
     above = view_path[..view_path.size - 1]
-    prove above + [index] == view_path
     placement.chooses_in_source(policy, shape(root), chain, above, shape(parent), way, index)
   }
 

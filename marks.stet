@@ -55,8 +55,10 @@ fn hide<T: Owned + Copy>(node: Tree<T>) -> Marked<T> {
 
 // How many children a node gives to its parent in the view.
 fn width<T: Owned>(node: Marked<T>) -> Int {
-  claim result == shows(shape(node)).size by { markings.widths_add_up(node.children) }
+  claim result == shows(shape(node)).size
 
+  // A wrapper shows what its children do.
+  proof markings.widths_add_up(node.children)
   match node.value.role {
     :shown | :merged => 1
     :hidden => 0
@@ -70,14 +72,7 @@ pub fn show_same_nodes<T: Owned>(a: Marked<T>, b: Marked<T>) -> Bool {
     result == markings.same_nodes(shape(a), shape(b))
   }
 
-  proof if identical(bare(shape(a)), bare(shape(b))) {
-    prove a.children.size == b.children.size
-    prove every index, child in a.children {
-      identical(bare(shape(child)), bare(shape(b.children[index])))
-    } by {
-      prove identical(bare(shape(a)).children[index], bare(shape(b)).children[index])
-    }
-  }
+  proof if identical(bare(shape(a)), bare(shape(b))) { prove a.children.size == b.children.size }
 
   if a.value.role != b.value.role { return width(a) == 0 and width(b) == 0 }
   every index, child in a.children { show_same_nodes(child, b.children[index]) }
@@ -237,7 +232,6 @@ pub fn expand<T: Owned + Copy>(view: View<T>) -> Marked<T>? {
   }
 
   spec children = shape(node).children
-  prove has_labels(shape(view))
   prove identical(written_out(shape(view)), chained(view.value, children))
   for link, value in reverse view.value[..view.value.size - 1] {
     invariant identical(shape(node), chained(view.value[link..], children))

@@ -133,7 +133,6 @@ fn walk<T: Owned>(node: Marked<T>, edit skip: Int, edit path: TreePath, edit not
     == old notes.passed + under(path, places(marked, node.children.size + 1, old skip))
 
   for at in 0..=node.children.size {
-    invariant path == old path and notes.wanted == old notes.wanted
     invariant max(skip, -1) == max(old skip - shown_before(marked, at), -1)
     invariant notes.passed == old notes.passed + under(path, places(marked, at, old skip))
 

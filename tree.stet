@@ -50,9 +50,7 @@ pub fn Tree.edited<T: Owned + Copy>(take self, edits: [Edit<T>]) -> Tree<T> fail
   claim succeeds == (start.after_all(edits) is not none)
   claim if succeeds { identical(some(shape(result)), start.after_all(edits)) }
 
-  claim if succeeds and edits.is_empty() { identical(result, old self) } by {
-    shapes.has_one_tree(result, old self)
-  }
+  claim if succeeds and edits.is_empty() { identical(result, old self) }
 
   // A refusal names the first edit that can't be made.
   claim if fails problem {

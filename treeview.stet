@@ -111,6 +111,7 @@ pub fn translate<T: Owned + Copy + Equal>(
       and not labels_fit(before.map(views.values_of), edits[step])
   }
 
+  // The source that the right edits give wouldn't have the edited view.
   claim if fails :view_differs(_) {
     any made: List<Edit<T>> {
       outcome(marked, edits, made, policy) is some(called_for) and any edited: Tree<T> {
@@ -162,7 +163,6 @@ pub fn translate<T: Owned + Copy + Equal>(
   proof {
     markings.marks_keep_the_source(source, role_of)
     markings.marks_show_the_view(source, role_of)
-    prove identical(viewed(marked), first_view.map(views.values_of))
   }
 
   var work = Draft { root: marks.mark(source, role_of) }
@@ -184,10 +184,10 @@ pub fn translate<T: Owned + Copy + Equal>(
   proof {
     fresh = marking(edited, role_of)
     carrying.outcome_shows(marked, first_view, edits, work.edits, policy)
-    markings.marks_keep_the_source(edited, role_of)
-    markings.marks_show_the_view(edited, role_of)
+
+    // The marks that the edits left stand for the wanted view, and fresh ones for the actual view.
     prove identical(views.outline(wanted), viewed(shape(work.root)))
-    prove identical(views.outline(actual), viewed(fresh))
+      and identical(views.outline(actual), viewed(fresh))
     if markings.same_nodes(shape(work.root), fresh) {
       markings.same_nodes_show_the_same(shape(work.root), fresh)
       views.has_one_view(wanted, actual)

@@ -45,21 +45,13 @@ fn add_children<T: Owned + Copy>(
     (old visible).map(outline) + parent.children.flat_map(node => seen(node, role_of)),
   )
 
-  for index, node in parent.children {
-    invariant identical(
-      visible.map(outline),
-      (old visible).map(outline) + parent.children[..index].flat_map(done => seen(done, role_of)),
-    )
-
-    spec before = visible.map(outline)
+  for node in parent.children {
     match role_of(node) {
       :shown => visible.push(view_of(node, role_of))
       :hidden => {}
       :dissolved => add_children(node, role_of, edit visible)
       :merged => visible.push(collapsed(view_of(node, role_of)))
     }
-
-    prove identical(visible.map(outline), before + seen(node, role_of))
   }
 }
 

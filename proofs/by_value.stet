@@ -63,8 +63,6 @@ proof fn source_is_marked_rightly<T: Owned>(source: Tree<T>, role_of: pure fn(Tr
   } by {
     source_is_marked_rightly(child, role_of)
     markings.hiding_keeps_the_source(shape(child))
-    prove role_of(child) == role_of_value(child.value, role_of)
-    cases role_of(child)
   }
 }
 
@@ -78,17 +76,11 @@ proof fn marks_come_back<T: Owned>(
   require every node in below(marks) { is_possible(node, role_of) }
   claim identical(marks.children, marking(source, role_of).children)
 
-  prove marks.children.size == source.children.size
   prove every index, child in marks.children {
     identical(child, marking(source, role_of).children[index])
   } by {
     inner = source.children[index]
-    prove identical(bare(marks).children[index], shape(source).children[index])
-    prove identical(bare(child), shape(inner))
-    prove role_of(inner) == role_of_value(child.value.value, role_of)
     if child.value.role != :hidden {
-      spots.split_at(marks, index)
-      prove every node in shows(child) { is_possible(node, role_of) }
       plays_its_role(child, role_of)
       marks_come_back(child, inner, role_of)
     }
@@ -103,13 +95,7 @@ proof fn plays_its_role<T: Owned>(node: Marking<T>, role_of: pure fn(Tree<T>) ->
   claim every seen in below(node) { is_possible(seen, role_of) }
   claim node.value.role == if role == :merged and below(node).size != 1 { Role.shown } else { role }
 
-  if node.value.role != :dissolved { prove is_possible(shows(node)[0], role_of) }
-  if node.value.role == :merged {
-    (label, rest) = (shows(node)[0].value.items, below(node)[0].value.items)
-    labels_are_not_empty(node)
-    prove rest.size > 0 and identical(label[0], node.value.value)
-    prove every link in 0..rest.size { identical(rest[link], label[link + 1]) }
-  }
+  if node.value.role == :merged { labels_are_not_empty(node) }
 }
 
 proof fn labels_are_not_empty<T: Owned>(node: Marking<T>) {

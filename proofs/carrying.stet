@@ -47,7 +47,6 @@ pub proof fn carried_shows<T: Owned>(
 
   if change is :delete(view_path) and made[0] is :delete(path) {
     spots.remove_shows(root, path, view_path)
-    shapes.remove_then_map(view, view_path, values_of)
   }
 }
 
@@ -113,7 +112,6 @@ proof fn relabeled_shows<T: Owned>(
         and made[link] is :update(path, value)
         and before.at(path) is some(node) {
       spots.update_shows(before, path, view_path, link, Mark { role: node.value.role, value })
-      prove identical(earlier.items.with_item_at(link, value), partly.items)
       shapes.last_update_counts(viewed(root), view_path, earlier, partly)
     }
   }

@@ -77,7 +77,6 @@ proof fn reports_each_copy<T: Owned>(
     child = node.children[last]
     reports_each_copy(node, last, step, path, hidden)
     reports_each_copy(child, child.children.size, step, path + [last], hidden)
-    prove reports(hidden_in(child, step, path + [last]), hidden) == copies(child, hidden)
   }
 }
 

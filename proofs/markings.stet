@@ -52,7 +52,6 @@ pub proof fn same_nodes_show_the_same<T: Owned>(a: Marking<T>, b: Marking<T>) {
     prove every index, child in a.children {
       identical(shows(child), shows(b.children[index]))
     } by {
-      prove identical(bare(a).children[index], bare(b).children[index])
       same_nodes_show_the_same(child, b.children[index])
     }
 

@@ -10,8 +10,6 @@ pub proof fn chain_is_in_view<T: Owned>(root: Marking<T>, chain: Chain, view_pat
     and seen.value.items.size == chain.depths.size
     and identical(seen.children, below(node))
 
-  prove chain.last[..chain.depths[chain.depths.size - 1]] == chain.last
-
   spots.link_is_in_view(root, chain.last, view_path, chain.depths.size - 1)
 }
 
@@ -22,7 +20,6 @@ proof fn ends_or_goes_on<T: Owned>(root: Marking<T>, chain: Chain, view_path: [I
     or (root.at(chain.last) is some(node) and 0 <= view_path[at] < below(node).size)
 
   chain_is_in_view(root, chain, view_path[..at])
-  prove view_path[..at] + view_path[at..] == view_path
   shapes.at_joined(viewed(root), view_path[..at], view_path[at..])
 }
 
@@ -42,8 +39,6 @@ proof fn starts_a_chain<T: Owned>(
   claim chain.leads_to(root, view_path + [index], node.value.role) and is_sound(node)
 
   way = chain.last[parent.last.size..]
-  prove parent.last + way == chain.last
-  chain_is_in_view(root, parent, view_path)
   spots.link_after(root, parent.last, view_path, parent.depths.size - 1, above, way, index)
   spots.link_is_in_view(root, chain.last, view_path + [index], 0)
 }
@@ -65,11 +60,8 @@ proof fn extends_a_chain<T: Owned>(
   claim chain.leads_to(root, view_path, node.value.role) and is_sound(node)
 
   way = chain.last[before.last.size..]
-  prove before.last + way == chain.last
-  prove before.last[..before.depths[before.depths.size - 1]] == before.last
   spots.link_after(root, before.last, view_path, before.depths.size - 1, above, way, 0)
   spots.link_is_in_view(root, chain.last, view_path, before.depths.size)
-  prove every depth in before.depths { chain.last[..depth] == before.last[..depth] }
 }
 
 pub proof fn update_keeps_chain<T: Owned>(

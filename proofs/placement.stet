@@ -29,11 +29,6 @@ proof fn next_places<T: Owned>(node: Marking<T>, at: Int, index: Int, path: [Int
       } else {
         []
       }
-
-  if node.children.get(at) is some(child) {
-    inside = places(child, child.children.size + 1, left)
-    prove under(path, under([at], inside)) == under(path + [at], inside)
-  }
 }
 
 // Once a walk has passed the position, there's no place left.
@@ -43,10 +38,7 @@ proof fn none_are_later<T: Owned>(node: Marking<T>, at: Int, count: Int, index: 
   claim if index < shown_before(node, at) { places(node, count, index) == places(node, at, index) }
 
   last = count - 1
-  if at < last {
-    none_are_later(node, at, last, index)
-    spots.split_at(node, last - 1)
-  }
+  if at < last { none_are_later(node, at, last, index) }
 
   if last < node.children.size {
     child = node.children[last]
@@ -69,15 +61,11 @@ proof fn finds_only_places<T: Owned>(node: Marking<T>, count: Int, index: Int) {
     at = count - 1
     left = index - shown_before(node, at)
     finds_only_places(node, at, index)
-    prove left != 0 or is_place(node, [at], [index])
     if at < node.children.size and node.children[at].value.role == :dissolved {
       child = node.children[at]
       finds_only_places(child, child.children.size + 1, left)
       prove every way in places(child, child.children.size + 1, left) {
         is_place(node, [at] + way, [index])
-      } by {
-        prove ([at] + way)[1..] == way
-        place_in_wrapper(node, [at] + way, index)
       }
     }
   }
@@ -96,7 +84,6 @@ proof fn finds_each_place<T: Owned>(node: Marking<T>, count: Int, index: Int, wa
     left = index - shown_before(node, at)
     finds_each_place(child, child.children.size + 1, left, way[1..])
     prove [at] + way[1..] == way
-    prove under([at], places(child, child.children.size + 1, left)).has(way)
   }
 }
 
@@ -157,7 +144,6 @@ pub proof fn chooses_in_source<T: Owned>(
   claim policy.chooses(root, view_path + [index], chain.last + way)
 
   link = chain.depths.size - 1
-  marks.chain_is_in_view(root, chain, view_path)
   spots.link_after(root, chain.last, view_path, link, node, way, index)
   prove every other: TreePath {
     if is_place(root, other, view_path + [index]) and other != chain.last + way {
@@ -166,18 +152,12 @@ pub proof fn chooses_in_source<T: Owned>(
   } by {
     spots.place_is_under_chain(root, chain.last, view_path, link, node, other, index)
     rest = other[chain.last.size..]
-    prove other == chain.last + rest
-    prove policy.prefers(way, rest)
     same_start_same_order(chain.last, way, rest)
-    same_start_same_order(chain.last, rest, way)
   }
 }
 
 proof fn same_start_same_order(start: [Int], a: [Int], b: [Int]) {
   claim is_before(start + a, start + b) == is_before(a, b)
 
-  if start.size > 0 {
-    prove (start + a)[1..] == start[1..] + a and (start + b)[1..] == start[1..] + b
-    same_start_same_order(start[1..], a, b)
-  }
+  if start.size > 0 { same_start_same_order(start[1..], a, b) }
 }

@@ -77,7 +77,6 @@ pub proof fn at_joined<T: Owned>(root: Shape<T>, path: [Int], rest: [Int]) {
   )
 
   if path.size > 0 and root.children.get(path[0]) is some(child) {
-    prove (path + rest)[1..] == path[1..] + rest
     at_joined(child, path[1..], rest)
   }
 }

@@ -56,7 +56,6 @@ pub proof fn link_after<T: Owned>(
 
   if path.size > 0 {
     child = root.children[path[0]]
-    prove (path + way)[1..] == path[1..] + way
     if path.size > 1 and spot(child, path[1..]) is some(inner) {
       link_after(child, path[1..], inner.path, inner.link, node, way, index)
     }
@@ -74,20 +73,9 @@ proof fn spot_is_in_child<T: Owned>(root: Marking<T>, path: [Int], view_path: [I
       < shown_before(root, path[0] + 1)
       <= below(root).size
 
-  split_at(root, path[0])
   child = root.children[path[0]]
   if path.size > 1 and child.value.role == :dissolved and spot(child, path[1..]) is some(inner) {
     spot_is_in_child(child, path[1..], inner.path, inner.link)
-  }
-}
-
-proof fn shown_before_grows<T: Owned>(node: Marking<T>, low: Int, high: Int) {
-  require 0 <= low <= high <= node.children.size
-  claim shown_before(node, low) <= shown_before(node, high)
-
-  if low < high {
-    shown_before_grows(node, low, high - 1)
-    split_at(node, high - 1)
   }
 }
 
@@ -109,19 +97,16 @@ pub proof fn place_is_under_chain<T: Owned>(
   if last.size > 0 {
     spot_is_in_child(root, last, view_path, link)
     spot_is_in_child(root, place, view_path + [index], 0)
-    if last[0] < place[0] { shown_before_grows(root, last[0] + 1, place[0]) }
-    if place[0] < last[0] { shown_before_grows(root, place[0] + 1, last[0]) }
+
+    // No two children show the same node, so both paths start with the same one.
     prove place[0] == last[0] and place.size > 1
 
     child = root.children[last[0]]
     if last.size > 1
         and spot(child, last[1..]) is some(inner)
         and spot(child, place[1..]) is some(other) {
-      spot_is_in_child(child, last[1..], inner.path, inner.link)
       spot_is_in_child(child, place[1..], other.path, 0)
-      prove other.path == inner.path + [index]
       place_is_under_chain(child, last[1..], inner.path, inner.link, node, place[1..], index)
-      prove place[1..][last.size - 1..] == place[last.size..]
     }
   }
 }

@@ -144,11 +144,7 @@ proof fn same_before<T: Owned>(node: Marking<T>, index: Int, changed: Marking<T>
   require shows(changed).size == shows(node.children[index]).size
   claim shown_before(node.with_child(index, changed), count) == shown_before(node, count)
 
-  if count > 0 {
-    same_before(node, index, changed, count - 1)
-    split_at(node, count - 1)
-    split_at(node.with_child(index, changed), count - 1)
-  }
+  if count > 0 { same_before(node, index, changed, count - 1) }
 }
 
 // Changing one child changes just its own part of the view.

@@ -13,7 +13,6 @@ pub proof fn has_one_view<T: Owned>(a: View<T>, b: View<T>) {
   claim identical(a, b)
 
   prove every index, child in a.children { identical(child, b.children[index]) } by {
-    prove identical(outline(a).children[index], outline(b).children[index])
     has_one_view(child, b.children[index])
   }
 }
