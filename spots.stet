@@ -6,7 +6,7 @@ part proofs/spots, proofs/spots_edited
 import ./markings { Marking, below, has_sound_children, is_sound, shows, viewed }
 import ./marks { Mark }
 import ./shapes { Shape }
-import ./views { Values }
+import ./views { Outline, Values }
 
 // A path of the view, and an index in the label there.
 pub spec data Spot { path: List<Int>, link: Int }

@@ -77,13 +77,7 @@ pub proof fn update_shows<T: Owned>(
     and after.value.role == root.value.role
     and (path.size == 0 or identical(after.value, root.value))
     and has_sound_children(after)
-    and viewed(root).at(view_path) is some(seen)
-    and link < seen.value.items.size
-    and identical(
-      viewed(root)
-        .updated(view_path, Values { items: seen.value.items.with_item_at(link, mark.value) }),
-      some(viewed(after)),
-    )
+    and is_relabeled(viewed(root), view_path, link, mark.value, viewed(after))
 
   if path.size > 0 {
     index = path[0]
@@ -93,18 +87,68 @@ pub proof fn update_shows<T: Owned>(
       if child.updated(path[1..], mark) is some(changed) {
         child_shows(root, index, changed)
         prove is_sound(changed)
-        prove viewed(root).at(view_path) is some(seen)
-            and link < seen.value.items.size
-            and identical(
-              viewed(root).updated(view_path, Values {
-                items: seen.value.items.with_item_at(link, mark.value),
-              }),
-              some(viewed(root.with_child(index, changed))),
-            ) by {
-          cases child.value.role, min(inner.path.size, 2)
-        }
+        child_update_shows(root, path, view_path, link, inner, changed, mark.value)
       }
     }
+  }
+}
+
+// Whether one view is another with a new value at one link of one label.
+pub spec fn is_relabeled<T: Owned>(
+  before: Outline<T>,
+  view_path: [Int],
+  link: Int,
+  value: T,
+  after: Outline<T>,
+) -> Bool {
+  before.at(view_path) is some(seen)
+    and 0 <= link < seen.value.items.size
+    and identical(
+      before.updated(view_path, Values { items: seen.value.items.with_item_at(link, value) }),
+      some(after),
+    )
+}
+
+proof fn child_update_shows<T: Owned>(
+  root: Marking<T>,
+  path: [Int],
+  view_path: [Int],
+  link: Int,
+  inner: Spot,
+  changed: Marking<T>,
+  value: T,
+) {
+  require path.size > 0, is_link(root, path, view_path, link)
+
+  spec child = root.children[path[0]]
+
+  require is_sound(child), is_sound(changed), spot(child, path[1..]) == some(inner)
+  require changed.value.role == child.value.role,
+    path.size == 1 or identical(changed.value, child.value)
+  require is_relabeled(viewed(child), inner.path, inner.link, value, viewed(changed))
+
+  claim is_relabeled(
+    viewed(root),
+    view_path,
+    link,
+    value,
+    viewed(root.with_child(path[0], changed)),
+  )
+
+  after = viewed(root.with_child(path[0], changed))
+  child_shows(root, path[0], changed)
+  if child.value.role == :dissolved {
+    prove is_relabeled(viewed(root), view_path, link, value, after)
+  } else {
+    // The child shows one node, and the change is at or under that.
+    prove view_path.size > 0 and view_path[0] == shown_before(root, path[0])
+    prove shows(child).size == 1 and shows(changed).size == 1
+    prove is_relabeled(shows(child)[0], view_path[1..], link, value, shows(changed)[0]) by {
+      cases child.value.role, min(inner.path.size, 2)
+    }
+
+    prove identical(viewed(root).children[view_path[0]], shows(child)[0])
+    prove identical(after, viewed(root).with_child(view_path[0], shows(changed)[0]))
   }
 }
 

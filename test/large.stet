@@ -31,6 +31,19 @@ fn timed(name: Str, source: Node, edits: [Edit<Label<Role>>]) -> Translation<Rol
   done
 }
 
+// A view that holds a NaN is checked by a second pass over the source.
+fn timed_with_nan(name: Str, source: Node) {
+  readings = with_nan(source)
+  start = Clock.monotonic()
+  done = treeview.translate(readings, node => node.value.0, [:update([], [(:shown, 1.0)])])
+  Console.print("{name}, with NaNs: {Clock.monotonic() - start}")
+  check(done.edits == [:update([], (:shown, 1.0))])
+}
+
+fn with_nan(node: Node) -> Tree<(Role, F64)> {
+  Tree { value: (node.value, F64.nan()), children: node.children.map(with_nan) }
+}
+
 fn check(is_right: Bool) {
   if not is_right { panic("wrong answer") }
 }
@@ -42,6 +55,8 @@ fn main() {
   deleted = timed("a million nodes", bushy(6, :shown), [:delete([0])])
   check(deleted.edits == [:delete([0])] and deleted.lost.size == 1 + 9 + 81 + 729 + 6561)
 
+  timed_with_nan("a million nodes", bushy(6, :shown))
+
   gap = Node { value: :shown, children: List.filled(1_000_000, leaf(:hidden)) }
   check(timed("a million places", gap, [addition]).edits == [:insert([1_000_000], leaf(:shown))])
 
@@ -50,6 +65,7 @@ fn main() {
 
   for role in [Role.shown, :dissolved, :merged] {
     done = timed("10,000 levels, {role}", nested(10_000, role), [copy addition])
+    timed_with_nan("10,000 levels, {role}", nested(10_000, role))
     place = List.filled(if role == :dissolved { 10_001 } else { 1 }, 0)
     check(done.edits == [:insert(place, leaf(:shown))])
   }

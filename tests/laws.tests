@@ -1,5 +1,7 @@
 // Compares the package with the plain model, on every small case and on generated larger ones.
-import treeview { Edit, Label, Lost, Nesting, Policy, Role, Side, Translation, Tree, View }
+import treeview {
+  Edit, Label, Lost, Nesting, Policy, Role, Side, Translation, Tree, TreePath, View,
+}
 import ./plain { Item }
 
 type ViewEdit = Edit<Label<Item>>
@@ -327,7 +329,8 @@ test "a list of edits makes exactly the model's edits and losses, among equal va
       edits,
       policy,
     ) catch refusal {
-      expect refusal is :view_differs(_) and actual != wanted
+      expect actual != wanted
+        and refusal == :view_differs(first_difference(wanted, actual, has_nan))
       if keeps_refused { model = next } else { _ = edits.pop() }
       continue
     }
@@ -344,6 +347,16 @@ test "a list of edits makes exactly the model's edits and losses, among equal va
 
     model = next
   }
+}
+
+// Labels of NaNs can only be told apart by their sizes. If that shows nothing, the root is the
+// first node with a NaN.
+fn first_difference(wanted: View<Int>, actual: View<Int>, has_nan: Bool) -> TreePath {
+  plain.paths(wanted).first_where(path => {
+    (a, b) = (plain.at(wanted, path), plain.at(actual, path))
+    a.children.size != b.children.size
+      or if has_nan { a.value.size != b.value.size } else { a.value != b.value }
+  }) else []
 }
 
 // Equal values can stand in for each other, but one with a NaN is only the same as its own node's.
