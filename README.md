@@ -87,26 +87,30 @@ A list of edits is accepted or refused as a whole.
 - `:bad_label`: a label is empty, or an update changes its size.
 - `:view_differs`: the edited source wouldn't have the edited view. A new value may be one that you hide or dissolve, or a `:merged` node may be left with exactly one child, which it would then merge with. Only the view after the last edit counts, so one list can delete both children of such a node.
 
-If roles depend on values alone, `:view_differs` means that no source at all has that view. If they depend on children too, an edit is also refused when it changes how a node above it is shown.
+If roles depend on values alone, `:view_differs` means that no source at all has that view. If they depend on children too, an edit is also refused when it changes how a node above it is shown. A view that holds a NaN can't be compared by `==`, so there each node has to be the very one that the edits left in that place.
 
 ## What's proved, and what's tested
-The proofs are checked for trees of Int, with any `role_of`, and are about calls that return or are refused.
+The proofs hold for any `role_of`, and for two types of value: Int, and a record that may hold a NaN (proved.stet). They're about calls that return or are refused, and "hidden" means hidden in the source that you pass in.
 
 Proved:
 - A view is exactly what the table of roles says.
+- `edited` makes each edit as described above, or else names the first one that can't be made. `get` finds the node at a path.
+- Making the source edits that are returned, in order, gives the source that's returned.
+- Those edits are just the ones in the table of edits, for each edit of the view in turn. None of them changes, moves or deletes a hidden node by itself, or reaches under one, so a hidden node only moves or goes along with a node that holds it.
+- `lost` has just the outermost hidden nodes under each deletion, each one whole, with its step and its path. So each hidden subtree is either still there, whole, or is reported once.
+- A node that's inserted or moved goes to the place that the policy prefers to every other place for that position. A move to where the node already is makes no edit.
+- Each refusal has the reason that's given above. If roles depend on values alone, `:view_differs` means that no source has the edited view.
 - An empty list of edits is never refused, makes no source edits and leaves the source identical.
-- The value of each hidden node, and of each node under one, is still in the new source or is in `lost`. This counts values, so it can't tell equal ones apart. It relies on a check at run time that an update doesn't land on a hidden node.
-- `lost` is empty unless there's a deletion.
-- Of the places that were found for a position, the policy chooses the one described above. Finding them, and putting the node there, is only tested.
+- `source_paths` finds the nodes that a label stands for, and returns none only if the view has no such node.
 
 Checked on every call, with a proof that no translation is returned without it:
-- The view of the new source equals `view.edited(edits)`. What `edited` does is only tested.
+- The view of the new source is `view.edited(edits)`. The two are `==`, or if they hold a NaN, identical.
 
-Only tested, against a plain model, on each kind of edit at every position of every source with up to five nodes, and on generated lists of edits:
-- The source edits that are returned give the source that's returned.
-- A hidden subtree stays whole and keeps its parent, or else is reported once, with the right path. Nothing that's kept is reported.
-- An edit changes nothing else in the source, isn't refused without one of the reasons above, and doesn't panic.
-- `source_paths` finds the right nodes.
+Only tested:
+- No call panics, unless the tree is too deep or `role_of` does. This is tested on each kind of edit at every position of every source with up to five nodes, and on generated lists of edits, which are also compared with a plain model.
+- The details of a refusal: the path in `:view_differs`, the `reason` in `:bad_edit`, and that `:bad_label` names the first such edit.
+
+The claims are in treeview.stet and tree.stet, and the lemmas are in proofs/. The claims' words are defined in shapes.stet (edits), markings.stet (roles), spots.stet (paths), placement.stet (policies) and carrying.stet (the table of edits), so a proof is only as right as those. The plain model in tests/ shares none of them.
 
 ## Size
-Each call looks at the whole source, which takes `translate` about 0.1 s for a million nodes, so pass many edits in one list. Each edit then costs time for the siblings along its path. The code recurses, so a tree's depth is limited by the stack: 10,000 levels are tested, and a million panic.
+Each call looks at the whole source, which takes `translate` about 0.1 s for a million nodes, or twice that if the view holds a NaN, so pass many edits in one list. Each edit then costs time for the siblings along its path. The code recurses, so a tree's depth is limited by the stack: 10,000 levels are tested, and a million panic.
