@@ -44,6 +44,17 @@ fn with_nan(node: Node) -> Tree<(Role, F64)> {
   Tree { value: (node.value, F64.nan()), children: node.children.map(with_nan) }
 }
 
+// Replaces each row of a long list, where each has a wrapper and a comment.
+fn replace_all(count: Int) {
+  row = Node { value: :dissolved, children: [leaf(:hidden), leaf(:shown)] }
+  source = Node { value: :shown, children: List.filled(count, row) }
+  updates = List.filled_by(count, at => Edit<Label<Role>>.update([at], [:shown]))
+  start = Clock.monotonic()
+  done = timed("{count.with_commas()} updates", source, updates)
+  if Clock.monotonic() - start > 10s { panic("too slow") }
+  check(done.edits == List.filled_by(count, at => Edit<Role>.update([at, 1], :shown)))
+}
+
 fn check(is_right: Bool) {
   if not is_right { panic("wrong answer") }
 }
@@ -62,6 +73,8 @@ fn main() {
 
   appends = List.filled_by(10_000, at => Edit<Label<Role>>.insert([at], Tree { value: [:shown] }))
   check(timed("10,000 appends", leaf(:shown), appends).source.children.size == 10_000)
+
+  replace_all(100_000)
 
   for role in [Role.shown, :dissolved, :merged] {
     done = timed("10,000 levels, {role}", nested(10_000, role), [copy addition])
