@@ -108,9 +108,14 @@ Checked on every call, with a proof that no translation is returned without it:
 
 Only tested:
 - No call panics, unless the tree is too deep or `role_of` does. This is tested on each kind of edit at every position of every source with up to five nodes, and on generated lists of edits, which are also compared with a plain model.
+- How long a list of edits takes. test/long_lists.stet compares that with just making them.
 - The details of a refusal: the path in `:view_differs`, the `reason` in `:bad_edit`, and that `:bad_label` names the first such edit.
 
 The claims are in treeview.stet and tree.stet, and the lemmas are in proofs/. The claims' words are defined in shapes.stet (edits), markings.stet (roles), spots.stet (paths), placement.stet (policies) and carrying.stet (the table of edits), so a proof is only as right as those. The plain model in tests/ shares none of them.
 
 ## Size
-Each call looks at the whole source, which takes `translate` about 0.1 s for a million nodes, or twice that if the view holds a NaN, so pass many edits in one list. Each edit then costs time for the siblings along its path. The code recurses, so a tree's depth is limited by the stack: 10,000 levels are tested, and a million panic.
+Each call looks at the whole source, which takes `translate` about 0.1 s for a million nodes with small values, or twice that if the view holds a NaN, so pass many edits in one list. Updating each of 100,000 rows then takes about 0.1 s. Two things are slow if a list does them thousands of times:
+- **Shifting many siblings.** An insert, a move or a deletion costs time for the siblings after it, so append, and delete from the end. Reversing 20,000 rows by moves takes 2 to 4 s.
+- **Choosing among many places.** An insert or a move looks at each place that its position could mean, and emptied wrappers stay. Deleting 20,000 rows that each have a wrapper, and then inserting as many, takes about 20 s. To avoid that, update the rows, or insert the new ones first.
+
+The code recurses, so a tree's depth is limited by the stack: 10,000 levels are tested, and a million panic.

@@ -9,6 +9,7 @@ import ./marks { Chain, Mark, Marked }
 import ./placement { Policy }
 import ./shapes { Shape, shape }
 import ./spots
+import ./tally { Cursor, Tallied }
 import ./tree { Edit, Tree, TreePath }
 import ./views { Label, Role, View }
 
@@ -17,7 +18,11 @@ import ./views { Label, Role, View }
 pub data Lost<T: Owned> { step: Int, path: TreePath, node: Tree<T> }
 
 // A source that's being edited, with the edits so far and what they've lost.
-pub data Draft<T: Owned> { root: Marked<T>, edits: List<Edit<T>> = [], lost: List<Lost<T>> = [] }
+pub data Draft<T: Owned> {
+  tallied: Tallied<T>,
+  edits: List<Edit<T>> = [],
+  lost: List<Lost<T>> = [],
+}
 
 // Returns false if a label doesn't fit: it's empty, or an update would change its size. The edit's
 // paths have to be valid in the draft's view.
@@ -33,13 +38,13 @@ pub fn Draft.apply<T: Owned + Copy>(
     if (old self).comes_from(source) { @comes_from(source) }
   }
 
-  claim if is_root(shape(old @root)) {
-    result == labels_fit(viewed(shape(old @root)), change)
+  claim if is_root((old self).marking()) {
+    result == labels_fit(viewed((old self).marking()), change)
       and if result {
         @has_carried(old self, change, policy)
           and identical(
             @lost.map(loss),
-            (old @lost).map(loss) + losses(shape(old @root), step, @edits[old @edits.size..]),
+            (old @lost).map(loss) + losses((old self).marking(), step, @edits[old @edits.size..]),
           )
       }
   }
@@ -60,15 +65,15 @@ fn Draft.insert<T: Owned + Copy>(edit self, path: [Int], view: View<T>, policy: 
   }
 
   claim result == carrying.has_labels(shape(view))
-  claim if result and is_root(shape(old @root)) {
+  claim if result and is_root((old self).marking()) {
     @has_carried(old self, :insert(path, view), policy)
   }
 
   node = marks.expand(view) else return false
-  place = place_for(@root, path, policy)
-  proof shapes.insert_then_map(shape(@root), place, shape(node), value_of)
+  place = place_for(@tallied.cursor(), path, policy)
+  proof shapes.insert_then_map(@marking(), place, shape(node), value_of)
   @edits.push(:insert(place, marks.unmark(node)))
-  @root.insert(place, node) catch _ { panic("a place that was found is in the source") }
+  @tallied.insert(place, node)
   true
 }
 
@@ -77,22 +82,20 @@ fn Draft.move<T: Owned + Copy>(edit self, from: [Int], to: [Int], policy: Policy
     if (old self).comes_from(source) { @comes_from(source) }
   }
 
-  claim if is_root(shape(old @root)) { @has_carried(old self, :move(from, to), policy) }
+  claim if is_root((old self).marking()) { @has_carried(old self, :move(from, to), policy) }
 
   // The policy might choose another place for the same position.
   if from == to { return }
 
-  origin = chain_at(@root, from).first()
-  proof if is_root(shape(@root)) and origin.size > 0 {
-    spots.remove_shows(shape(@root), origin, from)
-  }
+  origin = chain_at(@tallied.cursor(), from).first()
+  proof if is_root(@marking()) and origin.size > 0 { spots.remove_shows(@marking(), origin, from) }
 
-  proof shapes.at_then_map(shape(@root), origin, value_of)
-  proof shapes.remove_then_map(shape(@root), origin, value_of)
-  node = @root.remove(origin) catch _ { panic("a node that was found is in the source") }
-  place = place_for(@root, to, policy)
-  proof shapes.insert_then_map(shape(@root), place, shape(node), value_of)
-  @root.insert(place, node) catch _ { panic("a place that was found is in the source") }
+  proof shapes.at_then_map(@marking(), origin, value_of)
+  proof shapes.remove_then_map(@marking(), origin, value_of)
+  node = @tallied.remove(origin)
+  place = place_for(@tallied.cursor(), to, policy)
+  proof shapes.insert_then_map(@marking(), place, shape(node), value_of)
+  @tallied.insert(place, node)
   @edits.push(:move(origin, place))
 }
 
@@ -101,51 +104,47 @@ fn Draft.update<T: Owned + Copy>(edit self, path: [Int], label: [T]) -> Bool {
     if (old self).comes_from(source) { @comes_from(source) }
   }
 
-  claim if is_root(shape(old @root)) {
-    result == labels_fit(viewed(shape(old @root)), :update(path, label))
+  claim if is_root((old self).marking()) {
+    result == labels_fit(viewed((old self).marking()), :update(path, label))
       and if result {
         (old @edits).is_prefix_of(@edits)
           and @edits.size == old @edits.size + label.size
           and identical(
-            relabeled(shape(old @root), path, label, @edits[old @edits.size..]),
-            some(shape(@root)),
+            relabeled((old self).marking(), path, label, @edits[old @edits.size..]),
+            some(@marking()),
           )
       }
   }
 
-  chain = chain_at(@root, path)
-  proof if is_root(shape(@root)) { marks.chain_is_in_view(shape(@root), chain, path) }
+  chain = chain_at(@tallied.cursor(), path)
+  proof if is_root(@marking()) { marks.chain_is_in_view(@marking(), chain, path) }
   targets = chain.paths()
 
   // There's no telling which node of the chain to drop, or where to add one.
   if label.size != targets.size { return false }
 
   for index, target in targets {
-    invariant if is_root(shape(old @root)) {
-      chain.is_at(shape(@root), path)
+    invariant if is_root((old self).marking()) {
+      chain.is_at(@marking(), path)
         and identical(
-          relabeled(shape(old @root), path, label, @edits[old @edits.size..]),
-          some(shape(@root)),
+          relabeled((old self).marking(), path, label, @edits[old @edits.size..]),
+          some(@marking()),
         )
     }
 
-    spec (before, made) = (shape(@root), @edits[old @edits.size..])
+    spec (before, made) = (@marking(), @edits[old @edits.size..])
     role = if index < targets.size - 1 { Role.merged } else { :shown }
-    proof shapes.update_then_map(shape(@root), target, Mark { role, value: label[index] }, value_of)
-    replaced = @root.update(target, Mark { role, value: label[index] }) catch _ {
-      panic("a node that was found is in the source")
-    }
-
-    if replaced.role != role { panic("a chain has merged nodes, and then a shown one") }
+    proof shapes.update_then_map(@marking(), target, Mark { role, value: label[index] }, value_of)
+    @tallied.update(target, Mark { role, value: label[index] })
     @edits.push(:update(target, label[index]))
-    proof if is_root(shape(old @root)) {
+    proof if is_root((old self).marking()) {
       marks.update_keeps_chain(
         before,
         chain,
         path,
         index,
         Mark { role, value: label[index] },
-        shape(@root),
+        @marking(),
       )
     }
   }
@@ -158,18 +157,18 @@ fn Draft.delete<T: Owned + Copy>(edit self, step: Int, path: [Int]) {
     if (old self).comes_from(source) { @comes_from(source) }
   }
 
-  claim if is_root(shape(old @root)) {
+  claim if is_root((old self).marking()) {
     every policy: Policy { @has_carried(old self, :delete(path), policy) }
   }
 
   claim identical(
     @lost.map(loss),
-    (old @lost).map(loss) + losses(shape(old @root), step, @edits[old @edits.size..]),
+    (old @lost).map(loss) + losses((old self).marking(), step, @edits[old @edits.size..]),
   )
 
-  var origin = chain_at(@root, path).first()
-  proof shapes.remove_then_map(shape(@root), origin, value_of)
-  node = @root.remove(origin) catch _ { panic("a node that was found is in the source") }
+  var origin = chain_at(@tallied.cursor(), path).first()
+  proof shapes.remove_then_map(@marking(), origin, value_of)
+  node = @tallied.remove(origin)
   @edits.push(:delete(origin))
   add_lost(node, step, edit origin, edit @lost)
 }
@@ -212,26 +211,36 @@ fn add_lost<T: Owned + Copy>(
   }
 }
 
-fn chain_at<T: Owned>(root: Marked<T>, view_path: [Int]) -> Chain {
+fn chain_at<T: Owned>(root: Cursor<T>, view_path: [Int]) -> Chain {
   marks.find_chain(root, view_path) else panic("the path was checked against the view")
 }
 
 // Returns the source path for a node that's to have this path in the view. A chain's children are
 // those of its last node.
-fn place_for<T: Owned>(root: Marked<T>, view_path: [Int], policy: Policy) -> TreePath {
-  claim if is_root(shape(root)) { policy.chooses(shape(root), view_path, result) }
+fn place_for<T: Owned>(root: Cursor<T>, view_path: [Int], policy: Policy) -> TreePath {
+  claim if is_root(shape(root.node)) { policy.chooses(shape(root.node), view_path, result) }
 
   index = view_path.last() else panic("the path was checked against the view")
   chain = chain_at(root, view_path[..view_path.size - 1])
-  parent = root.get(chain.last) else panic("a node that was found is in the source")
+  parent = root.at(chain.last)
   way = policy.place(parent, index) else panic("the path was checked against the view")
-  proof if is_root(shape(root)) {
+  proof if is_root(shape(root.node)) {
     above = view_path[..view_path.size - 1]
-    placement.chooses_in_source(policy, shape(root), chain, above, shape(parent), way, index)
+    placement.chooses_in_source(
+      policy,
+      shape(root.node),
+      chain,
+      above,
+      shape(parent.node),
+      way,
+      index,
+    )
   }
 
   chain.last + way
 }
+
+pub spec fn Draft.marking(self) -> Marking<T> { shape(@tallied.root) }
 
 // How many of the nodes with this value are reported as lost.
 pub spec fn lost_count<T: Owned>(lost: [Lost<T>], value: T) -> Int {
@@ -240,12 +249,12 @@ pub spec fn lost_count<T: Owned>(lost: [Lost<T>], value: T) -> Int {
 
 // How many of the nodes with this value are either still hidden in the source or reported as lost.
 pub spec fn Draft.accounted_for(self, value: T) -> Int {
-  marks.hidden_marks(@root, value) + lost_count(@lost, value)
+  marks.hidden_marks(@tallied.root, value) + lost_count(@lost, value)
 }
 
 // Whether the edits so far turn a source into the one that's marked.
 pub spec fn Draft.comes_from(self, source: Tree<T>) -> Bool {
-  identical(shape(source).after_all(@edits), some(bare(shape(@root))))
+  identical(shape(source).after_all(@edits), some(bare(@marking())))
 }
 
 pub spec fn loss<T: Owned>(entry: Lost<T>) -> Loss<T> {
@@ -261,8 +270,8 @@ pub spec fn Draft.has_carried(
 ) -> Bool {
   before.edits.is_prefix_of(@edits)
     and identical(
-      carried(shape(before.root), change, @edits[before.edits.size..], policy),
-      some(shape(@root)),
+      carried(before.marking(), change, @edits[before.edits.size..], policy),
+      some(@marking()),
     )
 }
 
@@ -274,6 +283,6 @@ pub spec fn Draft.follows(
   policy: Policy,
 ) -> Bool {
   carrying.outcome(start, edits, @edits, policy) is some(called_for)
-    and identical(called_for.marks, shape(@root))
+    and identical(called_for.marks, @marking())
     and identical(called_for.lost, @lost.map(loss))
 }

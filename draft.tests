@@ -1,14 +1,14 @@
 import ./notation { by_prefix, parse, parse_view, show }
 
 fn drafted(source: Str, change: Edit<Label<Text>>) -> Draft<Text> {
-  var draft = Draft { root: marks.mark(parse(source), by_prefix) }
+  var draft = Draft { tallied: Tallied(marks.mark(parse(source), by_prefix)) }
   expect draft.apply(0, change, Policy {})
-  expect parse(source).edited(draft.edits) == marks.unmark(draft.root)
+  expect parse(source).edited(draft.edits) == marks.unmark(draft.tallied.root)
   draft
 }
 
 fn after(source: Str, change: Edit<Label<Text>>) -> Text {
-  show(marks.unmark(drafted(source, change).root))
+  show(marks.unmark(drafted(source, change).tallied.root))
 }
 
 test "an inserted label of several values becomes a chain" {
@@ -41,7 +41,7 @@ test "deleting a wrapper's last child leaves the wrapper and its hidden nodes" {
 
 test "a deletion reports each hidden subtree that goes with it" {
   draft = drafted("r(#kept +a(#h(x #y) b(~w(#i) c(#j))))", :delete([0]))
-  expect show(marks.unmark(draft.root)) == "r(#kept)"
+  expect show(marks.unmark(draft.tallied.root)) == "r(#kept)"
   expect draft.lost.map(lost => "{show(lost.node)} at {lost.path}")
     == ["#h(x #y) at [1, 0]", "#i at [1, 1, 0, 0]", "#j at [1, 1, 1, 0]"]
 }

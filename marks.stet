@@ -7,6 +7,7 @@ import ./carrying { chained, has_labels, written_out }
 import ./markings { Marking, as_hidden, bare, below, is_root, is_sound, marking, shows, viewed }
 import ./shapes { shape }
 import ./spots { is_link }
+import ./tally { Cursor }
 import ./tree { Tree, TreePath }
 import ./views { Role, View }
 
@@ -87,8 +88,8 @@ pub fn Chain.first(self) -> TreePath { @last[..@depths[0]] }
 pub fn Chain.paths(self) -> List<TreePath> { @depths.map(depth => copy @last[..depth]) }
 
 // Returns the source nodes that are at a path of the view, if it has a node there.
-pub fn find_chain<T: Owned>(root: Marked<T>, view_path: [Int]) -> Chain? {
-  spec marked = shape(root)
+pub fn find_chain<T: Owned>(root: Cursor<T>, view_path: [Int]) -> Chain? {
+  spec marked = shape(root.node)
 
   claim if is_root(marked) {
     if result is some(chain) {
@@ -98,52 +99,45 @@ pub fn find_chain<T: Owned>(root: Marked<T>, view_path: [Int]) -> Chain? {
     }
   }
 
-  var chain = Chain { last: [], depths: [0] }, node: read Marked<T> = root
+  var chain = Chain { last: [], depths: [0] }, here = root
   for at, index in view_path {
     invariant if is_root(marked) { chain.is_at(marked, view_path[..at]) }
-    invariant identical(marked.at(chain.last), some(shape(node)))
+    invariant identical(marked.at(chain.last), some(shape(here.node)))
 
     spec parent = chain
     proof if is_root(marked) { ends_or_goes_on(marked, parent, view_path, at) }
     chain.depths.clear()
     var wanted = index
     loop {
-      invariant identical(marked.at(chain.last), some(shape(node)))
+      invariant identical(marked.at(chain.last), some(shape(here.node)))
       invariant if chain.depths.is_empty() {
         chain.last == parent.last and wanted == index
       } else {
         wanted == 0
           and if is_root(marked) {
-            chain.leads_to(marked, view_path[..at + 1], :merged) and below(shape(node)).size == 1
+            chain.leads_to(marked, view_path[..at + 1], :merged)
+              and below(shape(here.node)).size == 1
           }
       }
 
       start = chain.last.size
-      spec (before, above, sought) = (chain, shape(node), wanted)
-      if not find_child(node, edit wanted, edit chain.last) { return none }
-      for done, step in chain.last[start..] {
-        invariant identical(
-          shape(node).at(chain.last[start + done..]),
-          above.at(chain.last[start..]),
-        )
-
-        node = node.children[step]
-      }
-
+      spec (before, above, sought) = (chain, shape(here.node), wanted)
+      if not find_child(here, edit wanted, edit chain.last) { return none }
+      here = here.at(chain.last[start..])
       chain.depths.push(chain.last.size)
       proof {
         prove before.last + chain.last[start..] == chain.last
         shapes.at_joined(marked, before.last, chain.last[start..])
         if is_root(marked) {
           if before.depths.is_empty() {
-            starts_a_chain(marked, parent, chain, view_path[..at], index, above, shape(node))
+            starts_a_chain(marked, parent, chain, view_path[..at], index, above, shape(here.node))
           } else {
-            extends_a_chain(marked, before, chain, view_path[..at + 1], above, shape(node))
+            extends_a_chain(marked, before, chain, view_path[..at + 1], above, shape(here.node))
           }
         }
       }
 
-      if node.value.role != :merged { break }
+      if here.node.value.role != :merged { break }
       wanted = 0
     }
   }
@@ -168,20 +162,25 @@ pub spec fn Chain.leads_to<T: Owned>(self, root: Marking<T>, view_path: [Int], r
 
 // Skips so many of a node's visible children, and adds the way to the next one to path. If there's
 // none, it returns false, with skip counted down by those that it passed.
-fn find_child<T: Owned>(parent: Marked<T>, edit skip: Int, edit path: TreePath) -> Bool {
-  claim result == (0 <= old skip < below(shape(parent)).size)
+// allow(may-not-terminate): each call is a level further down the source.
+fn find_child<T: Owned>(parent: Cursor<T>, edit skip: Int, edit path: TreePath) -> Bool {
+  claim result == (0 <= old skip < below(shape(parent.node)).size)
   claim if result {
-    (old path).is_prefix_of(path) and is_link(shape(parent), path[old path.size..], [old skip], 0)
+    (old path).is_prefix_of(path)
+      and is_link(shape(parent.node), path[old path.size..], [old skip], 0)
   } else {
-    path == old path and (old skip < 0 or skip == old skip - below(shape(parent)).size)
+    path == old path and (old skip < 0 or skip == old skip - below(shape(parent.node)).size)
   }
 
   if skip < 0 { return false }
-  for index, child in parent.children {
-    invariant path == old path and 0 <= skip == old skip - spots.shown_before(shape(parent), index)
+  (start, passed) = parent.leap(skip)
+  skip -= passed
+  for index in start..parent.node.children.size {
+    invariant path == old path
+      and 0 <= skip == old skip - spots.shown_before(shape(parent.node), index)
 
-    proof spots.split_at(shape(parent), index)
-    match child.value.role {
+    proof spots.split_at(shape(parent.node), index)
+    match parent.node.children[index].value.role {
       :shown | :merged => {
         if skip == 0 {
           path.push(index)
@@ -193,7 +192,7 @@ fn find_child<T: Owned>(parent: Marked<T>, edit skip: Int, edit path: TreePath) 
       :hidden => {}
       :dissolved => {
         path.push(index)
-        if find_child(child, edit skip, edit path) { return true }
+        if find_child(parent.child(index), edit skip, edit path) { return true }
         _ = path.pop()
       }
     }

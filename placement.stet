@@ -4,9 +4,10 @@
 part proofs/placement
 
 import ./markings { Marking, below, is_root }
-import ./marks { Chain, Marked }
+import ./marks { Chain }
 import ./shapes { shape }
 import ./spots { is_place, shown_before }
+import ./tally { Cursor }
 import ./tree { TreePath }
 
 // Nesting narrows the places down, and side settles what's left.
@@ -25,14 +26,14 @@ pub type Side = first | last
 
 // Returns the way from a node to the place where a new node would be its visible child at index, or
 // none if it has too few children for that.
-internal fn Policy.place<T: Owned>(self, parent: Marked<T>, index: Int) -> TreePath? {
+internal fn Policy.place<T: Owned>(self, parent: Cursor<T>, index: Int) -> TreePath? {
   claim if result is some(path) {
-    @chooses(shape(parent), [index], path)
+    @chooses(shape(parent.node), [index], path)
   } else {
-    not 0 <= index <= below(shape(parent)).size
+    not 0 <= index <= below(shape(parent.node)).size
   }
 
-  proof finds_every_place(shape(parent), index)
+  proof finds_every_place(shape(parent.node), index)
 
   // Keeping each place's whole path would take quadratic memory where wrappers are nested deeply,
   // so one walk finds the depths, and another finds the path that's chosen.
@@ -114,8 +115,8 @@ fn Survey.pass(edit self, path: [Int]) {
 }
 
 // Passes each place that the position could mean, in the order that the source is written.
-fn survey<T: Owned>(parent: Marked<T>, index: Int, wanted: Int?) -> Survey {
-  claim result.passed == places(shape(parent), parent.children.size + 1, index)
+fn survey<T: Owned>(parent: Cursor<T>, index: Int, wanted: Int?) -> Survey {
+  claim result.passed == places(shape(parent.node), parent.node.children.size + 1, index)
     and result.wanted == wanted
 
   var skip = index, path = TreePath(), notes = Survey { wanted }
@@ -124,32 +125,37 @@ fn survey<T: Owned>(parent: Marked<T>, index: Int, wanted: Int?) -> Survey {
 }
 
 // skip is how many visible nodes still come before the position.
-fn walk<T: Owned>(node: Marked<T>, edit skip: Int, edit path: TreePath, edit notes: Survey) {
-  spec marked = shape(node)
+// allow(may-not-terminate): each call is a level further down the source.
+fn walk<T: Owned>(here: Cursor<T>, edit skip: Int, edit path: TreePath, edit notes: Survey) {
+  spec marked = shape(here.node)
 
   claim path == old path and notes.wanted == old notes.wanted
   claim max(skip, -1) == max(old skip - below(marked).size, -1)
   claim notes.passed
-    == old notes.passed + under(path, places(marked, node.children.size + 1, old skip))
+    == old notes.passed + under(path, places(marked, here.node.children.size + 1, old skip))
 
-  for at in 0..=node.children.size {
+  // No place lies in or before a child that ends short of the position.
+  (start, passed) = here.leap(skip - 1)
+  proof none_are_earlier(marked, start, skip)
+  skip -= passed
+  for at in start..=here.node.children.size {
     invariant max(skip, -1) == max(old skip - shown_before(marked, at), -1)
     invariant notes.passed == old notes.passed + under(path, places(marked, at, old skip))
 
     proof {
-      none_are_later(marked, at, node.children.size + 1, old skip)
+      none_are_later(marked, at, here.node.children.size + 1, old skip)
       next_places(marked, at, old skip, path)
-      if at < node.children.size { spots.split_at(marked, at) }
+      if at < here.node.children.size { spots.split_at(marked, at) }
     }
 
     if skip < 0 { return }
     path.push(at)
     if skip == 0 { notes.pass(path) }
-    if node.children.get(at) is some(child) {
+    if here.node.children.get(at) is some(child) {
       match child.value.role {
         :shown | :merged => skip -= 1
         :hidden => {}
-        :dissolved => walk(child, edit skip, edit path, edit notes)
+        :dissolved => walk(here.child(at), edit skip, edit path, edit notes)
       }
     }
 

@@ -1,13 +1,15 @@
 import ./marks
 import ./notation { by_prefix, parse, show }
+import ./tally { Tallied }
 
 // Inserts x in the source, as the root's visible child at index.
 fn placed(source: Str, index: Int, policy: Policy) -> Text {
-  place = policy.place(marks.mark(parse(source), by_prefix), index) else return "nowhere"
+  tallied = Tallied(marks.mark(parse(source), by_prefix))
+  place = policy.place(tallied.cursor(), index) else return "nowhere"
   show(parse(source).edited([:insert(place, parse("x"))]))
 }
 
-fn all_places(parent: Marked<Text>, index: Int) -> List<TreePath> {
+fn all_places(parent: Cursor<Text>, index: Int) -> List<TreePath> {
   List.filled_by(
     survey(parent, index, none).depths.size,
     at => survey(parent, index, at).found else panic("each depth has its place"),
@@ -15,7 +17,8 @@ fn all_places(parent: Marked<Text>, index: Int) -> List<TreePath> {
 }
 
 test "a position means each place between its two neighbors" {
-  root = marks.mark(parse("r(~v(a #h) #i(c) ~e ~w(b))"), by_prefix)
+  tallied = Tallied(marks.mark(parse("r(~v(a #h) #i(c) ~e ~w(b))"), by_prefix))
+  root = tallied.cursor()
   expect all_places(root, 0) == [[0], [0, 0]]
   expect all_places(root, 1) == [[0, 1], [0, 2], [1], [2], [2, 0], [3], [3, 0]]
   expect all_places(root, 2) == [[3, 1], [4]]

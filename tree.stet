@@ -151,6 +151,10 @@ fn Tree.try_update(edit self, path: [Int], take value: T) -> T? {
     if result is none { none } else { some(shape(self)) },
   )
   claim if result is some(replaced) {
+    shape(old self).at(path) is some(node) and identical(node.value, replaced)
+  }
+
+  claim if result is some(replaced) {
     every other: T {
       identical(other, replaced) or @count_of(other) >= (old self).count_of(other)
     }

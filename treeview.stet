@@ -10,6 +10,7 @@ import ./marks
 import ./placement
 import ./shapes { shape }
 import ./spots
+import ./tally { Tallied }
 import ./tree
 import ./views
 
@@ -165,7 +166,7 @@ pub fn translate<T: Owned + Copy + Equal>(
     markings.marks_show_the_view(source, role_of)
   }
 
-  var work = Draft { root: marks.mark(source, role_of) }
+  var work = Draft { tallied: Tallied(marks.mark(source, role_of)) }
   for step, change in edits {
     invariant work.comes_from(source) and work.follows(marked, edits[..step], policy)
 
@@ -178,7 +179,7 @@ pub fn translate<T: Owned + Copy + Equal>(
   }
 
   // The edits may have changed the role of any node above them, so the view is derived afresh.
-  edited = marks.unmark(work.root)
+  edited = marks.unmark(work.tallied.root)
   proof if edits.is_empty() { shapes.has_one_tree(source, edited) }
   actual = view(edited, role_of)
   proof {
@@ -186,10 +187,10 @@ pub fn translate<T: Owned + Copy + Equal>(
     carrying.outcome_shows(marked, first_view, edits, work.edits, policy)
 
     // The marks that the edits left stand for the wanted view, and fresh ones for the actual view.
-    prove identical(views.outline(wanted), viewed(shape(work.root)))
+    prove identical(views.outline(wanted), viewed(work.marking()))
       and identical(views.outline(actual), viewed(fresh))
-    if markings.same_nodes(shape(work.root), fresh) {
-      markings.same_nodes_show_the_same(shape(work.root), fresh)
+    if markings.same_nodes(work.marking(), fresh) {
+      markings.same_nodes_show_the_same(work.marking(), fresh)
       views.has_one_view(wanted, actual)
     }
 
@@ -197,7 +198,7 @@ pub fn translate<T: Owned + Copy + Equal>(
     prove every other: Tree<T> {
       if views.goes_by_value(role_of)
           and identical(viewed(marking(other, role_of)), views.outline(wanted)) {
-        identical(shape(work.root), fresh)
+        identical(work.marking(), fresh)
       }
     } by {
       carrying.possible_view_is_reached(
@@ -206,7 +207,7 @@ pub fn translate<T: Owned + Copy + Equal>(
         edits,
         work.edits,
         policy,
-        shape(work.root),
+        work.marking(),
         edited,
         other,
       )
@@ -219,7 +220,7 @@ pub fn translate<T: Owned + Copy + Equal>(
     }
 
     // Values that hold a NaN can't be compared, so they have to be the very same nodes.
-    if not marks.show_same_nodes(work.root, marks.mark(edited, role_of)) {
+    if not marks.show_same_nodes(work.tallied.root, marks.mark(edited, role_of)) {
       fail :view_differs(unequal)
     }
   }
@@ -243,7 +244,8 @@ pub fn source_paths<T: Owned + Copy>(
   }
 
   proof markings.marks_show_the_view(source, role_of)
-  chain = try marks.find_chain(marks.mark(source, role_of), view_path)
+  tallied = Tallied(marks.mark(source, role_of))
+  chain = try marks.find_chain(tallied.cursor(), view_path)
   proof marks.chain_is_in_view(marked, chain, view_path)
   chain.paths()
 }

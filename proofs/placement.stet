@@ -46,6 +46,26 @@ proof fn none_are_later<T: Owned>(node: Marking<T>, at: Int, count: Int, index: 
   }
 }
 
+// Until a walk reaches the position, there's no place yet.
+proof fn none_are_earlier<T: Owned>(node: Marking<T>, count: Int, index: Int) {
+  require 0 <= count <= node.children.size + 1
+  require count == 0 or shown_before(node, min(count, node.children.size)) < index
+  claim places(node, count, index).size == 0
+
+  if count > 0 {
+    at = count - 1
+    if at < node.children.size {
+      spots.split_at(node, at)
+      child = node.children[at]
+      if child.value.role == :dissolved {
+        none_are_earlier(child, child.children.size + 1, index - shown_before(node, at))
+      }
+    }
+
+    none_are_earlier(node, at, index)
+  }
+}
+
 proof fn place_in_wrapper<T: Owned>(node: Marking<T>, way: [Int], index: Int) {
   require way.size > 1
   claim is_place(node, way, [index])

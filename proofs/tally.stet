@@ -1,0 +1,40 @@
+part of tally
+
+// A count only depends on the children that it covers, and on how many nodes each of them shows.
+proof fn same_counts<T: Owned>(a: Marking<T>, b: Marking<T>, count: Int) {
+  require 0 <= count <= min(a.children.size, b.children.size)
+  require every index in 0..count {
+    shows(a.children[index]).size == shows(b.children[index]).size
+  }
+
+  claim every index in 0..=count { shown_before(a, index) == shown_before(b, index) }
+
+  if count > 0 {
+    same_counts(a, b, count - 1)
+    spots.split_at(a, count - 1)
+    spots.split_at(b, count - 1)
+  }
+}
+
+proof fn update_keeps_counts<T: Owned>(tally: Tally, node: Marking<T>, path: [Int], mark: Mark<T>) {
+  claim if node.at(path) is some(before)
+      and before.value.role == mark.role
+      and node.updated(path, mark) is some(after) {
+    shows(after).size == shows(node).size and if tally.fits(node) { tally.fits(after) }
+  }
+
+  if node.at(path) is some(before)
+      and before.value.role == mark.role
+      and node.updated(path, mark) is some(after) {
+    if path.size > 0 {
+      update_keeps_counts(
+        tally.inner.get(path[0]) else blank,
+        node.children[path[0]],
+        path[1..],
+        mark,
+      )
+    }
+
+    same_counts(node, after, node.children.size)
+  }
+}

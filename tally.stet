@@ -1,0 +1,177 @@
+// Remembers how many visible nodes come before each child in a marked source, so that a long list
+// of edits doesn't count the same siblings again for each one.
+//
+// Children are only counted as far as an edit has reached, and an edit forgets just the counts that
+// it may change. So a tally can be blank or partial, but it's never wrong.
+
+part proofs/tally
+
+import ./markings { Marking, below, shows }
+import ./marks { Mark, Marked }
+import ./shapes { shape }
+import ./spots { shown_before }
+
+// A marked source, which can only be edited along with its tally.
+pub type Tallied<T: Owned> { pub readonly root: Marked<T>, tally: Tally = blank }
+  claim @tally.fits(shape(@root))
+
+pub fn Tallied.new(take root: Marked<T>) -> Tallied<T> { Tallied { root } }
+
+pub fn Tallied.cursor(self) -> Cursor<T> { Cursor { node: @root, tally: @tally } }
+
+pub fn Tallied.insert(edit self, path: [Int], take node: Marked<T>) {
+  @tally.count_along(@root, path)
+  _ = @tally.prepare_for(:insertion, @root, path)
+  @root.insert(path, node) catch _ { panic("a place that was found is in the source") }
+}
+
+pub fn Tallied.remove(edit self, path: [Int]) -> Marked<T> {
+  @tally.count_along(@root, path)
+  _ = @tally.prepare_for(:removal, @root, path)
+  @root.remove(path) catch _ { panic("a node that was found is in the source") }
+}
+
+// The mark has to have the role that the node already has.
+pub fn Tallied.update(edit self, path: [Int], take mark: Mark<T>) {
+  role = mark.role
+  @tally.count_along(@root, path)
+  proof update_keeps_counts(@tally, shape(@root), path, mark)
+  replaced = @root.update(path, mark) catch _ { panic("a node that was found is in the source") }
+  if replaced.role != role { panic("an update keeps a node's role") }
+}
+
+// A node of a marked source, with what's been counted of its children.
+pub type Cursor<T: Owned> { pub readonly node: read Marked<T>, tally: read Tally }
+  claim @tally.fits(shape(@node))
+
+pub fn Cursor.child(self, index: Int) -> Cursor<T> {
+  Cursor { node: @node.children[index], tally: @tally.inner.get(index) else blank }
+}
+
+pub fn Cursor.at(self, path: [Int]) -> Cursor<T> {
+  claim identical(shape(@node).at(path), some(shape(result.node)))
+
+  var here = self
+  for done, index in path {
+    invariant identical(shape(here.node).at(path[done..]), shape(@node).at(path))
+
+    here = here.child(index)
+  }
+
+  here
+}
+
+// Passes the first children, as far as they're known to show no more than limit nodes in all.
+// Returns how many it passed, and how many nodes they show.
+pub fn Cursor.leap(self, limit: Int) -> (Int, Int) {
+  claim 0 <= result.0 <= @node.children.size and result.1 == shown_before(shape(@node), result.0)
+  claim result.0 == 0 or result.1 <= limit
+
+  count = @tally.ends.partition_point(end => end <= limit)
+  (count, @tally.shown_by(count))
+}
+
+type Tally {
+  // For each of the first so many children, how many visible nodes there are up to its end.
+  ends: List<Int> = [],
+  // The tallies of the first so many children.
+  inner: List<Tally> = [],
+}
+
+const blank = Tally {}
+
+// Whether all that a tally remembers is true of a node.
+spec fn Tally.fits<T: Owned>(self, node: Marking<T>) -> Bool {
+  @ends.size <= node.children.size
+    and @inner.size <= node.children.size
+    and (every index, end in @ends { end == shown_before(node, index + 1) })
+    and every index, child in @inner { child.fits(node.children[index]) }
+}
+
+// How many nodes the first so many children show. They have to have been counted.
+fn Tally.shown_by(self, count: Int) -> Int {
+  if count == 0 { 0 } else { @ends[count - 1] }
+}
+
+// Counts the children that come before each step of a path.
+fn Tally.count_along<T: Owned>(edit self, node: Marked<T>, path: [Int]) {
+  claim if (old self).fits(shape(node)) { @fits(shape(node)) }
+
+  [index, ..] = path else return
+  @count_children(node, index)
+  if path.size > 1 {
+    child = node.children[index]
+    @inner.grow_to(index + 1, blank)
+    @inner[index].count_along(child, path[1..])
+  }
+}
+
+// Makes sure that a node's first so many children have been counted.
+fn Tally.count_children<T: Owned>(edit self, node: Marked<T>, count: Int) {
+  claim if (old self).fits(shape(node)) { @fits(shape(node)) }
+
+  while @ends.size < count {
+    invariant if (old self).fits(shape(node)) { @fits(shape(node)) }
+    decreases count - @ends.size
+
+    index = @ends.size
+    child = node.children[index]
+    proof spots.split_at(shape(node), index)
+    width = match child.value.role {
+      :shown | :merged => 1
+      :hidden => 0
+      :dissolved => {
+        @inner.grow_to(index + 1, blank)
+        @inner[index].count_children(child, child.children.size)
+        @inner[index].shown_by(child.children.size)
+      }
+    }
+
+    @ends.push(@shown_by(index) + width)
+  }
+}
+
+type Change = insertion | removal
+
+// Forgets the counts that may be wrong once a node is inserted or removed at a path. Returns
+// whether that may change how many visible children this node has. The path has to have been
+// counted along.
+fn Tally.prepare_for<T: Owned>(edit self, change: Change, node: Marked<T>, path: [Int]) -> Bool {
+  spec marked = shape(node)
+
+  claim every added: Marking<T> {
+    if (old self).fits(marked) and changed(marked, change, path, added) is some(after) {
+      @fits(after)
+        and after.value.role == marked.value.role
+        and (result or below(after).size == below(marked).size)
+    }
+  } by {
+    if changed(marked, change, path, added) is some(after) {
+      same_counts(marked, after, if result { path[0] } else { marked.children.size })
+    }
+  }
+
+  index = path[0]
+  if path.size > 1 {
+    child = node.children[index]
+    is_resized = @inner[index].prepare_for(change, child, path[1..])
+    if not is_resized or child.value.role != :dissolved { return false }
+  } else if index < @inner.size {
+    match change {
+      :insertion => @inner.insert(index, blank)
+      :removal => _ = @inner.remove(index)
+    }
+  }
+
+  @ends.truncate(index)
+  true
+}
+
+spec fn changed<T: Owned>(
+  node: Marking<T>,
+  change: Change,
+  path: [Int],
+  added: Marking<T>,
+) -> Marking<T>? {
+  if change == :insertion { node.inserted(path, added) } else { node.removed(path) }
+}
