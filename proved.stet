@@ -1,7 +1,7 @@
 // This file is only here for its proofs. A generic function is proved for the types that it's
 // given, so this gives the package one whose values may hold a NaN, and so not be equal to
 // themselves.
-import ./treeview { Edit, Label, Policy, Refusal, Role, Translation, Tree }
+import ./treeview { BadEdit, Edit, Label, Policy, Refusal, Role, Translation, Tree }
 
 pub data Reading { id: Int, level: F64 }
 
@@ -21,4 +21,33 @@ pub fn translate_numbers(
   policy: Policy,
 ) -> Translation<Int> fails Refusal {
   treeview.translate(source, role_of, edits, policy)
+}
+
+pub fn look_up_readings(
+  source: Tree<Reading>,
+  role_of: pure fn(Tree<Reading>) -> Role,
+  edits: [Edit<Reading>],
+  path: [Int],
+) -> Bool fails BadEdit {
+  look_up(source, role_of, edits, path)
+}
+
+pub fn look_up_numbers(
+  source: Tree<Int>,
+  role_of: pure fn(Tree<Int>) -> Role,
+  edits: [Edit<Int>],
+  path: [Int],
+) -> Bool fails BadEdit {
+  look_up(source, role_of, edits, path)
+}
+
+// Makes the calls that translate doesn't make on a source.
+fn look_up<T: Owned + Copy>(
+  source: Tree<T>,
+  role_of: pure fn(Tree<T>) -> Role,
+  edits: [Edit<T>],
+  path: [Int],
+) -> Bool fails BadEdit {
+  edited = source.edited(edits)
+  edited.get(path) is not none or treeview.source_paths(source, role_of, path) is not none
 }
