@@ -101,6 +101,7 @@ pub fn find_chain<T: Owned>(root: Cursor<T>, view_path: [Int]) -> Chain? {
 
   var chain = Chain { last: [], depths: [0] }, here = root
   for at, index in view_path {
+    // The chain is the one at the part of the path that's been followed.
     invariant if is_root(marked) { chain.is_at(marked, view_path[..at]) }
     invariant identical(marked.at(chain.last), some(shape(here.node)))
 
@@ -126,7 +127,6 @@ pub fn find_chain<T: Owned>(root: Cursor<T>, view_path: [Int]) -> Chain? {
       here = here.at(chain.last[start..])
       chain.depths.push(chain.last.size)
       proof {
-        prove before.last + chain.last[start..] == chain.last
         shapes.at_joined(marked, before.last, chain.last[start..])
         if is_root(marked) {
           if before.depths.is_empty() {

@@ -111,7 +111,6 @@ fn Tally.count_children<T: Owned>(edit self, node: Marked<T>, count: Int) {
   claim if (old self).fits(shape(node)) { @fits(shape(node)) }
 
   while @ends.size < count {
-    invariant if (old self).fits(shape(node)) { @fits(shape(node)) }
     decreases count - @ends.size
 
     index = @ends.size

@@ -55,7 +55,6 @@ proof fn none_are_earlier<T: Owned>(node: Marking<T>, count: Int, index: Int) {
   if count > 0 {
     at = count - 1
     if at < node.children.size {
-      spots.split_at(node, at)
       child = node.children[at]
       if child.value.role == :dissolved {
         none_are_earlier(child, child.children.size + 1, index - shown_before(node, at))

@@ -85,8 +85,6 @@ pub proof fn update_shows<T: Owned>(
     if spot(child, path[1..]) is some(inner) {
       update_shows(child, path[1..], inner.path, inner.link, mark)
       if child.updated(path[1..], mark) is some(changed) {
-        child_shows(root, index, changed)
-        prove is_sound(changed)
         child_update_shows(root, path, view_path, link, inner, changed, mark.value)
       }
     }

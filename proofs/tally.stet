@@ -9,11 +9,7 @@ proof fn same_counts<T: Owned>(a: Marking<T>, b: Marking<T>, count: Int) {
 
   claim every index in 0..=count { shown_before(a, index) == shown_before(b, index) }
 
-  if count > 0 {
-    same_counts(a, b, count - 1)
-    spots.split_at(a, count - 1)
-    spots.split_at(b, count - 1)
-  }
+  if count > 0 { same_counts(a, b, count - 1) }
 }
 
 proof fn update_keeps_counts<T: Owned>(tally: Tally, node: Marking<T>, path: [Int], mark: Mark<T>) {
