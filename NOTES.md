@@ -10,6 +10,13 @@
   deletes all of its nodes, and loses the hidden nodes under any of them.
 - **What if the root is hidden or dissolved?** A view has to be a tree, so the root is always shown
   on its own, and is never classified.
+- **If the policy's place gives the wrong view, should another be tried?** It isn't, so the edit is
+  refused. Say that a group is dissolved only while it has one child. The default policy then refuses
+  an insert beside that child, though `:outermost` accepts it. Trying other places would accept more
+  edits, but the node wouldn't always go where the policy says.
+- **Should a wrapper go when its last child does?** It stays, since the user didn't delete it. So
+  empty wrappers pile up, and later inserts beside them get slow (README.md, under Size). If a wrapper
+  is only dissolved while it has a child, deleting that child is refused.
 
 ## Rules that must always hold
 1. After my edit, the source looks exactly like the view that I made, or else I'm refused and
@@ -29,5 +36,3 @@
   the same way. A view that holds a NaN isn't equal to any, so it has to do the second. If all that's
   wrong is that one such node took another's place, the refusal names the first node with a NaN.
 - If a list has several faults, a bad path is reported before a bad label.
-- The policy's place is the only one that's tried. If roles depend on children and that place gives
-  the wrong view, the edit is refused, even if another place would do.
