@@ -1,22 +1,7 @@
 # Notes
 
 ## Open questions about the spec
-- **Is "its only child" counted in the source or in the view?** In the view. A hidden sibling
-  doesn't break a chain, and a dissolved wrapper counts as its children.
-- **What if a node is to be merged, but has no child or several?** It's shown on its own. So an edit
-  that leaves it with exactly one child is refused, since the view would collapse further than the
-  edit asked.
-- **Is a merged node a "shown ancestor"?** Yes, since its value is in the view. Deleting a chain
-  deletes all of its nodes, and loses the hidden nodes under any of them.
-- **What if the root is hidden or dissolved?** A view has to be a tree, so the root is always shown
-  on its own, and is never classified.
-- **If the policy's place gives the wrong view, should another be tried?** It isn't, so the edit is
-  refused. Say that a group is dissolved only while it has one child. The default policy then refuses
-  an insert beside that child, though `:outermost` accepts it. Trying other places would accept more
-  edits, but the node wouldn't always go where the policy says.
-- **Should a wrapper go when its last child does?** It stays, since the user didn't delete it. So
-  empty wrappers pile up, and later inserts beside them get slow (README.md, under Size). If a wrapper
-  is only dissolved while it has a child, deleting that child is refused.
+None.
 
 ## Rules that must always hold
 1. After my edit, the source looks exactly like the view that I made, or else I'm refused and
@@ -25,10 +10,24 @@
 3. I'm told of each hidden node that's lost, and of none that's still there.
 4. If I edit nothing, the source stays identical.
 5. Making the source edits that I'm given, in order, gives the source that I'm given.
-6. Where a position could mean several places, I get the one that my policy names.
+6. Where a position could mean several places, I get the one that my policy names, whatever came
+   earlier in my list.
 7. I'm never refused an edit without a reason that the README states.
+8. Every call ends.
+9. A paste doesn't freeze the editor because of wrappers or hidden nodes that I can't see.
 
 ## Other rules
+- "Its only child" is counted in the view. A hidden sibling doesn't break a chain, and a dissolved
+  wrapper counts as its children.
+- A merged node with no child, or several, is shown on its own.
+- A merged node counts as a shown ancestor, so deleting a chain loses the hidden nodes under any of
+  its nodes.
+- The root is always shown on its own, and is never classified.
+- No other place is tried when the policy's gives the wrong view, since a caller has to be able to
+  tell where a node will go. If a group is dissolved only while it has one child, the default policy
+  refuses an insert beside that child, though `:outermost` accepts it.
+- A wrapper stays when its last child goes, since the user didn't delete it. If it's only dissolved
+  while it has a child, and would then be shown, deleting that child is refused.
 - A move to where the node already is makes no source edit, whatever the policy.
 - An update makes a source edit for each value of its label, even one that's equal to the old value,
   since `==` can't tell all values apart (0.0 and -0.0, or a Map in another order).
