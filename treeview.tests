@@ -170,3 +170,36 @@ test "a refusal says what's wrong" {
   expect "{Refusal.view_differs([1])}"
     == "the edits were refused: the source's view would differ at [1]"
 }
+
+test "a paste over deleted rows goes where each policy says" {
+  source = parse("page(~div(a) #comment ~div(~div(b)) ~div(~div(c) #comment))")
+  emptied = "~div #comment ~div(~div) ~div(~div #comment)"
+  (nesting, side, wanted) = each<(Nesting, Side, Text)>(
+    (:innermost, :first, "page(~div #comment ~div(~div(x y)) ~div(~div #comment))"),
+    (:innermost, :last, "page(~div #comment ~div(~div) ~div(~div(x y) #comment))"),
+    (:outermost, :first, "page(x y {emptied})"),
+    (:any_depth, :first, "page(x y {emptied})"),
+    (:outermost, :last, "page({emptied} x y)"),
+    (:any_depth, :last, "page({emptied} x y)"),
+  )
+
+  edits: List<Edit<Label<Text>>> = [
+    :delete([2]),
+    :delete([1]),
+    :delete([0]),
+    :insert([0], parse_view("x")),
+    :insert([1], parse_view("y")),
+  ]
+  done = translate(source, by_prefix, edits, Policy { nesting, side })
+  expect show(done.source) == wanted and done.lost == []
+}
+
+test "a deletion between two inserts can give the second a deeper place" {
+  edits: List<Edit<Label<Text>>> = [
+    :insert([1], parse_view("x")),
+    :delete([2]),
+    :insert([2], parse_view("y")),
+  ]
+  done = translate(parse("page(~div(a) b ~div(~div))"), by_prefix, edits)
+  expect show(done.source) == "page(~div(a x) ~div(~div(y)))" and done.lost == []
+}
