@@ -162,8 +162,9 @@ pub spec fn Chain.leads_to<T: Owned>(self, root: Marking<T>, view_path: [Int], r
 
 // Skips so many of a node's visible children, and adds the way to the next one to path. If there's
 // none, it returns false, with skip counted down by those that it passed.
-// allow(may-not-terminate): each call is a level further down the source.
+// allow(deep-input): it goes no deeper than the source does.
 fn find_child<T: Owned>(parent: Cursor<T>, edit skip: Int, edit path: TreePath) -> Bool {
+  claim terminates
   claim result == (0 <= old skip < below(shape(parent.node)).size)
   claim if result {
     (old path).is_prefix_of(path)

@@ -125,10 +125,11 @@ fn survey<T: Owned>(parent: Cursor<T>, index: Int, wanted: Int?) -> Survey {
 }
 
 // skip is how many visible nodes still come before the position.
-// allow(may-not-terminate): each call is a level further down the source.
+// allow(deep-input): it goes no deeper than the source does.
 fn walk<T: Owned>(here: Cursor<T>, edit skip: Int, edit path: TreePath, edit notes: Survey) {
   spec marked = shape(here.node)
 
+  claim terminates
   claim path == old path and notes.wanted == old notes.wanted
   claim max(skip, -1) == max(old skip - below(marked).size, -1)
   claim notes.passed

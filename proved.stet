@@ -11,6 +11,8 @@ pub fn translate_readings(
   edits: [Edit<Label<Reading>>],
   policy: Policy,
 ) -> Translation<Reading> fails Refusal {
+  claim terminates
+
   treeview.translate(source, role_of, edits, policy)
 }
 
@@ -20,6 +22,8 @@ pub fn translate_numbers(
   edits: [Edit<Label<Int>>],
   policy: Policy,
 ) -> Translation<Int> fails Refusal {
+  claim terminates
+
   treeview.translate(source, role_of, edits, policy)
 }
 
@@ -29,6 +33,8 @@ pub fn look_up_readings(
   edits: [Edit<Reading>],
   path: [Int],
 ) -> Bool fails BadEdit {
+  claim terminates
+
   look_up(source, role_of, edits, path)
 }
 
@@ -38,6 +44,8 @@ pub fn look_up_numbers(
   edits: [Edit<Int>],
   path: [Int],
 ) -> Bool fails BadEdit {
+  claim terminates
+
   look_up(source, role_of, edits, path)
 }
 
