@@ -110,6 +110,7 @@ pub fn find_chain<T: Owned>(root: Cursor<T>, view_path: [Int]) -> Chain? {
     chain.depths.clear()
     var wanted = index
     loop {
+      decreases here.node.node_count()
       invariant identical(marked.at(chain.last), some(shape(here.node)))
       invariant if chain.depths.is_empty() {
         chain.last == parent.last and wanted == index
@@ -164,6 +165,7 @@ pub spec fn Chain.leads_to<T: Owned>(self, root: Marking<T>, view_path: [Int], r
 // none, it returns false, with skip counted down by those that it passed.
 // allow(deep-input): it goes no deeper than the source does.
 fn find_child<T: Owned>(parent: Cursor<T>, edit skip: Int, edit path: TreePath) -> Bool {
+  decreases parent.node.node_count()
   claim terminates
   claim result == (0 <= old skip < below(shape(parent.node)).size)
   claim if result {

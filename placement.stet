@@ -129,6 +129,7 @@ fn survey<T: Owned>(parent: Cursor<T>, index: Int, wanted: Int?) -> Survey {
 fn walk<T: Owned>(here: Cursor<T>, edit skip: Int, edit path: TreePath, edit notes: Survey) {
   spec marked = shape(here.node)
 
+  decreases here.node.node_count()
   claim terminates
   claim path == old path and notes.wanted == old notes.wanted
   claim max(skip, -1) == max(old skip - below(marked).size, -1)

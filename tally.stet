@@ -50,10 +50,12 @@ pub fn Cursor.child(self, index: Int) -> Cursor<T> {
 
 pub fn Cursor.at(self, path: [Int]) -> Cursor<T> {
   claim identical(shape(@node).at(path), some(shape(result.node)))
+  claim result.node.node_count() <= @node.node_count() - path.size
 
   var here = self
   for done, index in path {
     invariant identical(shape(here.node).at(path[done..]), shape(@node).at(path))
+    invariant here.node.node_count() <= @node.node_count() - done
 
     here = here.child(index)
   }

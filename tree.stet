@@ -171,3 +171,10 @@ pub spec fn Tree.count_of(self, value: T) -> Int {
 
   (if identical(@value, value) { 1 } else { 0 }) + @children.sum(child => child.count_of(value))
 }
+
+// A child has fewer nodes than its parent, which is why each walk down a tree ends.
+internal spec fn Tree.node_count(self) -> Int {
+  claim result > 0
+
+  1 + @children.sum(child => child.node_count())
+}
