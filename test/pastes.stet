@@ -1,13 +1,11 @@
 // Pastes many rows among wrappers and hidden nodes. That should cost about as much as one pass over
 // the source, plus making the source edits that come back.
-import treeview { Edit, Label, Policy, Role, Tree }
+import treeview { Edit, Label, Nesting, Policy, Role, Side, Tree }
 
 data Item { role: Role, id: Int = 0 }
 
 type Node = Tree<Item>
 type ViewEdit = Edit<Label<Item>>
-
-const row_count = 20_000
 
 // How many times longer translate may take than that pass and those edits.
 const allowance = 15
@@ -22,11 +20,9 @@ fn div(take children: List<Node> = []) -> Node {
 
 fn comment() -> Node { Tree { value: Item { role: :hidden } } }
 
-fn many(node: Node) -> List<Node> { List.filled(row_count, node) }
-
 fn new_row(at: Int) -> Item { Item { role: :shown, id: at + 1 } }
 
-fn paste(parent: [Int], start: Int) -> List<ViewEdit> {
+fn paste(row_count: Size, parent: [Int], start: Int) -> List<ViewEdit> {
   List.filled_by(row_count, at => ViewEdit.insert(parent + [start + at], Tree {
     value: [new_row(at)],
   }))
@@ -61,32 +57,86 @@ data Case {
 }
 
 fn cases() -> List<Case> {
-  inserts = paste([], 0)
+  row_count = 20_000
+  inserts = paste(row_count, [], 0)
   replacement = List.filled_by(row_count, at => ViewEdit.delete([row_count - 1 - at])) + inserts
   rows = List.filled_by(row_count, at => Node { value: new_row(at) })
-  in_first_div = [div(rows)] + many(div())[1..]
+  in_first_div = [div(rows)] + List.filled(row_count - 1, div())
   [
     Case {
       name: "over wrapped rows",
-      before: many(div([shown()])),
+      before: List.filled(row_count, div([shown()])),
       edits: replacement,
       after: in_first_div,
     },
-    Case { name: "into empty wrappers", before: many(div()), edits: inserts, after: in_first_div },
+    Case {
+      name: "into empty wrappers",
+      before: List.filled(row_count, div()),
+      edits: inserts,
+      after: in_first_div,
+    },
     Case {
       name: "beside comments",
-      before: [div()] + many(comment()),
+      before: [div()] + List.filled(row_count, comment()),
       edits: inserts,
-      after: [div(rows)] + many(comment()),
+      after: [div(rows)] + List.filled(row_count, comment()),
     },
     Case {
       name: "over wrapped rows",
-      before: many(div([shown()])),
+      before: List.filled(row_count, div([shown()])),
       edits: replacement,
-      after: rows + many(div()),
+      after: rows + List.filled(row_count, div()),
       policy: Policy { nesting: :outermost },
     },
   ]
+}
+
+type Layout =
+  | empty_wrappers
+  | comments
+  | nested_wrappers
+  | in_one_wrapper
+  | deepest_at_the_ends
+  | between_wrapped_rows
+  | wrapped_rows
+
+const layout_size = 10_000
+
+fn children_of(layout: Layout) -> List<Node> {
+  comments = List.filled(layout_size, comment())
+  wrappers = List.filled(layout_size, div())
+  match layout {
+    :empty_wrappers => wrappers
+    :comments => comments
+    :nested_wrappers => List.filled(layout_size, div([div([comment()])]))
+    :in_one_wrapper => [div([div()] + comments)]
+    :deepest_at_the_ends => [div([div()])] + wrappers + [div([div()])]
+    :between_wrapped_rows => [div([shown()])] + comments + [div([shown()])]
+    :wrapped_rows => List.filled(layout_size, div([shown()]))
+  }
+}
+
+// Pastes at the start, middle and end of a list, under each policy. The list ends a chain, and the
+// way to it passes many hidden nodes too.
+fn always_passes(layout: Layout) -> Bool {
+  comments = children_of(:comments)
+  chain = Node { value: Item { role: :merged }, children: comments + [shown(children_of(layout))] }
+  source = shown(comments + [chain])
+  size = treeview.view(source, role_of).children[0].children.size
+
+  var is_slow = false
+  for start in Set.of([0, size / 2, size]) {
+    edits = paste(layout_size, [0], start)
+    for nesting in Nesting.all {
+      for side in Side.all {
+        if not passes("{layout} at {start}", source, edits, Policy { nesting, side }) {
+          is_slow = true
+        }
+      }
+    }
+  }
+
+  not is_slow
 }
 
 fn main() {
@@ -96,6 +146,10 @@ fn main() {
     done = treeview.translate(source, role_of, case.edits, case.policy)
     if done.source != shown(case.after) or not done.lost.is_empty() { panic("wrong answer") }
     if not passes(case.name, source, case.edits, case.policy) { is_slow = true }
+  }
+
+  for layout in Layout.all {
+    if not always_passes(layout) { is_slow = true }
   }
 
   if is_slow { panic("too slow") }

@@ -114,6 +114,53 @@ test "every edit of every small source agrees with the model" {
   }
 }
 
+// Inserts rows at three consecutive positions, from a place in the view on.
+fn paste(place: [Int]) -> List<ViewEdit> {
+  last = place.size - 1
+  List.filled_by(
+    3,
+    at => ViewEdit.insert(place[..last] + [place[last] + at], new_node(200 + at, [:shown], [])),
+  )
+}
+
+// Each edit has to lead to a view that's possible.
+fn check_each(source: Tree<Item>, edits: [ViewEdit], policy: Policy) {
+  var wanted = copy source
+  for change in edits { wanted = plain.source_after(wanted, change, policy) }
+  expect treeview.translate(source, role_of, edits, policy).source == wanted
+}
+
+test "every paste in every small source agrees with the model" {
+  set_time_limit(120s)
+  policy = Policy { nesting: each(Nesting.all), side: each(Side.all) }
+  for source in all_sources(each(0..=4)) {
+    view = plain.view(source)
+    for edits in plain.places(view).map(place => paste(place)) {
+      if plain.is_possible(plain.edited(view, edits[0])) { check_each(source, edits, policy) }
+    }
+  }
+}
+
+test "a paste agrees with the model, whatever edit interrupts it" {
+  set_time_limit(120s)
+  policy = Policy { nesting: each(Nesting.all), side: each(Side.all) }
+  for source in all_sources(each(0..=3)) {
+    for edits in plain.places(plain.view(source)).map(place => paste(place)) {
+      begun = plain.edited(plain.view(source), edits[0])
+      if not plain.is_possible(begun) { continue }
+      for change in all_edits(begun) {
+        view = plain.edited(begun, change)
+        if plain.is_possible(view)
+            and edits[1] is :insert(next, _)
+            and plain.places(view).has(next)
+            and plain.is_possible(plain.edited(view, edits[1])) {
+          check_each(source, [edits[0], change, edits[1]], policy)
+        }
+      }
+    }
+  }
+}
+
 // Each number picks one of the choices that there are at that point.
 type Step =
   | insert(u8, Role)
