@@ -6,6 +6,7 @@
 import ./carrying { Loss, carried, hidden_before, hidden_in, labels_fit, losses, relabeled }
 import ./markings { Marking, bare, is_root, value_of, viewed }
 import ./marks { Chain, Mark, Marked }
+import ./pastes { beside, next_sibling }
 import ./placement { Policy }
 import ./shapes { Shape, shape }
 import ./spots
@@ -22,10 +23,15 @@ pub data Draft<T: Owned> {
   tallied: Tallied<T>,
   edits: List<Edit<T>> = [],
   lost: List<Lost<T>> = [],
+  // If the last edit was an insert, this is where a paste would go on.
+  caret: Caret? = none,
 }
 
+// A position in the view, and the place that the policy chooses for it.
+pub data Caret { view_path: TreePath, place: TreePath }
+
 // Returns false if a label doesn't fit: it's empty, or an update would change its size. The edit's
-// paths have to be valid in the draft's view.
+// paths have to be valid in the draft's view, and each edit has to have the same policy.
 pub fn Draft.apply<T: Owned + Copy>(
   edit self,
   step: Int,
@@ -38,10 +44,11 @@ pub fn Draft.apply<T: Owned + Copy>(
     if (old self).comes_from(source) { @comes_from(source) }
   }
 
-  claim if is_root((old self).marking()) {
+  claim if is_root((old self).marking()) and (old self).caret_fits(policy) {
     result == labels_fit(viewed((old self).marking()), change)
       and if result {
         @has_carried(old self, change, policy)
+          and @caret_fits(policy)
           and identical(
             @lost.map(loss),
             (old @lost).map(loss) + losses((old self).marking(), step, @edits[old @edits.size..]),
@@ -49,6 +56,7 @@ pub fn Draft.apply<T: Owned + Copy>(
       }
   }
 
+  if change is not :insert(_, _) { @caret = none }
   match change {
     :insert(path, node) => return @insert(path, node, policy)
     :move(from, to) => @move(from, to, policy)
@@ -65,15 +73,25 @@ fn Draft.insert<T: Owned + Copy>(edit self, path: [Int], view: View<T>, policy: 
   }
 
   claim result == carrying.has_labels(shape(view))
-  claim if result and is_root((old self).marking()) {
-    @has_carried(old self, :insert(path, view), policy)
+  claim if result and is_root((old self).marking()) and (old self).caret_fits(policy) {
+    @has_carried(old self, :insert(path, view), policy) and @caret_fits(policy)
   }
 
   node = marks.expand(view) else return false
-  place = place_for(@tallied.cursor(), path, policy)
+  place = if @caret is some(caret) and caret.view_path == path {
+    caret.place
+  } else {
+    place_for(@tallied.cursor(), path, policy)
+  }
+
+  proof if is_root(@marking()) and @caret_fits(policy) {
+    pastes.policy_goes_on(policy, @marking(), path, place, shape(node))
+  }
+
   proof shapes.insert_then_map(@marking(), place, shape(node), value_of)
   @edits.push(:insert(place, marks.unmark(node)))
   @tallied.insert(place, node)
+  @caret = Caret { view_path: next_sibling(path), place: next_sibling(place) }
   true
 }
 
@@ -241,6 +259,15 @@ fn place_for<T: Owned>(root: Cursor<T>, view_path: [Int], policy: Policy) -> Tre
 }
 
 pub spec fn Draft.marking(self) -> Marking<T> { shape(@tallied.root) }
+
+// Whether the caret has the place that a search would find.
+pub spec fn Draft.caret_fits(self, policy: Policy) -> Bool {
+  if @caret is some(caret) {
+    policy.chooses(@marking(), caret.view_path, caret.place)
+  } else {
+    true
+  }
+}
 
 // How many of the nodes with this value are reported as lost.
 pub spec fn lost_count<T: Owned>(lost: [Lost<T>], value: T) -> Int {

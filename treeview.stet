@@ -169,6 +169,7 @@ pub fn translate<T: Owned + Copy + Equal>(
   var work = Draft { tallied: Tallied(marks.mark(source, role_of)) }
   for step, change in edits {
     invariant work.comes_from(source) and work.follows(marked, edits[..step], policy)
+    invariant work.caret_fits(policy)
 
     proof {
       shapes.first_edits_can_be_made(first_view, edits, step)

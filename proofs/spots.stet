@@ -63,7 +63,12 @@ pub proof fn link_after<T: Owned>(
 }
 
 // A spot that's at or under a node of the view is among those that its first step shows.
-proof fn spot_is_in_child<T: Owned>(root: Marking<T>, path: [Int], view_path: [Int], link: Int) {
+pub proof fn spot_is_in_child<T: Owned>(
+  root: Marking<T>,
+  path: [Int],
+  view_path: [Int],
+  link: Int,
+) {
   require path.size > 0, view_path.size > 0
   require is_link(root, path, view_path, link)
     or (is_place(root, path, view_path) and view_path.size > 1)
