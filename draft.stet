@@ -6,7 +6,7 @@
 import ./carrying { Loss, carried, hidden_before, hidden_in, labels_fit, losses, relabeled }
 import ./markings { Marking, bare, is_root, value_of, viewed }
 import ./marks { Chain, Mark, Marked }
-import ./pastes { beside, next_sibling }
+import ./pastes { next_sibling }
 import ./placement { Policy }
 import ./shapes { Shape, shape }
 import ./spots

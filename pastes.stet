@@ -6,8 +6,9 @@ part proofs/pastes
 
 import ./markings { Marking, below, has_sound_children, is_root, shows }
 import ./placement { Policy, is_before }
+import ./shapes { Shape, shape }
 import ./spots { is_place, shown_before, spot }
-import ./tree { TreePath }
+import ./tree { BadEdit, Edit, Tree, TreePath }
 
 // Returns the path just after this one, under the same parent. It can't be the root's.
 pub fn next_sibling(path: [Int]) -> TreePath {
@@ -19,7 +20,112 @@ pub fn next_sibling(path: [Int]) -> TreePath {
 }
 
 // The same, as proofs see it.
-pub spec fn beside(path: [Int]) -> [Int] {
+pub spec fn beside(path: [Int]) -> [Int] { further(path, 1) }
+
+// The path that's so many siblings further on.
+spec fn further(path: [Int], count: Int) -> [Int] {
   last = path.last() else return path
-  path.with_item_at(path.size - 1, last + 1)
+  path.with_item_at(path.size - 1, last + count)
+}
+
+// Returns what Tree.edited does, but doesn't shift the later siblings for each node of a paste. A
+// view needs that, since it can have many siblings where the source has one in each wrapper.
+pub fn edited<T: Owned + Copy>(take root: Tree<T>, edits: [Edit<T>]) -> Tree<T> fails BadEdit {
+  spec start = shape(old root)
+
+  claim succeeds == (start.after_all(edits) is not none)
+  claim if succeeds { identical(some(shape(result)), start.after_all(edits)) }
+  claim if succeeds { identical(result, (old root).edited(edits)) } by {
+    prove every other: Tree<T> {
+      if identical(shape(other), shape(result)) { identical(other, result) }
+    } by {
+      shapes.has_one_tree(other, result)
+    }
+  }
+
+  claim if fails problem {
+    0 <= problem.step < edits.size
+      and start.after_all(edits[..problem.step]) is some(before)
+      and before.after(edits[problem.step]) is none
+  }
+
+  var step = 0
+  while step < edits.size {
+    decreases edits.size - step
+    invariant 0 <= step <= edits.size
+    invariant identical(some(shape(root)), start.after_all(edits[..step]))
+
+    proof if start.after_all(edits) is not none {
+      shapes.first_edits_can_be_made(start, edits, step + 1)
+    }
+
+    change = edits[step]
+    root.apply(change) catch reason { fail BadEdit { step, reason } }
+    step += 1
+    if change is :insert(path, _) {
+      next = next_sibling(path)
+      nodes = pasted_at(next, edits[step..])
+      count = nodes.size
+      spec (before, added) = (shape(root), nodes)
+      if count > 0 and insert_all(edit root, next, nodes) {
+        proof inserts_are_a_splice(start, edits, step, before, next, added)
+        step += count
+      }
+    }
+  }
+
+  root
+}
+
+// Returns the nodes that the first edits insert at a path, and at each position after it in turn.
+fn pasted_at<T: Owned + Copy>(path: [Int], edits: [Edit<T>]) -> List<Tree<T>> {
+  claim is_paste(edits, path, result)
+
+  var nodes = List<Tree<T>>(), next = copy path
+  for change in edits {
+    invariant is_paste(edits, path, nodes) and next == further(path, nodes.size)
+
+    :insert(at, node) = change else break
+    if at != next { break }
+    nodes.push(node)
+    next[path.size - 1] += 1
+  }
+
+  nodes
+}
+
+// Whether the first edits insert these nodes side by side, from a path on.
+spec fn is_paste<T: Owned>(edits: [Edit<T>], path: [Int], nodes: [Tree<T>]) -> Bool {
+  nodes.size <= edits.size and every index, node in nodes {
+    edits[index] is :insert(at, added) and at == further(path, index) and identical(added, node)
+  }
+}
+
+// Inserts nodes side by side, from a path on. Returns false if no node can be put there.
+fn insert_all<T: Owned>(edit root: Tree<T>, path: [Int], take nodes: List<Tree<T>>) -> Bool {
+  claim identical(
+    spliced(shape(old root), path, (old nodes).map(shape)),
+    if result { some(shape(root)) } else { none },
+  )
+  claim result or identical(root, old root)
+
+  [index, ..] = path else return false
+  if path.size > 1 {
+    return 0 <= index < root.children.size
+      and insert_all(edit root.children[index], path[1..], nodes)
+  }
+
+  if not 0 <= index <= root.children.size { return false }
+  root.children.replace_range(index, index, nodes)
+  true
+}
+
+spec fn spliced<T: Owned>(root: Shape<T>, path: [Int], nodes: [Shape<T>]) -> Shape<T>? {
+  index = try path.first()
+  if path.size > 1 {
+    return root.with_child(index, try spliced(try root.children.get(index), path[1..], nodes))
+  }
+
+  if not 0 <= index <= root.children.size { return none }
+  Shape { value: root.value, children: root.children[..index] + nodes + root.children[index..] }
 }

@@ -31,31 +31,37 @@ pub fn look_up_readings(
   source: Tree<Reading>,
   role_of: pure fn(Tree<Reading>) -> Role,
   edits: [Edit<Reading>],
+  view_edits: [Edit<Label<Reading>>],
   path: [Int],
 ) -> Bool fails BadEdit {
   claim terminates
 
-  look_up(source, role_of, edits, path)
+  look_up(source, role_of, edits, view_edits, path)
 }
 
 pub fn look_up_numbers(
   source: Tree<Int>,
   role_of: pure fn(Tree<Int>) -> Role,
   edits: [Edit<Int>],
+  view_edits: [Edit<Label<Int>>],
   path: [Int],
 ) -> Bool fails BadEdit {
   claim terminates
 
-  look_up(source, role_of, edits, path)
+  look_up(source, role_of, edits, view_edits, path)
 }
 
-// Makes the calls that translate doesn't make on a source.
+// Makes the calls that translate doesn't make.
 fn look_up<T: Owned + Copy>(
   source: Tree<T>,
   role_of: pure fn(Tree<T>) -> Role,
   edits: [Edit<T>],
+  view_edits: [Edit<Label<T>>],
   path: [Int],
 ) -> Bool fails BadEdit {
   edited = source.edited(edits)
-  edited.get(path) is not none or treeview.source_paths(source, role_of, path) is not none
+  view = treeview.view(source, role_of).edited(view_edits)
+  edited.get(path) is not none
+    or view.get(path) is not none
+    or treeview.source_paths(source, role_of, path) is not none
 }

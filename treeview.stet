@@ -7,6 +7,7 @@ import ./carrying { copies, labels_fit, outcome, reports }
 import ./draft { Draft }
 import ./markings { bare, marking, viewed }
 import ./marks
+import ./pastes
 import ./placement
 import ./shapes { shape }
 import ./spots
@@ -117,7 +118,7 @@ pub fn translate<T: Owned + Copy + Equal>(
     any made: List<Edit<T>> {
       outcome(marked, edits, made, policy) is some(called_for) and any edited: Tree<T> {
         identical(shape(edited), bare(called_for.marks))
-          and view(source, role_of).edited(edits) != view(edited, role_of)
+          and pastes.edited(view(source, role_of), edits) != view(edited, role_of)
           and not markings.same_nodes(called_for.marks, marking(edited, role_of))
       }
     }
@@ -159,7 +160,7 @@ pub fn translate<T: Owned + Copy + Equal>(
       and result.lost.is_empty()
   }
 
-  wanted = view(source, role_of).edited(edits) catch problem { fail :bad_edit(problem) }
+  wanted = pastes.edited(view(source, role_of), edits) catch problem { fail :bad_edit(problem) }
 
   proof {
     markings.marks_keep_the_source(source, role_of)

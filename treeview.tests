@@ -203,3 +203,14 @@ test "a deletion between two inserts can give the second a deeper place" {
   done = translate(parse("page(~div(a) b ~div(~div))"), by_prefix, edits)
   expect show(done.source) == "page(~div(a x) ~div(~div(y)))" and done.lost == []
 }
+
+test "a refusal in or after a paste names its own edit" {
+  edits: List<Edit<Label<Text>>> = [
+    :insert([0], parse_view("x")),
+    :insert([1], parse_view("y")),
+    :insert([2], View<Text> { value: [] }),
+    :delete([4]),
+  ]
+  expect after("r(~w(a))", edits[..3]) fails :bad_label(2)
+  expect after("r(~w(a))", edits) fails :bad_edit(BadEdit { step: 3, reason: :no_node([4]) })
+}

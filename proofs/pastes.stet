@@ -242,3 +242,46 @@ proof fn counts_with_sibling<T: Owned>(
     spots.split_at(after, count - 1)
   }
 }
+
+// Making a paste's inserts in turn gives the same tree as inserting its nodes all at once.
+proof fn inserts_are_a_splice<T: Owned>(
+  start: Shape<T>,
+  edits: [Edit<T>],
+  step: Int,
+  root: Shape<T>,
+  path: [Int],
+  nodes: [Tree<T>],
+) {
+  require 0 <= step <= edits.size, identical(start.after_all(edits[..step]), some(root))
+  require is_paste(edits[step..], path, nodes), nodes.size > 0
+  claim identical(
+    start.after_all(edits[..step + nodes.size]),
+    spliced(root, path, nodes.map(shape)),
+  )
+
+  last = nodes.size - 1
+  if last > 0 {
+    inserts_are_a_splice(start, edits, step, root, path, nodes[..last])
+  }
+
+  splice_one_more(root, path, nodes[..last].map(shape), shape(nodes[last]))
+  prove identical(nodes[..last].map(shape) + [shape(nodes[last])], nodes.map(shape))
+  prove identical(edits[..step + nodes.size][..step + last], edits[..step + last])
+}
+
+proof fn splice_one_more<T: Owned>(root: Shape<T>, path: [Int], nodes: [Shape<T>], node: Shape<T>) {
+  claim identical(spliced(root, path, [node]), root.inserted(path, node))
+  claim identical(
+    spliced(root, path, nodes + [node]),
+    if spliced(root, path, nodes) is some(before) {
+      before.inserted(further(path, nodes.size), node)
+    } else {
+      none
+    },
+  )
+
+  if path.size > 1 and root.children.get(path[0]) is some(child) {
+    prove further(path, nodes.size)[1..] == further(path[1..], nodes.size)
+    splice_one_more(child, path[1..], nodes, node)
+  }
+}

@@ -8,7 +8,7 @@ type Node = Tree<Item>
 type ViewEdit = Edit<Label<Item>>
 
 // How many times longer translate may take than that pass and those edits.
-const allowance = 15
+const allowance = 10
 
 fn role_of(node: Node) -> Role { node.value.role }
 
