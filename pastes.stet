@@ -11,12 +11,11 @@ import ./spots { is_place, shown_before, spot }
 import ./tree { BadEdit, Edit, Tree, TreePath }
 
 // Returns the path just after this one, under the same parent. It can't be the root's.
-pub fn next_sibling(path: [Int]) -> TreePath {
-  claim result == beside(path)
+pub fn next_sibling(take path: TreePath) -> TreePath {
+  claim result == beside(old path)
 
-  var next = copy path
-  next[path.size - 1] += 1
-  next
+  path[path.size - 1] += 1
+  path
 }
 
 // The same, as proofs see it.
@@ -63,12 +62,11 @@ pub fn edited<T: Owned + Copy>(take root: Tree<T>, edits: [Edit<T>]) -> Tree<T> 
     root.apply(change) catch reason { fail BadEdit { step, reason } }
     step += 1
     if change is :insert(path, _) {
-      next = next_sibling(path)
-      nodes = pasted_at(next, edits[step..])
+      nodes = pasted_after(path, edits[step..])
       count = nodes.size
       spec (before, added) = (shape(root), nodes)
-      if count > 0 and insert_all(edit root, next, nodes) {
-        proof inserts_are_a_splice(start, edits, step, before, next, added)
+      if count > 0 and insert_all(edit root, next_sibling(path), nodes) {
+        proof inserts_are_a_splice(start, edits, step, before, beside(path), added)
         step += count
       }
     }
@@ -77,18 +75,20 @@ pub fn edited<T: Owned + Copy>(take root: Tree<T>, edits: [Edit<T>]) -> Tree<T> 
   root
 }
 
-// Returns the nodes that the first edits insert at a path, and at each position after it in turn.
-fn pasted_at<T: Owned + Copy>(path: [Int], edits: [Edit<T>]) -> List<Tree<T>> {
-  claim is_paste(edits, path, result)
+// Returns the nodes that the first edits insert at each position after a path in turn.
+fn pasted_after<T: Owned + Copy>(path: [Int], edits: [Edit<T>]) -> List<Tree<T>> {
+  claim is_paste(edits, beside(path), result)
 
-  var nodes = List<Tree<T>>(), next = copy path
-  for change in edits {
-    invariant is_paste(edits, path, nodes) and next == further(path, nodes.size)
+  last = path.size - 1
+  var nodes = List<Tree<T>>()
+  for index, change in edits {
+    invariant nodes.size == index and is_paste(edits, beside(path), nodes)
 
     :insert(at, node) = change else break
-    if at != next { break }
+    is_sibling = at.size == path.size and at[..last] == path[..last]
+    if not is_sibling or at[last] != path[last] + 1 + index { break }
+    prove at == further(beside(path), index)
     nodes.push(node)
-    next[path.size - 1] += 1
   }
 
   nodes
