@@ -90,15 +90,16 @@ A list of edits is accepted or refused as a whole.
 If roles depend on values alone, `:view_differs` means that no source at all has that view. If they depend on children too, an edit is also refused when it changes how a node above it is shown. A view that holds a NaN can't be compared by `==`, so there each node has to be the very one that the edits left in that place.
 
 ## What's proved, and what's tested
-The proofs hold for any `role_of`, and for two types of value: Int, and a record that may hold a NaN (proved.stet). They're about calls that return or are refused, and "hidden" means hidden in the source that you pass in.
+The proofs hold for any `role_of`, and for two types of value: Int, and a record that may hold a NaN (proved.stet). All but the first are about calls that return or are refused, and "hidden" means hidden in the source that you pass in.
 
 Proved:
+- Every call ends, by an answer, a refusal or a panic, so long as `role_of` does.
 - A view is exactly what the table of roles says.
 - `edited` makes each edit as described above, or else names the first one that can't be made. `get` finds the node at a path.
 - Making the source edits that are returned, in order, gives the source that's returned.
 - Those edits are just the ones in the table of edits, for each edit of the view in turn. None of them changes, moves or deletes a hidden node by itself, or reaches under one, so a hidden node only moves or goes along with a node that holds it.
 - `lost` has just the outermost hidden nodes under each deletion, each one whole, with its step and its path. So each hidden subtree is either still there, whole, or is reported once.
-- A node that's inserted or moved goes to the place that the policy prefers to every other place for that position. A move to where the node already is makes no edit.
+- A node that's inserted or moved goes to the place that the policy prefers to every other place for that position, whatever came earlier in the list. A move to where the node already is makes no edit.
 - Each refusal has the reason that's given above. If roles depend on values alone, `:view_differs` means that no source has the edited view.
 - An empty list of edits is never refused, makes no source edits and leaves the source identical.
 - `source_paths` finds the nodes that a label stands for, and returns none only if the view has no such node.
@@ -108,14 +109,18 @@ Checked on every call, with a proof that no translation is returned without it:
 
 Only tested:
 - No call panics, unless the tree is too deep or `role_of` does. This is tested on each kind of edit at every position of every source with up to five nodes, and on generated lists of edits, which are also compared with a plain model.
-- How long a list of edits takes. test/long_lists.stet compares that with just making them.
+- How long a list of edits takes. test/long_lists.stet and test/pastes.stet compare that with just making them.
 - The details of a refusal: the path in `:view_differs`, the `reason` in `:bad_edit`, and that `:bad_label` names the first such edit.
 
-The claims are in treeview.stet and tree.stet, and the lemmas are in proofs/. The claims' words are defined in shapes.stet (edits), markings.stet (roles), spots.stet (paths), placement.stet (policies) and carrying.stet (the table of edits), so a proof is only as right as those. The plain model in tests/ shares none of them.
+The claims are in treeview.stet, tree.stet and proved.stet, and the lemmas are in proofs/. The claims' words are defined in shapes.stet (edits), markings.stet (roles), spots.stet (paths), placement.stet (policies) and carrying.stet (the table of edits), so a proof is only as right as those. The plain model in tests/ shares none of them.
 
 ## Size
-Each call looks at the whole source, which takes `translate` about 0.1 s for a million nodes with small values, or twice that if the view holds a NaN, so pass many edits in one list. Updating each of 100,000 rows then takes about 0.1 s. Two things are slow if a list does them thousands of times:
+Each call looks at the whole source, which takes `translate` about 0.1 s for a million nodes with small values, or twice that if the view holds a NaN, so pass many edits in one list. Updating each of 100,000 rows then takes about 0.1 s.
+
+A *paste* is a run of inserts at consecutive positions under one parent, such as 5, 6 and 7, with no other edit between them. Under every policy, it takes up to about three times as long as one pass over the source plus making the source edits that come back. Deleting 20,000 wrapped rows from the end and pasting as many takes about 0.02 s. If the policy puts them before the 20,000 emptied wrappers, each source edit shifts those, and it takes about 1 s.
+
+Two things are slow if a list does them thousands of times:
 - **Shifting many siblings.** An insert, a move or a deletion costs time for the siblings after it, so append, and delete from the end. Reversing 20,000 rows by moves takes 2 to 4 s.
-- **Choosing among many places.** An insert or a move looks at each place that its position could mean, and emptied wrappers stay. Deleting 20,000 rows that each have a wrapper, and then inserting as many, takes about 20 s. To avoid that, update the rows, or insert the new ones first.
+- **Choosing among many places.** A move, or an insert that doesn't continue a paste, looks at each place that its position could mean, and emptied wrappers stay. Replacing 20,000 wrapped rows one at a time, by a deletion and an insert for each, takes 8 to 14 s, and twice the rows take four times as long. Pasting beside 20,000 empty wrappers is as slow if another edit follows each insert. To avoid that, update the rows, or delete them all and then paste the new ones, each with its children.
 
 The code recurses, so a tree's depth is limited by the stack: 10,000 levels are tested, and a million panic.
