@@ -51,7 +51,6 @@ pub fn edited<T: Owned + Copy>(take root: Tree<T>, edits: [Edit<T>]) -> Tree<T> 
   var step = 0
   while step < edits.size {
     decreases edits.size - step
-    invariant 0 <= step <= edits.size
     invariant identical(some(shape(root)), start.after_all(edits[..step]))
 
     proof if start.after_all(edits) is not none {
@@ -82,12 +81,9 @@ fn pasted_after<T: Owned + Copy>(path: [Int], edits: [Edit<T>]) -> List<Tree<T>>
   last = path.size - 1
   var nodes = List<Tree<T>>()
   for index, change in edits {
-    invariant nodes.size == index and is_paste(edits, beside(path), nodes)
-
     :insert(at, node) = change else break
     is_sibling = at.size == path.size and at[..last] == path[..last]
     if not is_sibling or at[last] != path[last] + 1 + index { break }
-    prove at == further(beside(path), index)
     nodes.push(node)
   }
 

@@ -55,7 +55,6 @@ pub fn Cursor.at(self, path: [Int]) -> Cursor<T> {
   var here = self
   for done, index in path {
     invariant identical(shape(here.node).at(path[done..]), shape(@node).at(path))
-    invariant here.node.node_count() <= @node.node_count() - done
 
     here = here.child(index)
   }

@@ -170,6 +170,8 @@ pub fn translate<T: Owned + Copy + Equal>(
   var work = Draft { tallied: Tallied(marks.mark(source, role_of)) }
   for step, change in edits {
     invariant work.comes_from(source) and work.follows(marked, edits[..step], policy)
+
+    // No earlier edit has left the caret stale.
     invariant work.caret_fits(policy)
 
     proof {

@@ -21,7 +21,6 @@ pub proof fn policy_goes_on<T: Owned>(
     } by {
       was_a_place(root, view_path, path, node, after, other)
       keeps_its_order(path, other)
-      prove policy.prefers(path, unshifted(other, path))
     }
   }
 }
@@ -48,8 +47,6 @@ proof fn keeps_its_order(path: [Int], other: [Int]) {
   claim is_before(was, path) == is_before(other, beside(path))
 
   if path.size > 1 and other.size > 0 and other[0] == path[0] {
-    prove beside(path)[1..] == beside(path[1..])
-    prove was[1..] == unshifted(other[1..], path[1..])
     keeps_its_order(path[1..], other[1..])
   }
 }
@@ -82,9 +79,7 @@ proof fn next_is_a_place<T: Owned>(
         counts_with_child(root, index, changed, index)
         counts_with_child(root, index, changed, root.children.size)
         prove beside(path)[1..] == beside(path[1..])
-        prove is_place(root.with_child(index, changed), beside(path), beside(view_path)) by {
-          cases child.value.role, inner.path.size == 1
-        }
+        prove is_place(root.with_child(index, changed), beside(path), beside(view_path))
       }
     }
   }
@@ -168,16 +163,12 @@ proof fn was_outside_the_child<T: Owned>(
 
   index = path[0]
   changed = after.children[index]
-  prove identical(after, root.with_child(index, changed))
   next_is_a_place(root, view_path, path, node)
   counts_with_child(root, index, changed, root.children.size)
   counts_with_child(root, index, changed, index)
-  counts_with_child(root, index, changed, index + 1)
   counts_with_child(root, index, changed, other[0])
   if other[0] < index { counts_rise(after, other[0] + 1, index) }
-  if other[0] > index { counts_rise(after, index + 1, other[0]) }
   if view_path.size == 1 {
-    prove beside(view_path) == [view_path[0] + 1] and view_path == [view_path[0]]
     place_is_at_child(root, path, view_path[0])
     place_is_at_child(after, other, view_path[0] + 1)
   } else {
@@ -185,6 +176,7 @@ proof fn was_outside_the_child<T: Owned>(
     spots.spot_is_in_child(after, other, beside(view_path), 0)
   }
 
+  // So the node went into a wrapper, and the other place comes after that.
   prove view_path.size == 1 and other[0] > index
 }
 
@@ -197,7 +189,6 @@ proof fn place_is_at_child<T: Owned>(node: Marking<T>, way: [Int], index: Int) {
   }
 
   if way.size > 1 {
-    spots.split_at(node, way[0])
     place_is_at_child(node.children[way[0]], way[1..], index - shown_before(node, way[0]))
   }
 }
@@ -218,11 +209,7 @@ proof fn counts_with_child<T: Owned>(
     == shown_before(node, count)
       + if count > index { shows(changed).size - shows(node.children[index]).size } else { 0 }
 
-  if count > 0 {
-    counts_with_child(node, index, changed, count - 1)
-    spots.split_at(node, count - 1)
-    spots.split_at(node.with_child(index, changed), count - 1)
-  }
+  if count > 0 { counts_with_child(node, index, changed, count - 1) }
 }
 
 proof fn counts_with_sibling<T: Owned>(
@@ -237,10 +224,7 @@ proof fn counts_with_sibling<T: Owned>(
   claim shown_before(after, count)
     == if count > index { shown_before(root, count - 1) + 1 } else { shown_before(root, count) }
 
-  if count > 0 {
-    counts_with_sibling(root, index, node, after, count - 1)
-    spots.split_at(after, count - 1)
-  }
+  if count > 0 { counts_with_sibling(root, index, node, after, count - 1) }
 }
 
 // Making a paste's inserts in turn gives the same tree as inserting its nodes all at once.
@@ -265,8 +249,6 @@ proof fn inserts_are_a_splice<T: Owned>(
   }
 
   splice_one_more(root, path, nodes[..last].map(shape), shape(nodes[last]))
-  prove identical(nodes[..last].map(shape) + [shape(nodes[last])], nodes.map(shape))
-  prove identical(edits[..step + nodes.size][..step + last], edits[..step + last])
 }
 
 proof fn splice_one_more<T: Owned>(root: Shape<T>, path: [Int], nodes: [Shape<T>], node: Shape<T>) {
@@ -281,7 +263,6 @@ proof fn splice_one_more<T: Owned>(root: Shape<T>, path: [Int], nodes: [Shape<T>
   )
 
   if path.size > 1 and root.children.get(path[0]) is some(child) {
-    prove further(path, nodes.size)[1..] == further(path[1..], nodes.size)
     splice_one_more(child, path[1..], nodes, node)
   }
 }
