@@ -15,6 +15,11 @@ None.
 7. I'm never refused an edit without a reason that the README states.
 8. Every call ends.
 9. A paste doesn't freeze the editor because of wrappers or hidden nodes that I can't see.
+10. Splitting and joining alone never change the source.
+11. A completed list is accepted, and I'm refused only if no splits and joins at its end would get
+    my list accepted.
+12. Completing changes only where chains are cut: it never adds, drops, renames or reorders anything
+    that I see.
 
 ## Other rules
 - "Its only child" is counted in the view. A hidden sibling doesn't break a chain, and a dissolved
@@ -34,4 +39,9 @@ None.
 - The new view is as edited if it's `==` to the edited one, or if it shows the very same nodes in
   the same way. A view that holds a NaN isn't equal to any, so it has to do the second. If all that's
   wrong is that one such node took another's place, the refusal names the first node with a NaN.
-- If a list has several faults, a bad path is reported before a bad label.
+- If a list has several faults, a bad edit is reported before a bad label.
+- A split or a join goes by the view as the earlier edits left it, and doesn't ask for any role. So
+  a `:shown` node can be joined with its only child, as long as a later edit puts that right.
+- The root can't be joined even if it has one child, and that reason comes before any other.
+- Completing only adds to the end of a list, so it never mends a bad edit or a bad label, even one
+  that an earlier split or join would have. It may undo a split or a join that's in the list.
