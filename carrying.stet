@@ -9,11 +9,13 @@ import ./markings {
   Marking, as_hidden, bare, below, has_sound_children, is_root, is_sound, marking, shows, viewed,
 }
 import ./marks { Mark }
+import ./outlines
 import ./placement { Policy }
 import ./shapes { Shape, shape }
 import ./spots { is_link }
 import ./tree { Edit, Tree }
-import ./views { Label, Outline, Role, Values, values_of }
+import ./view_edits { ViewEdit }
+import ./views { Outline, Role, Values, outline, values_of }
 
 pub spec data Outcome<T: Owned> { marks: Marking<T>, lost: List<Loss<T>> }
 
@@ -21,7 +23,7 @@ pub spec data Outcome<T: Owned> { marks: Marking<T>, lost: List<Loss<T>> }
 // made are the right source edits for each in turn.
 pub spec fn outcome<T: Owned>(
   start: Marking<T>,
-  edits: [Edit<Label<T>>],
+  edits: [ViewEdit<T>],
   made: [Edit<T>],
   policy: Policy,
 ) -> Outcome<T>? {
@@ -42,7 +44,7 @@ pub spec fn outcome<T: Owned>(
 // The marked source after one edit of its view, or none unless made are the right source edits.
 pub spec fn carried<T: Owned>(
   root: Marking<T>,
-  change: Edit<Label<T>>,
+  change: ViewEdit<T>,
   made: [Edit<T>],
   policy: Policy,
 ) -> Marking<T>? {
@@ -50,7 +52,7 @@ pub spec fn carried<T: Owned>(
   match change {
     :insert(view_path, view) => {
       :insert(path, node) = made[0] else return none
-      added = written_out(shape(view))
+      added = written_out(outline(view))
       if not identical(shape(node), bare(added)) or not policy.chooses(root, view_path, path) {
         return none
       }
@@ -73,7 +75,7 @@ pub spec fn carried<T: Owned>(
 }
 
 // How many source edits an edit of the view takes.
-pub spec fn edit_count<T: Owned>(change: Edit<Label<T>>) -> Int {
+pub spec fn edit_count<T: Owned>(change: ViewEdit<T>) -> Int {
   match change {
     :insert(_, _) | :delete(_) => 1
     :move(from, to) => if from == to { 0 } else { 1 }
@@ -82,23 +84,23 @@ pub spec fn edit_count<T: Owned>(change: Edit<Label<T>>) -> Int {
 }
 
 // Whether no new label is empty, and an update keeps its label's size.
-pub spec fn labels_fit<T: Owned>(view: Outline<T>, change: Edit<Label<T>>) -> Bool {
+pub spec fn labels_fit<T: Owned>(view: Outline<T>, change: ViewEdit<T>) -> Bool {
   match change {
-    :insert(_, added) => has_labels(shape(added))
+    :insert(_, added) => has_labels(outline(added))
     :update(path, label) => view.at(path) is some(node) and node.value.items.size == label.size
     :move(_, _) | :delete(_) => true
   }
 }
 
-pub spec fn has_labels<T: Owned>(view: Shape<Label<T>>) -> Bool {
-  view.value.size > 0 and every child in view.children { has_labels(child) }
+pub spec fn has_labels<T: Owned>(view: Outline<T>) -> Bool {
+  view.value.items.size > 0 and every child in view.children { has_labels(child) }
 }
 
 // A new part of the view, with a node for each value of each label.
-pub spec fn written_out<T: Owned>(view: Shape<Label<T>>) -> Marking<T> {
+pub spec fn written_out<T: Owned>(view: Outline<T>) -> Marking<T> {
   require has_labels(view)
 
-  chained(view.value, view.children.map(child => written_out(child)))
+  chained(view.value.items, view.children.map(child => written_out(child)))
 }
 
 pub spec fn chained<T: Owned>(label: [T], children: [Marking<T>]) -> Marking<T> {

@@ -12,7 +12,8 @@ import ./shapes { Shape, shape }
 import ./spots
 import ./tally { Cursor, Tallied }
 import ./tree { Edit, Tree, TreePath }
-import ./views { Label, Role, View }
+import ./view_edits { ViewEdit }
+import ./views { Role, View }
 
 // A hidden node, with all that's under it, which was lost to the view's edit at index step. Its
 // path is the one that it had in the source just before that edit.
@@ -35,7 +36,7 @@ pub data Caret { view_path: TreePath, place: TreePath }
 pub fn Draft.apply<T: Owned + Copy>(
   edit self,
   step: Int,
-  change: Edit<Label<T>>,
+  change: ViewEdit<T>,
   policy: Policy,
 ) -> Bool {
   claim every value: T { @accounted_for(value) >= (old self).accounted_for(value) }
@@ -72,7 +73,7 @@ fn Draft.insert<T: Owned + Copy>(edit self, path: [Int], view: View<T>, policy: 
     if (old self).comes_from(source) { @comes_from(source) }
   }
 
-  claim result == carrying.has_labels(shape(view))
+  claim result == carrying.has_labels(views.outline(view))
   claim if result and is_root((old self).marking()) and (old self).caret_fits(policy) {
     @has_carried(old self, :insert(path, view), policy) and @caret_fits(policy)
   }
@@ -289,12 +290,7 @@ pub spec fn loss<T: Owned>(entry: Lost<T>) -> Loss<T> {
 }
 
 // Whether the edits since an earlier draft are the right ones for an edit of its view.
-pub spec fn Draft.has_carried(
-  self,
-  before: Draft<T>,
-  change: Edit<Label<T>>,
-  policy: Policy,
-) -> Bool {
+pub spec fn Draft.has_carried(self, before: Draft<T>, change: ViewEdit<T>, policy: Policy) -> Bool {
   before.edits.is_prefix_of(@edits)
     and identical(
       carried(before.marking(), change, @edits[before.edits.size..], policy),
@@ -303,12 +299,7 @@ pub spec fn Draft.has_carried(
 }
 
 // Whether this draft has just what a list of edits calls for, given the marks that it began with.
-pub spec fn Draft.follows(
-  self,
-  start: Marking<T>,
-  edits: [Edit<Label<T>>],
-  policy: Policy,
-) -> Bool {
+pub spec fn Draft.follows(self, start: Marking<T>, edits: [ViewEdit<T>], policy: Policy) -> Bool {
   carrying.outcome(start, edits, @edits, policy) is some(called_for)
     and identical(called_for.marks, @marking())
     and identical(called_for.lost, @lost.map(loss))

@@ -1,13 +1,13 @@
 import ./notation { by_prefix, parse, parse_view, show }
 
-fn drafted(source: Str, change: Edit<Label<Text>>) -> Draft<Text> {
+fn drafted(source: Str, change: ViewEdit<Text>) -> Draft<Text> {
   var draft = Draft { tallied: Tallied(marks.mark(parse(source), by_prefix)) }
   expect draft.apply(0, change, Policy {})
   expect parse(source).edited(draft.edits) == marks.unmark(draft.tallied.root)
   draft
 }
 
-fn after(source: Str, change: Edit<Label<Text>>) -> Text {
+fn after(source: Str, change: ViewEdit<Text>) -> Text {
   show(marks.unmark(drafted(source, change).tallied.root))
 }
 

@@ -9,7 +9,7 @@ import ./shapes { shape }
 import ./spots { is_link }
 import ./tally { Cursor }
 import ./tree { Tree, TreePath }
-import ./views { Role, View }
+import ./views { Role, View, outline }
 
 // Here :merged means that the node really has an only child in the view, and :hidden also covers
 // all that's under a hidden node.
@@ -217,8 +217,8 @@ pub fn unmark<T: Owned + Copy>(node: Marked<T>) -> Tree<T> {
 // Returns the plainest source that has this view: a node for each value of each label. Returns none
 // if a label is empty.
 pub fn expand<T: Owned + Copy>(view: View<T>) -> Marked<T>? {
-  claim (result is none) == not has_labels(shape(view))
-  claim if result is some(node) { identical(shape(node), written_out(shape(view))) }
+  claim (result is none) == not has_labels(outline(view))
+  claim if result is some(node) { identical(shape(node), written_out(outline(view))) }
 
   last = try view.value.last()
   var node = Tree { value: Mark { role: :shown, value: last } }
@@ -226,15 +226,15 @@ pub fn expand<T: Owned + Copy>(view: View<T>) -> Marked<T>? {
     invariant identical(node.value, Mark { role: :shown, value: last })
       and node.children.size == index
     invariant every done in 0..index {
-      has_labels(shape(view.children[done]))
-        and identical(shape(node.children[done]), written_out(shape(view.children[done])))
+      has_labels(outline(view.children[done]))
+        and identical(shape(node.children[done]), written_out(outline(view.children[done])))
     }
 
     node.children.push(try expand(child))
   }
 
   spec children = shape(node).children
-  prove identical(written_out(shape(view)), chained(view.value, children))
+  prove identical(written_out(outline(view)), chained(view.value, children))
   for link, value in reverse view.value[..view.value.size - 1] {
     invariant identical(shape(node), chained(view.value[link..], children))
 

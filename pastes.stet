@@ -5,10 +5,13 @@
 part proofs/pastes
 
 import ./markings { Marking, below, has_sound_children, is_root, shows }
+import ./outlines { after_edit, after_edits }
 import ./placement { Policy, is_before }
-import ./shapes { Shape, shape }
+import ./shapes { Shape }
 import ./spots { is_place, shown_before, spot }
-import ./tree { BadEdit, Edit, Tree, TreePath }
+import ./tree { BadEdit, TreePath }
+import ./view_edits { ViewEdit }
+import ./views { Outline, View, outline }
 
 // Returns the path just after this one, under the same parent. It can't be the root's.
 pub fn next_sibling(take path: TreePath) -> TreePath {
@@ -27,43 +30,36 @@ spec fn further(path: [Int], count: Int) -> [Int] {
   path.with_item_at(path.size - 1, last + count)
 }
 
-// Returns what Tree.edited does, but doesn't shift the later siblings for each node of a paste. A
-// view needs that, since it can have many siblings where the source has one in each wrapper.
-pub fn edited<T: Owned + Copy>(take root: Tree<T>, edits: [Edit<T>]) -> Tree<T> fails BadEdit {
-  spec start = shape(old root)
+// Makes each edit of a view in turn, but doesn't shift the later siblings for each node of a paste.
+// A view needs that, since it can have many siblings where the source has one in each wrapper.
+pub fn edited<T: Owned + Copy>(take root: View<T>, edits: [ViewEdit<T>]) -> View<T> fails BadEdit {
+  spec start = outline(old root)
 
-  claim succeeds == (start.after_all(edits) is not none)
-  claim if succeeds { identical(some(shape(result)), start.after_all(edits)) }
-  claim if succeeds { identical(result, (old root).edited(edits)) } by {
-    prove every other: Tree<T> {
-      if identical(shape(other), shape(result)) { identical(other, result) }
-    } by {
-      shapes.has_one_tree(other, result)
-    }
-  }
+  claim succeeds == (after_edits(start, edits) is not none)
+  claim if succeeds { identical(some(outline(result)), after_edits(start, edits)) }
 
   claim if fails problem {
     0 <= problem.step < edits.size
-      and start.after_all(edits[..problem.step]) is some(before)
-      and before.after(edits[problem.step]) is none
+      and after_edits(start, edits[..problem.step]) is some(before)
+      and after_edit(before, edits[problem.step]) is none
   }
 
   var step = 0
   while step < edits.size {
     decreases edits.size - step
-    invariant identical(some(shape(root)), start.after_all(edits[..step]))
+    invariant identical(some(outline(root)), after_edits(start, edits[..step]))
 
-    proof if start.after_all(edits) is not none {
-      shapes.first_edits_can_be_made(start, edits, step + 1)
+    proof if after_edits(start, edits) is not none {
+      outlines.first_edits_can_be_made(start, edits, step + 1)
     }
 
     change = edits[step]
-    root.apply(change) catch reason { fail BadEdit { step, reason } }
+    view_edits.apply(edit root, change) catch reason { fail BadEdit { step, reason } }
     step += 1
     if change is :insert(path, _) {
       nodes = pasted_after(path, edits[step..])
       count = nodes.size
-      spec (before, added) = (shape(root), nodes)
+      spec (before, added) = (outline(root), nodes)
       if count > 0 and insert_all(edit root, next_sibling(path), nodes) {
         proof inserts_are_a_splice(start, edits, step, before, beside(path), added)
         step += count
@@ -75,11 +71,11 @@ pub fn edited<T: Owned + Copy>(take root: Tree<T>, edits: [Edit<T>]) -> Tree<T> 
 }
 
 // Returns the nodes that the first edits insert at each position after a path in turn.
-fn pasted_after<T: Owned + Copy>(path: [Int], edits: [Edit<T>]) -> List<Tree<T>> {
+fn pasted_after<T: Owned + Copy>(path: [Int], edits: [ViewEdit<T>]) -> List<View<T>> {
   claim is_paste(edits, beside(path), result)
 
   last = path.size - 1
-  var nodes = List<Tree<T>>()
+  var nodes = List<View<T>>()
   for index, change in edits {
     :insert(at, node) = change else break
     is_sibling = at.size == path.size and at[..last] == path[..last]
@@ -91,17 +87,17 @@ fn pasted_after<T: Owned + Copy>(path: [Int], edits: [Edit<T>]) -> List<Tree<T>>
 }
 
 // Whether the first edits insert these nodes side by side, from a path on.
-spec fn is_paste<T: Owned>(edits: [Edit<T>], path: [Int], nodes: [Tree<T>]) -> Bool {
+spec fn is_paste<T: Owned>(edits: [ViewEdit<T>], path: [Int], nodes: [View<T>]) -> Bool {
   nodes.size <= edits.size and every index, node in nodes {
     edits[index] is :insert(at, added) and at == further(path, index) and identical(added, node)
   }
 }
 
 // Inserts nodes side by side, from a path on. Returns false if no node can be put there.
-fn insert_all<T: Owned>(edit root: Tree<T>, path: [Int], take nodes: List<Tree<T>>) -> Bool {
+fn insert_all<T: Owned>(edit root: View<T>, path: [Int], take nodes: List<View<T>>) -> Bool {
   claim identical(
-    spliced(shape(old root), path, (old nodes).map(shape)),
-    if result { some(shape(root)) } else { none },
+    spliced(outline(old root), path, (old nodes).map(outline)),
+    if result { some(outline(root)) } else { none },
   )
   claim result or identical(root, old root)
 

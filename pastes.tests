@@ -1,16 +1,22 @@
-import ./notation { parse, show }
+import ./notation { parse_view, show_view }
+import ./tree { Edit }
 
-fn inserts(paths: [TreePath]) -> List<Edit<Text>> {
-  List.filled_by(paths.size, step => Edit<Text>.insert(paths[step], parse("{step}")))
+fn inserts(paths: [TreePath]) -> List<ViewEdit<Text>> {
+  List.filled_by(paths.size, step => ViewEdit<Text>.insert(paths[step], parse_view("{step}")))
+}
+
+// The same as edits of a plain tree, which are made one at a time.
+fn plain_inserts(paths: [TreePath]) -> List<Edit<List<Text>>> {
+  List.filled_by(paths.size, step => Edit<List<Text>>.insert(paths[step], parse_view("{step}")))
 }
 
 test "a paste ends at an insert that isn't at the next position" {
   edits = inserts([[0], [1], [2], [2, 0], [2, 1], [3], [3], [4], [7]])
-  expect show(edited(parse("r(a)"), edits)) == "r(0 1 2(3 4) 6 7 5 a 8)"
+  expect show_view(edited(parse_view("r(a)"), edits)) == "r(0 1 2(3 4) 6 7 5 a 8)"
 }
 
 test "inserts give the tree or the refusal that they do one at a time" {
-  root = parse("r(a(b))")
+  root = parse_view("r(a(b))")
   paths: List<TreePath> = [
     [],
     [-1],
@@ -27,9 +33,9 @@ test "inserts give the tree or the refusal that they do one at a time" {
   for first in paths {
     for second in paths {
       for third in paths {
-        edits = inserts([first, second, third])
-        wanted = show(root.edited(edits)) catch problem { "{problem}" }
-        actual = show(edited(root, edits)) catch problem { "{problem}" }
+        places = [first, second, third]
+        wanted = show_view(root.edited(plain_inserts(places))) catch problem { "{problem}" }
+        actual = show_view(edited(root, inserts(places))) catch problem { "{problem}" }
         expect actual == wanted
       }
     }

@@ -1,14 +1,14 @@
 // This file is only here for its proofs. A generic function is proved for the types that it's
 // given, so this gives the package one whose values may hold a NaN, and so not be equal to
 // themselves.
-import ./treeview { BadEdit, Edit, Label, Policy, Refusal, Role, Translation, Tree }
+import ./treeview { BadEdit, Edit, Policy, Refusal, Role, Translation, Tree, ViewEdit }
 
 pub data Reading { id: Int, level: F64 }
 
 pub fn translate_readings(
   source: Tree<Reading>,
   role_of: pure fn(Tree<Reading>) -> Role,
-  edits: [Edit<Label<Reading>>],
+  edits: [ViewEdit<Reading>],
   policy: Policy,
 ) -> Translation<Reading> fails Refusal {
   claim terminates
@@ -19,7 +19,7 @@ pub fn translate_readings(
 pub fn translate_numbers(
   source: Tree<Int>,
   role_of: pure fn(Tree<Int>) -> Role,
-  edits: [Edit<Label<Int>>],
+  edits: [ViewEdit<Int>],
   policy: Policy,
 ) -> Translation<Int> fails Refusal {
   claim terminates
@@ -31,7 +31,7 @@ pub fn look_up_readings(
   source: Tree<Reading>,
   role_of: pure fn(Tree<Reading>) -> Role,
   edits: [Edit<Reading>],
-  view_edits: [Edit<Label<Reading>>],
+  view_edits: [ViewEdit<Reading>],
   path: [Int],
 ) -> Bool fails BadEdit {
   claim terminates
@@ -43,7 +43,7 @@ pub fn look_up_numbers(
   source: Tree<Int>,
   role_of: pure fn(Tree<Int>) -> Role,
   edits: [Edit<Int>],
-  view_edits: [Edit<Label<Int>>],
+  view_edits: [ViewEdit<Int>],
   path: [Int],
 ) -> Bool fails BadEdit {
   claim terminates
@@ -56,11 +56,11 @@ fn look_up<T: Owned + Copy>(
   source: Tree<T>,
   role_of: pure fn(Tree<T>) -> Role,
   edits: [Edit<T>],
-  view_edits: [Edit<Label<T>>],
+  view_edits: [ViewEdit<T>],
   path: [Int],
 ) -> Bool fails BadEdit {
   edited = source.edited(edits)
-  view = treeview.view(source, role_of).edited(view_edits)
+  view = treeview.edited_view(treeview.view(source, role_of), view_edits)
   edited.get(path) is not none
     or view.get(path) is not none
     or treeview.source_paths(source, role_of, path) is not none

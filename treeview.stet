@@ -7,12 +7,14 @@ import ./carrying { copies, labels_fit, outcome, reports }
 import ./draft { Draft }
 import ./markings { bare, marking, viewed }
 import ./marks
+import ./outlines { after_edit, after_edits }
 import ./pastes
 import ./placement
 import ./shapes { shape }
 import ./spots
 import ./tally { Tallied }
 import ./tree
+import ./view_edits
 import ./views
 
 pub type Tree<T: Owned> = tree.Tree<T>
@@ -23,6 +25,7 @@ pub type Reason = tree.Reason
 pub type Role = views.Role
 pub type Label<T: Owned> = views.Label<T>
 pub type View<T: Owned> = views.View<T>
+pub type ViewEdit<T: Owned> = view_edits.ViewEdit<T>
 pub type Policy = placement.Policy
 pub type Nesting = placement.Nesting
 pub type Side = placement.Side
@@ -67,21 +70,41 @@ pub fn view<T: Owned + Copy>(source: Tree<T>, role_of: pure fn(Tree<T>) -> Role)
   views.view_of(source, role_of)
 }
 
+// Returns the view that results from making the edits in order, with no regard to any source.
+pub fn edited_view<T: Owned + Copy>(take before: View<T>, edits: [ViewEdit<T>]) -> View<T>
+    fails BadEdit {
+  spec start = views.outline(old before)
+
+  claim succeeds == (after_edits(start, edits) is not none)
+  claim if succeeds {
+    identical(some(views.outline(result)), after_edits(start, edits))
+  }
+
+  // A refusal names the first edit that can't be made.
+  claim if fails problem {
+    0 <= problem.step < edits.size
+      and after_edits(start, edits[..problem.step]) is some(reached)
+      and after_edit(reached, edits[problem.step]) is none
+  }
+
+  pastes.edited(before, edits)
+}
+
 // Carries edits of the view back to the source, or refuses them all. Each edit's paths refer to the
 // view as the earlier ones left it, and only the last view has to be one that a source can have.
 pub fn translate<T: Owned + Copy + Equal>(
   source: Tree<T>,
   role_of: pure fn(Tree<T>) -> Role,
-  edits: [Edit<Label<T>>],
+  edits: [ViewEdit<T>],
   policy: Policy = Policy {},
 ) -> Translation<T> fails Refusal {
   spec marked = marking(source, role_of)
-  spec first_view = shape(view(source, role_of))
+  spec first_view = views.outline(view(source, role_of))
 
   // Viewing the edited source gives exactly the edited view. One that holds a NaN isn't equal to
   // any, so it has to be identical.
   claim if succeeds {
-    asked = view(source, role_of).edited(edits)
+    asked = edited_view(view(source, role_of), edits)
     identical(result.view, view(result.source, role_of))
       and (asked == result.view or identical(result.view, asked))
   }
@@ -100,17 +123,17 @@ pub fn translate<T: Owned + Copy + Equal>(
   }
 
   // Each refusal has its reason.
-  claim (fails :bad_edit(_)) == (first_view.after_all(edits) is none)
+  claim (fails :bad_edit(_)) == (after_edits(first_view, edits) is none)
   claim if fails :bad_edit(problem) {
     0 <= problem.step < edits.size
-      and first_view.after_all(edits[..problem.step]) is some(before)
-      and before.after(edits[problem.step]) is none
+      and after_edits(first_view, edits[..problem.step]) is some(before)
+      and after_edit(before, edits[problem.step]) is none
   }
 
   claim if fails :bad_label(step) {
     0 <= step < edits.size
-      and first_view.after_all(edits[..step]) is some(before)
-      and not labels_fit(before.map(views.values_of), edits[step])
+      and after_edits(first_view, edits[..step]) is some(before)
+      and not labels_fit(before, edits[step])
   }
 
   // The source that the right edits give wouldn't have the edited view.
@@ -118,7 +141,7 @@ pub fn translate<T: Owned + Copy + Equal>(
     any made: List<Edit<T>> {
       outcome(marked, edits, made, policy) is some(called_for) and any edited: Tree<T> {
         identical(shape(edited), bare(called_for.marks))
-          and pastes.edited(view(source, role_of), edits) != view(edited, role_of)
+          and edited_view(view(source, role_of), edits) != view(edited, role_of)
           and not markings.same_nodes(called_for.marks, marking(edited, role_of))
       }
     }
@@ -126,9 +149,8 @@ pub fn translate<T: Owned + Copy + Equal>(
 
   // If roles depend on values alone, a view is only refused if no source at all has it.
   claim if fails :view_differs(_) and views.goes_by_value(role_of) {
-    first_view.after_all(edits) is some(asked) and every other: Tree<T> {
-      not identical(viewed(marking(other, role_of)), asked.map(views.values_of))
-    }
+    after_edits(first_view, edits) is some(asked)
+      and every other: Tree<T> { not identical(viewed(marking(other, role_of)), asked) }
   }
 
   // Each hidden subtree is either still there, whole, or is reported, whole and only once.
@@ -160,7 +182,7 @@ pub fn translate<T: Owned + Copy + Equal>(
       and result.lost.is_empty()
   }
 
-  wanted = pastes.edited(view(source, role_of), edits) catch problem { fail :bad_edit(problem) }
+  wanted = edited_view(view(source, role_of), edits) catch problem { fail :bad_edit(problem) }
 
   proof {
     markings.marks_keep_the_source(source, role_of)
@@ -175,8 +197,8 @@ pub fn translate<T: Owned + Copy + Equal>(
     invariant work.caret_fits(policy)
 
     proof {
-      shapes.first_edits_can_be_made(first_view, edits, step)
-      carrying.outcome_shows(marked, first_view, edits[..step], work.edits, policy)
+      outlines.first_edits_can_be_made(first_view, edits, step)
+      carrying.outcome_shows(marked, edits[..step], work.edits, policy)
     }
 
     if not work.apply(step, change, policy) { fail :bad_label(step) }
@@ -188,7 +210,7 @@ pub fn translate<T: Owned + Copy + Equal>(
   actual = view(edited, role_of)
   proof {
     fresh = marking(edited, role_of)
-    carrying.outcome_shows(marked, first_view, edits, work.edits, policy)
+    carrying.outcome_shows(marked, edits, work.edits, policy)
 
     // The marks that the edits left stand for the wanted view, and fresh ones for the actual view.
     prove identical(views.outline(wanted), viewed(work.marking()))

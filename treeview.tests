@@ -16,7 +16,7 @@ test "a path that isn't in the view leads nowhere" {
   expect source_paths(parse("r(#h a(#i) +b(c))"), by_prefix, path) is none
 }
 
-fn after(source: Str, edits: [Edit<Label<Text>>]) -> Text {
+fn after(source: Str, edits: [ViewEdit<Text>]) -> Text {
   show(translate(parse(source), by_prefix, edits).source)
 }
 
@@ -28,7 +28,7 @@ test "an empty edit leaves the source identical" {
 
 test "a translation has the source's edits, the new trees and what was lost" {
   source = parse("r(#h ~w(a b(#i)) c)")
-  edits: List<Edit<Label<Text>>> = [:move([0], [2]), :delete([0]), :update([], ["s"])]
+  edits: List<ViewEdit<Text>> = [:move([0], [2]), :delete([0]), :update([], ["s"])]
   done = translate(source, by_prefix, edits, Policy { nesting: :outermost })
   expect done.edits == [:move([1, 0], [3]), :delete([1, 0]), :update([], "s")]
   expect show(done.source) == "s(#h ~w c a)" and show_view(done.view) == "s(c a)"
@@ -42,7 +42,7 @@ test "a hidden node that's moved out first isn't lost" {
 
 test "each loss has its own step, and the path that it had just then, even among equal values" {
   source = parse("r(#h a(#h) ~w(a(#h #h(#h))) a(#h))")
-  edits: List<Edit<Label<Text>>> = [
+  edits: List<ViewEdit<Text>> = [
     :delete([0]),
     :move([1], [0, 0]),
     :insert([0], parse_view("a")),
@@ -133,7 +133,7 @@ fn wrappers_by_children(node: Tree<Text>) -> Role {
   :dissolved
 }
 
-fn after_readings(source: Str, change: Edit<Label<Reading>>) -> Text {
+fn after_readings(source: Str, change: ViewEdit<Reading>) -> Text {
   done = translate(readings(parse(source)), node => wrappers_by_children(names(node)), [change])
   show(names(done.source))
 }
@@ -183,7 +183,7 @@ test "a paste over deleted rows goes where each policy says" {
     (:any_depth, :last, "page({emptied} x y)"),
   )
 
-  edits: List<Edit<Label<Text>>> = [
+  edits: List<ViewEdit<Text>> = [
     :delete([2]),
     :delete([1]),
     :delete([0]),
@@ -195,7 +195,7 @@ test "a paste over deleted rows goes where each policy says" {
 }
 
 test "a deletion between two inserts can give the second a deeper place" {
-  edits: List<Edit<Label<Text>>> = [
+  edits: List<ViewEdit<Text>> = [
     :insert([1], parse_view("x")),
     :delete([2]),
     :insert([2], parse_view("y")),
@@ -205,7 +205,7 @@ test "a deletion between two inserts can give the second a deeper place" {
 }
 
 test "a refusal in or after a paste names its own edit" {
-  edits: List<Edit<Label<Text>>> = [
+  edits: List<ViewEdit<Text>> = [
     :insert([0], parse_view("x")),
     :insert([1], parse_view("y")),
     :insert([2], View<Text> { value: [] }),

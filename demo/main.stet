@@ -1,6 +1,6 @@
 // A page editor's outline. It hides comments, dissolves layout wrappers, and shows a link and what
 // it wraps as one line.
-import treeview { Edit, Label, Policy, Role, Tree, View }
+import treeview { Edit, Policy, Role, Tree, View, ViewEdit }
 
 fn role_of(node: Tree<Text>) -> Role {
   if node.value.starts_with("#") { return :hidden }
@@ -41,7 +41,7 @@ fn main() {
 fn try_edits(
   edit page: Tree<Text>,
   what: Str,
-  edits: [Edit<Label<Text>>],
+  edits: [ViewEdit<Text>],
   policy: Policy = Policy {},
 ) {
   Console.print("\n{what}")

@@ -31,7 +31,7 @@ spec fn hides_rightly<T: Owned>(node: Marking<T>, role_of: pure fn(Tree<T>) -> R
 pub proof fn possible_view_is_reached<T: Owned>(
   source: Tree<T>,
   role_of: pure fn(Tree<T>) -> Role,
-  edits: [Edit<Label<T>>],
+  edits: [ViewEdit<T>],
   made: [Edit<T>],
   policy: Policy,
   marks: Marking<T>,
@@ -110,7 +110,7 @@ proof fn labels_are_not_empty<T: Owned>(node: Marking<T>) {
 
 proof fn outcome_hides_rightly<T: Owned>(
   start: Marking<T>,
-  edits: [Edit<Label<T>>],
+  edits: [ViewEdit<T>],
   made: [Edit<T>],
   policy: Policy,
   role_of: pure fn(Tree<T>) -> Role,
@@ -132,7 +132,7 @@ proof fn outcome_hides_rightly<T: Owned>(
 
 proof fn carried_hides_rightly<T: Owned>(
   root: Marking<T>,
-  change: Edit<Label<T>>,
+  change: ViewEdit<T>,
   made: [Edit<T>],
   policy: Policy,
   role_of: pure fn(Tree<T>) -> Role,
@@ -142,9 +142,9 @@ proof fn carried_hides_rightly<T: Owned>(
     after.value.role == :shown and hides_rightly(after, role_of)
   }
 
-  if change is :insert(_, added) and has_labels(shape(added)) and made is [:insert(path, _)] {
-    written_out_hides_nothing(shape(added), role_of)
-    edit_hides_rightly(root, path, written_out(shape(added)), role_of)
+  if change is :insert(_, added) and has_labels(outline(added)) and made is [:insert(path, _)] {
+    written_out_hides_nothing(outline(added), role_of)
+    edit_hides_rightly(root, path, written_out(outline(added)), role_of)
   }
 
   if made is [:move(origin, path)]
@@ -227,10 +227,7 @@ proof fn update_hides_rightly<T: Owned>(
   }
 }
 
-proof fn written_out_hides_nothing<T: Owned>(
-  view: Shape<Label<T>>,
-  role_of: pure fn(Tree<T>) -> Role,
-) {
+proof fn written_out_hides_nothing<T: Owned>(view: Outline<T>, role_of: pure fn(Tree<T>) -> Role) {
   require has_labels(view)
   claim hides_rightly(written_out(view), role_of)
 
@@ -238,7 +235,7 @@ proof fn written_out_hides_nothing<T: Owned>(
     written_out_hides_nothing(child, role_of)
   }
 
-  chained_hides_nothing(view.value, view.children.map(child => written_out(child)), role_of)
+  chained_hides_nothing(view.value.items, view.children.map(child => written_out(child)), role_of)
 }
 
 proof fn chained_hides_nothing<T: Owned>(

@@ -3,46 +3,38 @@ part of carrying
 // The right source edits make the edit of the view that was asked for, and keep the marks sound.
 pub proof fn carried_shows<T: Owned>(
   root: Marking<T>,
-  view: Shape<Label<T>>,
-  change: Edit<Label<T>>,
+  change: ViewEdit<T>,
   made: [Edit<T>],
   policy: Policy,
 ) {
-  require is_root(root), identical(viewed(root), view.map(values_of))
-  require view.after(change) is not none, carried(root, change, made, policy) is not none
+  require is_root(root), outlines.after_edit(viewed(root), change) is not none
+  require carried(root, change, made, policy) is not none
   claim carried(root, change, made, policy) is some(after)
-    and view.after(change) is some(edited)
     and is_root(after)
-    and identical(viewed(after), edited.map(values_of))
+    and identical(outlines.after_edit(viewed(root), change), some(viewed(after)))
 
   if change is :insert(view_path, added) and made[0] is :insert(path, _) {
-    written_out_shows(shape(added))
-    spots.insert_shows(root, path, view_path, written_out(shape(added)))
-    shapes.insert_then_map(view, view_path, shape(added), values_of)
+    written_out_shows(outline(added))
+    spots.insert_shows(root, path, view_path, written_out(outline(added)))
   }
 
   if change is :move(from, to) {
     if from == to {
-      shapes.move_to_same_path(view, from)
+      shapes.move_to_same_path(viewed(root), from)
     } else if made[0] is :move(origin, path)
         and root.removed(origin) is some(rest)
         and root.at(origin) is some(node)
-        and view.removed(from) is some(left)
-        and view.at(from) is some(moved) {
+        and viewed(root).at(from) is some(moved) {
       spots.link_is_in_view(root, origin, from, 0)
-      shapes.at_then_map(view, from, values_of)
-      prove identical(shows(node)[0], moved.map(values_of))
+      prove identical(shows(node)[0], moved)
       spots.remove_shows(root, origin, from)
-      shapes.remove_then_map(view, from, values_of)
       spots.insert_shows(rest, path, to, node)
-      shapes.insert_then_map(left, to, moved, values_of)
     }
   }
 
   if change is :update(view_path, label) and viewed(root).at(view_path) is some(seen) {
     relabeled_shows(root, view_path, label, made, seen)
     prove identical(label[..made.size] + seen.value.items[made.size..], label)
-    shapes.update_then_map(view, view_path, label, values_of)
   }
 
   if change is :delete(view_path) and made[0] is :delete(path) {
@@ -50,20 +42,20 @@ pub proof fn carried_shows<T: Owned>(
   }
 }
 
-proof fn written_out_shows<T: Owned>(view: Shape<Label<T>>) {
+proof fn written_out_shows<T: Owned>(view: Outline<T>) {
   require has_labels(view)
   claim is_sound(written_out(view)) and written_out(view).value.role is :shown | :merged
-  claim identical(shows(written_out(view)), [view.map(values_of)])
+  claim identical(shows(written_out(view)), [view])
 
   children = view.children.map(child => written_out(child))
   prove every index, child in view.children {
-    is_sound(children[index]) and identical(shows(children[index]), [child.map(values_of)])
+    is_sound(children[index]) and identical(shows(children[index]), [child])
   } by {
     written_out_shows(child)
   }
 
-  each_shows_one(children, view.map(values_of).children)
-  chained_shows(view.value, children)
+  each_shows_one(children, view.children)
+  chained_shows(view.value.items, children)
 }
 
 proof fn each_shows_one<T: Owned>(nodes: [Marking<T>], views: [Outline<T>]) {
@@ -119,25 +111,22 @@ proof fn relabeled_shows<T: Owned>(
 
 pub proof fn outcome_shows<T: Owned>(
   start: Marking<T>,
-  view: Shape<Label<T>>,
-  edits: [Edit<Label<T>>],
+  edits: [ViewEdit<T>],
   made: [Edit<T>],
   policy: Policy,
 ) {
-  require is_root(start), identical(viewed(start), view.map(values_of))
-  require view.after_all(edits) is not none, outcome(start, edits, made, policy) is not none
+  require is_root(start), outlines.after_edits(viewed(start), edits) is not none
+  require outcome(start, edits, made, policy) is not none
   claim outcome(start, edits, made, policy) is some(after)
-    and view.after_all(edits) is some(edited)
     and is_root(after.marks)
-    and identical(viewed(after.marks), edited.map(values_of))
+    and identical(outlines.after_edits(viewed(start), edits), some(viewed(after.marks)))
 
   if edits.size > 0 {
     step = edits.size - 1
     split = made.size - edit_count(edits[step])
-    outcome_shows(start, view, edits[..step], made[..split], policy)
-    if outcome(start, edits[..step], made[..split], policy) is some(before)
-        and view.after_all(edits[..step]) is some(current) {
-      carried_shows(before.marks, current, edits[step], made[split..], policy)
+    outcome_shows(start, edits[..step], made[..split], policy)
+    if outcome(start, edits[..step], made[..split], policy) is some(before) {
+      carried_shows(before.marks, edits[step], made[split..], policy)
     }
   }
 }

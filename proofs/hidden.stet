@@ -4,7 +4,7 @@ part of carrying
 
 pub proof fn outcome_keeps_hidden<T: Owned>(
   start: Marking<T>,
-  edits: [Edit<Label<T>>],
+  edits: [ViewEdit<T>],
   made: [Edit<T>],
   policy: Policy,
   hidden: Shape<T>,
@@ -28,7 +28,7 @@ pub proof fn outcome_keeps_hidden<T: Owned>(
 proof fn carried_keeps_hidden<T: Owned>(
   root: Marking<T>,
   step: Int,
-  change: Edit<Label<T>>,
+  change: ViewEdit<T>,
   made: [Edit<T>],
   policy: Policy,
   hidden: Shape<T>,
@@ -39,9 +39,9 @@ proof fn carried_keeps_hidden<T: Owned>(
       and copies(after, hidden) + reports(losses(root, step, made), hidden) == copies(root, hidden)
   }
 
-  if change is :insert(_, added) and has_labels(shape(added)) and made is [:insert(path, _)] {
-    written_out_has_no_copies(shape(added), hidden)
-    insert_adds_copies(root, path, written_out(shape(added)), hidden)
+  if change is :insert(_, added) and has_labels(outline(added)) and made is [:insert(path, _)] {
+    written_out_has_no_copies(outline(added), hidden)
+    insert_adds_copies(root, path, written_out(outline(added)), hidden)
   }
 
   if made is [:move(origin, path)]
@@ -155,7 +155,7 @@ proof fn relabeled_keeps_copies<T: Owned>(
   }
 }
 
-proof fn written_out_has_no_copies<T: Owned>(view: Shape<Label<T>>, hidden: Shape<T>) {
+proof fn written_out_has_no_copies<T: Owned>(view: Outline<T>, hidden: Shape<T>) {
   require has_labels(view)
   claim copies(written_out(view), hidden) == 0
 
@@ -163,7 +163,7 @@ proof fn written_out_has_no_copies<T: Owned>(view: Shape<Label<T>>, hidden: Shap
     written_out_has_no_copies(child, hidden)
   }
 
-  chained_has_no_copies(view.value, view.children.map(child => written_out(child)), hidden)
+  chained_has_no_copies(view.value.items, view.children.map(child => written_out(child)), hidden)
 }
 
 proof fn chained_has_no_copies<T: Owned>(label: [T], children: [Marking<T>], hidden: Shape<T>) {

@@ -229,18 +229,18 @@ proof fn counts_with_sibling<T: Owned>(
 
 // Making a paste's inserts in turn gives the same tree as inserting its nodes all at once.
 proof fn inserts_are_a_splice<T: Owned>(
-  start: Shape<T>,
-  edits: [Edit<T>],
+  start: Outline<T>,
+  edits: [ViewEdit<T>],
   step: Int,
-  root: Shape<T>,
+  root: Outline<T>,
   path: [Int],
-  nodes: [Tree<T>],
+  nodes: [View<T>],
 ) {
-  require 0 <= step <= edits.size, identical(start.after_all(edits[..step]), some(root))
+  require 0 <= step <= edits.size, identical(after_edits(start, edits[..step]), some(root))
   require is_paste(edits[step..], path, nodes), nodes.size > 0
   claim identical(
-    start.after_all(edits[..step + nodes.size]),
-    spliced(root, path, nodes.map(shape)),
+    after_edits(start, edits[..step + nodes.size]),
+    spliced(root, path, nodes.map(outline)),
   )
 
   last = nodes.size - 1
@@ -248,7 +248,7 @@ proof fn inserts_are_a_splice<T: Owned>(
     inserts_are_a_splice(start, edits, step, root, path, nodes[..last])
   }
 
-  splice_one_more(root, path, nodes[..last].map(shape), shape(nodes[last]))
+  splice_one_more(root, path, nodes[..last].map(outline), outline(nodes[last]))
 }
 
 proof fn splice_one_more<T: Owned>(root: Shape<T>, path: [Int], nodes: [Shape<T>], node: Shape<T>) {

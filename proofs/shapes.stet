@@ -103,12 +103,3 @@ pub proof fn last_update_counts<T: Owned>(root: Shape<T>, path: [Int], first: T,
     last_update_counts(root.children[path[0]], path[1..], first, second)
   }
 }
-
-pub proof fn first_edits_can_be_made<T: Owned>(root: Shape<T>, edits: [Edit<T>], count: Int) {
-  require root.after_all(edits) is not none, 0 <= count <= edits.size
-  claim root.after_all(edits[..count]) is not none
-
-  if count < edits.size {
-    first_edits_can_be_made(root, edits[..edits.size - 1], count)
-  }
-}

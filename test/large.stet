@@ -1,5 +1,5 @@
 // Runs large trees of each awkward shape through a built program, and checks the answers.
-import treeview { Edit, Label, Policy, Role, Translation, Tree }
+import treeview { Edit, Policy, Role, Translation, Tree, ViewEdit }
 
 // In these trees, a node's value is its own role.
 type Node = Tree<Role>
@@ -23,7 +23,7 @@ fn nested(depth: Int, role: Role) -> Node {
   Tree { value: :shown, children: [node] }
 }
 
-fn timed(name: Str, source: Node, edits: [Edit<Label<Role>>]) -> Translation<Role> {
+fn timed(name: Str, source: Node, edits: [ViewEdit<Role>]) -> Translation<Role> {
   start = Clock.monotonic()
   done = treeview.translate(source, node => node.value, edits, Policy { side: :last })
   Console.print("{name}: {Clock.monotonic() - start}")
@@ -48,7 +48,7 @@ fn with_nan(node: Node) -> Tree<(Role, F64)> {
 fn replace_all(count: Int) {
   row = Node { value: :dissolved, children: [leaf(:hidden), leaf(:shown)] }
   source = Node { value: :shown, children: List.filled(count, row) }
-  updates = List.filled_by(count, at => Edit<Label<Role>>.update([at], [:shown]))
+  updates = List.filled_by(count, at => ViewEdit<Role>.update([at], [:shown]))
   start = Clock.monotonic()
   done = timed("{count.with_commas()} updates", source, updates)
   if Clock.monotonic() - start > 10s { panic("too slow") }
@@ -60,7 +60,7 @@ fn check(is_right: Bool) {
 }
 
 fn main() {
-  addition: Edit<Label<Role>> = :insert([0], Tree { value: [:shown] })
+  addition: ViewEdit<Role> = :insert([0], Tree { value: [:shown] })
 
   // Nine in ten nodes aren't hidden, and each of those above the leaves has one hidden child.
   deleted = timed("a million nodes", bushy(6, :shown), [:delete([0])])
@@ -71,7 +71,7 @@ fn main() {
   gap = Node { value: :shown, children: List.filled(1_000_000, leaf(:hidden)) }
   check(timed("a million places", gap, [addition]).edits == [:insert([1_000_000], leaf(:shown))])
 
-  appends = List.filled_by(10_000, at => Edit<Label<Role>>.insert([at], Tree { value: [:shown] }))
+  appends = List.filled_by(10_000, at => ViewEdit<Role>.insert([at], Tree { value: [:shown] }))
   check(timed("10,000 appends", leaf(:shown), appends).source.children.size == 10_000)
 
   replace_all(100_000)

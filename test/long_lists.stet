@@ -1,10 +1,10 @@
 // Edits every row of a long list, in each way that shifts few siblings, and however the rows are
 // kept. Finding where those edits go should cost about as much as making them.
-import treeview { Edit, Label, Role, Tree }
+import treeview { Role, Tree }
 
 // In these trees, a node's value is its own role.
 type Node = Tree<Role>
-type ViewEdit = Edit<Label<Role>>
+type ViewEdit = treeview.ViewEdit<Role>
 
 const row_count = 30_000
 
@@ -57,7 +57,8 @@ fn is_quick(source: Node, edits: [ViewEdit]) -> Bool {
   done = treeview.translate(source, each_node => each_node.value, edits)
   translated = Clock.monotonic()
   unedited = treeview.translate(source, each_node => each_node.value, [])
-  if unedited.view.edited(edits) != done.view or source.edited(done.edits) != done.source {
+  if treeview.edited_view(unedited.view, edits) != done.view
+      or source.edited(done.edits) != done.source {
     panic("wrong answer")
   }
 

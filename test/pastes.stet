@@ -1,11 +1,11 @@
 // Pastes many rows among wrappers and hidden nodes. That should cost about as much as one pass over
 // the source, plus making the source edits that come back.
-import treeview { Edit, Label, Nesting, Policy, Role, Side, Tree }
+import treeview { Nesting, Policy, Role, Side, Tree }
 
 data Item { role: Role, id: Int = 0 }
 
 type Node = Tree<Item>
-type ViewEdit = Edit<Label<Item>>
+type ViewEdit = treeview.ViewEdit<Item>
 
 // How many times longer translate may take than that pass and those edits.
 const allowance = 10

@@ -4,7 +4,7 @@ import treeview {
 }
 import ./plain { Item }
 
-type ViewEdit = Edit<Label<Item>>
+type ViewEdit = treeview.ViewEdit<Item>
 
 fn role_of(node: Tree<Item>) -> Role { node.value.role }
 
@@ -12,7 +12,7 @@ fn role_of(node: Tree<Item>) -> Role { node.value.role }
 // list is rightly refused.
 fn check(source: Tree<Item>, edits: [ViewEdit], policy: Policy) -> Translation<Item>? {
   var wanted = plain.view(source)
-  for change in edits { wanted = plain.edited(wanted, change) }
+  for change in edits { wanted = plain.edited_view(wanted, change) }
 
   done = treeview.translate(source, role_of, edits, policy) catch refusal {
     expect refusal is :view_differs(_) and not plain.is_possible(wanted)
@@ -136,7 +136,7 @@ test "every paste in every small source agrees with the model" {
   for source in all_sources(each(0..=4)) {
     view = plain.view(source)
     for edits in plain.places(view).map(place => paste(place)) {
-      if plain.is_possible(plain.edited(view, edits[0])) { check_each(source, edits, policy) }
+      if plain.is_possible(plain.edited_view(view, edits[0])) { check_each(source, edits, policy) }
     }
   }
 }
@@ -146,14 +146,14 @@ test "a paste agrees with the model, whatever edit interrupts it" {
   policy = Policy { nesting: each(Nesting.all), side: each(Side.all) }
   for source in all_sources(each(0..=3)) {
     for edits in plain.places(plain.view(source)).map(place => paste(place)) {
-      begun = plain.edited(plain.view(source), edits[0])
+      begun = plain.edited_view(plain.view(source), edits[0])
       if not plain.is_possible(begun) { continue }
       for change in all_edits(begun) {
-        view = plain.edited(begun, change)
+        view = plain.edited_view(begun, change)
         if plain.is_possible(view)
             and edits[1] is :insert(next, _)
             and plain.places(view).has(next)
-            and plain.is_possible(plain.edited(view, edits[1])) {
+            and plain.is_possible(plain.edited_view(view, edits[1])) {
           check_each(source, [edits[0], change, edits[1]], policy)
         }
       }
@@ -217,7 +217,7 @@ test "a list of edits keeps each rule, wherever it stops" (
   var view = plain.view(source), edits = List<ViewEdit>()
   for number, step in steps {
     change = edit_from(step, number, view) else continue
-    view = plain.edited(view, change)
+    view = plain.edited_view(view, change)
     edits.push(change)
     _ = check(source, edits, policy)
   }
@@ -256,7 +256,7 @@ test "any edits at all are either refused or give the edited view" (
   source = source_from(nodes)
   done = treeview.translate(source, role_of, edits, policy) catch _ { return }
   var wanted = plain.view(source)
-  for change in edits { wanted = plain.edited(wanted, change) }
+  for change in edits { wanted = plain.edited_view(wanted, change) }
   expect plain.view(done.source) == wanted
 }
 
@@ -279,7 +279,7 @@ test "the rules hold when a role depends on what's under the node" (
       continue
     }
 
-    expect treeview.view(done.source, role_by_shape) == plain.edited(view, change)
+    expect treeview.view(done.source, role_by_shape) == plain.edited_view(view, change)
     expect source.edited(done.edits) == done.source
     expect done.lost.all(lost => {
       plain.at(source, lost.path) == lost.node and role_by_shape(lost.node) == :hidden
@@ -305,6 +305,18 @@ fn mapped_edit<A: Owned, B: Owned>(change: Edit<A>, convert: pure fn(A) -> B) ->
     :insert(path, node) => :insert(path, mapped(node, convert))
     :move(from, to) => :move(from, to)
     :update(path, value) => :update(path, convert(value))
+    :delete(path) => :delete(path)
+  }
+}
+
+fn with_labels<A: Owned, B: Owned>(
+  change: treeview.ViewEdit<A>,
+  convert: pure fn(Label<A>) -> Label<B>,
+) -> treeview.ViewEdit<B> {
+  match change {
+    :insert(path, node) => :insert(path, mapped(node, convert))
+    :move(from, to) => :move(from, to)
+    :update(path, label) => :update(path, convert(label))
     :delete(path) => :delete(path)
   }
 }
@@ -361,11 +373,11 @@ test "a list of edits makes exactly the model's edits and losses, among equal va
   start =
     classified(mapped(source_from(nodes), item => Item { ..item, value: item.role }), by_shape)
   source = mapped(start, item => Value { role: item.value, level })
-  var model = Outcome { source: start }, edits = List<Edit<Label<Value>>>()
+  var model = Outcome { source: start }, edits = List<treeview.ViewEdit<Value>>()
   for number, step in steps {
-    change = mapped_edit(edit_from(step, number, plain.view(model.source)) else continue, as_chain)
+    change = with_labels(edit_from(step, number, plain.view(model.source)) else continue, as_chain)
     next = model.after(edits.size, change, policy)
-    edits.push(mapped_edit(change, label => label.map(item => Value { role: item.value, level })))
+    edits.push(with_labels(change, label => label.map(item => Value { role: item.value, level })))
 
     wanted = mapped(plain.view(next.source), label => keys(label, has_nan))
     actual = mapped(plain.view(classified(next.source, by_shape)), label => keys(label, has_nan))

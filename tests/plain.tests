@@ -1,7 +1,7 @@
 // A slow, plain model, written from the spec's words. It uses the package's types and none of its
 // functions. Each node has an id of its own, so the model finds nodes by searching for them, and
 // finds places by trying them all.
-import treeview { Edit, Label, Policy, Role, Tree, TreePath, View }
+import treeview { Edit, Policy, Role, Tree, TreePath, View, ViewEdit }
 
 // The model goes by role. A test that gives the package other values keeps those in value.
 pub data Item { id: Int, role: Role, value: Role = :shown }
@@ -78,6 +78,15 @@ pub fn edited<T: Owned + Copy>(tree: Tree<T>, change: Edit<T>) -> Tree<T> {
   }
 }
 
+pub fn edited_view<T: Owned + Copy>(view: View<T>, change: ViewEdit<T>) -> View<T> {
+  match change {
+    :insert(path, node) => edited(view, :insert(path, node))
+    :move(from, to) => edited(view, :move(from, to))
+    :update(path, label) => edited(view, :update(path, label))
+    :delete(path) => edited(view, :delete(path))
+  }
+}
+
 // The paths of the hidden nodes that aren't under another.
 pub fn hidden_paths(source: Tree<Item>) -> List<TreePath> {
   hidden = paths(source)[1..].filter(path => at(source, path).value.role == :hidden)
@@ -91,7 +100,7 @@ pub fn path_of(source: Tree<Item>, item: Item) -> TreePath {
 }
 
 // The source after one edit of its view, which has to lead to a view that's possible.
-pub fn source_after(source: Tree<Item>, change: Edit<Label<Item>>, policy: Policy) -> Tree<Item> {
+pub fn source_after(source: Tree<Item>, change: ViewEdit<Item>, policy: Policy) -> Tree<Item> {
   var after = copy source
   for made in source_edits(source, change, policy) { after = edited(after, made) }
   after
@@ -99,11 +108,11 @@ pub fn source_after(source: Tree<Item>, change: Edit<Label<Item>>, policy: Polic
 
 pub fn source_edits(
   source: Tree<Item>,
-  change: Edit<Label<Item>>,
+  change: ViewEdit<Item>,
   policy: Policy,
 ) -> List<Edit<Item>> {
   before = view(source)
-  wanted = edited(before, change)
+  wanted = edited_view(before, change)
   match change {
     :insert(_, node) => {
       added = written_out(node)
