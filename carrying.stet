@@ -71,7 +71,24 @@ pub spec fn carried<T: Owned>(
       :delete(path) = made[0] else return none
       if is_link(root, path, view_path, 0) { root.removed(path) } else { none }
     }
+    :split(view_path, count) => recast(root, view_path, count - 1, :shown)
+    :join(view_path) => {
+      seen = try viewed(root).at(view_path)
+      recast(root, view_path, seen.value.items.size - 1, :merged)
+    }
   }
+}
+
+// The marked source once a link of a chain has another role. The source itself is the same.
+pub spec fn recast<T: Owned>(
+  root: Marking<T>,
+  view_path: [Int],
+  link: Int,
+  role: Role,
+) -> Marking<T>? {
+  path = try spots.link_path(root, view_path, link)
+  if path.size == 0 or not is_link(root, path, view_path, link) { return none }
+  root.updated(path, Mark { role, value: (try root.at(path)).value.value })
 }
 
 // How many source edits an edit of the view takes.
@@ -80,6 +97,7 @@ pub spec fn edit_count<T: Owned>(change: ViewEdit<T>) -> Int {
     :insert(_, _) | :delete(_) => 1
     :move(from, to) => if from == to { 0 } else { 1 }
     :update(_, label) => label.size
+    :split(_, _) | :join(_) => 0
   }
 }
 
@@ -88,7 +106,7 @@ pub spec fn labels_fit<T: Owned>(view: Outline<T>, change: ViewEdit<T>) -> Bool 
   match change {
     :insert(_, added) => has_labels(outline(added))
     :update(path, label) => view.at(path) is some(node) and node.value.items.size == label.size
-    :move(_, _) | :delete(_) => true
+    :move(_, _) | :delete(_) | :split(_, _) | :join(_) => true
   }
 }
 

@@ -1,8 +1,8 @@
 // Turns each edit of a view into edits of its source.
 //
-// Nodes keep their marks from one edit to the next, and aren't classified again. So a list of edits
-// may pass through a view that no source has, such as a merged node beside its only child, as long
-// as it doesn't end there. That's for the caller to check.
+// Nodes aren't classified again from one edit to the next, and only a split or a join changes the
+// role in a mark. So a list of edits may pass through a view that no source has, such as a merged
+// node beside its only child, as long as it doesn't end there. That's for the caller to check.
 import ./carrying { Loss, carried, hidden_before, hidden_in, labels_fit, losses, relabeled }
 import ./markings { Marking, bare, is_root, value_of, viewed }
 import ./marks { Chain, Mark, Marked }
@@ -12,7 +12,7 @@ import ./shapes { Shape, shape }
 import ./spots
 import ./tally { Cursor, Tallied }
 import ./tree { Edit, Tree, TreePath }
-import ./view_edits { ViewEdit }
+import ./view_edits { Cut, ViewEdit }
 import ./views { Role, View }
 
 // A hidden node, with all that's under it, which was lost to the view's edit at index step. Its
@@ -31,8 +31,8 @@ pub data Draft<T: Owned> {
 // A position in the view, and the place that the policy chooses for it.
 pub data Caret { view_path: TreePath, place: TreePath }
 
-// Returns false if a label doesn't fit: it's empty, or an update would change its size. The edit's
-// paths have to be valid in the draft's view, and each edit has to have the same policy.
+// Returns false if a label doesn't fit: it's empty, or an update would change its size. The edit
+// has to be one that can be made to the draft's view, and each edit has to have the same policy.
 pub fn Draft.apply<T: Owned + Copy>(
   edit self,
   step: Int,
@@ -63,6 +63,8 @@ pub fn Draft.apply<T: Owned + Copy>(
     :move(from, to) => @move(from, to, policy)
     :update(path, label) => return @update(path, label)
     :delete(path) => @delete(step, path)
+    :split(path, count) => @recut(path, :split(count))
+    :join(path) => @recut(path, :join)
   }
 
   true
@@ -190,6 +192,35 @@ fn Draft.delete<T: Owned + Copy>(edit self, step: Int, path: [Int]) {
   node = @tallied.remove(origin)
   @edits.push(:delete(origin))
   add_lost(node, step, edit origin, edit @lost)
+}
+
+// A chain goes on for as long as its nodes are marked as merged, so this only changes one mark.
+fn Draft.recut<T: Owned + Copy>(edit self, path: [Int], cut: Cut) {
+  require not path.is_empty()
+  claim every source: Tree<T> {
+    if (old self).comes_from(source) { @comes_from(source) }
+  }
+
+  claim if is_root((old self).marking()) {
+    every policy: Policy {
+      match cut {
+        :split(count) => @has_carried(old self, :split(path, count), policy)
+        :join => @has_carried(old self, :join(path), policy)
+      }
+    }
+  }
+
+  chain = chain_at(@tallied.cursor(), path)
+  (link, role) = match cut {
+    :split(count) => (count - 1, Role.shown)
+    :join => (chain.depths.size - 1, Role.merged)
+  }
+
+  // The chain may go on below the split, past many hidden nodes.
+  @tallied.count_along(chain.last)
+  target = chain.last[..chain.depths[link]]
+  mark = Mark { role, value: @tallied.cursor().at(target).node.value.value }
+  @tallied.update(target, mark)
 }
 
 // Adds the outermost hidden nodes of a deleted subtree, which was at path.

@@ -3,8 +3,8 @@
 part proofs/outlines
 
 import ./shapes { Shape, shape }
-import ./view_edits { ViewEdit }
-import ./views { Label, Outline, outline, values_of }
+import ./view_edits { Cut, ViewEdit }
+import ./views { Label, Outline, Values, outline, values_of }
 
 // The view after each edit in turn, or none if one can't be made.
 pub spec fn after_edits<T: Owned>(view: Outline<T>, edits: [ViewEdit<T>]) -> Outline<T>? {
@@ -18,5 +18,27 @@ pub spec fn after_edit<T: Owned>(view: Outline<T>, change: ViewEdit<T>) -> Outli
     :move(from, to) => (try view.removed(from)).inserted(to, try view.at(from))
     :update(path, label) => view.updated(path, values_of(label))
     :delete(path) => view.removed(path)
+    :split(path, count) => if path.size == 0 { none } else { recut_at(view, path, :split(count)) }
+    :join(path) => if path.size == 0 { none } else { recut_at(view, path, :join) }
+  }
+}
+
+pub spec fn recut_at<T: Owned>(view: Outline<T>, path: [Int], cut: Cut) -> Outline<T>? {
+  view.replaced(path, try recut(try view.at(path), cut))
+}
+
+// A node once it's been split or joined.
+pub spec fn recut<T: Owned>(node: Outline<T>, cut: Cut) -> Outline<T>? {
+  label = node.value.items
+  match cut {
+    :split(count) => {
+      if not 0 < count < label.size { return none }
+      tail = Shape { value: Values { items: label[count..] }, children: node.children }
+      Shape { value: Values { items: label[..count] }, children: [tail] }
+    }
+    :join => {
+      [only] = node.children else return none
+      Shape { value: Values { items: label + only.value.items }, children: only.children }
+    }
   }
 }

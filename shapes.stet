@@ -53,6 +53,11 @@ pub spec fn Shape.updated(self, path: [Int], value: T) -> Shape<T>? {
   @with_child(index, try (try @children.get(index)).updated(path[1..], value))
 }
 
+pub spec fn Shape.replaced(self, path: [Int], node: Shape<T>) -> Shape<T>? {
+  index = path.first() else return node
+  @with_child(index, try (try @children.get(index)).replaced(path[1..], node))
+}
+
 pub spec fn Shape.with_child(self, index: Int, child: Shape<T>) -> Shape<T> {
   require 0 <= index < @children.size
 

@@ -55,3 +55,26 @@ pub spec fn is_link<T: Owned>(root: Marking<T>, path: [Int], view_path: [Int], l
     and root.at(path) is some(node)
     and node.value.role is :shown | :merged
 }
+
+// The path that is_link is true of, if there is one.
+pub spec fn link_path<T: Owned>(root: Marking<T>, view_path: [Int], link: Int) -> [Int]? {
+  position = view_path.first() else return []
+  index = child_showing(root, position, root.children.size)
+  child = try root.children.get(index)
+  rest = match child.value.role {
+    :hidden => none
+    :shown => link_path(child, view_path[1..], link)
+    :dissolved => link_path(child, [position - shown_before(root, index)] + view_path[1..], link)
+    :merged if view_path.size > 1 => link_path(child, [0] + view_path[1..], link)
+    :merged => if link == 0 { link_path(child, [], 0) } else { link_path(child, [0], link - 1) }
+  }
+
+  [index] + try rest
+}
+
+// The last of a node's first so many children that doesn't come after a position in the view.
+spec fn child_showing<T: Owned>(node: Marking<T>, position: Int, count: Int) -> Int {
+  if not 0 < count <= node.children.size { return 0 }
+  last = count - 1
+  if shown_before(node, last) <= position { last } else { child_showing(node, position, last) }
+}

@@ -31,14 +31,18 @@ pub fn Tallied.remove(edit self, path: [Int]) -> Marked<T> {
   @root.remove(path) catch _ { panic("a node that was found is in the source") }
 }
 
-// The mark has to have the role that the node already has.
+// The node and its new mark each have to be shown or merged, so that no count changes.
 pub fn Tallied.update(edit self, path: [Int], take mark: Mark<T>) {
-  role = mark.role
+  require mark.role is :shown | :merged
+
   @tally.count_along(@root, path)
   proof update_keeps_counts(@tally, shape(@root), path, mark)
   replaced = @root.update(path, mark) catch _ { panic("a node that was found is in the source") }
-  if replaced.role != role { panic("an update keeps a node's role") }
+  if replaced.role is :hidden | :dissolved { panic("a node that was found is in the view") }
 }
+
+// Counts the siblings on the way to a node, so that finding it again won't pass each of them.
+pub fn Tallied.count_along(edit self, path: [Int]) { @tally.count_along(@root, path) }
 
 // A node of a marked source, with what's been counted of its children.
 pub type Cursor<T: Owned> { pub readonly node: read Marked<T>, tally: read Tally }

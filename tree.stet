@@ -27,6 +27,14 @@ pub type Reason =
   | no_place(TreePath)
   // The root can't be moved or deleted.
   | root
+  // The root can't be split or joined.
+  | root_chain
+  // Splitting the node at this path after so many values would leave a part with none.
+  | bad_count(TreePath, Int)
+  // The node at this path has no child to be joined with.
+  | no_child(TreePath)
+  // It has several.
+  | several_children(TreePath)
 
 BadEdit is Shown {
   fn text(self) -> Text { "edit {@step} was refused: {@reason}" }
@@ -38,6 +46,10 @@ Reason is Shown {
       :no_node(path) => "there's no node at {path}"
       :no_place(path) => "a node can't be put at {path}"
       :root => "the root can't be moved or deleted"
+      :root_chain => "the root can't be split or joined"
+      :bad_count(path, count) => "the label at {path} can't be split after {count} of its values"
+      :no_child(path) => "the node at {path} has no child to be joined with"
+      :several_children(path) => "the node at {path} has several children, so it can't be joined"
     }
   }
 }

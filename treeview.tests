@@ -1,4 +1,4 @@
-import ./notation { by_prefix, parse, parse_view, show, show_view }
+import ./notation { by_name, by_prefix, parse, parse_view, show, show_view }
 
 test "a node of the view leads back to the source nodes that it stands for" {
   source = parse("r(#h ~w(a ~x(b)) +c(#i ~y(+d(e(#j f)))) +g)")
@@ -213,4 +213,74 @@ test "a refusal in or after a paste names its own edit" {
   ]
   expect after("r(~w(a))", edits[..3]) fails :bad_label(2)
   expect after("r(~w(a))", edits) fails :bad_edit(BadEdit { step: 3, reason: :no_node([4]) })
+}
+
+fn translated(
+  source: Str,
+  edits: [ViewEdit<Text>],
+  policy: Policy = Policy {},
+) -> Translation<Text> {
+  translate(parse(source), by_name, edits, policy)
+}
+
+test "a join lets a deletion leave a folder with one child" {
+  expect translated("root(A(x y))", [:delete([0, 1])]) fails :view_differs([0])
+  done = translated("root(A(x y))", [:delete([0, 1]), :join([0])])
+  expect done.edits == [:delete([0, 1])] and show_view(done.view) == "root(A/x)" and done.lost == []
+}
+
+test "a split lets a node go in the middle of a chain, where the policy says" {
+  source = "root(A(div(B(x)) note))"
+  expect show_view(view(parse(source), by_name)) == "root(A/B/x)"
+  edits: List<ViewEdit<Text>> = [:split([0], 1), :insert([0, 1], parse_view("y"))]
+  done = translated(source, edits)
+  expect show_view(done.view) == "root(A(B/x y))" and done.lost == []
+  expect show(done.source) == "root(A(div(B(x) y) note))"
+  expect show(translated(source, edits, Policy { nesting: :outermost, side: :last }).source)
+    == "root(A(div(B(x)) note y))"
+}
+
+test "a chain's tail goes with only what's under its own first value" {
+  done = translated("root(A(note1 B(note2 x)))", [:split([0], 1), :delete([0, 0])])
+  expect done.edits == [:delete([0, 1])] and show(done.source) == "root(A(note1))"
+  expect done.lost == [Lost { step: 1, path: [0, 1, 0], node: parse("note2") }]
+  expect show(translated("root(A(div(note x)))", [:split([0], 1), :move([0, 0], [1])]).source)
+    == "root(A(div(note)) x)"
+}
+
+test "each part of a chain can be updated, with a label of its own size" {
+  edits: List<ViewEdit<Text>> = [:split([0], 2), :update([0], ["C", "d"]), :update([0, 0], ["y"])]
+  expect show(translated("root(A(B(x)))", edits).source) == "root(C(d(y)))"
+  expect translated("root(A(x))", [:split([0], 1), :update([0], ["A", "x"])]) fails :bad_label(1)
+  expect show(translated("root(a(x))", [:join([0]), :update([0], ["A", "y"])]).source)
+    == "root(A(y))"
+}
+
+test "a split or a join that the roles don't bear out is refused" {
+  expect translated("root(A(B(x)))", [:split([0], 1)]) fails :view_differs([0])
+  expect translated("root(a(x))", [:join([0])]) fails :view_differs([0])
+}
+
+test "a split or a join that can't be made is a bad edit, which is reported before a bad label" {
+  (change, reason) = each<(ViewEdit<Text>, Reason)>(
+    (:split([0], 0), :bad_count([0], 0)),
+    (:split([0], 3), :bad_count([0], 3)),
+    (:join([0]), :no_child([0])),
+    (:join([]), :root_chain),
+  )
+
+  expect translated("root(A(B(x)))", [change]) fails :bad_edit(BadEdit { step: 0, reason })
+  expect translated("root(A(B(x)))", [:update([], []), change]) fails :bad_edit(BadEdit {
+    step: 1,
+    reason,
+  })
+}
+
+test "a split between two inserts doesn't leave the second in the first's place" {
+  edits: List<ViewEdit<Text>> = [
+    :insert([0, 0], parse_view("y")),
+    :split([0], 1),
+    :insert([0, 1], parse_view("z")),
+  ]
+  expect show(translated("root(A(x))", edits).source) == "root(A(x(y) z))"
 }

@@ -1,15 +1,23 @@
 // The edits that can be made to a view.
-import ./outlines { after_edit }
+import ./outlines { after_edit, recut_at }
 import ./shapes { shape }
-import ./tree { Reason, TreePath }
-import ./views { Label, View, outline, values_of }
+import ./tree { Reason, Tree, TreePath }
+import ./views { Label, View, outline }
 
-// These mean what they do in an Edit.
+// The first four mean what they do in an Edit.
 pub type ViewEdit<T: Owned> =
   | insert(TreePath, View<T>)
   | move(TreePath, TreePath)
   | update(TreePath, Label<T>)
   | delete(TreePath)
+  // The node keeps this many values of its label, and gets one child, which has the rest of the
+  // label and the old children.
+  | split(TreePath, Int)
+  // The node and its only child become one, with both labels and the child's children.
+  | join(TreePath)
+
+// What a split or a join does to its own node.
+pub type Cut = split(Int) | join
 
 // A move that fails may already have taken its subtree out, so the caller has to drop the view.
 pub fn apply<T: Owned + Copy>(edit view: View<T>, change: ViewEdit<T>) fails Reason {
@@ -24,5 +32,38 @@ pub fn apply<T: Owned + Copy>(edit view: View<T>, change: ViewEdit<T>) fails Rea
     :move(from, to) => view.insert(to, view.remove(from))
     :update(path, label) => _ = view.update(path, label)
     :delete(path) => _ = view.remove(path)
+    :split([], _) | :join([]) => fail Reason.root_chain
+    :split(path, count) => recut(edit view, path, 0, :split(count))
+    :join(path) => recut(edit view, path, 0, :join)
+  }
+}
+
+// Splits or joins the node at a path, whose first so many indexes have led to this node. The
+// children are moved and not copied, so it doesn't matter how much is under them.
+fn recut<T: Owned>(edit node: View<T>, path: [Int], depth: Size, cut: Cut) fails Reason {
+  require depth <= path.size
+  claim identical(
+    recut_at(outline(old node), path[depth..], cut),
+    if succeeds { some(outline(node)) } else { none },
+  )
+
+  if path.get(depth) is some(index) {
+    if not 0 <= index < node.children.size { fail :no_node(path) }
+    recut(edit node.children[index], path, depth + 1, cut)
+    return
+  }
+
+  match cut {
+    :split(count) => {
+      if not 0 < count < node.value.size { fail :bad_count(path, count) }
+      tail = Tree { value: node.value.split_off(count), children: replace(edit node.children, []) }
+      node.children.push(tail)
+    }
+    :join => {
+      if node.children.size > 1 { fail :several_children(path) }
+      only = node.children.pop() else fail :no_child(path)
+      node.value.append(take only.value)
+      node.children = take only.children
+    }
   }
 }

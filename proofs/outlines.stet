@@ -12,6 +12,7 @@ pub proof fn agrees_with_shapes<T: Owned>(view: Shape<Label<T>>, change: ViewEdi
     }
     :update(path, label) => is_outline_of(outlined, view.updated(path, label))
     :delete(path) => is_outline_of(outlined, view.removed(path))
+    :split(_, _) | :join(_) => true
   }
 
   match change {
@@ -25,6 +26,7 @@ pub proof fn agrees_with_shapes<T: Owned>(view: Shape<Label<T>>, change: ViewEdi
     }
     :update(path, label) => shapes.update_then_map(view, path, label, values_of)
     :delete(path) => shapes.remove_then_map(view, path, values_of)
+    :split(_, _) | :join(_) => {}
   }
 }
 

@@ -14,13 +14,15 @@ proof fn same_counts<T: Owned>(a: Marking<T>, b: Marking<T>, count: Int) {
 
 proof fn update_keeps_counts<T: Owned>(tally: Tally, node: Marking<T>, path: [Int], mark: Mark<T>) {
   claim if node.at(path) is some(before)
-      and before.value.role == mark.role
+      and before.value.role is :shown | :merged
+      and mark.role is :shown | :merged
       and node.updated(path, mark) is some(after) {
     shows(after).size == shows(node).size and if tally.fits(node) { tally.fits(after) }
   }
 
   if node.at(path) is some(before)
-      and before.value.role == mark.role
+      and before.value.role is :shown | :merged
+      and mark.role is :shown | :merged
       and node.updated(path, mark) is some(after) {
     if path.size > 0 {
       update_keeps_counts(

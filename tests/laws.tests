@@ -318,6 +318,8 @@ fn with_labels<A: Owned, B: Owned>(
     :move(from, to) => :move(from, to)
     :update(path, label) => :update(path, convert(label))
     :delete(path) => :delete(path)
+    :split(path, count) => :split(path, count)
+    :join(path) => :join(path)
   }
 }
 

@@ -84,6 +84,16 @@ pub fn edited_view<T: Owned + Copy>(view: View<T>, change: ViewEdit<T>) -> View<
     :move(from, to) => edited(view, :move(from, to))
     :update(path, label) => edited(view, :update(path, label))
     :delete(path) => edited(view, :delete(path))
+    :split(path, count) => {
+      node = at(view, path)
+      tail = View<T> { value: node.value[count..], children: node.children }
+      spliced(view, path, 1, [View<T> { value: node.value[..count], children: [tail] }])
+    }
+    :join(path) => {
+      node = at(view, path)
+      [only] = node.children else panic("only a node with one child is joined")
+      spliced(view, path, 1, [Tree { value: node.value + only.value, children: only.children }])
+    }
   }
 }
 
@@ -136,6 +146,7 @@ pub fn source_edits(
       )
     }
     :delete(path) => [:delete(path_of(source, at(before, path).value[0]))]
+    :split(_, _) | :join(_) => []
   }
 }
 
