@@ -13,6 +13,7 @@ fn role_of(node: Tree<Item>) -> Role { node.value.role }
 fn check(source: Tree<Item>, edits: [ViewEdit], policy: Policy) -> Translation<Item>? {
   var wanted = plain.view(source)
   for change in edits { wanted = plain.edited_view(wanted, change) }
+  expect treeview.edited_view(plain.view(source), edits) == wanted
 
   done = treeview.translate(source, role_of, edits, policy) catch refusal {
     expect refusal is :view_differs(_) and not plain.is_possible(wanted)
@@ -85,7 +86,7 @@ fn all_edits(view: View<Item>) -> List<ViewEdit> {
     for place in plain.places(plain.edited(view, :delete(path))) { edits.push(:move(path, place)) }
   }
 
-  edits
+  edits + plain.cuts(view)
 }
 
 fn new_node(first_id: Int, roles: [Role], children: [View<Item>]) -> View<Item> {
@@ -111,6 +112,20 @@ test "every edit of every small source agrees with the model" {
     expect treeview.view(source, role_of) == plain.view(source)
     expect check(source, [], policy)?.source == source
     for change in all_edits(plain.view(source)) { _ = check_one(source, change, policy) }
+  }
+}
+
+test "every edit after every split or join of every small source keeps each rule" {
+  set_time_limit(120s)
+  policy = Policy { nesting: each(Nesting.all), side: each(Side.all) }
+  for source in all_sources(each(0..=4)) {
+    view = plain.view(source)
+    for cut in plain.cuts(view) {
+      for change in all_edits(plain.edited_view(view, cut)) {
+        done = check(source, [cut, change], policy) else continue
+        if change is :split(_, _) | :join(_) { expect done.edits == [] and done.source == source }
+      }
+    }
   }
 }
 
@@ -168,6 +183,7 @@ type Step =
   | move(u8, u8)
   | update(u8, u8, Role)
   | delete(u8)
+  | cut(u8)
 
 // The model takes about cubic time, so its inputs are kept small.
 type Nodes = List<(u8, Role)> where it.size <= 30
@@ -185,7 +201,7 @@ fn source_from(nodes: Nodes) -> Tree<Item> {
   source
 }
 
-// Returns none if the step needs a node and the view has only its root.
+// Returns none if the view has no node that the step can be made to.
 fn edit_from(step: Step, number: Int, view: View<Item>) -> ViewEdit? {
   id = -10 * (number + 1)
   movable = plain.paths(view)[1..]
@@ -205,6 +221,7 @@ fn edit_from(step: Step, number: Int, view: View<Item>) -> ViewEdit? {
       :move(path, picked(plain.places(plain.edited(view, :delete(path))), place))
     }
     :delete(node) => :delete(picked(movable, node))
+    :cut(pick) => if plain.cuts(view).is_empty() { none } else { picked(plain.cuts(view), pick) }
   }
 }
 
@@ -350,7 +367,7 @@ fn as_chain(label: Label<Item>) -> Label<Item> {
 data Outcome { source: Tree<Item>, edits: List<Edit<Item>> = [], lost: List<Lost<Role>> = [] }
 
 fn Outcome.after(self, step: Int, change: ViewEdit, policy: Policy) -> Outcome {
-  var next = copy self
+  var next = Outcome { ..self, source: plain.recast(@source, change) }
   for made in plain.source_edits(@source, change, policy) {
     next.source = plain.edited(next.source, made)
     next.edits.push(made)

@@ -49,6 +49,18 @@ pub fn places<T: Owned + Copy>(tree: Tree<T>) -> List<TreePath> {
   all.sorted()
 }
 
+// Every split and join that can be made.
+pub fn cuts<T: Owned + Copy>(view: View<T>) -> List<ViewEdit<T>> {
+  var all = List<ViewEdit<T>>()
+  for path in paths(view)[1..] {
+    node = at(view, path)
+    for count in 1..node.value.size { all.push(:split(path, count)) }
+    if node.children.size == 1 { all.push(:join(path)) }
+  }
+
+  all
+}
+
 pub fn at<T: Owned + Copy>(tree: Tree<T>, path: [Int]) -> Tree<T> {
   if path.is_empty() { tree } else { at(tree.children[path[0]], path[1..]) }
 }
@@ -114,6 +126,17 @@ pub fn source_after(source: Tree<Item>, change: ViewEdit<Item>, policy: Policy) 
   var after = copy source
   for made in source_edits(source, change, policy) { after = edited(after, made) }
   after
+}
+
+// Gives an item the role that has the source show a split or a join. Other edits change nothing.
+pub fn recast(source: Tree<Item>, change: ViewEdit<Item>) -> Tree<Item> {
+  (item, role) = match change {
+    :split(path, count) => (at(view(source), path).value[count - 1], Role.shown)
+    :join(path) => (at(view(source), path).value.reversed()[0], Role.merged)
+    else => return source
+  }
+
+  edited(source, :update(path_of(source, item), Item { ..item, role }))
 }
 
 pub fn source_edits(
