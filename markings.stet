@@ -80,3 +80,14 @@ pub spec fn same_nodes<T: Owned>(a: Marking<T>, b: Marking<T>) -> Bool {
   a.children.size == b.children.size
     and every index, child in a.children { same_nodes(child, b.children[index]) }
 }
+
+// The same, except that a node may be merged in one and shown in the other.
+pub spec fn same_but_for_cuts<T: Owned>(a: Marking<T>, b: Marking<T>) -> Bool {
+  if uncut(a.value.role) != uncut(b.value.role) { return shows(a).size == 0 and shows(b).size == 0 }
+  a.children.size == b.children.size
+    and every index, child in a.children { same_but_for_cuts(child, b.children[index]) }
+}
+
+pub spec fn uncut(role: Role) -> Role {
+  if role == :merged { :shown } else { role }
+}

@@ -67,16 +67,26 @@ fn width<T: Owned>(node: Marked<T>) -> Int {
   }
 }
 
-// Whether two markings of one source put the very same nodes in the view, in the same way.
-pub fn show_same_nodes<T: Owned>(a: Marked<T>, b: Marked<T>) -> Bool {
+// Whether two markings of one source put the very same nodes in the view, in the same way. With
+// ignores_cuts, it doesn't matter which of those are merged.
+pub fn show_same_nodes<T: Owned>(a: Marked<T>, b: Marked<T>, ignores_cuts: Bool) -> Bool {
   claim if identical(bare(shape(a)), bare(shape(b))) {
-    result == markings.same_nodes(shape(a), shape(b))
+    result
+      == if ignores_cuts {
+        markings.same_but_for_cuts(shape(a), shape(b))
+      } else {
+        markings.same_nodes(shape(a), shape(b))
+      }
   }
 
   proof if identical(bare(shape(a)), bare(shape(b))) { prove a.children.size == b.children.size }
 
-  if a.value.role != b.value.role { return width(a) == 0 and width(b) == 0 }
-  every index, child in a.children { show_same_nodes(child, b.children[index]) }
+  are_both_seen = a.value.role is :shown | :merged and b.value.role is :shown | :merged
+  if a.value.role != b.value.role and not (ignores_cuts and are_both_seen) {
+    return width(a) == 0 and width(b) == 0
+  }
+
+  every index, child in a.children { show_same_nodes(child, b.children[index], ignores_cuts) }
 }
 
 // The source nodes that one node of the view stands for. They all lie on the way to the last one,

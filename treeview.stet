@@ -4,8 +4,9 @@
 pub module
 
 import ./carrying { copies, labels_fit, outcome, reports }
+import ./cuts
 import ./draft { Draft }
-import ./markings { bare, marking, viewed }
+import ./markings { bare, is_root, marking, viewed }
 import ./marks
 import ./outlines { after_edit, after_edits }
 import ./pastes
@@ -39,6 +40,13 @@ pub data Translation<T: Owned> {
   view: View<T>,
   // The hidden nodes that were under something that was deleted.
   lost: List<Lost<T>>,
+}
+
+pub data Completion<T: Owned> {
+  // The splits and joins to add at the end of the list.
+  added: List<ViewEdit<T>>,
+  // The translation of the list with those added.
+  translation: Translation<T>,
 }
 
 pub type Refusal =
@@ -182,6 +190,77 @@ pub fn translate<T: Owned + Copy + Equal>(
       and result.lost.is_empty()
   }
 
+  tried = attempt(source, role_of, edits, policy)
+  if tried.difference(role_of) is some(path) { fail :view_differs(path) }
+  take tried.translation
+}
+
+// Adds as few splits and joins to the end of a list of edits as will get it accepted. If none
+// would, it gives the refusal that translate does.
+pub fn complete<T: Owned + Copy + Equal>(
+  source: Tree<T>,
+  role_of: pure fn(Tree<T>) -> Role,
+  edits: [ViewEdit<T>],
+  policy: Policy = Policy {},
+) -> Completion<T> fails Refusal {
+  // Splits and joins make no source edits, so they only decide whether this one is accepted.
+  tried = attempt(source, role_of, edits, policy)
+  var added = List<ViewEdit<T>>()
+  if tried.difference(role_of) is some(path) {
+    added = tried.missing_cuts(role_of) else fail :view_differs(path)
+  }
+
+  Completion { added, translation: take tried.translation }
+}
+
+// Returns the paths of the source nodes that a node of the view stands for, one for each value of
+// its label. Returns none if the view has no node at that path.
+pub fn source_paths<T: Owned + Copy>(
+  source: Tree<T>,
+  role_of: pure fn(Tree<T>) -> Role,
+  view_path: [Int],
+) -> List<TreePath>? {
+  spec marked = marking(source, role_of)
+
+  claim (result is none) == (viewed(marked).at(view_path) is none)
+  claim if result is some(paths) and viewed(marked).at(view_path) is some(seen) {
+    paths.size == seen.value.items.size
+      and every link, path in paths { spots.is_link(marked, path, view_path, link) }
+  }
+
+  proof markings.marks_show_the_view(source, role_of)
+  tallied = Tallied(marks.mark(source, role_of))
+  chain = try marks.find_chain(tallied.cursor(), view_path)
+  proof marks.chain_is_in_view(marked, chain, view_path)
+  chain.paths()
+}
+
+// A translation whose view hasn't been compared with the edited one yet.
+type Attempt<T: Owned> {
+  translation: Translation<T>,
+  // The view as it was edited, and the marks that the edits left, which stand for it.
+  wanted: View<T>,
+  tallied: Tallied<T>,
+}
+
+fn attempt<T: Owned + Copy>(
+  source: Tree<T>,
+  role_of: pure fn(Tree<T>) -> Role,
+  edits: [ViewEdit<T>],
+  policy: Policy,
+) -> Attempt<T> fails Refusal {
+  spec marked = marking(source, role_of)
+  spec first_view = views.outline(view(source, role_of))
+
+  claim never fails :view_differs(_)
+  claim if succeeds {
+    is_root(shape(result.tallied.root))
+      and identical(views.outline(result.wanted), viewed(shape(result.tallied.root)))
+      and identical(after_edits(first_view, edits), some(views.outline(result.wanted)))
+      and outcome(marked, edits, result.translation.edits, policy) is some(called_for)
+      and identical(called_for.marks, shape(result.tallied.root))
+  }
+
   wanted = edited_view(view(source, role_of), edits) catch problem { fail :bad_edit(problem) }
 
   proof {
@@ -240,38 +319,48 @@ pub fn translate<T: Owned + Copy + Equal>(
     }
   }
 
-  if views.first_difference(wanted, actual, skips_nan: false) is some(unequal) {
-    if views.first_difference(wanted, actual, skips_nan: true) is some(path) {
-      fail :view_differs(path)
-    }
-
-    // Values that hold a NaN can't be compared, so they have to be the very same nodes.
-    if not marks.show_same_nodes(work.tallied.root, marks.mark(edited, role_of)) {
-      fail :view_differs(unequal)
-    }
+  translation = Translation {
+    edits: take work.edits,
+    source: edited,
+    view: actual,
+    lost: take work.lost,
   }
 
-  Translation { edits: take work.edits, source: edited, view: actual, lost: take work.lost }
+  Attempt { translation, wanted, tallied: take work.tallied }
 }
 
-// Returns the paths of the source nodes that a node of the view stands for, one for each value of
-// its label. Returns none if the view has no node at that path.
-pub fn source_paths<T: Owned + Copy>(
-  source: Tree<T>,
+// Returns where the new source's view isn't as edited, or none if it is.
+fn Attempt.difference<T: Owned + Copy + Equal>(
+  self,
   role_of: pure fn(Tree<T>) -> Role,
-  view_path: [Int],
-) -> List<TreePath>? {
-  spec marked = marking(source, role_of)
-
-  claim (result is none) == (viewed(marked).at(view_path) is none)
-  claim if result is some(paths) and viewed(marked).at(view_path) is some(seen) {
-    paths.size == seen.value.items.size
-      and every link, path in paths { spots.is_link(marked, path, view_path, link) }
+) -> TreePath? {
+  unequal = try views.first_difference(@wanted, @translation.view, skips_nan: false)
+  if views.first_difference(@wanted, @translation.view, skips_nan: true) is some(path) {
+    return path
   }
 
-  proof markings.marks_show_the_view(source, role_of)
-  tallied = Tallied(marks.mark(source, role_of))
-  chain = try marks.find_chain(tallied.cursor(), view_path)
-  proof marks.chain_is_in_view(marked, chain, view_path)
-  chain.paths()
+  // Values that hold a NaN can't be compared, so they have to be the very same nodes.
+  if @shows_same_nodes(role_of, ignores_cuts: false) { none } else { unequal }
+}
+
+// Returns the splits and joins that would leave no difference, or none if there are no such.
+fn Attempt.missing_cuts<T: Owned + Copy + Equal>(
+  self,
+  role_of: pure fn(Tree<T>) -> Role,
+) -> List<ViewEdit<T>>? {
+  wanted = marks.expand(@wanted) else panic("the labels were checked")
+  actual = marks.expand(@translation.view) else panic("a source's view has no empty label")
+  if cuts.have_equal_values(wanted, actual) or @shows_same_nodes(role_of, ignores_cuts: true) {
+    cuts.between(wanted, actual)
+  } else {
+    none
+  }
+}
+
+fn Attempt.shows_same_nodes<T: Owned + Copy>(
+  self,
+  role_of: pure fn(Tree<T>) -> Role,
+  ignores_cuts: Bool,
+) -> Bool {
+  marks.show_same_nodes(@tallied.root, marks.mark(@translation.source, role_of), ignores_cuts)
 }

@@ -270,6 +270,7 @@ test "a split or a join that can't be made is a bad edit, which is reported befo
   )
 
   expect translated("root(A(B(x)))", [change]) fails :bad_edit(BadEdit { step: 0, reason })
+  expect completed("root(A(B(x)))", [change]) fails :bad_edit(BadEdit { step: 0, reason })
   expect translated("root(A(B(x)))", [:update([], []), change]) fails :bad_edit(BadEdit {
     step: 1,
     reason,
@@ -283,4 +284,85 @@ test "a split between two inserts doesn't leave the second in the first's place"
     :insert([0, 1], parse_view("z")),
   ]
   expect show(translated("root(A(x))", edits).source) == "root(A(x(y) z))"
+}
+
+// Checks that the completed list translates in just the same way.
+fn completed(source: Str, edits: [ViewEdit<Text>]) -> Completion<Text> {
+  done = complete(parse(source), by_name, edits)
+  again = translated(source, edits + done.added) catch refusal { panic("{refusal}") }
+  expect again == done.translation
+  done
+}
+
+test "completing a deletion joins the folder that it leaves with one child" {
+  done = completed("root(A(x y))", [:delete([0, 1])])
+  expect done.added == [:join([0])] and done.translation.edits == [:delete([0, 1])]
+  expect show_view(done.translation.view) == "root(A/x)" and done.translation.lost == []
+  expect completed("root(A(x y))", [:delete([0, 1]), :join([0])])
+    == Completion { ..done, added: [] }
+}
+
+test "completing a move of a chain's tail joins it with its new folder" {
+  done = completed("root(A(note1 B(note2 x)) C)", [:split([0], 1), :move([0, 0], [1, 0])])
+  expect done.added == [:join([1])] and done.translation.edits == [:move([0, 1], [1, 0])]
+  expect show(done.translation.source) == "root(A(note1) C(B(note2 x)))"
+  expect show_view(done.translation.view) == "root(A C/B/x)" and done.translation.lost == []
+}
+
+test "a row's joins come before its split" {
+  source = "root(A(b(C(x))))"
+  expect show_view(view(parse(source), by_name)) == "root(A/b(C/x))"
+  done = completed(source, [:update([0], ["A", "B"]), :update([0, 0], ["c", "x"])])
+  expect done.added == [:join([0]), :split([0], 3)]
+  expect done.translation.edits.size == 4
+    and done.translation.edits.all(made => made is :update(_, _))
+  expect show_view(done.translation.view) == "root(A/B/c(x))" and done.translation.lost == []
+}
+
+test "joins come depth first, from the top row down" {
+  source = "root(A(B(x y) z) C(D(u) v))"
+  expect show_view(view(parse(source), by_name)) == "root(A(B(x y) z) C(D/u v))"
+  done = completed(source, [:delete([0, 0, 1]), :delete([0, 1]), :delete([1, 1])])
+  expect done.added == [:join([0]), :join([0]), :join([1])]
+  expect show_view(done.translation.view) == "root(A/B/x C/D/u)" and done.translation.lost == []
+}
+
+test "completing undoes a split that the roles don't bear out" {
+  done = completed("root(A(B(x)))", [:split([0], 1)])
+  expect done.added == [:join([0])] and done.translation.edits == []
+  expect done.translation.source == parse("root(A(B(x)))") and done.translation.lost == []
+}
+
+test "what no splits and joins would mend gets the refusal of the list as it was given" {
+  source = "root(A(B(x)))"
+  note = ViewEdit<Text>.insert([1], parse_view("note"))
+  expect translated(source, [note]) fails :view_differs([])
+  expect completed(source, [note]) fails :view_differs([])
+  expect completed(source, [:update([0], ["x"])]) fails :bad_label(0)
+
+  // A join would mend the first difference, but not the second.
+  edits: List<ViewEdit<Text>> = [:delete([0, 1]), :insert([1, 0], parse_view("note"))]
+  expect completed("root(A(x y) b)", edits) fails :view_differs([0])
+}
+
+fn merged_unless_noted(node: Tree<Text>) -> Role {
+  if node.children.any(child => child.value == "note") { :shown } else { by_name(node) }
+}
+
+test "completing goes by the roles that nodes have after the edits" {
+  source = parse("root(A(note x y) B(x y))")
+  done = complete(source, merged_unless_noted, [:delete([0, 1]), :delete([1, 1])])
+  expect done.added == [:join([1])] and show_view(done.translation.view) == "root(A(x) B/x)"
+}
+
+fn completed_readings(source: Str, change: ViewEdit<Reading>) -> List<ViewEdit<Reading>> {
+  complete(readings(parse(source)), node => wrappers_by_children(names(node)), [change]).added
+}
+
+test "a NaN doesn't stop a list from being completed, or let one node stand in for another" {
+  expect completed_readings("r(a +b(c d))", :delete([1, 0])) == [:join([1])]
+  expect completed_readings("r(+a(~w(b) c))", :delete([0, 0])) == [:join([0])]
+  expect completed_readings("r(~w(a))", :update([0], [Reading { name: "#a" }])) fails :view_differs(
+    _
+  )
 }
