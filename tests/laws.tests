@@ -400,6 +400,8 @@ test "a list of edits makes exactly the model's edits and losses, among equal va
 
     wanted = mapped(plain.view(next.source), label => keys(label, has_nan))
     actual = mapped(plain.view(classified(next.source, by_shape)), label => keys(label, has_nan))
+    expect (checked_cuts(source, by_shape, edits, policy) is not none)
+      == (plain.written_out(wanted) == plain.written_out(actual))
 
     done = treeview.translate(
       source,
@@ -440,4 +442,122 @@ fn first_difference(wanted: View<Int>, actual: View<Int>, has_nan: Bool) -> Tree
 // Equal values can stand in for each other, but one with a NaN is only the same as its own node's.
 fn keys(label: Label<Item>, has_nan: Bool) -> List<Int> {
   label.map(item => if has_nan { item.id } else { Int(item.value) })
+}
+
+// Prints the whole translation, so that two that hold a NaN can be compared.
+fn translated(
+  source: Tree<Value>,
+  by_shape: Bool,
+  edits: [treeview.ViewEdit<Value>],
+  policy: Policy,
+) -> Text {
+  "{treeview.translate(source, node => role_of_value(node, by_shape), edits, policy)}"
+}
+
+// Returns the splits and joins that complete a list, or none if it's refused. Checks all but that
+// no others would do better.
+fn checked_cuts(
+  source: Tree<Value>,
+  by_shape: Bool,
+  edits: [treeview.ViewEdit<Value>],
+  policy: Policy,
+) -> List<treeview.ViewEdit<Value>>? {
+  done = treeview.complete(
+    source,
+    node => role_of_value(node, by_shape),
+    edits,
+    policy,
+  ) catch refusal {
+    expect translated(source, by_shape, edits, policy) fails refusal
+    return none
+  }
+
+  expect translated(source, by_shape, edits + done.added, policy) == "{done.translation}"
+
+  view = treeview.edited_view(treeview.view(source, node => role_of_value(node, by_shape)), edits)
+  expect "{plain.written_out(view)}" == "{plain.written_out(done.translation.view)}"
+
+  // Sorted paths are depth first.
+  expect done.added
+    .map(cut => match cut {
+      :join(path) => (copy path, 0)
+      :split(path, _) => (copy path, 1)
+      else => panic("only splits and joins are added")
+    })
+    .is_sorted()
+
+  done.added
+}
+
+// Tries each way to cut the edited view, the nearest first, and returns how many splits and joins
+// the first that's accepted takes.
+fn fewest_cuts(source: Tree<Value>, by_shape: Bool, edits: [treeview.ViewEdit<Value>]) -> Int? {
+  view = treeview.edited_view(treeview.view(source, node => role_of_value(node, by_shape)), edits)
+  var queue: List<(View<Value>, List<treeview.ViewEdit<Value>>)> = [(view, edits)]
+  var seen = Set.of(["{view}"])
+  while not queue.is_empty() {
+    (reached, list) = queue.remove(0)
+    if (translated(source, by_shape, list, Policy {}) catch _ { "" }) != "" {
+      return list.size - edits.size
+    }
+
+    for cut in plain.cuts(reached) {
+      next = plain.edited_view(reached, cut)
+      if not seen.has("{next}") {
+        seen.add("{next}")
+        queue.push((next, list + [cut]))
+      }
+    }
+  }
+
+  none
+}
+
+// The view that a source of Values has, with an id on each value.
+fn view_of_items(items: Tree<Item>, by_shape: Bool) -> View<Item> {
+  marked = classified(mapped(items, item => Item { ..item, value: item.role }), by_shape)
+  mapped(plain.view(marked), label => label.map(item => Item { id: item.id, role: item.value }))
+}
+
+fn check_completion(items: Tree<Item>, by_shape: Bool, has_nan: Bool, changes: [ViewEdit]) {
+  level = if has_nan { F64.nan() } else { 0.0 }
+  source = mapped(items, item => Value { role: item.role, level })
+  edits = changes.map(change => {
+    with_labels(change, label => label.map(item => Value { role: item.role, level }))
+  })
+
+  expect checked_cuts(source, by_shape, edits, Policy {})?.size
+    == fewest_cuts(source, by_shape, edits)
+}
+
+test "every edit of every small source is completed or refused just as a search finds" {
+  set_time_limit(120s)
+  (by_shape, has_nan) = (each(false, true), each(false, true))
+  for source in all_sources(each(0..=4)) {
+    for change in all_edits(view_of_items(source, by_shape)) {
+      check_completion(source, by_shape, has_nan, [change])
+    }
+  }
+}
+
+// The search takes exponential time, so its inputs are kept smaller still.
+type FewNodes = List<(u8, u8)> where it.size <= 8
+type FewSteps = List<Step> where it.size <= 4
+
+test "a list of edits among many chains is completed or refused just as a search finds" (
+  nodes: FewNodes,
+  steps: FewSteps,
+  by_shape: Bool,
+  has_nan: Bool,
+) {
+  roles: List<Role> = [:merged, :merged, :merged, :merged, :shown, :dissolved, :hidden]
+  source = source_from(nodes.map(((place, role)) => (place, picked(roles, role))))
+  var view = view_of_items(source, by_shape), edits = List<ViewEdit>()
+  for number, step in steps {
+    change = edit_from(step, number, view) else continue
+    view = plain.edited_view(view, change)
+    edits.push(change)
+  }
+
+  check_completion(source, by_shape, has_nan, edits)
 }

@@ -173,12 +173,13 @@ pub fn source_edits(
   }
 }
 
-fn written_out(node: View<Item>) -> Tree<Item> {
+// A node for each value, which is all that a view shows apart from where its chains are cut.
+pub fn written_out<T: Owned + Copy>(node: View<T>) -> Tree<T> {
   if node.value.size == 1 {
     return Tree { value: node.value[0], children: node.children.map(written_out) }
   }
 
-  rest = View<Item> { value: node.value[1..], children: node.children }
+  rest = View<T> { value: node.value[1..], children: node.children }
   Tree { value: node.value[0], children: [written_out(rest)] }
 }
 
