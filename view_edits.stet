@@ -48,20 +48,20 @@ fn recut<T: Owned>(edit node: View<T>, path: [Int], depth: Size, cut: Cut) fails
   )
 
   if path.get(depth) is some(index) {
-    if not 0 <= index < node.children.size { fail :no_node(path) }
+    if not 0 <= index < node.children.size { fail :no_node(copy path) }
     recut(edit node.children[index], path, depth + 1, cut)
     return
   }
 
   match cut {
     :split(count) => {
-      if not 0 < count < node.value.size { fail :bad_count(path, count) }
+      if not 0 < count < node.value.size { fail :bad_count(copy path, count) }
       tail = Tree { value: node.value.split_off(count), children: replace(edit node.children, []) }
       node.children.push(tail)
     }
     :join => {
-      if node.children.size > 1 { fail :several_children(path) }
-      only = node.children.pop() else fail :no_child(path)
+      if node.children.size > 1 { fail :several_children(copy path) }
+      only = node.children.pop() else fail :no_child(copy path)
       node.value.append(take only.value)
       node.children = take only.children
     }

@@ -1,0 +1,92 @@
+// Completes lists that change many rows, which should cost a few times what translating them does.
+// And it splits and joins a chain many times, which shouldn't cost more for what's under it.
+import treeview { Completion, Role, Tree, View }
+
+// In these trees, a node's value is its own role.
+type Node = Tree<Role>
+type ViewEdit = treeview.ViewEdit<Role>
+
+const row_count = 20_000
+const depth = 10_000
+
+// How many times longer the work may take than what it's compared with.
+const allowance = 10
+
+fn role_of(node: Node) -> Role { node.value }
+
+fn node(role: Role, take children: List<Node> = []) -> Node { Tree { value: role, children } }
+
+fn check(is_right: Bool) {
+  if not is_right { panic("wrong answer") }
+}
+
+// Returns how long it takes to accept or refuse a list.
+fn time_to_translate(source: Node, edits: [ViewEdit]) -> Duration {
+  start = Clock.monotonic()
+  _ = treeview.translate(source, role_of, edits) catch _ { return Clock.monotonic() - start }
+  Clock.monotonic() - start
+}
+
+// A busy machine can hold up a run, so there are three tries.
+fn completed(name: Str, source: Node, edits: [ViewEdit]) -> Completion<Role> {
+  for _ in 0..3 {
+    start = Clock.monotonic()
+    done = treeview.complete(source, role_of, edits)
+    (time, usual) = (Clock.monotonic() - start, time_to_translate(source, edits))
+    Console.print("{name}: {time} to complete, {usual} to refuse")
+    if time <= usual * allowance and time < 1s { return done }
+  }
+
+  panic("too slow")
+}
+
+fn completes_many_rows() {
+  leaf = node(:shown)
+  folders = node(:shown, List.filled(row_count, node(:merged, [leaf, leaf])))
+  deletions = List.filled_by(row_count, at => ViewEdit.delete([at, 1]))
+  joined = completed("joins of many rows", folders, deletions)
+  check(joined.added == List.filled_by(row_count, at => ViewEdit.join([at])))
+  check(joined.translation == treeview.translate(folders, role_of, deletions + joined.added))
+
+  chains = joined.translation.source
+  updates = List.filled_by(row_count, at => ViewEdit.update([at], [:shown, :shown]))
+  split = completed("splits of many rows", chains, updates)
+  check(split.added == List.filled_by(row_count, at => ViewEdit.split([at], 1)))
+  check(split.translation == treeview.translate(chains, role_of, updates + split.added))
+}
+
+fn completes_one_long_chain() {
+  var rows = View<Role> { value: [:shown] }
+  for _ in 0..depth { rows = Tree { value: [:merged], children: [rows] } }
+  done = completed("joins of one long chain", node(:shown), [:insert([0], rows)])
+  check(done.added == List.filled(depth, ViewEdit.join([0])))
+}
+
+// Compares the splits and joins of a chain with a pass over the source, plus those of a bare one.
+fn cuts_above(name: Str, take children: List<Node>) {
+  source = node(:shown, [node(:merged, children)])
+  bare = node(:shown, [node(:merged, [node(:shown)])])
+  cuts =
+    List.filled_by(row_count, at => if at % 2 == 0 { ViewEdit.split([0], 1) } else { :join([0]) })
+  check(treeview.translate(source, role_of, cuts).source == source)
+  for _ in 0..3 {
+    time = time_to_translate(source, cuts)
+    usual = time_to_translate(source, []) + time_to_translate(bare, cuts)
+    Console.print("splits and joins above {name}: {time}, against {usual}")
+    if time <= usual * allowance { return }
+  }
+
+  panic("too slow")
+}
+
+fn main() {
+  completes_many_rows()
+  completes_one_long_chain()
+
+  many = 100_000
+  cuts_above("many rows", [node(:shown, List.filled(many, node(:shown)))])
+  cuts_above("many hidden nodes", List.filled(many, node(:hidden)) + [node(:shown)])
+  cuts_above("many wrappers", [
+    node(:dissolved, List.filled(many, node(:dissolved)) + [node(:shown)]),
+  ])
+}
