@@ -220,6 +220,14 @@ fn Draft.recut<T: Owned + Copy>(edit self, path: [Int], cut: Cut) {
   @tallied.count_along(chain.last)
   target = chain.last[..chain.depths[link]]
   mark = Mark { role, value: @tallied.cursor().at(target).node.value.value }
+  proof {
+    markings.recast_keeps_the_source(@marking(), target, role)
+    if is_root(@marking()) {
+      marks.chain_is_in_view(@marking(), chain, path)
+      spots.link_is_found(@marking(), target, path, link)
+    }
+  }
+
   @tallied.update(target, mark)
 }
 

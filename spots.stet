@@ -1,7 +1,7 @@
 // Says where a path of the source comes out in the view, in the words that claims use. None of this
 // runs.
 
-part proofs/spots, proofs/spots_edited
+part proofs/spots, proofs/spots_edited, proofs/spots_recast
 
 import ./markings { Marking, below, has_sound_children, is_sound, shows, viewed }
 import ./marks { Mark }

@@ -6,7 +6,7 @@ pub module
 import ./carrying { copies, labels_fit, outcome, reports }
 import ./cuts
 import ./draft { Draft }
-import ./markings { bare, is_root, marking, viewed }
+import ./markings { Marking, bare, is_root, marking, viewed }
 import ./marks
 import ./outlines { after_edit, after_edits }
 import ./pastes
@@ -191,6 +191,28 @@ pub fn translate<T: Owned + Copy + Equal>(
   }
 
   tried = attempt(source, role_of, edits, policy)
+  proof {
+    (made, edited) = (tried.translation.edits, tried.translation.source)
+    markings.has_its_own_nodes(marking(edited, role_of))
+    prove every other: Tree<T> {
+      if views.goes_by_value(role_of)
+          and identical(viewed(marking(other, role_of)), views.outline(tried.wanted)) {
+        identical(tried.marking(), marking(edited, role_of))
+      }
+    } by {
+      carrying.possible_view_is_reached(
+        source,
+        role_of,
+        edits,
+        made,
+        policy,
+        tried.marking(),
+        edited,
+        other,
+      )
+    }
+  }
+
   if tried.difference(role_of) is some(path) { fail :view_differs(path) }
   take tried.translation
 }
@@ -243,6 +265,16 @@ type Attempt<T: Owned> {
   tallied: Tallied<T>,
 }
 
+spec fn Attempt.marking(self) -> Marking<T> { shape(@tallied.root) }
+
+// The marks that the edits left stand for the wanted view, and fresh ones for the actual view.
+spec fn Attempt.is_consistent(self, role_of: pure fn(Tree<T>) -> Role) -> Bool {
+  is_root(@marking())
+    and identical(bare(@marking()), shape(@translation.source))
+    and identical(views.outline(@wanted), viewed(@marking()))
+    and identical(views.outline(@translation.view), viewed(marking(@translation.source, role_of)))
+}
+
 fn attempt<T: Owned + Copy>(
   source: Tree<T>,
   role_of: pure fn(Tree<T>) -> Role,
@@ -254,11 +286,15 @@ fn attempt<T: Owned + Copy>(
 
   claim never fails :view_differs(_)
   claim if succeeds {
-    is_root(shape(result.tallied.root))
-      and identical(views.outline(result.wanted), viewed(shape(result.tallied.root)))
+    done = result.translation
+    result.is_consistent(role_of)
+      and identical(result.wanted, edited_view(view(source, role_of), edits))
       and identical(after_edits(first_view, edits), some(views.outline(result.wanted)))
-      and outcome(marked, edits, result.translation.edits, policy) is some(called_for)
-      and identical(called_for.marks, shape(result.tallied.root))
+      and identical(done.view, view(done.source, role_of))
+      and identical(shape(source).after_all(done.edits), some(shape(done.source)))
+      and outcome(marked, edits, done.edits, policy) is some(called_for)
+      and identical(called_for.marks, result.marking())
+      and identical(called_for.lost, done.lost.map(draft.loss))
   }
 
   wanted = edited_view(view(source, role_of), edits) catch problem { fail :bad_edit(problem) }
@@ -287,38 +323,7 @@ fn attempt<T: Owned + Copy>(
   edited = marks.unmark(work.tallied.root)
   proof if edits.is_empty() { shapes.has_one_tree(source, edited) }
   actual = view(edited, role_of)
-  proof {
-    fresh = marking(edited, role_of)
-    carrying.outcome_shows(marked, edits, work.edits, policy)
-
-    // The marks that the edits left stand for the wanted view, and fresh ones for the actual view.
-    prove identical(views.outline(wanted), viewed(work.marking()))
-      and identical(views.outline(actual), viewed(fresh))
-    if markings.same_nodes(work.marking(), fresh) {
-      markings.same_nodes_show_the_same(work.marking(), fresh)
-      views.has_one_view(wanted, actual)
-    }
-
-    markings.has_its_own_nodes(fresh)
-    prove every other: Tree<T> {
-      if views.goes_by_value(role_of)
-          and identical(viewed(marking(other, role_of)), views.outline(wanted)) {
-        identical(work.marking(), fresh)
-      }
-    } by {
-      carrying.possible_view_is_reached(
-        source,
-        role_of,
-        edits,
-        work.edits,
-        policy,
-        work.marking(),
-        edited,
-        other,
-      )
-    }
-  }
-
+  proof carrying.outcome_shows(marked, edits, work.edits, policy)
   translation = Translation {
     edits: take work.edits,
     source: edited,
@@ -334,6 +339,21 @@ fn Attempt.difference<T: Owned + Copy + Equal>(
   self,
   role_of: pure fn(Tree<T>) -> Role,
 ) -> TreePath? {
+  spec fresh = marking(@translation.source, role_of)
+
+  claim if @is_consistent(role_of) {
+    (result is none) == (@wanted == @translation.view or markings.same_nodes(@marking(), fresh))
+      and if result is none {
+        @wanted == @translation.view or identical(@wanted, @translation.view)
+      }
+  }
+
+  proof markings.marks_keep_the_source(@translation.source, role_of)
+  proof if @is_consistent(role_of) and markings.same_nodes(@marking(), fresh) {
+    markings.same_nodes_show_the_same(@marking(), fresh)
+    views.has_one_view(@wanted, @translation.view)
+  }
+
   unequal = try views.first_difference(@wanted, @translation.view, skips_nan: false)
   if views.first_difference(@wanted, @translation.view, skips_nan: true) is some(path) {
     return path

@@ -160,6 +160,30 @@ proof fn carried_hides_rightly<T: Owned>(
   }
 
   if made is [:delete(path)] { edit_hides_rightly(root, path, root, role_of) }
+  if change is :split(view_path, count) {
+    recast_hides_rightly(root, view_path, count - 1, :shown, role_of)
+  }
+
+  if change is :join(view_path) and viewed(root).at(view_path) is some(seen) {
+    recast_hides_rightly(root, view_path, seen.value.items.size - 1, :merged, role_of)
+  }
+}
+
+proof fn recast_hides_rightly<T: Owned>(
+  root: Marking<T>,
+  view_path: [Int],
+  link: Int,
+  role: Role,
+  role_of: pure fn(Tree<T>) -> Role,
+) {
+  require hides_rightly(root, role_of), root.value.role == :shown, role is :shown | :merged
+  claim if recast(root, view_path, link, role) is some(after) {
+    after.value.role == :shown and hides_rightly(after, role_of)
+  }
+
+  if spots.link_path(root, view_path, link) is some(path) and root.at(path) is some(node) {
+    update_hides_rightly(root, path, Mark { role, value: node.value.value }, role_of)
+  }
 }
 
 proof fn relabeled_hides_rightly<T: Owned>(
@@ -213,17 +237,19 @@ proof fn update_hides_rightly<T: Owned>(
   mark: Mark<T>,
   role_of: pure fn(Tree<T>) -> Role,
 ) {
-  require hides_rightly(root, role_of), root.at(path) is some(node) and node.value.role == mark.role
+  require hides_rightly(root, role_of)
   claim if root.value.role != :hidden
       and spots.spot(root, path) is not none
+      and root.at(path) is some(node)
+      and node.value.role != :hidden
       and mark.role is :shown | :merged {
     root.updated(path, mark) is some(after)
-      and after.value.role == root.value.role
+      and after.value.role == (if path.size == 0 { mark.role } else { root.value.role })
       and hides_rightly(after, role_of)
   }
 
-  if path.size > 0 and root.value.role != :hidden {
-    update_hides_rightly(root.children[path[0]], path[1..], mark, role_of)
+  if path.size > 0 and root.value.role != :hidden and root.children.get(path[0]) is some(child) {
+    update_hides_rightly(child, path[1..], mark, role_of)
   }
 }
 

@@ -40,6 +40,85 @@ pub proof fn carried_shows<T: Owned>(
   if change is :delete(view_path) and made[0] is :delete(path) {
     spots.remove_shows(root, path, view_path)
   }
+
+  if change is :split(view_path, count) { split_shows(root, view_path, count) }
+  if change is :join(view_path) { join_shows(root, view_path) }
+}
+
+proof fn split_shows<T: Owned>(root: Marking<T>, view_path: [Int], count: Int) {
+  require is_root(root), view_path.size > 0
+  require outlines.recut_at(viewed(root), view_path, :split(count)) is not none
+  claim recast(root, view_path, count - 1, :shown) is some(after)
+    and is_root(after)
+    and identical(outlines.recut_at(viewed(root), view_path, :split(count)), some(viewed(after)))
+
+  link = count - 1
+  spots.has_a_link(root, view_path, link)
+  if spots.link_path(root, view_path, link) is some(path)
+      and root.at(path) is some(node)
+      and viewed(root).at(view_path) is some(seen) {
+    spots.link_is_in_view(root, path, view_path, link)
+    head = Shape { value: Mark { role: :shown, value: node.value.value }, children: node.children }
+    spots.recast_shows(root, path, view_path, link, head)
+    prove node.value.role == :merged and below(node).size == 1
+    prove identical(
+      seen.value.items[..link] + shows(head)[0].value.items,
+      seen.value.items[..count],
+    )
+    prove identical(below(node)[0].value.items, seen.value.items[count..])
+  }
+}
+
+proof fn join_shows<T: Owned>(root: Marking<T>, view_path: [Int]) {
+  require is_root(root), view_path.size > 0
+  require outlines.recut_at(viewed(root), view_path, :join) is not none
+  claim viewed(root).at(view_path) is some(seen)
+    and recast(root, view_path, seen.value.items.size - 1, :merged) is some(after)
+    and is_root(after)
+    and identical(outlines.recut_at(viewed(root), view_path, :join), some(viewed(after)))
+
+  if viewed(root).at(view_path) is some(seen) {
+    link = seen.value.items.size - 1
+    view_has_labels(root)
+    part_has_labels(viewed(root), view_path)
+    spots.has_a_link(root, view_path, link)
+    if spots.link_path(root, view_path, link) is some(path) and root.at(path) is some(node) {
+      spots.link_is_in_view(root, path, view_path, link)
+      labels_are_not_empty(node)
+      prove node.value.role == :shown and identical(below(node), seen.children)
+      head = Shape {
+        value: Mark { role: :merged, value: node.value.value },
+        children: node.children,
+      }
+
+      spots.recast_shows(root, path, view_path, link, head)
+      prove identical(
+        seen.value.items[..link] + shows(head)[0].value.items,
+        seen.value.items + seen.children[0].value.items,
+      )
+    }
+  }
+}
+
+pub proof fn view_has_labels<T: Owned>(node: Marking<T>) {
+  claim has_labels(viewed(node)) and every seen in shows(node) { has_labels(seen) }
+
+  prove every child in node.children {
+    every seen in shows(child) { has_labels(seen) }
+  } by {
+    view_has_labels(child)
+  }
+
+  prove every seen in below(node) { has_labels(seen) }
+}
+
+proof fn part_has_labels<T: Owned>(view: Outline<T>, path: [Int]) {
+  require has_labels(view)
+  claim if view.at(path) is some(node) { has_labels(node) }
+
+  if path.size > 0 and view.children.get(path[0]) is some(child) {
+    part_has_labels(child, path[1..])
+  }
 }
 
 proof fn written_out_shows<T: Owned>(view: Outline<T>) {

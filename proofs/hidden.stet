@@ -59,6 +59,31 @@ proof fn carried_keeps_hidden<T: Owned>(
     remove_takes_copies(root, path, hidden)
     reports_each_copy(node, node.children.size, step, path, hidden)
   }
+
+  if change is :split(view_path, count) {
+    recast_keeps_copies(root, view_path, count - 1, :shown, hidden)
+  }
+
+  if change is :join(view_path) and viewed(root).at(view_path) is some(seen) {
+    recast_keeps_copies(root, view_path, seen.value.items.size - 1, :merged, hidden)
+  }
+}
+
+proof fn recast_keeps_copies<T: Owned>(
+  root: Marking<T>,
+  view_path: [Int],
+  link: Int,
+  role: Role,
+  hidden: Shape<T>,
+) {
+  require root.value.role == :shown, role != :hidden
+  claim if recast(root, view_path, link, role) is some(after) {
+    after.value.role == :shown and copies(after, hidden) == copies(root, hidden)
+  }
+
+  if spots.link_path(root, view_path, link) is some(path) and root.at(path) is some(node) {
+    update_keeps_copies(root, path, Mark { role, value: node.value.value }, hidden)
+  }
 }
 
 proof fn reports_each_copy<T: Owned>(
@@ -118,17 +143,18 @@ proof fn update_keeps_copies<T: Owned>(
   mark: Mark<T>,
   hidden: Shape<T>,
 ) {
-  require root.at(path) is some(node) and node.value.role == mark.role
   claim if root.value.role != :hidden
+      and root.at(path) is some(node)
+      and node.value.role != :hidden
       and mark.role != :hidden
       and spots.spot(root, path) is not none {
     root.updated(path, mark) is some(after)
-      and after.value.role == root.value.role
+      and after.value.role == (if path.size == 0 { mark.role } else { root.value.role })
       and copies(after, hidden) == copies(root, hidden)
   }
 
-  if path.size > 0 {
-    update_keeps_copies(root.children[path[0]], path[1..], mark, hidden)
+  if path.size > 0 and root.children.get(path[0]) is some(child) {
+    update_keeps_copies(child, path[1..], mark, hidden)
   }
 }
 

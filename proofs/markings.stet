@@ -64,3 +64,14 @@ pub proof fn has_its_own_nodes<T: Owned>(node: Marking<T>) {
 
   prove every child in node.children { same_nodes(child, child) } by { has_its_own_nodes(child) }
 }
+
+pub proof fn recast_keeps_the_source<T: Owned>(root: Marking<T>, path: [Int], role: Role) {
+  claim if root.at(path) is some(node) {
+    root.updated(path, Mark { role, value: node.value.value }) is some(after)
+      and identical(bare(after), bare(root))
+  }
+
+  if path.size > 0 and root.children.get(path[0]) is some(child) {
+    recast_keeps_the_source(child, path[1..], role)
+  }
+}
