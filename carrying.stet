@@ -3,7 +3,7 @@
 //
 // Each path in those edits has to be a link or a place, so none is of a hidden node or under one.
 
-part proofs/carrying, proofs/by_value, proofs/hidden
+part proofs/carrying, proofs/by_value, proofs/hidden, proofs/unique
 
 import ./markings {
   Marking, as_hidden, bare, below, has_sound_children, is_root, is_sound, marking, shows, viewed,

@@ -81,7 +81,12 @@ pub spec fn same_nodes<T: Owned>(a: Marking<T>, b: Marking<T>) -> Bool {
     and every index, child in a.children { same_nodes(child, b.children[index]) }
 }
 
-// The same, except that a node may be merged in one and shown in the other.
+// Whether the view of one marking is as good as that of another, of the same source.
+pub spec fn looks_like<T: Owned + Equal>(a: Marking<T>, b: Marking<T>) -> Bool {
+  views.are_equal(viewed(a), viewed(b)) or same_nodes(a, b)
+}
+
+// Like same_nodes, except that a node may be merged in one and shown in the other.
 pub spec fn same_but_for_cuts<T: Owned>(a: Marking<T>, b: Marking<T>) -> Bool {
   if uncut(a.value.role) != uncut(b.value.role) { return shows(a).size == 0 and shows(b).size == 0 }
   a.children.size == b.children.size

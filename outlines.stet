@@ -42,3 +42,7 @@ pub spec fn recut<T: Owned>(node: Outline<T>, cut: Cut) -> Outline<T>? {
     }
   }
 }
+
+pub spec fn are_cuts<T: Owned>(edits: [ViewEdit<T>]) -> Bool {
+  every change in edits { change is :split(_, _) | :join(_) }
+}

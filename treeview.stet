@@ -3,12 +3,14 @@
 
 pub module
 
+part proofs/treeview
+
 import ./carrying { copies, labels_fit, outcome, reports }
 import ./cuts
 import ./draft { Draft }
 import ./markings { Marking, bare, is_root, marking, viewed }
 import ./marks
-import ./outlines { after_edit, after_edits }
+import ./outlines { after_edit, after_edits, are_cuts }
 import ./pastes
 import ./placement
 import ./shapes { shape }
@@ -190,9 +192,32 @@ pub fn translate<T: Owned + Copy + Equal>(
       and result.lost.is_empty()
   }
 
+  // Splitting and joining alone never change the source.
+  claim if succeeds and are_cuts(edits) {
+    identical(result.source, source) and result.edits.is_empty() and result.lost.is_empty()
+  }
+
+  // It returns a list's translation, and only refuses a list that has none.
+  claim if succeeds { is_translation(source, role_of, edits, policy, result) }
+  claim every done: Translation<T> {
+    if is_translation(source, role_of, edits, policy, done) { succeeds and identical(result, done) }
+  }
+
   tried = attempt(source, role_of, edits, policy)
   proof {
     (made, edited) = (tried.translation.edits, tried.translation.source)
+    if are_cuts(edits) {
+      carrying.cuts_make_no_edits(marked, edits, made, policy)
+      shapes.has_one_tree(source, edited)
+    }
+
+    views.outlines_are_as_equal(tried.wanted, tried.translation.view)
+    prove every done: Translation<T> {
+      if is_called_for(source, role_of, edits, policy, done) { identical(tried.translation, done) }
+    } by {
+      is_the_attempt(source, role_of, edits, policy, tried.translation, done)
+    }
+
     markings.has_its_own_nodes(marking(edited, role_of))
     prove every other: Tree<T> {
       if views.goes_by_value(role_of)
@@ -233,6 +258,35 @@ pub fn complete<T: Owned + Copy + Equal>(
   }
 
   Completion { added, translation: take tried.translation }
+}
+
+// Whether a list is accepted, with this translation.
+pub spec fn is_translation<T: Owned + Equal>(
+  source: Tree<T>,
+  role_of: pure fn(Tree<T>) -> Role,
+  edits: [ViewEdit<T>],
+  policy: Policy,
+  done: Translation<T>,
+) -> Bool {
+  is_called_for(source, role_of, edits, policy, done)
+    and outcome(marking(source, role_of), edits, done.edits, policy) is some(called_for)
+    and markings.looks_like(called_for.marks, marking(done.source, role_of))
+}
+
+// Whether this is what a list calls for, even if the view turns out not to be as edited.
+pub spec fn is_called_for<T: Owned>(
+  source: Tree<T>,
+  role_of: pure fn(Tree<T>) -> Role,
+  edits: [ViewEdit<T>],
+  policy: Policy,
+  done: Translation<T>,
+) -> Bool {
+  marked = marking(source, role_of)
+  after_edits(viewed(marked), edits) is not none
+    and outcome(marked, edits, done.edits, policy) is some(called_for)
+    and identical(shape(done.source), bare(called_for.marks))
+    and identical(done.lost.map(draft.loss), called_for.lost)
+    and identical(views.outline(done.view), viewed(marking(done.source, role_of)))
 }
 
 // Returns the paths of the source nodes that a node of the view stands for, one for each value of
@@ -292,18 +346,22 @@ fn attempt<T: Owned + Copy>(
       and identical(after_edits(first_view, edits), some(views.outline(result.wanted)))
       and identical(done.view, view(done.source, role_of))
       and identical(shape(source).after_all(done.edits), some(shape(done.source)))
+      and is_called_for(source, role_of, edits, policy, done)
       and outcome(marked, edits, done.edits, policy) is some(called_for)
       and identical(called_for.marks, result.marking())
-      and identical(called_for.lost, done.lost.map(draft.loss))
   }
 
-  wanted = edited_view(view(source, role_of), edits) catch problem { fail :bad_edit(problem) }
+  claim if fails {
+    after_edits(viewed(marked), edits) is none
+      or every made: List<Edit<T>> { outcome(marked, edits, made, policy) is none }
+  }
 
   proof {
     markings.marks_keep_the_source(source, role_of)
     markings.marks_show_the_view(source, role_of)
   }
 
+  wanted = edited_view(view(source, role_of), edits) catch problem { fail :bad_edit(problem) }
   var work = Draft { tallied: Tallied(marks.mark(source, role_of)) }
   for step, change in edits {
     invariant work.comes_from(source) and work.follows(marked, edits[..step], policy)
@@ -316,7 +374,15 @@ fn attempt<T: Owned + Copy>(
       carrying.outcome_shows(marked, edits[..step], work.edits, policy)
     }
 
-    if not work.apply(step, change, policy) { fail :bad_label(step) }
+    if not work.apply(step, change, policy) {
+      prove every made: List<Edit<T>> { outcome(marked, edits, made, policy) is none } by {
+        if outcome(marked, edits, made, policy) is not none {
+          carrying.each_label_fits(marked, edits, made, policy, step)
+        }
+      }
+
+      fail :bad_label(step)
+    }
   }
 
   // The edits may have changed the role of any node above them, so the view is derived afresh.

@@ -92,6 +92,14 @@ pub spec fn values_of<T: Owned>(label: Label<T>) -> Values<T> { Values { items: 
 
 pub spec fn outline<T: Owned>(view: View<T>) -> Outline<T> { shape(view).map(values_of) }
 
+// What `==` says of two views. The prover can't see that in `==` of outlines that may hold a NaN.
+pub spec fn are_equal<T: Owned + Equal>(a: Outline<T>, b: Outline<T>) -> Bool {
+  a.value.items.size == b.value.items.size
+    and (every link, value in a.value.items { value == b.value.items[link] })
+    and a.children.size == b.children.size
+    and every index, child in a.children { are_equal(child, b.children[index]) }
+}
+
 // What the view shows in a node's place, as Role describes it.
 pub spec fn seen<T: Owned + Copy>(
   node: Tree<T>,
