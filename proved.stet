@@ -1,7 +1,7 @@
 // This file is only here for its proofs. A generic function is proved for the types that it's
 // given, so this gives the package one whose values may hold a NaN, and so not be equal to
 // themselves.
-import ./treeview { BadEdit, Edit, Policy, Refusal, Role, Translation, Tree, ViewEdit }
+import ./treeview { BadEdit, Completion, Edit, Policy, Refusal, Role, Translation, Tree, ViewEdit }
 
 pub data Reading { id: Int, level: F64 }
 
@@ -25,6 +25,28 @@ pub fn translate_numbers(
   claim terminates
 
   treeview.translate(source, role_of, edits, policy)
+}
+
+pub fn complete_readings(
+  source: Tree<Reading>,
+  role_of: pure fn(Tree<Reading>) -> Role,
+  edits: [ViewEdit<Reading>],
+  policy: Policy,
+) -> Completion<Reading> fails Refusal {
+  claim terminates
+
+  treeview.complete(source, role_of, edits, policy)
+}
+
+pub fn complete_numbers(
+  source: Tree<Int>,
+  role_of: pure fn(Tree<Int>) -> Role,
+  edits: [ViewEdit<Int>],
+  policy: Policy,
+) -> Completion<Int> fails Refusal {
+  claim terminates
+
+  treeview.complete(source, role_of, edits, policy)
 }
 
 pub fn look_up_readings(

@@ -250,12 +250,40 @@ pub fn complete<T: Owned + Copy + Equal>(
   edits: [ViewEdit<T>],
   policy: Policy = Policy {},
 ) -> Completion<T> fails Refusal {
+  // It only adds splits and joins, and translate accepts the list with those, and gives the same.
+  claim if succeeds {
+    are_cuts(result.added)
+      and is_translation(source, role_of, edits + result.added, policy, result.translation)
+  }
+
+  // If any splits and joins would get the list accepted, it isn't refused, and adds no more than
+  // those.
+  claim every more: List<ViewEdit<T>>, done: Translation<T> {
+    if are_cuts(more) and is_translation(source, role_of, edits + more, policy, done) {
+      succeeds and result.added.size <= more.size
+    }
+  }
+
+  // The view has just the values that the edits left, in the same order and nesting.
+  claim if succeeds {
+    after_edits(views.outline(view(source, role_of)), edits) is some(asked)
+      and cuts.have_same_values(asked, views.outline(result.translation.view))
+  }
+
   // Splits and joins make no source edits, so they only decide whether this one is accepted.
+  proof cuts_keep_it_possible(source, role_of, edits, policy)
   tried = attempt(source, role_of, edits, policy)
+  proof only_missing_cuts_help(source, role_of, edits, policy, tried)
+  proof views.outlines_are_as_equal(tried.wanted, tried.translation.view)
   var added = List<ViewEdit<T>>()
   if tried.difference(role_of) is some(path) {
     added = tried.missing_cuts(role_of) else fail :view_differs(path)
+    proof missing_cuts_help(source, role_of, edits, policy, tried, added)
+  } else {
+    prove identical(edits + added, edits)
   }
+
+  proof completing_keeps_the_values(source, role_of, edits, policy, tried.translation, added)
 
   Completion { added, translation: take tried.translation }
 }
@@ -329,6 +357,19 @@ spec fn Attempt.is_consistent(self, role_of: pure fn(Tree<T>) -> Role) -> Bool {
     and identical(views.outline(@translation.view), viewed(marking(@translation.source, role_of)))
 }
 
+spec fn Attempt.is_of(
+  self,
+  source: Tree<T>,
+  role_of: pure fn(Tree<T>) -> Role,
+  edits: [ViewEdit<T>],
+  policy: Policy,
+) -> Bool {
+  @is_consistent(role_of)
+    and is_called_for(source, role_of, edits, policy, @translation)
+    and outcome(marking(source, role_of), edits, @translation.edits, policy) is some(called_for)
+    and identical(called_for.marks, @marking())
+}
+
 fn attempt<T: Owned + Copy>(
   source: Tree<T>,
   role_of: pure fn(Tree<T>) -> Role,
@@ -341,14 +382,11 @@ fn attempt<T: Owned + Copy>(
   claim never fails :view_differs(_)
   claim if succeeds {
     done = result.translation
-    result.is_consistent(role_of)
+    result.is_of(source, role_of, edits, policy)
       and identical(result.wanted, edited_view(view(source, role_of), edits))
       and identical(after_edits(first_view, edits), some(views.outline(result.wanted)))
       and identical(done.view, view(done.source, role_of))
       and identical(shape(source).after_all(done.edits), some(shape(done.source)))
-      and is_called_for(source, role_of, edits, policy, done)
-      and outcome(marked, edits, done.edits, policy) is some(called_for)
-      and identical(called_for.marks, result.marking())
   }
 
   claim if fails {
@@ -434,6 +472,24 @@ fn Attempt.missing_cuts<T: Owned + Copy + Equal>(
   self,
   role_of: pure fn(Tree<T>) -> Role,
 ) -> List<ViewEdit<T>>? {
+  spec fresh = marking(@translation.source, role_of)
+
+  claim if @is_consistent(role_of) {
+    if result is some(added) {
+      cuts.are_missing(added, @marking(), fresh)
+    } else {
+      not cuts.only_differ_in_cuts(@marking(), fresh)
+    }
+  }
+
+  proof {
+    markings.marks_keep_the_source(@translation.source, role_of)
+    markings.marks_show_the_view(@translation.source, role_of)
+    if @is_consistent(role_of) and cuts.only_differ_in_cuts(@marking(), fresh) {
+      cuts.can_be_cut(@marking(), fresh)
+    }
+  }
+
   wanted = marks.expand(@wanted) else panic("the labels were checked")
   actual = marks.expand(@translation.view) else panic("a source's view has no empty label")
   if cuts.have_equal_values(wanted, actual) or @shows_same_nodes(role_of, ignores_cuts: true) {

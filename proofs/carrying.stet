@@ -45,7 +45,7 @@ pub proof fn carried_shows<T: Owned>(
   if change is :join(view_path) { join_shows(root, view_path) }
 }
 
-proof fn split_shows<T: Owned>(root: Marking<T>, view_path: [Int], count: Int) {
+pub proof fn split_shows<T: Owned>(root: Marking<T>, view_path: [Int], count: Int) {
   require is_root(root), view_path.size > 0
   require outlines.recut_at(viewed(root), view_path, :split(count)) is not none
   claim recast(root, view_path, count - 1, :shown) is some(after)
@@ -69,7 +69,7 @@ proof fn split_shows<T: Owned>(root: Marking<T>, view_path: [Int], count: Int) {
   }
 }
 
-proof fn join_shows<T: Owned>(root: Marking<T>, view_path: [Int]) {
+pub proof fn join_shows<T: Owned>(root: Marking<T>, view_path: [Int]) {
   require is_root(root), view_path.size > 0
   require outlines.recut_at(viewed(root), view_path, :join) is not none
   claim viewed(root).at(view_path) is some(seen)

@@ -42,3 +42,17 @@ pub proof fn first_edits_can_be_made<T: Owned>(view: Outline<T>, edits: [ViewEdi
     first_edits_can_be_made(view, edits[..edits.size - 1], count)
   }
 }
+
+pub proof fn edits_in_two_parts<T: Owned>(view: Outline<T>, edits: [ViewEdit<T>], count: Int) {
+  require 0 <= count <= edits.size
+  claim identical(
+    after_edits(view, edits),
+    if after_edits(view, edits[..count]) is some(next) {
+      after_edits(next, edits[count..])
+    } else {
+      none
+    },
+  )
+
+  if count < edits.size { edits_in_two_parts(view, edits[..edits.size - 1], count) }
+}

@@ -103,3 +103,35 @@ pub proof fn last_update_counts<T: Owned>(root: Shape<T>, path: [Int], first: T,
     last_update_counts(root.children[path[0]], path[1..], first, second)
   }
 }
+
+pub proof fn last_replacement_counts<T: Owned>(
+  root: Shape<T>,
+  path: [Int],
+  first: Shape<T>,
+  second: Shape<T>,
+) {
+  require root.at(path) is not none
+  claim root.at(path) is some(node) and identical(root.replaced(path, node), some(root))
+  claim root.replaced(path, first) is some(once)
+    and identical(once.at(path), some(first))
+    and identical(once.replaced(path, second), root.replaced(path, second))
+
+  if path.size > 0 {
+    last_replacement_counts(root.children[path[0]], path[1..], first, second)
+  }
+}
+
+pub proof fn child_is_replaced<T: Owned>(root: Shape<T>, path: [Int], index: Int, child: Shape<T>) {
+  require root.at(path) is some(node) and 0 <= index < node.children.size
+  claim root.at(path) is some(node)
+    and identical(root.at(path + [index]), some(node.children[index]))
+    and identical(
+      root.replaced(path + [index], child),
+      root.replaced(path, node.with_child(index, child)),
+    )
+
+  if path.size > 0 {
+    prove (path + [index])[1..] == path[1..] + [index]
+    child_is_replaced(root.children[path[0]], path[1..], index, child)
+  }
+}

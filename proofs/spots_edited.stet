@@ -190,7 +190,7 @@ proof fn same_before<T: Owned>(node: Marking<T>, index: Int, changed: Marking<T>
 }
 
 // Changing one child changes just its own part of the view.
-proof fn child_shows<T: Owned>(node: Marking<T>, index: Int, changed: Marking<T>) {
+pub proof fn child_shows<T: Owned>(node: Marking<T>, index: Int, changed: Marking<T>) {
   require 0 <= index < node.children.size
 
   spec earlier = node.children[..index].flat_map(shows)

@@ -23,3 +23,105 @@ proof fn is_the_attempt<T: Owned + Copy>(
     shapes.has_one_tree(lost.node, done.lost[index].node)
   }
 }
+
+// No splits and joins at its end mend a list with a bad edit or a bad label.
+proof fn cuts_keep_it_possible<T: Owned + Copy>(
+  source: Tree<T>,
+  role_of: pure fn(Tree<T>) -> Role,
+  edits: [ViewEdit<T>],
+  policy: Policy,
+) {
+  claim every more: List<ViewEdit<T>>, done: Translation<T> {
+    if are_cuts(more) and is_called_for(source, role_of, edits + more, policy, done) {
+      is_called_for(source, role_of, edits, policy, done)
+    }
+  } by {
+    markings.marks_show_the_view(source, role_of)
+    marked = marking(source, role_of)
+    cuts.cuts_are_carried(marked, edits, more, done.edits, policy, marked)
+  }
+}
+
+proof fn only_missing_cuts_help<T: Owned + Copy + Equal>(
+  source: Tree<T>,
+  role_of: pure fn(Tree<T>) -> Role,
+  edits: [ViewEdit<T>],
+  policy: Policy,
+  tried: Attempt<T>,
+) {
+  require tried.is_of(source, role_of, edits, policy)
+
+  spec fresh = marking(tried.translation.source, role_of)
+  claim every more: List<ViewEdit<T>>, done: Translation<T> {
+    if are_cuts(more) and is_translation(source, role_of, edits + more, policy, done) {
+      cuts.only_differ_in_cuts(tried.marking(), fresh)
+        and cuts.differences(cuts.written(tried.marking()), cuts.written(fresh)) <= more.size
+    }
+  } by {
+    marked = marking(source, role_of)
+    markings.marks_show_the_view(source, role_of)
+    markings.marks_show_the_view(done.source, role_of)
+    markings.marks_keep_the_source(done.source, role_of)
+    cuts.cuts_are_carried(marked, edits, more, done.edits, policy, fresh)
+    is_the_attempt(source, role_of, edits, policy, tried.translation, done)
+    if outcome(marked, edits + more, done.edits, policy) is some(after) {
+      cuts.accepted_cuts_are_no_fewer(tried.marking(), fresh, more, after.marks)
+    }
+  }
+}
+
+proof fn missing_cuts_help<T: Owned + Copy + Equal>(
+  source: Tree<T>,
+  role_of: pure fn(Tree<T>) -> Role,
+  edits: [ViewEdit<T>],
+  policy: Policy,
+  tried: Attempt<T>,
+  added: [ViewEdit<T>],
+) {
+  spec done = tried.translation
+  spec fresh = marking(done.source, role_of)
+
+  require tried.is_of(source, role_of, edits, policy),
+    cuts.are_missing(added, tried.marking(), fresh)
+
+  claim are_cuts(added) and is_translation(source, role_of, edits + added, policy, done)
+
+  marked = marking(source, role_of)
+  markings.marks_show_the_view(source, role_of)
+  markings.marks_show_the_view(done.source, role_of)
+  markings.marks_keep_the_source(done.source, role_of)
+  cuts.marking_hides_all(done.source, role_of)
+  cuts.cuts_get_it_accepted(tried.marking(), fresh, added)
+  carrying.outcome_shows(marked, edits, done.edits, policy)
+  outlines.edits_in_two_parts(viewed(marked), edits + added, edits.size)
+  prove identical((edits + added)[..edits.size], edits)
+    and identical((edits + added)[edits.size..], added)
+  cuts.cuts_are_carried(marked, edits, added, done.edits, policy, fresh)
+}
+
+proof fn completing_keeps_the_values<T: Owned + Copy + Equal>(
+  source: Tree<T>,
+  role_of: pure fn(Tree<T>) -> Role,
+  edits: [ViewEdit<T>],
+  policy: Policy,
+  done: Translation<T>,
+  added: [ViewEdit<T>],
+) {
+  require are_cuts(added), is_translation(source, role_of, edits + added, policy, done)
+  claim after_edits(viewed(marking(source, role_of)), edits) is some(asked)
+    and cuts.have_same_values(asked, views.outline(done.view))
+
+  (marked, fresh) = (marking(source, role_of), marking(done.source, role_of))
+  markings.marks_show_the_view(source, role_of)
+  markings.marks_show_the_view(done.source, role_of)
+  markings.marks_keep_the_source(done.source, role_of)
+  cuts.cuts_are_carried(marked, edits, added, done.edits, policy, fresh)
+  carrying.outcome_shows(marked, edits, done.edits, policy)
+  if outcome(marked, edits, done.edits, policy) is some(before)
+      and outcome(marked, edits + added, done.edits, policy) is some(after) {
+    cuts.accepted_cuts_are_no_fewer(before.marks, fresh, added, after.marks)
+    cuts.can_be_cut(before.marks, fresh)
+    carrying.view_has_labels(before.marks)
+    carrying.view_has_labels(fresh)
+  }
+}
