@@ -264,6 +264,9 @@ pub fn complete<T: Owned + Copy + Equal>(
     }
   }
 
+  // A refusal is the one that the list gets without them.
+  claim if fails refusal { translate(source, role_of, edits, policy) fails refusal }
+
   // The view has just the values that the edits left, in the same order and nesting.
   claim if succeeds {
     after_edits(views.outline(view(source, role_of)), edits) is some(asked)
