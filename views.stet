@@ -70,10 +70,22 @@ pub fn first_difference<T: Owned + Equal>(a: View<T>, b: View<T>, skips_nan: Boo
   claim if not skips_nan or a == a { (result is none) == (a == b) }
   claim if skips_nan and identical(a, b) { result is none }
 
+  var path = try way_up_from_difference(a, b, skips_nan)
+  path.reverse()
+  path
+}
+
+// The same path backward, so that each level only adds to its end.
+fn way_up_from_difference<T: Owned + Equal>(a: View<T>, b: View<T>, skips_nan: Bool) -> TreePath? {
+  claim if not skips_nan or a == a { (result is none) == (a == b) }
+  claim if skips_nan and identical(a, b) { result is none }
+
   is_same = a.value == b.value or (skips_nan and may_be_same(a.value, b.value))
   if not is_same or a.children.size != b.children.size { return [] }
   for index, child in a.children {
-    if first_difference(child, b.children[index], skips_nan) is some(rest) { return [index] + rest }
+    var way = way_up_from_difference(child, b.children[index], skips_nan) else continue
+    way.push(index)
+    return way
   }
 
   none

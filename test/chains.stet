@@ -62,6 +62,14 @@ fn completes_one_long_chain() {
   check(done.added == List.filled(depth, ViewEdit.join([0])))
 }
 
+fn completes_one_deep_row() {
+  var source = node(:merged, [node(:shown), node(:shown)])
+  for _ in 0..depth { source = node(:shown, [source]) }
+  deletion = ViewEdit.delete(List.filled(depth + 1, 0))
+  join = ViewEdit.join(List.filled(depth, 0))
+  check(completed("a join of one deep row", source, [deletion]).added == [join])
+}
+
 // Compares the splits and joins of a chain with a pass over the source, plus those of a bare one.
 fn cuts_above(name: Str, take children: List<Node>) {
   source = node(:shown, [node(:merged, children)])
@@ -82,6 +90,7 @@ fn cuts_above(name: Str, take children: List<Node>) {
 fn main() {
   completes_many_rows()
   completes_one_long_chain()
+  completes_one_deep_row()
 
   many = 100_000
   cuts_above("many rows", [node(:shown, List.filled(many, node(:shown)))])
