@@ -14,8 +14,8 @@ import ./markings {
 import ./marks { Mark, Marked }
 import ./outlines { after_edits, are_cuts }
 import ./placement { Policy }
-import ./spots
 import ./shapes { Shape, shape }
+import ./spots
 import ./tree { Edit, Tree, TreePath }
 import ./view_edits { Cut, ViewEdit }
 import ./views { Outline, Role, Values, are_equal }
@@ -41,7 +41,8 @@ pub fn between<T: Owned>(view: Marked<T>, target: Marked<T>) -> List<ViewEdit<T>
   cuts
 }
 
-// Once the earlier cuts are made, this node is in the row at path, and has count values up to it.
+// Once the earlier cuts are made, this node is the last of the first count values of the row at
+// path.
 fn add_cuts<T: Owned>(
   node: Marked<T>,
   target: Marked<T>,
@@ -77,8 +78,8 @@ fn add_cuts<T: Owned>(
   }
 }
 
-// Whether two views only differ in where their chains are cut. If they hold a NaN, they aren't
-// equal.
+// Whether two views only differ in where their chains are cut. Their values have to be equal, or if
+// they hold a NaN, identical.
 pub spec fn have_same_values<T: Owned + Equal>(a: Outline<T>, b: Outline<T>) -> Bool {
   has_labels(a)
     and has_labels(b)
@@ -95,6 +96,7 @@ pub spec fn are_missing<T: Owned + Equal>(
   only_differ_in_cuts(marks, fresh) and are_between(cuts, written(marks), written(fresh), 1, [])
 }
 
+// Whether some splits and joins would make one marking look like the other.
 pub spec fn only_differ_in_cuts<T: Owned + Equal>(marks: Marking<T>, fresh: Marking<T>) -> Bool {
   are_alike(written(marks), written(fresh)) or same_but_for_cuts(marks, fresh)
 }
@@ -111,6 +113,7 @@ pub spec fn can_be_cut_like<T: Owned>(node: Marking<T>, target: Marking<T>) -> B
   is_plain(node) and is_plain(target) and are_congruent(node, target)
 }
 
+// Whether two trees have equal values in the same places, whatever their roles.
 pub spec fn are_alike<T: Owned + Equal>(a: Marking<T>, b: Marking<T>) -> Bool {
   a.value.value == b.value.value
     and a.children.size == b.children.size
@@ -178,6 +181,7 @@ pub spec fn are_between_children<T: Owned>(
     and are_between(cuts[split..], node.children[last], target.children[last], 1, path + [last])
 }
 
+// Whether a cut gives this role to the last of the first so many values of the row at path.
 pub spec fn gives_role<T: Owned>(cut: ViewEdit<T>, role: Role, count: Int, path: [Int]) -> Bool {
   if role == :merged {
     cut is :join(at) and at == path

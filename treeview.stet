@@ -273,8 +273,10 @@ pub fn complete<T: Owned + Copy + Equal>(
       and cuts.have_same_values(asked, views.outline(result.translation.view))
   }
 
-  // Splits and joins make no source edits, so they only decide whether this one is accepted.
   proof cuts_keep_it_possible(source, role_of, edits, policy)
+
+  // Splits and joins make no source edits, so the list has the same translation whichever are
+  // added. They only decide whether it's accepted.
   tried = attempt(source, role_of, edits, policy)
   proof only_missing_cuts_help(source, role_of, edits, policy, tried)
   proof views.outlines_are_as_equal(tried.wanted, tried.translation.view)
@@ -305,7 +307,7 @@ pub spec fn is_translation<T: Owned + Equal>(
 }
 
 // Whether this is what a list calls for, even if the view turns out not to be as edited.
-pub spec fn is_called_for<T: Owned>(
+spec fn is_called_for<T: Owned>(
   source: Tree<T>,
   role_of: pure fn(Tree<T>) -> Role,
   edits: [ViewEdit<T>],
@@ -360,6 +362,7 @@ spec fn Attempt.is_consistent(self, role_of: pure fn(Tree<T>) -> Role) -> Bool {
     and identical(views.outline(@translation.view), viewed(marking(@translation.source, role_of)))
 }
 
+// Whether this is just what a list of edits calls for.
 spec fn Attempt.is_of(
   self,
   source: Tree<T>,
@@ -373,6 +376,7 @@ spec fn Attempt.is_of(
     and identical(called_for.marks, @marking())
 }
 
+// Carries the edits back to the source. It only fails for a bad edit or a bad label.
 fn attempt<T: Owned + Copy>(
   source: Tree<T>,
   role_of: pure fn(Tree<T>) -> Role,
@@ -470,7 +474,7 @@ fn Attempt.difference<T: Owned + Copy + Equal>(
   if @shows_same_nodes(role_of, ignores_cuts: false) { none } else { unequal }
 }
 
-// Returns the splits and joins that would leave no difference, or none if there are no such.
+// Returns the splits and joins that would leave no difference, or none if none would.
 fn Attempt.missing_cuts<T: Owned + Copy + Equal>(
   self,
   role_of: pure fn(Tree<T>) -> Role,
