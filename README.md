@@ -1,6 +1,6 @@
 # treeview
 
-A Stet package for editors that show a simpler tree than the one they keep. You give each node a role, and it derives the view. It then translates inserts, moves, updates and deletions in that view into edits of the source, or refuses them if the source wouldn't look as edited.
+A Stet package for editors that show a simpler tree than the one they keep. You give each node a role, and it derives the view. It then translates inserts, moves, updates and deletions in that view into edits of the source, or refuses them if the source wouldn't look as edited. You can also split and join its chains, or have it work out where.
 
 Add it to your project with `stet add PATH_TO_THIS_FOLDER you/treeview`.
 
@@ -35,7 +35,9 @@ fn main() {
 }
 ```
 
-demo/main.stet is a longer example, with each kind of edit and a refusal.
+demo/main.stet is a longer example, with an insert, moves, a deletion and a refusal.
+
+**If you used an earlier version,** rename `Edit<Label<T>>` to `ViewEdit<T>`, and apply a list of those to a view by `edited_view(view, edits)` in place of `view.edited(edits)`. A source's edits are still `Edit<T>`, with the same four kinds. `Reason` has four new cases, which only a split or a join gives.
 
 ## Roles
 A `Tree<T>` has a `value` of your own type, and `children`. Your function sees a node and all that's under it. The root is always shown on its own.
@@ -54,11 +56,13 @@ A view is a Tree too. Each of its values is a *label*: a list of the source valu
 |-|-|
 | `view(source, role_of)` | The view. |
 | `translate(source, role_of, edits, policy)` | The `edits` to make to the source, the new `source` and `view`, and the hidden nodes that were `lost`. Or it fails with a `Refusal`. It never changes its arguments, and the policy is optional. |
+| `complete(source, role_of, edits, policy)` | The splits and joins to add at the end of the list so that it's accepted (`added`), and the `translation` of the list with those. Or it fails with a `Refusal`. |
+| `edited_view(view, edits)` | A view after some edits, splits and joins included, with no regard to any source. Or it fails with a `BadEdit`. |
 | `source_paths(source, role_of, path)` | Where a node of the view is in the source: a path for each value of its label. |
-| `tree.edited(edits)`, `tree.get(path)` | A tree after some edits, and the node at a path. These work on sources and on views. |
+| `tree.edited(edits)`, `tree.get(path)` | A tree after a list of `Edit`s, and the node at a path. These work on sources and on views. |
 
 ## Edits
-A path lists the index of each child on the way down, so the root's is `[]`. In a list of edits, each one's paths refer to the tree as the earlier ones left it.
+A path lists the index of each child on the way down, so the root's is `[]`. In a list of edits, each one's paths refer to the tree as the earlier ones left it. A `ViewEdit` is any of these six, and a source's `Edit` is one of the first four.
 
 | Edit | In the view | In the source |
 |-|-|-|
@@ -66,8 +70,46 @@ A path lists the index of each child on the way down, so the root's is `[]`. In 
 | `:move(from, to)` | The node is taken out, and then inserted at `to`. | Its whole chain moves, with the hidden nodes under it. Wrappers around it and hidden siblings stay. |
 | `:update(path, label)` | The node gets a new label of the same size. | Each node of its chain gets its new value. |
 | `:delete(path)` | The node goes, with all that's under it. | Its whole chain goes, and the hidden nodes under it are `lost`. Wrappers around it stay, even if they're empty. |
+| `:split(path, count)` | The node keeps that many values of its label. It gets one child, with the rest of the label and the old children. | Nothing changes. |
+| `:join(path)` | The node and its only child become one, with both labels, outermost first, and the child's children. | Nothing changes. |
+
+After a split, each part is an ordinary node. A position under the head can mean any place under its last value, and the policy chooses as usual. The tail moves or goes with only what's under its own first value, so wrappers around it and hidden nodes beside it stay with the head.
 
 Each entry of `lost` has a hidden `node` with all that's under it, the index of the edit that lost it (`step`), and its `path` in the source just before that edit.
+
+## Completing
+Deleting or moving a node can leave a `:merged` one with an only child, or give it a second. `translate` refuses that unless the list also joins or splits the chain, and it never adds to a list by itself. `complete` does, so an editor needn't know the rules for merging.
+
+```stet
+import you/treeview { Role, Tree, ViewEdit }
+
+// A folder is merged with its only child.
+fn role_of(node: Tree<Text>) -> Role {
+  if node.value.contains(".") { :shown } else { :merged }
+}
+
+fn node(value: Str, take children: List<Tree<Text>> = []) -> Tree<Text> { Tree { value, children } }
+
+fn carry_out(edit project: Tree<Text>, edits: [ViewEdit<Text>]) {
+  done = treeview.complete(project, role_of, edits)
+  rows = done.translation.view.children.map(row => row.value.join("/"))
+  Console.print("{done.added} {rows}")
+  project = done.translation.source
+}
+
+fn main() {
+  var project = node("project", [node("src", [node("a.txt"), node("b.txt")]), node("docs")])
+
+  // Delete b.txt, which leaves src with one child.
+  carry_out(edit project, [:delete([0, 1])])  // [join([0])] ["src/a.txt", "docs"]
+
+  // Drag a.txt into docs. It's the tail of its row, so that's split first.
+  drag: List<ViewEdit<Text>> = [:split([0], 1), :move([0, 0], [1, 0])]
+  carry_out(edit project, drag)  // [join([1])] ["src", "docs/a.txt"]
+}
+```
+
+It adds as few as will do, so none to a list that's accepted already. They come depth first, from the top row down, with a row's joins before its split. If no splits and joins at the end would do, it gives the refusal that `translate` gives for your list.
 
 ## Policies
 A position between two siblings in the view can mean several places in the source: on either side of a hidden node, and inside or outside of a dissolved wrapper. In `Policy { nesting, side }`, `nesting` keeps the places that are inside the most wrappers (`:innermost`), the fewest (`:outermost`) or all of them (`:any_depth`). Then `side` takes the `:first` or the `:last` of those.
@@ -83,9 +125,9 @@ With `:any_depth`, x comes right after the sibling before it (`:first`), or righ
 
 ## Refusals
 A list of edits is accepted or refused as a whole.
-- `:bad_edit`: a path isn't in the view, or the edit moves or deletes the root.
+- `:bad_edit`: a path isn't in the view (`:no_node`, `:no_place`), the edit moves or deletes the root (`:root`) or splits or joins it (`:root_chain`), a split would leave a part with no value (`:bad_count`), or a join's node hasn't exactly one child (`:no_child`, `:several_children`).
 - `:bad_label`: a label is empty, or an update changes its size.
-- `:view_differs`: the edited source wouldn't have the edited view. A new value may be one that you hide or dissolve, or a `:merged` node may be left with exactly one child, which it would then merge with. Only the view after the last edit counts, so one list can delete both children of such a node.
+- `:view_differs`: the edited source wouldn't have the edited view. A new value may be one that you hide or dissolve, or a `:merged` node may be left with exactly one child, which it would then merge with. A split or a join may be one that the roles don't bear out. Only the view after the last edit counts, so one list can delete both children of such a node.
 
 If roles depend on values alone, `:view_differs` means that no source at all has that view. If they depend on children too, an edit is also refused when it changes how a node above it is shown. A view that holds a NaN can't be compared by `==`, so there each node has to be the very one that the edits left in that place.
 
@@ -95,29 +137,38 @@ The proofs hold for any `role_of`, and for two types of value: Int, and a record
 Proved:
 - Every call ends, by an answer, a refusal or a panic, so long as `role_of` does.
 - A view is exactly what the table of roles says.
-- `edited` makes each edit as described above, or else names the first one that can't be made. `get` finds the node at a path.
+- `edited` and `edited_view` make each edit as described above, or else name the first one that can't be made. `get` finds the node at a path.
 - Making the source edits that are returned, in order, gives the source that's returned.
 - Those edits are just the ones in the table of edits, for each edit of the view in turn. None of them changes, moves or deletes a hidden node by itself, or reaches under one, so a hidden node only moves or goes along with a node that holds it.
 - `lost` has just the outermost hidden nodes under each deletion, each one whole, with its step and its path. So each hidden subtree is either still there, whole, or is reported once.
 - A node that's inserted or moved goes to the place that the policy prefers to every other place for that position, whatever came earlier in the list. A move to where the node already is makes no edit.
 - Each refusal has the reason that's given above. If roles depend on values alone, `:view_differs` means that no source has the edited view.
 - An empty list of edits is never refused, makes no source edits and leaves the source identical.
+- A list of only splits and joins that's accepted makes no source edits, loses nothing and leaves the source identical.
+- `complete` adds only splits and joins. `translate` doesn't refuse the list with those, and gives the very same translation.
+- `complete` refuses a list only if no splits and joins at its end would get it accepted, and then just as `translate` does. No fewer than it adds would do.
+- Completing changes only where chains are cut. The new view has the values that your edits left, in the same order and nesting. They're `==`, or if they hold a NaN, identical.
 - `source_paths` finds the nodes that a label stands for, and returns none only if the view has no such node.
 
 Checked on every call, with a proof that no translation is returned without it:
-- The view of the new source is `view.edited(edits)`. The two are `==`, or if they hold a NaN, identical.
+- The view of the new source is `edited_view(view, edits)`. The two are `==`, or if they hold a NaN, identical. `complete` compares their values, and it's proved that its splits and joins then make them so.
 
 Only tested:
-- No call panics, unless the tree is too deep or `role_of` does. This is tested on each kind of edit at every position of every source with up to five nodes, and on generated lists of edits, which are also compared with a plain model.
-- How long a list of edits takes. test/long_lists.stet and test/pastes.stet compare that with just making them.
+- No call panics, unless the tree is too deep or `role_of` does. This is tested on each kind of edit at every position of every source with up to five nodes, and on generated lists of edits, which are also compared with a plain model. `complete` is also compared with a search of every way to cut the view.
+- How long a list of edits takes. test/long_lists.stet and test/pastes.stet compare that with just making them, and test/chains.stet times splits, joins and completing.
+- The order of the splits and joins that `complete` returns.
 - The details of a refusal: the path in `:view_differs`, the `reason` in `:bad_edit`, and that `:bad_label` names the first such edit.
 
-The claims are in treeview.stet, tree.stet and proved.stet, and the lemmas are in proofs/. The claims' words are defined in shapes.stet (edits), markings.stet (roles), spots.stet (paths), placement.stet (policies) and carrying.stet (the table of edits), so a proof is only as right as those. The plain model in tests/ shares none of them.
+The claims are in treeview.stet, tree.stet and proved.stet, and the lemmas are in proofs/. The claims' words are defined in shapes.stet and outlines.stet (edits), markings.stet (roles), spots.stet (paths), placement.stet (policies), carrying.stet (the table of edits) and cuts.stet (the same values), so a proof is only as right as those. The plain model in tests/ shares none of them.
 
 ## Size
 Each call looks at the whole source, which takes `translate` about 0.1 s for a million nodes with small values, or twice that if the view holds a NaN, so pass many edits in one list. Updating each of 100,000 rows then takes about 0.1 s.
 
 A *paste* is a run of inserts at consecutive positions under one parent, such as 5, 6 and 7, with no other edit between them. Under every policy, it takes up to about three times as long as one pass over the source plus making the source edits that come back. Deleting 20,000 wrapped rows from the end and pasting as many takes about 0.02 s. If the policy puts them before the 20,000 emptied wrappers, each source edit shifts those, and it takes about 1 s.
+
+`complete` takes up to about three times as long as `translate`, plus the time to write out the paths that it returns. Joining 20,000 rows takes about 0.02 s, and a million about 0.6 s.
+
+A split or a join costs time for the way down to its row and for the length of its chain, and none for what's under it. So translating 10,000 joins that build one chain takes 2 s, though `complete` works them out in 0.01 s.
 
 Two things are slow if a list does them thousands of times:
 - **Shifting many siblings.** An insert, a move or a deletion costs time for the siblings after it, so append, and delete from the end. Reversing 20,000 rows by moves takes 2 to 4 s.
