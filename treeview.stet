@@ -432,7 +432,6 @@ fn attempt<T: Owned + Copy>(
 
   // The edits may have changed the role of any node above them, so the view is derived afresh.
   edited = marks.unmark(work.tallied.root)
-  proof if edits.is_empty() { shapes.has_one_tree(source, edited) }
   actual = view(edited, role_of)
   proof carrying.outcome_shows(marked, edits, work.edits, policy)
   translation = Translation {

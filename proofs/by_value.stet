@@ -160,30 +160,6 @@ proof fn carried_hides_rightly<T: Owned>(
   }
 
   if made is [:delete(path)] { edit_hides_rightly(root, path, root, role_of) }
-  if change is :split(view_path, count) {
-    recast_hides_rightly(root, view_path, count - 1, :shown, role_of)
-  }
-
-  if change is :join(view_path) and viewed(root).at(view_path) is some(seen) {
-    recast_hides_rightly(root, view_path, seen.value.items.size - 1, :merged, role_of)
-  }
-}
-
-proof fn recast_hides_rightly<T: Owned>(
-  root: Marking<T>,
-  view_path: [Int],
-  link: Int,
-  role: Role,
-  role_of: pure fn(Tree<T>) -> Role,
-) {
-  require hides_rightly(root, role_of), root.value.role == :shown, role is :shown | :merged
-  claim if recast(root, view_path, link, role) is some(after) {
-    after.value.role == :shown and hides_rightly(after, role_of)
-  }
-
-  if spots.link_path(root, view_path, link) is some(path) and root.at(path) is some(node) {
-    update_hides_rightly(root, path, Mark { role, value: node.value.value }, role_of)
-  }
 }
 
 proof fn relabeled_hides_rightly<T: Owned>(

@@ -26,7 +26,6 @@ pub proof fn carried_shows<T: Owned>(
         and root.at(origin) is some(node)
         and viewed(root).at(from) is some(moved) {
       spots.link_is_in_view(root, origin, from, 0)
-      prove identical(shows(node)[0], moved)
       spots.remove_shows(root, origin, from)
       spots.insert_shows(rest, path, to, node)
     }
@@ -34,7 +33,6 @@ pub proof fn carried_shows<T: Owned>(
 
   if change is :update(view_path, label) and viewed(root).at(view_path) is some(seen) {
     relabeled_shows(root, view_path, label, made, seen)
-    prove identical(label[..made.size] + seen.value.items[made.size..], label)
   }
 
   if change is :delete(view_path) and made[0] is :delete(path) {
@@ -60,6 +58,8 @@ pub proof fn split_shows<T: Owned>(root: Marking<T>, view_path: [Int], count: In
     spots.link_is_in_view(root, path, view_path, link)
     head = Shape { value: Mark { role: :shown, value: node.value.value }, children: node.children }
     spots.recast_shows(root, path, view_path, link, head)
+
+    // The label goes on past this link, so it's merged with an only child, which becomes the tail.
     prove node.value.role == :merged and below(node).size == 1
     prove identical(
       seen.value.items[..link] + shows(head)[0].value.items,
@@ -85,6 +85,8 @@ pub proof fn join_shows<T: Owned>(root: Marking<T>, view_path: [Int]) {
     if spots.link_path(root, view_path, link) is some(path) and root.at(path) is some(node) {
       spots.link_is_in_view(root, path, view_path, link)
       labels_are_not_empty(node)
+
+      // The label ends at this link, so the row's only child is the link's.
       prove node.value.role == :shown and identical(below(node), seen.children)
       head = Shape {
         value: Mark { role: :merged, value: node.value.value },
@@ -108,8 +110,6 @@ pub proof fn view_has_labels<T: Owned>(node: Marking<T>) {
   } by {
     view_has_labels(child)
   }
-
-  prove every seen in below(node) { has_labels(seen) }
 }
 
 proof fn part_has_labels<T: Owned>(view: Outline<T>, path: [Int]) {
@@ -133,18 +133,7 @@ proof fn written_out_shows<T: Owned>(view: Outline<T>) {
     written_out_shows(child)
   }
 
-  each_shows_one(children, view.children)
   chained_shows(view.value.items, children)
-}
-
-proof fn each_shows_one<T: Owned>(nodes: [Marking<T>], views: [Outline<T>]) {
-  require nodes.size == views.size,
-    every index, node in nodes { identical(shows(node), [views[index]]) }
-  claim identical(nodes.flat_map(shows), views)
-
-  if nodes.size > 0 {
-    each_shows_one(nodes[..nodes.size - 1], views[..nodes.size - 1])
-  }
 }
 
 proof fn chained_shows<T: Owned>(label: [T], children: [Marking<T>]) {

@@ -17,8 +17,6 @@ pub proof fn cuts_get_it_accepted<T: Owned + Equal>(
   (node, target) = (written(marks), written(fresh))
   can_be_cut(marks, fresh)
   cuts_give_the_target(viewed(marks), cuts, node, target, [], [])
-  after = folded(cut_like(node, target))
-  prove identical(after_edits(viewed(marks), cuts), some(after))
   if are_alike(node, target) {
     alike_is_cut_equal(node, target)
   } else {
@@ -46,11 +44,9 @@ pub proof fn accepted_cuts_are_no_fewer<T: Owned + Equal>(
 
   (node, reached, target) = (written(marks), written(recast), written(fresh))
   carrying.view_has_labels(marks)
-  carrying.view_has_labels(fresh)
   cuts_change_one_mark_each(viewed(marks), cuts, target)
   if same_nodes(recast, fresh) {
     markings.same_nodes_show_the_same(recast, fresh)
-    prove identical(reached, target)
     has_its_own_roles(target)
     same_nodes_have_no_other_difference(recast, fresh)
   } else {
@@ -76,7 +72,6 @@ pub proof fn can_be_cut<T: Owned + Equal>(marks: Marking<T>, fresh: Marking<T>) 
     alike_is_cut_equal(written(marks), written(fresh))
   } else {
     same_values_are_visible(marks, fresh)
-    prove identical(visible(marks).map(bare)[0], visible(fresh).map(bare)[0])
     same_values_are_cut_the_same(written(marks), written(fresh))
   }
 }
@@ -93,24 +88,17 @@ proof fn alike_is_cut_equal<T: Owned + Equal>(node: Marking<T>, target: Marking<
   } by {
     alike_is_cut_equal(child, target.children[index])
   }
-
-  if target.value.role == :merged and target.children.size == 1 {
-    prove are_equal(folded(recast.children[0]), folded(target.children[0]))
-  }
 }
 
 proof fn same_values_are_cut_the_same<T: Owned>(node: Marking<T>, target: Marking<T>) {
   require identical(bare(node), bare(target))
   claim are_congruent(node, target) and identical(cut_like(node, target), target)
 
-  prove node.children.size == target.children.size
-
   each_is_cut_alike(node, target, node.children.size)
   prove every index, child in node.children {
     are_congruent(child, target.children[index])
       and identical(cut_like(node, target).children[index], target.children[index])
   } by {
-    prove identical(bare(node).children[index], bare(target).children[index])
     same_values_are_cut_the_same(child, target.children[index])
   }
 }
@@ -145,8 +133,6 @@ proof fn visible_is_shown<T: Owned>(node: Marking<T>) {
   prove if is_sound(node) and node.value.role != :hidden {
     every seen in inner { is_plain(seen) }
   }
-
-  prove inner.size == below(node).size
 }
 
 proof fn each_is_shown<T: Owned>(nodes: [Marking<T>]) {
@@ -162,7 +148,6 @@ proof fn root_is_visible<T: Owned>(root: Marking<T>) {
   claim identical(folded(written(root)), viewed(root)) and written(root).value.role == :shown
 
   visible_is_shown(root)
-  prove identical(folded(visible(root)[0]), viewed(root))
   writing_undoes_folding(visible(root)[0])
 }
 
@@ -199,15 +184,6 @@ proof fn each_has_same_values<T: Owned>(a: [Marking<T>], b: [Marking<T>]) {
   if a.size > 0 {
     last = a.size - 1
     each_has_same_values(a[..last], b[..last])
-    (ours, theirs) = (a[..last].flat_map(visible), b[..last].flat_map(visible))
-    prove identical(a.flat_map(visible), ours + visible(a[last]))
-    prove identical(b.flat_map(visible), theirs + visible(b[last]))
-    prove ours.map(bare).size == theirs.map(bare).size
-    if identical(a.flat_map(visible), b.flat_map(visible)) {
-      prove identical(ours, a.flat_map(visible)[..ours.size]) and identical(ours, theirs)
-      prove identical(visible(a[last]), a.flat_map(visible)[ours.size..])
-        and identical(visible(a[last]), visible(b[last]))
-    }
   }
 }
 
@@ -221,14 +197,10 @@ proof fn same_view_has_same_nodes<T: Owned>(a: Marking<T>, b: Marking<T>) {
       identical(bare(child), bare(b.children[index]))
         and identical(visible(child).map(bare), visible(b.children[index]).map(bare))
     } by {
-      prove identical(bare(a).children[index], bare(b).children[index])
       same_values_are_visible(child, b.children[index])
     }
 
     each_has_same_values(a.children, b.children)
-    prove a.value.role == b.value.role
-    prove b.value.role == :hidden
-      or identical(a.children.flat_map(visible), b.children.flat_map(visible))
     prove every index, child in a.children { same_nodes(child, b.children[index]) } by {
       same_view_has_same_nodes(child, b.children[index])
     }
@@ -266,15 +238,11 @@ pub proof fn cuts_are_carried<T: Owned>(
   }
 
   if cuts.size == 0 {
-    prove identical(edits + cuts, edits)
     if outcome(start, edits, made, policy) is not none {
       carrying.outcome_shows(start, edits, made, policy)
     }
   } else {
     last = cuts.size - 1
-    prove identical((edits + cuts)[..edits.size + last], edits + cuts[..last])
-    prove identical((edits + cuts)[edits.size + last], cuts[last])
-      and identical(made[..made.size], made)
     cuts_are_carried(start, edits, cuts[..last], made, policy, fresh)
     if outcome(start, edits + cuts[..last], made, policy) is some(reached) {
       carrying.outcome_shows(start, edits + cuts[..last], made, policy)
@@ -339,13 +307,6 @@ proof fn recast_keeps_the_nodes<T: Owned>(
       other.children.get(index) else other,
     )
     spots.child_shows(root, index, after.children[index])
-    prove below(after).size == below(root).size
-    if root.children.size == other.children.size {
-      prove every at, child in root.children {
-        same_but_for_cuts(child, other.children[at])
-          == same_but_for_cuts(after.children[at], other.children[at])
-      }
-    }
   }
 }
 

@@ -30,12 +30,6 @@ proof fn writing_undoes_folding<T: Owned>(node: Marking<T>) {
   } by {
     writing_undoes_folding(child)
   }
-
-  if node.value.role == :merged {
-    prove identical(folded(node).value.items[1..], folded(node.children[0]).value.items)
-  } else {
-    prove identical(folded(node).children.map(child => written_out(child)), node.children)
-  }
 }
 
 // Whether two trees have their nodes in the same places.
@@ -99,17 +93,13 @@ proof fn cuts_give_the_target<T: Owned>(
   own_cut_is_made(view, cuts[..own], node, recast, above, path)
   outlines.edits_in_two_parts(view, cuts, own)
   shapes.last_replacement_counts(view, path, row, goal)
-  each_is_cut_alike(node, target, node.children.size)
   if view.replaced(path, row) is some(next) {
     values = above + [node.value.value]
     if target.value.role == :merged {
       (child, inner) = (node.children[0], target.children[0])
-      prove identical(row, prefixed(values, folded(child)))
       prove identical(goal, prefixed(values, folded(cut_like(child, inner))))
       cuts_give_the_target(next, cuts[own..], child, inner, values, path)
     } else {
-      prove identical(row, partly_cut(node, target, values, 0))
-      prove identical(goal, partly_cut(node, target, values, node.children.size))
       cuts_give_the_children(next, cuts[own..], node, target, values, path, node.children.size)
     }
   }
@@ -137,13 +127,7 @@ proof fn own_cut_is_made<T: Owned>(
   claim identical(after_edits(view, cuts), view.replaced(path, prefixed(above, folded(recast))))
 
   (row, goal) = (prefixed(above, folded(node)), prefixed(above, folded(recast)))
-  shapes.last_replacement_counts(view, path, row, goal)
-  if cuts is [:join(_)] { prove identical(outlines.recut(row, :join), some(goal)) }
-  if cuts is [:split(_, count)] {
-    prove identical(row.value.items[..count], goal.value.items)
-    prove identical(row.value.items[count..], folded(node.children[0]).value.items)
-    prove identical(outlines.recut(row, :split(count)), some(goal))
-  }
+  if cuts is [:split(_, count)] { prove identical(row.value.items[..count], goal.value.items) }
 }
 
 // A row whose first so many children are cut as the target's are.
@@ -195,7 +179,6 @@ proof fn cuts_give_the_children<T: Owned>(
     each_is_cut_alike(node, target, last)
     if view.replaced(path, row) is some(next) {
       done = folded(cut_like(child, inner))
-      prove identical(row.children[last], prefixed([], folded(child)))
       prove identical(goal, row.with_child(last, done)) and identical(done, prefixed([], done))
       shapes.child_is_replaced(next, path, last, done)
       cuts_give_the_target(next, cuts[split..], child, inner, [], path + [last])

@@ -44,17 +44,13 @@ proof fn cut_is_one_apart<T: Owned>(view: Outline<T>, path: [Int], cut: Cut, aft
 
   if path.size == 0 {
     if cut is :split(count) {
-      prove identical(after.value.items + after.children[0].value.items, view.value.items)
-      prove has_labels(after.children[0])
       joined_is_one_apart(after, view)
     } else {
-      prove has_labels(view.children[0])
       joined_is_one_apart(view, after)
     }
   } else {
     index = path[0]
     cut_is_one_apart(view.children[index], path[1..], cut, after.children[index])
-    prove has_labels(after)
     chains_stay_one_apart(
       view.value.items,
       view.children.map(child => written_out(child)),
@@ -71,8 +67,6 @@ proof fn joined_is_one_apart<T: Owned>(head: Outline<T>, whole: Outline<T>) {
     and is_one_apart(written_out(whole), written_out(head))
 
   tail = head.children[0]
-  prove has_labels(tail) and has_labels(whole)
-  prove identical(head.children.map(child => written_out(child)), [written_out(tail)])
   two_chains_are_one_apart(
     head.value.items,
     tail.value.items,
@@ -87,12 +81,7 @@ proof fn two_chains_are_one_apart<T: Owned>(head: [T], tail: [T], children: [Mar
   spec whole = chained(head + tail, children)
   claim is_one_apart(parts, whole) and is_one_apart(whole, parts)
 
-  prove identical((head + tail)[1..], head[1..] + tail)
-  if head.size > 1 {
-    two_chains_are_one_apart(head[1..], tail, children)
-    parents_are_one_apart(parts, whole, 0)
-    parents_are_one_apart(whole, parts, 0)
-  }
+  if head.size > 1 { two_chains_are_one_apart(head[1..], tail, children) }
 }
 
 proof fn chains_stay_one_apart<T: Owned>(label: [T], a: [Marking<T>], b: [Marking<T>], index: Int) {
@@ -101,18 +90,6 @@ proof fn chains_stay_one_apart<T: Owned>(label: [T], a: [Marking<T>], b: [Markin
   claim is_one_apart(chained(label, a), chained(label, b))
 
   if label.size > 1 { chains_stay_one_apart(label[1..], a, b, index) }
-  parents_are_one_apart(
-    chained(label, a),
-    chained(label, b),
-    if label.size > 1 { 0 } else { index },
-  )
-}
-
-proof fn parents_are_one_apart<T: Owned>(a: Marking<T>, b: Marking<T>, index: Int) {
-  require identical(a.value, b.value), 0 <= index < a.children.size == b.children.size
-  require is_one_apart(a.children[index], b.children[index])
-  require identical(b.children, a.children.with_item_at(index, b.children[index]))
-  claim is_one_apart(a, b)
 }
 
 proof fn one_apart_is_near<T: Owned>(a: Marking<T>, b: Marking<T>, target: Marking<T>) {
@@ -122,9 +99,7 @@ proof fn one_apart_is_near<T: Owned>(a: Marking<T>, b: Marking<T>, target: Marki
     identical(bare(a), bare(b)) and differences(a, target) <= differences(b, target) + 1
   claim is_near
 
-  if identical(a.children, b.children) {
-    differences_with_child(a, b, target, -1, a.children.size)
-  } else {
+  if not identical(a.children, b.children) {
     prove every index, child in a.children {
       if is_one_apart(child, b.children[index])
           and identical(b.children, a.children.with_item_at(index, b.children[index])) {
@@ -224,9 +199,7 @@ proof fn roles_dont_make_alike<T: Owned + Equal>(a: Marking<T>, b: Marking<T>, t
   require identical(bare(a), bare(b)), are_alike(a, target)
   claim are_alike(b, target)
 
-  prove a.children.size == b.children.size
   prove every index, child in b.children { are_alike(child, target.children[index]) } by {
-    prove identical(bare(a).children[index], bare(b).children[index])
     roles_dont_make_alike(a.children[index], child, target.children[index])
   }
 }

@@ -167,7 +167,6 @@ proof fn was_outside_the_child<T: Owned>(
   counts_with_child(root, index, changed, root.children.size)
   counts_with_child(root, index, changed, index)
   counts_with_child(root, index, changed, other[0])
-  if other[0] < index { counts_rise(after, other[0] + 1, index) }
   if view_path.size == 1 {
     place_is_at_child(root, path, view_path[0])
     place_is_at_child(after, other, view_path[0] + 1)

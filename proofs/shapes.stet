@@ -131,7 +131,6 @@ pub proof fn child_is_replaced<T: Owned>(root: Shape<T>, path: [Int], index: Int
     )
 
   if path.size > 0 {
-    prove (path + [index])[1..] == path[1..] + [index]
     child_is_replaced(root.children[path[0]], path[1..], index, child)
   }
 }

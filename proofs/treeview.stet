@@ -17,9 +17,7 @@ proof fn is_the_attempt<T: Owned + Copy>(
   carrying.outcome_is_unique(marking(source, role_of), edits, tried.edits, done.edits, policy)
   shapes.has_one_tree(tried.source, done.source)
   views.has_one_view(tried.view, done.view)
-  prove tried.lost.map(draft.loss).size == done.lost.map(draft.loss).size
   prove every index, lost in tried.lost { identical(lost, done.lost[index]) } by {
-    prove identical(tried.lost.map(draft.loss)[index], done.lost.map(draft.loss)[index])
     shapes.has_one_tree(lost.node, done.lost[index].node)
   }
 }
@@ -94,8 +92,6 @@ proof fn missing_cuts_help<T: Owned + Copy + Equal>(
   cuts.cuts_get_it_accepted(tried.marking(), fresh, added)
   carrying.outcome_shows(marked, edits, done.edits, policy)
   outlines.edits_in_two_parts(viewed(marked), edits + added, edits.size)
-  prove identical((edits + added)[..edits.size], edits)
-    and identical((edits + added)[edits.size..], added)
   cuts.cuts_are_carried(marked, edits, added, done.edits, policy, fresh)
 }
 
@@ -121,7 +117,5 @@ proof fn completing_keeps_the_values<T: Owned + Copy + Equal>(
       and outcome(marked, edits + added, done.edits, policy) is some(after) {
     cuts.accepted_cuts_are_no_fewer(before.marks, fresh, added, after.marks)
     cuts.can_be_cut(before.marks, fresh)
-    carrying.view_has_labels(before.marks)
-    carrying.view_has_labels(fresh)
   }
 }

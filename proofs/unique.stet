@@ -22,8 +22,6 @@ pub proof fn outcome_is_unique<T: Owned>(
     outcome_shows(start, edits[..step], made[..split], policy)
     if outcome(start, edits[..step], made[..split], policy) is some(before) {
       carried_is_unique(before.marks, edits[step], made[split..], other[split..], policy)
-      prove identical(made, made[..split] + made[split..])
-      prove identical(other, other[..split] + other[split..])
     }
   }
 }
@@ -44,14 +42,12 @@ proof fn carried_is_unique<T: Owned>(
       and other is [:insert(place, added)] {
     has_one_order(path, place)
     shapes.has_one_tree(node, added)
-    prove path == place
   }
 
   if change is :move(from, _) and made is [:move(origin, path)] and other is [:move(found, place)] {
     spots.link_is_found(root, origin, from, 0)
     spots.link_is_found(root, found, from, 0)
     has_one_order(path, place)
-    prove origin == found and path == place
   }
 
   if change is :update(view_path, label) and viewed(root).at(view_path) is some(seen) {
@@ -93,7 +89,6 @@ proof fn relabeled_is_unique<T: Owned>(
         and other[link] is :update(found, _) {
       spots.link_is_found(before, path, view_path, link)
       spots.link_is_found(before, found, view_path, link)
-      prove identical(made[link], other[link])
     }
   }
 }
