@@ -2,9 +2,10 @@
 // And it splits and joins a chain many times, which shouldn't cost more for what's under it.
 import treeview { Completion, Role, Tree, View }
 
-// In these trees, a node's value is its own role.
-type Node = Tree<Role>
-type ViewEdit = treeview.ViewEdit<Role>
+type Entry = shown | folder | wrapper | note
+
+type Node = Tree<Entry>
+type ViewEdit = treeview.ViewEdit<Entry>
 
 const row_count = 20_000
 const depth = 10_000
@@ -12,9 +13,16 @@ const depth = 10_000
 // How many times longer the work may take than what it's compared with.
 const allowance = 10
 
-fn role_of(node: Node) -> Role { node.value }
+fn role_of(node: Node) -> Role {
+  match node.value {
+    :shown => :shown
+    :folder => :merged
+    :wrapper => :dissolved
+    :note => :hidden
+  }
+}
 
-fn node(role: Role, take children: List<Node> = []) -> Node { Tree { value: role, children } }
+fn node(value: Entry, take children: List<Node> = []) -> Node { Tree { value, children } }
 
 fn check(is_right: Bool) {
   if not is_right { panic("wrong answer") }
@@ -28,7 +36,7 @@ fn time_to_translate(source: Node, edits: [ViewEdit]) -> Duration {
 }
 
 // A busy machine can hold up a run, so there are three tries.
-fn completed(name: Str, source: Node, edits: [ViewEdit]) -> Completion<Role> {
+fn completed(name: Str, source: Node, edits: [ViewEdit]) -> Completion<Entry> {
   for _ in 0..3 {
     start = Clock.monotonic()
     done = treeview.complete(source, role_of, edits)
@@ -42,7 +50,7 @@ fn completed(name: Str, source: Node, edits: [ViewEdit]) -> Completion<Role> {
 
 fn completes_many_rows() {
   leaf = node(:shown)
-  folders = node(:shown, List.filled(row_count, node(:merged, [leaf, leaf])))
+  folders = node(:shown, List.filled(row_count, node(:folder, [leaf, leaf])))
   deletions = List.filled_by(row_count, at => ViewEdit.delete([at, 1]))
   joined = completed("joins of many rows", folders, deletions)
   check(joined.added == List.filled_by(row_count, at => ViewEdit.join([at])))
@@ -56,14 +64,14 @@ fn completes_many_rows() {
 }
 
 fn completes_one_long_chain() {
-  var rows = View<Role> { value: [:shown] }
-  for _ in 0..depth { rows = Tree { value: [:merged], children: [rows] } }
+  var rows = View<Entry> { value: [:shown] }
+  for _ in 0..depth { rows = Tree { value: [:folder], children: [rows] } }
   done = completed("joins of one long chain", node(:shown), [:insert([0], rows)])
   check(done.added == List.filled(depth, ViewEdit.join([0])))
 }
 
 fn completes_one_deep_row() {
-  var source = node(:merged, [node(:shown), node(:shown)])
+  var source = node(:folder, [node(:shown), node(:shown)])
   for _ in 0..depth { source = node(:shown, [source]) }
   deletion = ViewEdit.delete(List.filled(depth + 1, 0))
   join = ViewEdit.join(List.filled(depth, 0))
@@ -72,8 +80,8 @@ fn completes_one_deep_row() {
 
 // Compares the splits and joins of a chain with a pass over the source, plus those of a bare one.
 fn cuts_above(name: Str, take children: List<Node>) {
-  source = node(:shown, [node(:merged, children)])
-  bare = node(:shown, [node(:merged, [node(:shown)])])
+  source = node(:shown, [node(:folder, children)])
+  bare = node(:shown, [node(:folder, [node(:shown)])])
   cuts =
     List.filled_by(row_count, at => if at % 2 == 0 { ViewEdit.split([0], 1) } else { :join([0]) })
   check(treeview.translate(source, role_of, cuts).source == source)
@@ -94,8 +102,6 @@ fn main() {
 
   many = 100_000
   cuts_above("many rows", [node(:shown, List.filled(many, node(:shown)))])
-  cuts_above("many hidden nodes", List.filled(many, node(:hidden)) + [node(:shown)])
-  cuts_above("many wrappers", [
-    node(:dissolved, List.filled(many, node(:dissolved)) + [node(:shown)]),
-  ])
+  cuts_above("many hidden nodes", List.filled(many, node(:note)) + [node(:shown)])
+  cuts_above("many wrappers", [node(:wrapper, List.filled(many, node(:wrapper)) + [node(:shown)])])
 }
