@@ -1,7 +1,10 @@
 # Notes
 
 ## Open questions about the spec
-None.
+- Should an emptied wrapper go if it holds a hidden node? The ticket that added
+  `drops_emptied_wrappers` says that a wrapper goes with its last row, and doesn't mention hidden
+  nodes. Deleting it would break rule 2 below, and SPEC.md's "Hidden nodes survive unless a shown
+  ancestor is deleted". So it stays, with the wrappers around it, and a new row can still land in it.
 
 ## Rules that must always hold
 1. After my edit, the source looks exactly like the view that I made, or else I'm refused and
@@ -20,6 +23,9 @@ None.
     my list accepted.
 12. Completing changes only where chains are cut: it never adds, drops, renames or reorders anything
     that I see.
+13. Unless I ask to drop emptied wrappers, every list keeps the answer and the speed that it had
+    before there was that choice.
+14. A wrapper that I took no row out of stays, unless something around it goes.
 
 ## Other rules
 - "Its only child" is counted in the view. A hidden sibling doesn't break a chain, and a dissolved
@@ -31,8 +37,10 @@ None.
 - No other place is tried when the policy's gives the wrong view, since a caller has to be able to
   tell where a node will go. If a group is dissolved only while it has one child, the default policy
   refuses an insert beside that child, though `:outermost` accepts it.
-- A wrapper stays when its last child goes, since the user didn't delete it. If it's only dissolved
-  while it has a child, and would then be shown, deleting that child is refused.
+- If a wrapper is only dissolved while it has a child, and would then be shown, deleting that child
+  is refused, unless the policy drops the wrapper.
+- Whether a node is a wrapper that can be dropped goes by the roles in the source that's passed in,
+  however the earlier edits of the list have changed what's under it.
 - A move to where the node already is makes no source edit, whatever the policy.
 - An update makes a source edit for each value of its label, even one that's equal to the old value,
   since `==` can't tell all values apart (0.0 and -0.0, or a Map in another order).
