@@ -22,16 +22,16 @@ fn main() {
   page = node("page", [node("div", [node("title"), node("link", [node("comment"), node("logo")])])])
 
   view = treeview.view(page, role_of)
-  Console.print("{view.children.map(child => child.value.join("/"))}")  // ["title", "link/logo"]
+  Console.print("{view.children.map(child => child.value.join("/"))}")  // prints ["title", "link/logo"]
 
   done = treeview.translate(page, role_of, [:delete([1])]) catch refusal {
     Console.print("{refusal}")
     return
   }
 
-  for lost in done.lost { Console.print("lost {lost.node.value}") }  // lost comment
-  Console.print("{done.edits == [:delete([0, 1])]}")  // true
-  Console.print("{done.source == node("page", [node("div", [node("title")])])}")  // true
+  for lost in done.lost { Console.print("lost {lost.node.value}") }  // prints lost comment
+  Console.print("{done.edits == [:delete([0, 1])]}")  // prints true
+  Console.print("{done.source == node("page", [node("div", [node("title")])])}")  // prints true
 }
 ```
 
@@ -90,10 +90,18 @@ fn role_of(node: Tree<Text>) -> Role {
 
 fn node(value: Str, take children: List<Tree<Text>> = []) -> Tree<Text> { Tree { value, children } }
 
+fn describe(cut: ViewEdit<Text>) -> Text {
+  match cut {
+    :split(path, count) => "split {path} after {count}"
+    :join(path) => "join {path}"
+    else => panic("only splits and joins are added")
+  }
+}
+
 fn carry_out(edit project: Tree<Text>, edits: [ViewEdit<Text>]) {
   done = treeview.complete(project, role_of, edits)
   rows = done.translation.view.children.map(row => row.value.join("/"))
-  Console.print("{done.added} {rows}")
+  Console.print("{done.added.map(describe)} {rows}")
   project = done.translation.source
 }
 
@@ -101,11 +109,11 @@ fn main() {
   var project = node("project", [node("src", [node("a.txt"), node("b.txt")]), node("docs")])
 
   // Delete b.txt, which leaves src with one child.
-  carry_out(edit project, [:delete([0, 1])])  // [join([0])] ["src/a.txt", "docs"]
+  carry_out(edit project, [:delete([0, 1])])  // prints ["join [0]"] ["src/a.txt", "docs"]
 
   // Drag a.txt into docs. It's the tail of its row, so that's split first.
   drag: List<ViewEdit<Text>> = [:split([0], 1), :move([0, 0], [1, 0])]
-  carry_out(edit project, drag)  // [join([1])] ["src", "docs/a.txt"]
+  carry_out(edit project, drag)  // prints ["join [1]"] ["src", "docs/a.txt"]
 }
 ```
 
