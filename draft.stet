@@ -14,6 +14,7 @@ import ./tally { Cursor, Tallied }
 import ./tree { Edit, Tree, TreePath }
 import ./view_edits { Cut, ViewEdit }
 import ./views { Role, View }
+import ./wrappers
 
 // A hidden node, with all that's under it, which was lost to the view's edit at index step. Its
 // path is the one that it had in the source just before that edit.
@@ -39,6 +40,32 @@ pub fn Draft.apply<T: Owned + Copy>(
   change: ViewEdit<T>,
   policy: Policy,
 ) -> Bool {
+  claim every value: T { @accounted_for(value) >= (old self).accounted_for(value) }
+  claim change is :delete(_) or identical(@lost, old @lost)
+  claim every source: Tree<T> {
+    if (old self).comes_from(source) { @comes_from(source) }
+  }
+
+  claim if is_root((old self).marking()) and (old self).caret_fits(policy) {
+    result == labels_fit(viewed((old self).marking()), change)
+      and if result {
+        @has_carried(old self, change, policy)
+          and @caret_fits(policy)
+          and identical(
+            @lost.map(loss),
+            (old @lost).map(loss) + losses((old self).marking(), step, @edits[old @edits.size..]),
+          )
+      }
+  }
+
+  count = @edits.size
+  if not @carry(step, change, policy) { return false }
+  if policy.drops_emptied_wrappers and @edits.size > count { @drop_emptied() }
+  true
+}
+
+// The same, but it only makes the edit's own source edits.
+fn Draft.carry<T: Owned + Copy>(edit self, step: Int, change: ViewEdit<T>, policy: Policy) -> Bool {
   claim every value: T { @accounted_for(value) >= (old self).accounted_for(value) }
   claim change is :delete(_) or identical(@lost, old @lost)
   claim every source: Tree<T> {
@@ -192,6 +219,13 @@ fn Draft.delete<T: Owned + Copy>(edit self, step: Int, path: [Int]) {
   node = @tallied.remove(origin)
   @edits.push(:delete(origin))
   add_lost(node, step, edit origin, edit @lost)
+}
+
+// Deletes the outermost wrapper that the last source edit has left empty, if there is one.
+fn Draft.drop_emptied<T: Owned + Copy>(edit self) {
+  path = wrappers.emptied_by(@edits[@edits.size - 1], @tallied.cursor()) else return
+  _ = @tallied.remove(path)
+  @edits.push(:delete(path))
 }
 
 // A chain goes on for as long as its nodes are marked as merged, so this only changes one mark.

@@ -10,8 +10,14 @@ import ./spots { is_place, shown_before }
 import ./tally { Cursor }
 import ./tree { TreePath }
 
-// Nesting narrows the places down, and side settles what's left.
-pub data Policy { nesting: Nesting = :innermost, side: Side = :first }
+pub data Policy {
+  // Nesting narrows the places down, and side settles what's left.
+  nesting: Nesting = :innermost,
+  side: Side = :first,
+  // Whether a wrapper is deleted when its last row is taken out. One that holds a hidden node
+  // stays.
+  drops_emptied_wrappers: Bool = false,
+}
 
 pub type Nesting =
   // Only the places that are inside the most dissolved wrappers.

@@ -366,3 +366,116 @@ test "a NaN doesn't stop a list from being completed, or let one node stand in f
     _
   )
 }
+
+const dropping = Policy { drops_emptied_wrappers: true }
+
+// Checks the source edits and the source that a list gives when emptied wrappers are dropped.
+fn check_dropping(source: Str, edits: [ViewEdit<Text>], made: [Edit<Text>], left: Str) {
+  done = translated(source, edits, dropping)
+  expect done.edits == made and show(done.source) == left and done.lost == []
+}
+
+test "a wrapper goes with its last row, if the policy says so" {
+  check_dropping("root(div(a) b)", [:delete([0])], [:delete([0, 0]), :delete([0])], "root(b)")
+  expect show(translated("root(div(a) b)", [:delete([0])]).source) == "root(div b)"
+}
+
+test "one edit drops all the wrappers that are left empty" {
+  check_dropping(
+    "root(div(div(a)) div(div(b) c))",
+    [:delete([0]), :delete([0])],
+    [:delete([0, 0, 0]), :delete([0]), :delete([0, 0, 0]), :delete([0, 0])],
+    "root(div(c))",
+  )
+}
+
+test "a move drops a wrapper by the path that it has afterward" {
+  check_dropping(
+    "root(div(a) div(b c))",
+    [:move([0], [1])],
+    [:move([0, 0], [1, 1]), :delete([0])],
+    "root(div(b a c))",
+  )
+  check_dropping(
+    "root(b div(a))",
+    [:move([1], [0])],
+    [:move([1, 0], [0]), :delete([2])],
+    "root(a b)",
+  )
+}
+
+test "a moved row chooses its place before the wrapper goes" {
+  check_dropping(
+    "root(div(a) b(div(c)))",
+    [:move([0], [0, 1])],
+    [:move([0, 0], [1, 0, 1]), :delete([0])],
+    "root(b(div(c a)))",
+  )
+}
+
+test "a wrapper that was empty already stays, unless one around it goes" {
+  check_dropping("root(div a div(b))", [:delete([0])], [:delete([1])], "root(div div(b))")
+  check_dropping("root(div a div(b))", [:move([1], [1])], [], "root(div a div(b))")
+  check_dropping("root(div(div a))", [:delete([0])], [:delete([0, 1]), :delete([0])], "root")
+}
+
+test "a later edit finds the wrapper gone" {
+  edits: List<ViewEdit<Text>> = [:delete([1]), :insert([1], parse_view("x"))]
+  check_dropping(
+    "root(a div(b) c)",
+    edits,
+    [:delete([1, 0]), :delete([1]), :insert([1], parse("x"))],
+    "root(a x c)",
+  )
+  expect show(translated("root(a div(b) c)", edits).source) == "root(a div(x) c)"
+}
+
+test "completing drops wrappers too, and a merged node never goes" {
+  done = complete(parse("root(A(x div(y)))"), by_name, [:delete([0, 1])], dropping)
+  expect done.added == [:join([0])] and done.translation.lost == []
+  expect done.translation.edits == [:delete([0, 1, 0]), :delete([0, 1])]
+  expect show(done.translation.source) == "root(A(x))"
+  check_dropping(
+    "root(A(div(x)))",
+    [:split([0], 1), :delete([0, 0])],
+    [:delete([0, 0, 0]), :delete([0, 0])],
+    "root(A)",
+  )
+}
+
+fn groups_show_when_empty(node: Tree<Text>) -> Role {
+  if node.value == "group" and not node.children.is_empty() { :dissolved } else { :shown }
+}
+
+test "a wrapper that would be shown once it's empty is dropped, and not refused" {
+  source = parse("root(group(a) b)")
+  done = translate(source, groups_show_when_empty, [:delete([0])], dropping)
+  expect show(done.source) == "root(b)" and done.lost == []
+  expect translate(source, groups_show_when_empty, [:delete([0])]) fails :view_differs([])
+}
+
+test "a wrapper that holds a hidden node stays, since that node mustn't be lost" {
+  check_dropping("root(div(note a))", [:delete([0])], [:delete([0, 1])], "root(div(note))")
+  check_dropping(
+    "root(div(a div(note)) b)",
+    [:move([0], [1])],
+    [:move([0, 0], [2])],
+    "root(div(div(note)) b a)",
+  )
+  check_dropping(
+    "root(div(div(a) note))",
+    [:delete([0])],
+    [:delete([0, 0, 0]), :delete([0, 0])],
+    "root(div(note))",
+  )
+}
+
+test "a hidden node that goes with the row doesn't keep the wrapper" {
+  done = translated("root(div(a(note)))", [:delete([0])], dropping)
+  expect done.edits == [:delete([0, 0]), :delete([0])]
+  expect done.lost == [Lost { step: 0, path: [0, 0, 0], node: parse("note") }]
+}
+
+test "the root never goes, whatever its role" {
+  check_dropping("div(div(a))", [:delete([0])], [:delete([0, 0]), :delete([0])], "div")
+}

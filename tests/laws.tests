@@ -369,11 +369,12 @@ data Outcome { source: Tree<Item>, edits: List<Edit<Item>> = [], lost: List<Lost
 fn Outcome.after(self, step: Int, change: ViewEdit, policy: Policy) -> Outcome {
   var next = Outcome { ..self, source: plain.recast(@source, change) }
   for made in plain.source_edits(@source, change, policy) {
-    next.source = plain.edited(next.source, made)
+    before = next.source
+    next.source = plain.edited(before, made)
     next.edits.push(made)
     :delete(deleted) = made else continue
-    for path in plain.hidden_paths(@source).filter(path => plain.is_under(path, deleted)) {
-      next.lost.push(Lost { step, path, node: mapped(plain.at(@source, path), item => item.value) })
+    for path in plain.hidden_paths(before).filter(path => plain.is_under(path, deleted)) {
+      next.lost.push(Lost { step, path, node: mapped(plain.at(before, path), item => item.value) })
     }
   }
 

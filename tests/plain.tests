@@ -144,6 +144,27 @@ pub fn source_edits(
   change: ViewEdit<Item>,
   policy: Policy,
 ) -> List<Edit<Item>> {
+  own = own_edits(source, change, policy)
+  if not policy.drops_emptied_wrappers { return own }
+  origin = match own {
+    [:delete(path)] | [:move(path, _)] => path
+    else => return own
+  }
+
+  // Goes outward from the row, for as long as the nodes that were around it are left empty.
+  after = edited(source, own[0])
+  var outermost: TreePath? = none
+  for depth in reverse 1..origin.size {
+    path = path_of(after, at(source, origin[..depth]).value)
+    node = at(after, path)
+    if paths(node).any(inner => at(node, inner).value.role != :dissolved) { break }
+    outermost = path
+  }
+
+  if outermost is some(path) { own + [:delete(path)] } else { own }
+}
+
+fn own_edits(source: Tree<Item>, change: ViewEdit<Item>, policy: Policy) -> List<Edit<Item>> {
   before = view(source)
   wanted = edited_view(before, change)
   match change {
