@@ -51,7 +51,23 @@ fn check_one(source: Tree<Item>, change: ViewEdit, policy: Policy) -> Tree<Item>
   done = try check(source, [change], policy)
   expect done.source == plain.source_after(source, change, policy)
   expect done.lost.all(lost => plain.at(source, lost.path) == lost.node)
+  if policy.drops_emptied_wrappers { check_dropped(source, change, policy, done) }
   done.source
+}
+
+// Compares an edit that may drop wrappers with the same one when they're kept.
+fn check_dropped(source: Tree<Item>, change: ViewEdit, policy: Policy, done: Translation<Item>) {
+  keeping = Policy { ..policy, drops_emptied_wrappers: false }
+  kept = treeview.translate(source, role_of, [change], keeping)
+  expect done.edits.first_items(kept.edits.size) == kept.edits and done.lost == kept.lost
+  if done.edits.size == kept.edits.size { return }
+
+  // All that goes is wrappers, and the row was taken out of the outermost.
+  [.., :delete(path)] = done.edits else panic("only a deletion is added")
+  gone = plain.at(kept.source, path)
+  expect done.edits.size == 2 and change is :delete(_) | :move(_, _)
+  expect plain.paths(gone).all(inner => plain.at(gone, inner).value.role == :dissolved)
+  expect plain.view(plain.at(source, plain.path_of(source, gone.value))).children.size == 1
 }
 
 // Every source with this many nodes under its root, which are numbered in the order they're
@@ -103,9 +119,17 @@ fn relabeled(view: View<Item>, path: [Int], pick: Int, role: Role) -> Label<Item
   label
 }
 
+fn each_policy() -> Policy {
+  Policy {
+    nesting: each(Nesting.all),
+    side: each(Side.all),
+    drops_emptied_wrappers: each(false, true),
+  }
+}
+
 test "every edit of every small source agrees with the model" {
   set_time_limit(120s)
-  policy = Policy { nesting: each(Nesting.all), side: each(Side.all) }
+  policy = each_policy()
   sources = all_sources(each(0..=4))
   expect [1, 4, 32, 320, 3584].has(sources.size)
   for source in sources {
@@ -117,7 +141,7 @@ test "every edit of every small source agrees with the model" {
 
 test "every edit after every split or join of every small source keeps each rule" {
   set_time_limit(120s)
-  policy = Policy { nesting: each(Nesting.all), side: each(Side.all) }
+  policy = each_policy()
   for source in all_sources(each(0..=4)) {
     view = plain.view(source)
     for cut in plain.cuts(view) {
@@ -158,7 +182,7 @@ test "every paste in every small source agrees with the model" {
 
 test "a paste agrees with the model, whatever edit interrupts it" {
   set_time_limit(120s)
-  policy = Policy { nesting: each(Nesting.all), side: each(Side.all) }
+  policy = each_policy()
   for source in all_sources(each(0..=3)) {
     for edits in plain.places(plain.view(source)).map(place => paste(place)) {
       begun = plain.edited_view(plain.view(source), edits[0])
@@ -254,6 +278,31 @@ test "edits give the same source one at a time as all at once" (
   }
 
   expect check(start, accepted, policy)?.source == source
+}
+
+type Picks = List<(u8, u8)> where it.size <= 20
+
+// Each picks a row to take out, and where to move it if it isn't deleted.
+type Removals = List<(u8, u8?)> where it.size <= 12
+
+test "a list that takes rows out of many wrappers agrees with the model" (
+  nodes: Picks,
+  steps: Removals,
+  nesting: Nesting,
+  side: Side,
+) {
+  policy = Policy { nesting, side, drops_emptied_wrappers: true }
+  roles = List.filled(6, Role.dissolved) + [:shown, :shown, :shown, :hidden]
+  start = source_from(nodes.map(((place, role)) => (place, picked(roles, role))))
+  var source = copy start, edits = List<ViewEdit>()
+  for number, (row, to) in steps {
+    step = if to is some(place) { Step.move(row, place) } else { :delete(row) }
+    change = edit_from(step, number, plain.view(source)) else break
+    source = check_one(source, change, policy) else panic("only a merged node could refuse it")
+    edits.push(change)
+  }
+
+  expect check(start, edits, policy)?.source == source
 }
 
 test "each node of a view leads back to its own values" (nodes: Nodes) {
