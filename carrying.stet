@@ -1,7 +1,8 @@
 // Says which source edits and losses a list of view edits calls for, in the words that claims use.
 // None of this runs. It judges the source edits that it's given, and doesn't work them out.
 //
-// Each path in those edits has to be a link or a place, so none is of a hidden node or under one.
+// Each path in those edits has to be a link, a place or an empty wrapper's, so none is of a hidden
+// node or under one.
 
 part proofs/carrying, proofs/by_value, proofs/hidden, proofs/unique
 
@@ -16,6 +17,7 @@ import ./spots { is_link }
 import ./tree { Edit, Tree }
 import ./view_edits { ViewEdit }
 import ./views { Outline, Role, Values, outline, values_of }
+import ./wrappers { is_empty_wrapper }
 
 pub spec data Outcome<T: Owned> { marks: Marking<T>, lost: List<Loss<T>> }
 
@@ -27,21 +29,66 @@ pub spec fn outcome<T: Owned>(
   made: [Edit<T>],
   policy: Policy,
 ) -> Outcome<T>? {
+  decreases (edits.size, 1)
+
   if edits.size == 0 {
     return if made.size == 0 { Outcome { marks: start, lost: [] } } else { none }
   }
 
   step = edits.size - 1
-  split = made.size - edit_count(edits[step])
+  split = earlier_count(start, edits, made, policy)
   if split < 0 { return none }
   before = try outcome(start, edits[..step], made[..split], policy)
   Outcome {
-    marks: try carried(before.marks, edits[step], made[split..], policy),
+    marks: try settled(before.marks, edits[step], made[split..], policy),
     lost: before.lost + losses(before.marks, step, made[split..]),
   }
 }
 
-// The marked source after one edit of its view, or none unless made are the right source edits.
+// How many of the source edits are for all but the last edit of the view. That one has its own, and
+// may have one more, which drops a wrapper.
+pub spec fn earlier_count<T: Owned>(
+  start: Marking<T>,
+  edits: [ViewEdit<T>],
+  made: [Edit<T>],
+  policy: Policy,
+) -> Int {
+  require edits.size > 0
+  decreases (edits.size, 0)
+  claim result <= made.size
+
+  step = edits.size - 1
+  count = made.size - edit_count(edits[step])
+  if not policy.drops_emptied_wrappers or count <= 0 or count == made.size { return count }
+  if outcome(start, edits[..step], made[..count], policy) is none { count - 1 } else { count }
+}
+
+// The marked source after one edit of its view, or none unless made are the right source edits: its
+// own, and then the deletion of any wrapper that's dropped.
+pub spec fn settled<T: Owned>(
+  root: Marking<T>,
+  change: ViewEdit<T>,
+  made: [Edit<T>],
+  policy: Policy,
+) -> Marking<T>? {
+  count = edit_count(change)
+  if made.size < count { return none }
+  after = try carried(root, change, made[..count], policy)
+  if dropped(after, made[..count], policy) is some(wrapper) {
+    if made[count..] is [:delete(path)] and path == wrapper { after.removed(path) } else { none }
+  } else if made.size == count {
+    after
+  } else {
+    none
+  }
+}
+
+// The wrapper that goes, if any, given an edit's own source edits and the source after them.
+pub spec fn dropped<T: Owned>(after: Marking<T>, own: [Edit<T>], policy: Policy) -> [Int]? {
+  if policy.drops_emptied_wrappers { wrappers.emptied(after, try own.last()) } else { none }
+}
+
+// The marked source after an edit's own source edits, or none unless made are the right ones.
 pub spec fn carried<T: Owned>(
   root: Marking<T>,
   change: ViewEdit<T>,
@@ -91,7 +138,7 @@ pub spec fn recast<T: Owned>(
   root.updated(path, Mark { role, value: (try root.at(path)).value.value })
 }
 
-// How many source edits an edit of the view takes.
+// How many source edits an edit of the view takes, apart from dropping a wrapper.
 pub spec fn edit_count<T: Owned>(change: ViewEdit<T>) -> Int {
   match change {
     :insert(_, _) | :delete(_) => 1
@@ -155,9 +202,9 @@ pub spec fn relabeled<T: Owned>(
 // A Lost as proofs see it.
 pub spec data Loss<T: Owned> { step: Int, path: List<Int>, node: Shape<T> }
 
-// What a step's source edits lose, which is nothing unless they're a deletion.
+// What a step's source edits lose, which is nothing unless they start with a deletion.
 pub spec fn losses<T: Owned>(root: Marking<T>, step: Int, made: [Edit<T>]) -> [Loss<T>] {
-  if made is [:delete(path)] and root.at(path) is some(node) {
+  if made is [:delete(path), ..] and root.at(path) is some(node) {
     hidden_in(node, step, path)
   } else {
     []

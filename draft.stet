@@ -49,7 +49,7 @@ pub fn Draft.apply<T: Owned + Copy>(
   claim if is_root((old self).marking()) and (old self).caret_fits(policy) {
     result == labels_fit(viewed((old self).marking()), change)
       and if result {
-        @has_carried(old self, change, policy)
+        @has_settled(old self, change, policy)
           and @caret_fits(policy)
           and identical(
             @lost.map(loss),
@@ -68,6 +68,7 @@ pub fn Draft.apply<T: Owned + Copy>(
 fn Draft.carry<T: Owned + Copy>(edit self, step: Int, change: ViewEdit<T>, policy: Policy) -> Bool {
   claim every value: T { @accounted_for(value) >= (old self).accounted_for(value) }
   claim change is :delete(_) or identical(@lost, old @lost)
+  claim change is :insert(_, _) or @caret is none
   claim every source: Tree<T> {
     if (old self).comes_from(source) { @comes_from(source) }
   }
@@ -223,8 +224,26 @@ fn Draft.delete<T: Owned + Copy>(edit self, step: Int, path: [Int]) {
 
 // Deletes the outermost wrapper that the last source edit has left empty, if there is one.
 fn Draft.drop_emptied<T: Owned + Copy>(edit self) {
+  claim every value: T { @accounted_for(value) >= (old self).accounted_for(value) }
+  claim every source: Tree<T> {
+    if (old self).comes_from(source) { @comes_from(source) }
+  }
+
+  claim if wrappers.emptied((old self).marking(), (old @edits)[old @edits.size - 1])
+      is some(wrapper) {
+    (old @edits).is_prefix_of(@edits)
+      and @edits[old @edits.size..] is [:delete(path)]
+      and path == wrapper
+      and identical((old self).marking().removed(path), some(@marking()))
+  } else {
+    identical(self, old self)
+  }
+
   path = wrappers.emptied_by(@edits[@edits.size - 1], @tallied.cursor()) else return
-  _ = @tallied.remove(path)
+  proof wrappers.emptied_is_found(@marking(), @edits[@edits.size - 1])
+  proof shapes.remove_then_map(@marking(), path, value_of)
+  wrapper = @tallied.remove(path)
+  proof wrappers.hides_nothing(wrapper)
   @edits.push(:delete(path))
 }
 
@@ -363,6 +382,15 @@ pub spec fn loss<T: Owned>(entry: Lost<T>) -> Loss<T> {
 }
 
 // Whether the edits since an earlier draft are the right ones for an edit of its view.
+pub spec fn Draft.has_settled(self, before: Draft<T>, change: ViewEdit<T>, policy: Policy) -> Bool {
+  before.edits.is_prefix_of(@edits)
+    and identical(
+      carrying.settled(before.marking(), change, @edits[before.edits.size..], policy),
+      some(@marking()),
+    )
+}
+
+// The same, before any wrapper is dropped.
 pub spec fn Draft.has_carried(self, before: Draft<T>, change: ViewEdit<T>, policy: Policy) -> Bool {
   before.edits.is_prefix_of(@edits)
     and identical(

@@ -125,7 +125,8 @@ pub fn translate<T: Owned + Copy + Equal>(
   }
 
   // The source's edits are just those that the view's call for, at the places that the policy
-  // chooses, so none is of a hidden node. The losses are just the hidden nodes under each deletion.
+  // chooses and with the wrappers that it drops, so none is of a hidden node. The losses are just
+  // the hidden nodes under each deletion.
   claim if succeeds {
     outcome(marked, edits, result.edits, policy) is some(called_for)
       and identical(shape(result.source), bare(called_for.marks))
@@ -419,6 +420,7 @@ fn attempt<T: Owned + Copy>(
       carrying.outcome_shows(marked, edits[..step], work.edits, policy)
     }
 
+    spec split = work.edits.size
     if not work.apply(step, change, policy) {
       prove every made: List<Edit<T>> { outcome(marked, edits, made, policy) is none } by {
         if outcome(marked, edits, made, policy) is not none {
@@ -428,6 +430,8 @@ fn attempt<T: Owned + Copy>(
 
       fail :bad_label(step)
     }
+
+    proof carrying.outcome_goes_on(marked, edits[..step + 1], work.edits, split, policy)
   }
 
   // The edits may have changed the role of any node above them, so the view is derived afresh.

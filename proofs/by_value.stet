@@ -120,13 +120,34 @@ proof fn outcome_hides_rightly<T: Owned>(
     after.marks.value.role == :shown and hides_rightly(after.marks, role_of)
   }
 
-  if edits.size > 0 and made.size >= edit_count(edits[edits.size - 1]) {
+  if edits.size > 0 and earlier_count(start, edits, made, policy) >= 0 {
     step = edits.size - 1
-    split = made.size - edit_count(edits[step])
+    split = earlier_count(start, edits, made, policy)
     outcome_hides_rightly(start, edits[..step], made[..split], policy, role_of)
     if outcome(start, edits[..step], made[..split], policy) is some(before) {
-      carried_hides_rightly(before.marks, edits[step], made[split..], policy, role_of)
+      settled_hides_rightly(before.marks, edits[step], made[split..], policy, role_of)
     }
+  }
+}
+
+proof fn settled_hides_rightly<T: Owned>(
+  root: Marking<T>,
+  change: ViewEdit<T>,
+  made: [Edit<T>],
+  policy: Policy,
+  role_of: pure fn(Tree<T>) -> Role,
+) {
+  require hides_rightly(root, role_of), root.value.role == :shown
+  claim if settled(root, change, made, policy) is some(after) {
+    after.value.role == :shown and hides_rightly(after, role_of)
+  }
+
+  own = made.first_items(edit_count(change))
+  carried_hides_rightly(root, change, own, policy, role_of)
+  if carried(root, change, own, policy) is some(after)
+      and dropped(after, own, policy) is some(path) {
+    wrappers.emptied_is_found(after, own[own.size - 1])
+    edit_hides_rightly(after, path, after, role_of)
   }
 }
 

@@ -43,6 +43,27 @@ pub proof fn carried_shows<T: Owned>(
   if change is :join(view_path) { join_shows(root, view_path) }
 }
 
+proof fn settled_shows<T: Owned>(
+  root: Marking<T>,
+  change: ViewEdit<T>,
+  made: [Edit<T>],
+  policy: Policy,
+) {
+  require is_root(root), outlines.after_edit(viewed(root), change) is not none
+  require settled(root, change, made, policy) is not none
+  claim settled(root, change, made, policy) is some(after)
+    and is_root(after)
+    and identical(outlines.after_edit(viewed(root), change), some(viewed(after)))
+
+  own = made[..edit_count(change)]
+  carried_shows(root, change, own, policy)
+  if carried(root, change, own, policy) is some(after)
+      and dropped(after, own, policy) is some(path) {
+    wrappers.emptied_is_found(after, own[own.size - 1])
+    wrappers.dropping_is_unseen(after, path)
+  }
+}
+
 pub proof fn split_shows<T: Owned>(root: Marking<T>, view_path: [Int], count: Int) {
   require is_root(root), view_path.size > 0
   require outlines.recut_at(viewed(root), view_path, :split(count)) is not none
@@ -191,10 +212,10 @@ pub proof fn outcome_shows<T: Owned>(
 
   if edits.size > 0 {
     step = edits.size - 1
-    split = made.size - edit_count(edits[step])
+    split = earlier_count(start, edits, made, policy)
     outcome_shows(start, edits[..step], made[..split], policy)
     if outcome(start, edits[..step], made[..split], policy) is some(before) {
-      carried_shows(before.marks, edits[step], made[split..], policy)
+      settled_shows(before.marks, edits[step], made[split..], policy)
     }
   }
 }

@@ -15,13 +15,46 @@ pub proof fn outcome_keeps_hidden<T: Owned>(
       and copies(after.marks, hidden) + reports(after.lost, hidden) == copies(start, hidden)
   }
 
-  if edits.size > 0 and made.size >= edit_count(edits[edits.size - 1]) {
+  if edits.size > 0 and earlier_count(start, edits, made, policy) >= 0 {
     step = edits.size - 1
-    split = made.size - edit_count(edits[step])
+    split = earlier_count(start, edits, made, policy)
     outcome_keeps_hidden(start, edits[..step], made[..split], policy, hidden)
     if outcome(start, edits[..step], made[..split], policy) is some(before) {
-      carried_keeps_hidden(before.marks, step, edits[step], made[split..], policy, hidden)
+      settled_keeps_hidden(before.marks, step, edits[step], made[split..], policy, hidden)
     }
+  }
+}
+
+proof fn settled_keeps_hidden<T: Owned>(
+  root: Marking<T>,
+  step: Int,
+  change: ViewEdit<T>,
+  made: [Edit<T>],
+  policy: Policy,
+  hidden: Shape<T>,
+) {
+  require root.value.role == :shown
+  claim if settled(root, change, made, policy) is some(after) {
+    after.value.role == :shown
+      and copies(after, hidden) + reports(losses(root, step, made), hidden) == copies(root, hidden)
+  }
+
+  own = made.first_items(edit_count(change))
+  carried_keeps_hidden(root, step, change, own, policy, hidden)
+  if carried(root, change, own, policy) is some(after)
+      and dropped(after, own, policy) is some(path) {
+    wrappers.emptied_is_found(after, own[own.size - 1])
+    remove_takes_copies(after, path, hidden)
+    if after.at(path) is some(wrapper) { empty_wrapper_has_no_copies(wrapper, hidden) }
+  }
+}
+
+proof fn empty_wrapper_has_no_copies<T: Owned>(node: Marking<T>, hidden: Shape<T>) {
+  require is_empty_wrapper(node)
+  claim copies(node, hidden) == 0
+
+  prove every child in node.children { copies(child, hidden) == 0 } by {
+    empty_wrapper_has_no_copies(child, hidden)
   }
 }
 
@@ -167,7 +200,9 @@ proof fn relabeled_keeps_copies<T: Owned>(
 ) {
   require root.value.role == :shown
   claim if relabeled(root, view_path, label, made) is some(after) {
-    after.value.role == :shown and copies(after, hidden) == copies(root, hidden)
+    made is not [:delete(_), ..]
+      and after.value.role == :shown
+      and copies(after, hidden) == copies(root, hidden)
   }
 
   if made.size > 0 {

@@ -16,14 +16,52 @@ pub proof fn outcome_is_unique<T: Owned>(
 
   if edits.size > 0 {
     step = edits.size - 1
-    count = edit_count(edits[step])
-    (split, other_split) = (made.size - count, other.size - count)
+    split = earlier_count(start, edits, made, policy)
+    other_split = earlier_count(start, edits, other, policy)
     outcome_is_unique(start, edits[..step], made[..split], other[..other_split], policy)
     outcome_shows(start, edits[..step], made[..split], policy)
     if outcome(start, edits[..step], made[..split], policy) is some(before) {
-      carried_is_unique(before.marks, edits[step], made[split..], other[split..], policy)
+      settled_is_unique(before.marks, edits[step], made[split..], other[split..], policy)
     }
   }
+}
+
+// So there's no doubt where the last edit's source edits begin, whether or not it drops a wrapper.
+pub proof fn outcome_goes_on<T: Owned>(
+  start: Marking<T>,
+  edits: [ViewEdit<T>],
+  made: [Edit<T>],
+  split: Int,
+  policy: Policy,
+) {
+  spec step = edits.size - 1
+
+  require edits.size > 0, 0 <= split <= made.size
+  require is_root(start), outlines.after_edits(viewed(start), edits[..step]) is not none
+  require outcome(start, edits[..step], made[..split], policy) is some(before)
+    and settled(before.marks, edits[step], made[split..], policy) is not none
+
+  claim earlier_count(start, edits, made, policy) == split
+
+  other = made[..made.size - edit_count(edits[step])]
+  if outcome(start, edits[..step], other, policy) is not none {
+    outcome_is_unique(start, edits[..step], made[..split], other, policy)
+  }
+}
+
+proof fn settled_is_unique<T: Owned>(
+  root: Marking<T>,
+  change: ViewEdit<T>,
+  made: [Edit<T>],
+  other: [Edit<T>],
+  policy: Policy,
+) {
+  require is_root(root), settled(root, change, made, policy) is not none
+  require settled(root, change, other, policy) is not none
+  claim identical(made, other)
+
+  count = edit_count(change)
+  carried_is_unique(root, change, made[..count], other[..count], policy)
 }
 
 proof fn carried_is_unique<T: Owned>(
@@ -107,7 +145,7 @@ pub proof fn each_label_fits<T: Owned>(
     and labels_fit(before, edits[step])
 
   last = edits.size - 1
-  split = made.size - edit_count(edits[last])
+  split = earlier_count(start, edits, made, policy)
   if step < last {
     each_label_fits(start, edits[..last], made[..split], policy, step)
   } else {

@@ -1,0 +1,84 @@
+part of wrappers
+
+proof fn shifts_one_index(path: [Int], place: [Int]) {
+  spec last = place.size - 1
+  claim shifted(path, place)
+    == if 0 <= last < path.size and path[..last] == place[..last] and place[last] <= path[last] {
+      path.with_item_at(last, path[last] + 1)
+    } else {
+      path
+    }
+
+  if path.size > 0 and place.size > 1 { shifts_one_index(path[1..], place[1..]) }
+}
+
+proof fn shows_nothing<T: Owned>(node: Marking<T>, count: Int) {
+  require is_empty_wrapper(node), 0 <= count <= node.children.size
+  claim spots.shown_before(node, count) == 0
+
+  if count > 0 {
+    child = node.children[count - 1]
+    shows_nothing(node, count - 1)
+    shows_nothing(child, child.children.size)
+    spots.split_at(node, count - 1)
+  }
+}
+
+// Deleting an empty wrapper changes nothing in the view.
+pub proof fn dropping_is_unseen<T: Owned>(root: Marking<T>, path: [Int]) {
+  require has_sound_children(root), root.at(path) is some(node) and is_empty_wrapper(node)
+  require path.size > 0, spots.spot(root, path) is not none
+  claim root.removed(path) is some(after)
+    and identical(after.value, root.value)
+    and has_sound_children(after)
+    and identical(below(after), below(root))
+
+  index = path[0]
+  child = root.children[index]
+  spots.split_at(root, index)
+  if path.size == 1 {
+    shows_nothing(child, child.children.size)
+  } else if child.removed(path[1..]) is some(changed) {
+    dropping_is_unseen(child, path[1..])
+    spots.child_shows(root, index, changed)
+  }
+}
+
+pub proof fn first_empty_is_found<T: Owned>(root: Marking<T>, path: [Int]) {
+  claim if first_empty(root, path) is some(found) {
+    found.size > 0
+      and found.is_prefix_of(path)
+      and spots.spot(root, found) is not none
+      and root.at(found) is some(node)
+      and is_empty_wrapper(node)
+  }
+
+  if path.size > 0 and root.children.get(path[0]) is some(child) {
+    first_empty_is_found(child, path[1..])
+  }
+}
+
+pub proof fn emptied_is_found<T: Owned>(after: Marking<T>, made: Edit<T>) {
+  claim if emptied(after, made) is some(found) {
+    found.size > 0
+      and spots.spot(after, found) is not none
+      and after.at(found) is some(node)
+      and is_empty_wrapper(node)
+  }
+
+  if made is :delete(origin) { first_empty_is_found(after, parent_of(origin)) }
+  if made is :move(origin, place) {
+    first_empty_is_found(after, shifted(parent_of(origin), place))
+  }
+}
+
+pub proof fn hides_nothing<T: Owned>(node: Marked<T>) {
+  require is_empty_wrapper(shape(node))
+  claim every value: T { marks.hidden_marks(node, value) == 0 }
+
+  prove every child in node.children {
+    every value: T { marks.hidden_marks(child, value) == 0 }
+  } by {
+    hides_nothing(child)
+  }
+}
