@@ -88,6 +88,39 @@ pub spec fn dropped<T: Owned>(after: Marking<T>, own: [Edit<T>], policy: Policy)
   if policy.drops_emptied_wrappers { wrappers.emptied(after, try own.last()) } else { none }
 }
 
+// An edit only takes more than its own source edits if the policy asks for that. All that then goes
+// is wrappers, and the outermost is one that the row was taken out of.
+pub proof fn only_drops_around_the_row<T: Owned>(
+  root: Marking<T>,
+  change: ViewEdit<T>,
+  made: [Edit<T>],
+  policy: Policy,
+) {
+  require settled(root, change, made, policy) is not none, made.size != edit_count(change)
+  claim policy.drops_emptied_wrappers
+    and change is :delete(row) | :move(row, _)
+    and made is [:delete(origin) | :move(origin, _), :delete(path)]
+    and is_link(root, origin, row, 0)
+    and 0 < path.size < origin.size
+    and root.removed(origin) is some(rest)
+    and rest.at(origin[..path.size]) is some(wrapper)
+    and is_empty_wrapper(wrapper)
+    and carried(root, change, made[..1], policy) is some(after)
+    and identical(after.at(path), some(wrapper))
+
+  if change is :update(view_path, label) { prove dropped(root, made[..label.size], policy) is none }
+
+  if made[0] is :delete(origin) and root.removed(origin) is some(rest) {
+    wrappers.first_empty_is_found(rest, wrappers.parent_of(origin))
+  }
+
+  if made[0] is :move(origin, place)
+      and root.removed(origin) is some(rest)
+      and root.at(origin) is some(node) {
+    wrappers.insert_empties_nothing(rest, wrappers.parent_of(origin), place, node)
+  }
+}
+
 // The marked source after an edit's own source edits, or none unless made are the right ones.
 pub spec fn carried<T: Owned>(
   root: Marking<T>,

@@ -72,6 +72,33 @@ pub proof fn emptied_is_found<T: Owned>(after: Marking<T>, made: Edit<T>) {
   }
 }
 
+// An empty wrapper that's found after an insert was on the same path before it.
+pub proof fn insert_empties_nothing<T: Owned>(
+  root: Marking<T>,
+  path: [Int],
+  place: [Int],
+  node: Marking<T>,
+) {
+  require node.value.role != :dissolved
+  claim if root.inserted(place, node) is some(after) {
+    not is_empty_wrapper(after)
+      and if first_empty(after, shifted(path, place)) is some(found) {
+        0 < found.size <= path.size
+          and root.at(path[..found.size]) is some(wrapper)
+          and is_empty_wrapper(wrapper)
+          and identical(after.at(found), some(wrapper))
+      }
+  }
+
+  if place.size > 1 and root.children.get(place[0]) is some(child) {
+    insert_empties_nothing(child, path.last_items(max(path.size - 1, 0)), place[1..], node)
+  }
+
+  if path.size > 0 and root.children.get(path[0]) is some(child) {
+    first_empty_is_found(child, path[1..])
+  }
+}
+
 pub proof fn hides_nothing<T: Owned>(node: Marked<T>) {
   require is_empty_wrapper(shape(node))
   claim every value: T { marks.hidden_marks(node, value) == 0 }
