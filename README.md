@@ -67,9 +67,9 @@ A path lists the index of each child on the way down, so the root's is `[]`. In 
 | Edit | In the view | In the source |
 |-|-|-|
 | `:insert(path, subtree)` | The subtree then has that path. | Each value of a label becomes a node. A chain's children go under its last node. |
-| `:move(from, to)` | The node is taken out, and then inserted at `to`. | Its whole chain moves, with the hidden nodes under it. Wrappers around it and hidden siblings stay. |
+| `:move(from, to)` | The node is taken out, and then inserted at `to`. | Its whole chain moves, with the hidden nodes under it. Hidden siblings stay, and so do wrappers around it, unless the policy drops them. |
 | `:update(path, label)` | The node gets a new label of the same size. | Each node of its chain gets its new value. |
-| `:delete(path)` | The node goes, with all that's under it. | Its whole chain goes, and the hidden nodes under it are `lost`. Wrappers around it stay, even if they're empty. |
+| `:delete(path)` | The node goes, with all that's under it. | Its whole chain goes, and the hidden nodes under it are `lost`. Wrappers around it stay, even if they're empty, unless the policy drops them. |
 | `:split(path, count)` | The node keeps that many values of its label. It gets one child, with the rest of the label and the old children. | Nothing changes. |
 | `:join(path)` | The node and its only child become one, with both labels, outermost first, and the child's children. | Nothing changes. |
 
@@ -131,6 +131,31 @@ Here x goes between a and b in `div(a) comment div(b)`:
 
 With `:any_depth`, x comes right after the sibling before it (`:first`), or right before the one after it (`:last`), however deep the other places are.
 
+### Dropping emptied wrappers
+With `Policy { drops_emptied_wrappers: true }`, a deletion or a move that takes the last row out of a dissolved wrapper deletes the wrapper too, and each one around it that's left empty in turn. It's off by default, and both `translate` and `complete` follow it.
+
+```stet
+import you/treeview { Policy, Role, Tree }
+
+fn role_of(node: Tree<Text>) -> Role {
+  if node.value == "div" { :dissolved } else { :shown }
+}
+
+fn node(value: Str, take children: List<Tree<Text>> = []) -> Tree<Text> { Tree { value, children } }
+
+fn main() {
+  page = node("page", [node("div", [node("title")]), node("logo")])
+  done = treeview.translate(page, role_of, [:delete([0])], Policy { drops_emptied_wrappers: true })
+  Console.print("{done.edits == [:delete([0, 0]), :delete([0])]}")  // prints true
+  Console.print("{done.source.children.map(child => child.value)}")  // prints ["logo"]
+}
+```
+
+- It takes one more source edit, right after the edit's own. That deletes the outermost of those wrappers, by the path that it has then, and the empty wrappers inside it go with it.
+- **A wrapper that still holds a hidden node stays,** however deep that is, so dropping never loses anything. Deleting a from `div(comment div(a))` leaves `div(comment)`.
+- A shown or a merged node never goes this way, and other wrappers that were empty already stay.
+- A moved row goes to the same place as it would with the choice off, and a move to where it already is drops nothing. Later edits in the list find the wrapper gone.
+
 ## Refusals
 A list of edits is accepted or refused as a whole.
 - `:bad_edit`: a path isn't in the view (`:no_node`, `:no_place`), the edit moves or deletes the root (`:root`) or splits or joins it (`:root_chain`), a split would leave a part with no value (`:bad_count`), or a join's node hasn't exactly one child (`:no_child`, `:several_children`).
@@ -147,7 +172,8 @@ Proved:
 - A view is exactly what the table of roles says.
 - `edited` and `edited_view` make each edit as described above, or else name the first one that can't be made. `get` finds the node at a path.
 - Making the source edits that are returned, in order, gives the source that's returned.
-- Those edits are just the ones in the table of edits, for each edit of the view in turn. None of them changes, moves or deletes a hidden node by itself, or reaches under one, so a hidden node only moves or goes along with a node that holds it.
+- Those edits are just the ones in the table of edits, for each edit of the view in turn, with the deletion of each wrapper that the policy drops. None of them changes, moves or deletes a hidden node by itself, or reaches under one, so a hidden node only moves or goes along with a node that holds it.
+- An edit only takes that extra deletion if the policy asks for it. It deletes nothing but wrappers, and the outermost is one that the edit took its row out of. (This is stated for one edit at a time, and proved for Int values.)
 - `lost` has just the outermost hidden nodes under each deletion, each one whole, with its step and its path. So each hidden subtree is either still there, whole, or is reported once.
 - A node that's inserted or moved goes to the place that the policy prefers to every other place for that position, whatever came earlier in the list. A move to where the node already is makes no edit.
 - Each refusal has the reason that's given above. If roles depend on values alone, `:view_differs` means that no source has the edited view.
@@ -163,11 +189,12 @@ Checked on every call, with a proof that no translation is returned without it:
 
 Only tested:
 - No call panics, unless the tree is too deep or `role_of` does. This is tested on each kind of edit at every position of every source with up to five nodes, and on generated lists of edits, which are also compared with a plain model. `complete` is also compared with a search of every way to cut the view.
-- How long a list of edits takes. test/long_lists.stet and test/pastes.stet compare that with just making them, and test/chains.stet times splits, joins and completing.
+- How long a list of edits takes. test/long_lists.stet and test/pastes.stet compare that with just making them, test/chains.stet times splits, joins and completing, and test/wrappers.stet compares dropping wrappers with keeping them.
+- That the examples here print what they say, in a project that imports the package (test/readme.sh).
 - The order of the splits and joins that `complete` returns.
 - The details of a refusal: the path in `:view_differs`, the `reason` in `:bad_edit`, and that `:bad_label` names the first such edit.
 
-The claims are in treeview.stet, tree.stet and proved.stet, and the lemmas are in proofs/. The claims' words are defined in shapes.stet and outlines.stet (edits), markings.stet (roles), spots.stet (paths), placement.stet (policies), carrying.stet (the table of edits) and cuts.stet (the same values), so a proof is only as right as those. The plain model in tests/ shares none of them.
+The claims are in treeview.stet, tree.stet, carrying.stet and proved.stet, and the lemmas are in proofs/. The claims' words are defined in shapes.stet and outlines.stet (edits), markings.stet (roles), spots.stet (paths), placement.stet and wrappers.stet (policies), carrying.stet (the table of edits) and cuts.stet (the same values), so a proof is only as right as those. The plain model in tests/ shares none of them.
 
 ## Size
 Each call looks at the whole source, which takes `translate` about 0.1 s for a million nodes with small values, or twice that if the view holds a NaN, so pass many edits in one list. Updating each of 100,000 rows then takes about 0.1 s.
@@ -178,8 +205,10 @@ A *paste* is a run of inserts at consecutive positions under one parent, such as
 
 A split or a join costs time for the way down to its row and for the length of its chain, and none for what's under it. So translating 10,000 joins that build one chain takes 2 s, though `complete` works them out in 0.01 s.
 
+Dropping emptied wrappers usually adds little: deleting 20,000 wrapped rows from the end takes about 0.02 s either way, and a million about 0.5 s. The exception is where many siblings follow each wrapper, as below.
+
 Two things are slow if a list does them thousands of times:
-- **Shifting many siblings.** An insert, a move or a deletion costs time for the siblings after it, so append, and delete from the end. Reversing 20,000 rows by moves takes 2 to 4 s.
-- **Choosing among many places.** A move, or an insert that doesn't continue a paste, looks at each place that its position could mean, and emptied wrappers stay. Replacing 20,000 wrapped rows one at a time, by a deletion and an insert for each, takes 8 to 14 s, and twice the rows take four times as long. Pasting beside 20,000 empty wrappers is as slow if another edit follows each insert. To avoid that, update the rows, or delete them all and then paste the new ones, each with its children.
+- **Shifting many siblings.** An insert, a move or a deletion costs time for the siblings after it, so append, and delete from the end. Reversing 20,000 rows by moves takes 2 to 4 s. Dropping a wrapper is a deletion too, and shifts even the siblings that you can't see. If a comment or an empty wrapper follows each of 20,000 wrapped rows, deleting the rows from the end takes 0.4 s, against 0.01 s if the wrappers are kept, and 100,000 take 17 s.
+- **Choosing among many places.** A move, or an insert that doesn't continue a paste, looks at each place that its position could mean, and by default emptied wrappers stay. Replacing 20,000 wrapped rows one at a time, by a deletion and an insert for each, takes 8 to 14 s, and twice the rows take four times as long. Pasting beside 20,000 empty wrappers is as slow if another edit follows each insert. To avoid that, drop emptied wrappers, which brings the replacing down to 0.7 s, or update the rows, or delete them all and then paste the new ones, each with its children.
 
 The code recurses, so a tree's depth is limited by the stack: 10,000 levels are tested, and a million panic.
