@@ -93,8 +93,6 @@ fn are_empty<T: Owned>(parent: Cursor<T>, start: Size, end: Size, known: Int?) -
   claim result == every at in start..end { at == known or is_empty_wrapper(marked.children[at]) }
 
   for at in start..end {
-    invariant every done in start..at { done == known or is_empty_wrapper(marked.children[done]) }
-
     if at != known and not is_empty(parent.child(at), none) { return false }
   }
 

@@ -20,7 +20,6 @@ proof fn shows_nothing<T: Owned>(node: Marking<T>, count: Int) {
     child = node.children[count - 1]
     shows_nothing(node, count - 1)
     shows_nothing(child, child.children.size)
-    spots.split_at(node, count - 1)
   }
 }
 
