@@ -4,11 +4,12 @@
 - Should an emptied wrapper go if it holds a hidden node? The ticket that added
   `drops_emptied_wrappers` says that a wrapper goes with its last row, and doesn't mention hidden
   nodes. Deleting it would break rule 2 below, and SPEC.md's "Hidden nodes survive unless a shown
-  ancestor is deleted". So it stays, with the wrappers around it, and a new row can still land in it.
+  ancestor is deleted". So it stays, with the wrappers around it, and a new row can still land in
+  it.
 - May dropping a wrapper cost what any deletion in the source does? The same ticket wants long lists
-  about as quick as with the choice off. They are, unless thousands of hidden nodes or empty wrappers
-  follow the dropped ones as siblings, since each deletion shifts those. Making the source edits that
-  come back has to shift them too. README.md has the times, under "Size".
+  about as quick as with the choice off. They are, unless thousands of hidden nodes or empty
+  wrappers follow the dropped ones as siblings, since each deletion shifts those. Making the source
+  edits that come back has to shift them too. README.md has the times, under "Size".
 
 ## Rules that must always hold
 1. After my edit, the source looks exactly like the view that I made, or else I'm refused and
