@@ -165,27 +165,30 @@ A list of edits is accepted or refused as a whole.
 If roles depend on values alone, `:view_differs` means that no source at all has that view. If they depend on children too, an edit is also refused when it changes how a node above it is shown. A view that holds a NaN can't be compared by `==`, so there each node has to be the very one that the edits left in that place.
 
 ## What's proved, and what's tested
-The proofs hold for any `role_of`, and for two types of value: Int, and a record that may hold a NaN (proved.stet). All but the first are about calls that return or are refused, and "hidden" means hidden in the source that you pass in.
+The proofs hold for any `role_of` and any policy, and for two types of value: Int, and a record that may hold a NaN (proved.stet). Your own type runs the same code, but has no such proof. No proof rules out a panic, so each rule below is about calls that don't panic.
+
+Here "hidden" means hidden in the source that you pass in. Two views or values are "the same" if they're `==`, or, since a NaN isn't `==` to itself, if they're identical.
 
 Proved:
-- Every call ends, by an answer, a refusal or a panic, so long as `role_of` does.
+- No call runs forever, unless `role_of` does.
 - A view is exactly what the table of roles says.
-- `edited` and `edited_view` make each edit as described above, or else name the first one that can't be made. `get` finds the node at a path.
+- `edited` and `edited_view` make each edit in turn, or else name the first one that can't be made. `edited_view` doesn't check labels, so it accepts an empty or resized one that `translate` refuses.
+- `get` finds the node at a path. `source_paths` finds the nodes that a label stands for, and returns none only if the view has no such node.
 - Making the source edits that are returned, in order, gives the source that's returned.
-- Those edits are just the ones in the table of edits, for each edit of the view in turn, with the deletion of each wrapper that the policy drops. None of them changes, moves or deletes a hidden node by itself, or reaches under one, so a hidden node only moves or goes along with a node that holds it.
-- An edit only takes that extra deletion if the policy asks for it. It deletes nothing but wrappers, and the outermost is one that the edit took its row out of. (This is stated for one edit at a time, and proved for Int values.)
-- `lost` has just the outermost hidden nodes under each deletion, each one whole, with its step and its path. So each hidden subtree is either still there, whole, or is reported once.
-- A node that's inserted or moved goes to the place that the policy prefers to every other place for that position, whatever came earlier in the list. A move to where the node already is makes no edit.
-- Each refusal has the reason that's given above. If roles depend on values alone, `:view_differs` means that no source has the edited view.
+- Those edits are just the ones that the table of edits calls for, plus the deletion of each wrapper that the policy drops.
+- A hidden node is never changed. It only moves or is deleted along with a node that holds it.
+- Each hidden subtree is either still there, whole, or is in `lost` once, whole, with its step and its path. Nothing else is in `lost`.
+- A wrapper is only dropped if the policy asks for that, and only if the edit took its row out of it or out of a wrapper around it. Nothing but wrappers goes with it. (This is proved for one edit at a time, with Int values.)
+- A node that's inserted or moved goes to the place that the policy chooses, whatever came earlier in the list. A move to where the node already is makes no edit.
+- A list is only refused if it has the kind of fault that the refusal names: a bad edit, a bad label or a view that differs. If roles depend on values alone, `:view_differs` means that no source has the edited view.
 - An empty list of edits is never refused, makes no source edits and leaves the source identical.
-- A list of only splits and joins that's accepted makes no source edits, loses nothing and leaves the source identical.
-- `complete` adds only splits and joins. `translate` doesn't refuse the list with those, and gives the very same translation.
-- `complete` refuses a list only if no splits and joins at its end would get it accepted, and then just as `translate` does. No fewer than it adds would do.
-- Completing changes only where chains are cut. The new view has the values that your edits left, in the same order and nesting. They're `==`, or if they hold a NaN, identical.
-- `source_paths` finds the nodes that a label stands for, and returns none only if the view has no such node.
+- If a list of only splits and joins is accepted, it makes no source edits, loses nothing and leaves the source identical.
+- `complete` adds only splits and joins, and as few as will do. `translate` accepts your list with those added, and gives the very same translation.
+- `complete` refuses a list only if no splits and joins at its end would get it accepted. It then gives the refusal that `translate` does.
+- Completing changes only where chains are cut. The new view has the same values that your edits left, in the same order and nesting.
 
 Checked on every call, with a proof that no translation is returned without it:
-- The view of the new source is `edited_view(view, edits)`. The two are `==`, or if they hold a NaN, identical. `complete` compares their values, and it's proved that its splits and joins then make them so.
+- The view of the new source is the same as `edited_view(view, edits)`. For `complete`, `edits` is your list followed by `added`.
 
 Only tested:
 - No call panics, unless the tree is too deep or `role_of` does. This is tested on each kind of edit at every position of every source with up to five nodes, and on generated lists of edits, which are also compared with a plain model. `complete` is also compared with a search of every way to cut the view.
@@ -194,7 +197,7 @@ Only tested:
 - The order of the splits and joins that `complete` returns.
 - The details of a refusal: the path in `:view_differs`, the `reason` in `:bad_edit`, and that `:bad_label` names the first such edit.
 
-The claims are in treeview.stet, tree.stet, carrying.stet and proved.stet, and the lemmas are in proofs/. The claims' words are defined in shapes.stet and outlines.stet (edits), markings.stet (roles), spots.stet (paths), placement.stet and wrappers.stet (policies), carrying.stet (the table of edits) and cuts.stet (the same values), so a proof is only as right as those. The plain model in tests/ shares none of them.
+The claims are in treeview.stet, tree.stet, carrying.stet and proved.stet, and the lemmas are in proofs/. The claims' words are defined in shapes.stet and outlines.stet (edits), markings.stet and views.stet (roles), spots.stet (paths), placement.stet and wrappers.stet (policies), carrying.stet (the table of edits) and cuts.stet (the same values), so a proof is only as right as those. The plain model in tests/ shares none of them.
 
 ## Size
 Each call looks at the whole source, which takes `translate` about 0.1 s for a million nodes with small values, or twice that if the view holds a NaN, so pass many edits in one list. Updating each of 100,000 rows then takes about 0.1 s.
