@@ -58,3 +58,57 @@ README.md or NOTES.md names each of these, so I don't count them as bugs.
 5. **An edit can be refused though another place would do.** If `one` is dissolved only while it has
    one child, the default policy refuses to insert x at [1] in `root(one(a))`. `:outermost` gives
    `root(one(a) x)`.
+
+## 2027-01-07, second review, at d80d46e
+
+### What I tried
+The code is the same as above, so that bug and those gaps are still open. I looked elsewhere, mostly
+from a project that imports the package.
+- 10,000 editing sessions of 20 calls of `complete`, each on the source that the last one gave. Most
+  values were equal by an `equals` of their own, and only an id told them apart. The very same nodes
+  were in the view, hidden or lost as they should be, the added splits and joins were in README.md's
+  order, and `source_paths` found each row.
+- Optionals, `()`, Frozen floats and trees as values, a view of a view, a `role_of` that captures a
+  Set or panics on the root, and extreme paths for `source_paths` and `get`.
+- JavaScript and Wasm builds. The package's 94 tests pass in both.
+- 19 kinds of long list, on 18 arrangements of wrappers and hidden nodes and under eight policies,
+  each timed against just making the edits. Also long chains, and a row at each of 10,000 levels.
+
+I found no wrong answer and no lost node. There's one more bug, again in speed.
+
+### Bug: each move of a folder makes the next edit in it cost as much as all its rows
+**Input.** `div` is dissolved, all else is shown, and the policy is the default. The root has five
+threads, each with n times `div(x)`. One list adds n messages. Each is appended to the top thread,
+which then moves to the bottom, as in a chat list that's kept in order of activity:
+
+    for i in 0..n {
+      edits.push(:insert([0, n + i / 5], Tree { value: ["x"] }))
+      edits.push(:move([0], [4]))
+    }
+
+**The right answer** is the translation that it gives, in about 0.1 s for n = 40,000. That's what
+the same edits take if all the appends come first, which gives the same source. README.md says that
+an insert or a move costs time for the siblings after it, and for the places that it could mean.
+Here an insert has no sibling after it and a move has four, and no position means more than two
+places. Making the source edits that come back takes 0.02 s, and `edited_view` takes 0.035 s.
+
+**What it did.** `translate` took quadratic time, and nearly three minutes for n = 40,000:
+
+| n | As above | With the appends first | As above, with no wrappers |
+|-|-|-|-|
+| 10,000 | 9.9 s | 0.05 s | 0.9 s |
+| 20,000 | 40 s | 0.08 s | 3.9 s |
+| 40,000 | 161 s | 0.13 s | 16 s |
+
+A shorter list shows it too: 1,000 messages into threads of 40,000 wrapped rows take 4.2 s, against
+0.09 s. So does a source with only five empty threads and no wrappers, where 100,000 messages take
+9 s, against 0.12 s. The moves alone are quick, and `complete` is as slow as `translate`. It differs
+from the first review's bug in that it needs no wrapper, but does need a move.
+
+### Known gaps, for the owner to decide
+README.md names the limit behind each of these, so I don't count them as bugs.
+1. **Looking up every row takes quadratic time.** Each call looks at the whole source, and
+   `source_paths` takes one path, so README.md's advice to pass many in one list doesn't apply.
+   Finding the source of each of 20,000 wrapped rows takes 24 s.
+2. **"10,000 levels are tested" only holds for a native build,** which README.md doesn't say. Under
+   `stet run --wasm`, 1,000 levels work and 3,000 panic. Under `--js`, 3,000 work and 10,000 panic.
