@@ -1,8 +1,9 @@
 // Times lists whose edits reach rows that earlier edits have shifted. Translating or completing one
 // should cost about as much as a pass over the source, plus making its edits in both trees.
+import random
 import treeview { Nesting, Policy, Role, Side, Tree }
 
-type Name = root | thread | div | comment | x | y
+type Name = root | thread | trash | footer | link | div | comment | x | y
 
 type Node = Tree<Name>
 type ViewEdit = treeview.ViewEdit<Name>
@@ -14,6 +15,7 @@ fn role_of(node: Node) -> Role {
   match node.value {
     :div => :dissolved
     :comment => :hidden
+    :link => :merged
     else => :shown
   }
 }
@@ -92,4 +94,88 @@ fn edits_in_moved_folders() {
   check("empty threads", threads([]), chat(0, 100_000), threads(List.filled(20_000, node(:y))))
 }
 
-fn main() { edits_in_moved_folders() }
+// A drawn list has a round for each row of a thread. A round disturbs the thread, and then visits
+// one of its rows. No position in it could mean more than a few places.
+const round_count = 10_000
+
+// How the thread keeps its rows, and what's around the thread.
+type Layout = plain | commented | wrapped | wrapped_with_comments | in_one_wrapper | in_pages
+type Holder = bare | wrapper | chain | parent
+
+type Disturbance = move_up_and_back | move_in_and_out
+type Visit = update | add_child | add_sibling | lend | recut | skip
+
+fn rows_of(layout: Layout) -> List<Node> {
+  rows = List.filled(round_count, node(:x))
+  wrapped = rows.map(row => node(:div, [row]))
+  match layout {
+    :plain => rows
+    :commented => rows.flat_map(row => [copy row, node(:comment)])
+    :wrapped => wrapped
+    :wrapped_with_comments => rows.map(row => node(:div, [node(:comment), row]))
+    :in_one_wrapper => [node(:div, wrapped)]
+    :in_pages => List.filled(4, node(:div, wrapped[..round_count / 4]))
+  }
+}
+
+// In the view, the root has a trash folder and then the thread, which ends with a trash folder of
+// its own and a footer.
+fn source_of(layout: Layout, holder: Holder) -> Node {
+  thread = node(:thread, rows_of(layout) + [node(:trash), node(:footer)])
+  held = match holder {
+    :bare => thread
+    :wrapper => node(:div, [thread])
+    :chain => node(:link, List.filled(round_count, node(:comment)) + [thread])
+    :parent => node(:thread, [thread])
+  }
+
+  node(:root, [node(:trash), held])
+}
+
+fn disturb(disturbance: Disturbance) -> List<ViewEdit> {
+  match disturbance {
+    :move_up_and_back => [:move([1], [0]), :move([0], [1])]
+    :move_in_and_out => [:move([1], [0, 0]), :move([0, 0], [1])]
+  }
+}
+
+// Each leaves the view with the rows that it had. The end is the position after the footer.
+fn visit_row(visit: Visit, row: [Int], end: [Int]) -> List<ViewEdit> {
+  (child, added) = (row + [0], treeview.View<Name> { value: [:y] })
+  match visit {
+    :update => [:update(row, [:y])]
+    :add_child => [:insert(child, added), :delete(child)]
+    :add_sibling => [:insert(end, added), :delete(end)]
+    :lend => [:insert(end, added), :move(end, child), :delete(child)]
+    :recut => [:insert(child, added), :join(row), :split(row, 1), :delete(child)]
+    :skip => []
+  }
+}
+
+fn check_drawn_list(edit rng: random.Rng, disturbance: Disturbance) {
+  layout = Layout.all[rng.below(Layout.all.size)]
+  holder = Holder.all[rng.below(Holder.all.size)]
+  visit = Visit.all[rng.below(Visit.all.size)]
+  policy = rng.choice(policies()) else panic("there are policies")
+
+  thread = [1, 0][..if holder == :parent { 2 } else { 1 }]
+  var edits = List<ViewEdit>()
+  for _ in 0..round_count {
+    edits.append(disturb(disturbance))
+    footer = round_count + 1
+    row = if rng.chance(0.5) { footer } else { rng.below(round_count) }
+    edits.append(visit_row(visit, thread + [row], thread + [footer + 1]))
+  }
+
+  name = "{layout}, {holder}, {disturbance}, {visit}"
+  check_speed(name, source_of(layout, holder), edits, policy)
+}
+
+fn main() {
+  var rng = random.new(1)
+  for _ in 0..30 {
+    for disturbance in Disturbance.all { check_drawn_list(edit rng, disturbance) }
+  }
+
+  edits_in_moved_folders()
+}
