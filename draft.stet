@@ -121,7 +121,7 @@ fn Draft.insert<T: Owned + Copy>(edit self, path: [Int], view: View<T>, policy: 
 
   proof shapes.insert_then_map(@marking(), place, shape(node), value_of)
   @edits.push(:insert(place, marks.unmark(node)))
-  @tallied.insert(place, node)
+  @tallied.insert(place, Tallied(node))
   @caret = Caret { view_path: next_sibling(path), place: next_sibling(place) }
   true
 }
@@ -136,15 +136,15 @@ fn Draft.move<T: Owned + Copy>(edit self, from: [Int], to: [Int], policy: Policy
   // The policy might choose another place for the same position.
   if from == to { return }
 
-  origin = chain_at(@tallied.cursor(), from).first()
+  origin = reach(edit @tallied, from).first()
   proof if is_root(@marking()) and origin.size > 0 { spots.remove_shows(@marking(), origin, from) }
 
   proof shapes.at_then_map(@marking(), origin, value_of)
   proof shapes.remove_then_map(@marking(), origin, value_of)
-  node = @tallied.remove(origin)
+  moved = @tallied.remove(origin)
   place = place_for(@tallied.cursor(), to, policy)
-  proof shapes.insert_then_map(@marking(), place, shape(node), value_of)
-  @tallied.insert(place, node)
+  proof shapes.insert_then_map(@marking(), place, shape(moved.root), value_of)
+  @tallied.insert(place, moved)
   @edits.push(:move(origin, place))
 }
 
@@ -217,9 +217,9 @@ fn Draft.delete<T: Owned + Copy>(edit self, step: Int, path: [Int]) {
 
   var origin = chain_at(@tallied.cursor(), path).first()
   proof shapes.remove_then_map(@marking(), origin, value_of)
-  node = @tallied.remove(origin)
+  deleted = @tallied.remove(origin)
   @edits.push(:delete(origin))
-  add_lost(node, step, edit origin, edit @lost)
+  add_lost(deleted.root, step, edit origin, edit @lost)
 }
 
 // Deletes the outermost wrapper that the last source edit has left empty, if there is one.
@@ -243,7 +243,7 @@ fn Draft.drop_emptied<T: Owned + Copy>(edit self) {
   proof wrappers.emptied_is_found(@marking(), @edits[@edits.size - 1])
   proof shapes.remove_then_map(@marking(), path, value_of)
   wrapper = @tallied.remove(path)
-  proof wrappers.hides_nothing(wrapper)
+  proof wrappers.hides_nothing(wrapper.root)
   @edits.push(:delete(path))
 }
 
@@ -263,14 +263,12 @@ fn Draft.recut<T: Owned + Copy>(edit self, path: [Int], cut: Cut) {
     }
   }
 
-  chain = chain_at(@tallied.cursor(), path)
+  chain = reach(edit @tallied, path)
   (link, role) = match cut {
     :split(count) => (count - 1, Role.shown)
     :join => (chain.depths.size - 1, Role.merged)
   }
 
-  // The chain may go on below the split, past many hidden nodes.
-  @tallied.count_along(chain.last)
   target = chain.last[..chain.depths[link]]
   mark = Mark { role, value: @tallied.cursor().at(target).node.value.value }
   proof {
@@ -324,6 +322,14 @@ fn add_lost<T: Owned + Copy>(
 
 fn chain_at<T: Owned>(root: Cursor<T>, view_path: [Int]) -> Chain {
   marks.find_chain(root, view_path) else panic("the path was checked against the view")
+}
+
+// The same, for an edit of just one link. The chain may go on below that, past many hidden nodes,
+// which the next edit of it shouldn't have to pass again.
+fn reach<T: Owned>(edit tallied: Tallied<T>, view_path: [Int]) -> Chain {
+  chain = chain_at(tallied.cursor(), view_path)
+  tallied.count_along(chain.last)
+  chain
 }
 
 // Returns the source path for a node that's to have this path in the view. A chain's children are

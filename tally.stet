@@ -11,7 +11,7 @@ import ./marks { Mark, Marked }
 import ./shapes { shape }
 import ./spots { shown_before }
 
-// A marked source, which can only be edited along with its tally.
+// A marked source, or a part that was taken out of one. It can only be edited along with its tally.
 pub type Tallied<T: Owned> { pub readonly root: Marked<T>, tally: Tally = blank }
   claim @tally.fits(shape(@root))
 
@@ -19,16 +19,21 @@ pub fn Tallied.new(take root: Marked<T>) -> Tallied<T> { Tallied { root } }
 
 pub fn Tallied.cursor(self) -> Cursor<T> { Cursor { node: @root, tally: @tally } }
 
-pub fn Tallied.insert(edit self, path: [Int], take node: Marked<T>) {
+pub fn Tallied.insert(edit self, path: [Int], take part: Tallied<T>) {
+  Tallied { root, tally } = take part
+  var moved = take tally
   @tally.count_along(@root, path)
-  _ = @tally.prepare_for(:insertion, @root, path)
-  @root.insert(path, node) catch _ { panic("a place that was found is in the source") }
+  _ = @tally.prepare_for(:insertion, @root, path, edit moved)
+  @root.insert(path, root) catch _ { panic("a place that was found is in the source") }
 }
 
-pub fn Tallied.remove(edit self, path: [Int]) -> Marked<T> {
+// The node takes its tally with it, so what's under it isn't counted again if it's put back.
+pub fn Tallied.remove(edit self, path: [Int]) -> Tallied<T> {
+  var moved = Tally {}
   @tally.count_along(@root, path)
-  _ = @tally.prepare_for(:removal, @root, path)
-  @root.remove(path) catch _ { panic("a node that was found is in the source") }
+  _ = @tally.prepare_for(:removal, @root, path, edit moved)
+  root = @root.remove(path) catch _ { panic("a node that was found is in the source") }
+  Tallied { root, tally: moved }
 }
 
 // The node and its new mark each have to be shown or merged, so that no count changes.
@@ -139,8 +144,15 @@ type Change = insertion | removal
 
 // Forgets the counts that may be wrong once a node is inserted or removed at a path. Returns
 // whether that may change how many visible children this node has. The path has to have been
-// counted along.
-fn Tally.prepare_for<T: Owned>(edit self, change: Change, node: Marked<T>, path: [Int]) -> Bool {
+// counted along. An insertion takes that node's own tally from moved, and a removal leaves it
+// there.
+fn Tally.prepare_for<T: Owned>(
+  edit self,
+  change: Change,
+  node: Marked<T>,
+  path: [Int],
+  edit moved: Tally,
+) -> Bool {
   spec marked = shape(node)
 
   claim every added: Marking<T> {
@@ -158,13 +170,13 @@ fn Tally.prepare_for<T: Owned>(edit self, change: Change, node: Marked<T>, path:
   index = path[0]
   if path.size > 1 {
     child = node.children[index]
-    is_resized = @inner[index].prepare_for(change, child, path[1..])
+    is_resized = @inner[index].prepare_for(change, child, path[1..], edit moved)
     if not is_resized or child.value.role != :dissolved { return false }
-  } else if index < @inner.size {
-    match change {
-      :insertion => @inner.insert(index, blank)
-      :removal => _ = @inner.remove(index)
-    }
+  } else if change == :removal {
+    moved = if index < @inner.size { @inner.remove(index) } else { blank }
+  } else if index < @inner.size or moved != blank {
+    @inner.grow_to(index, blank)
+    @inner.insert(index, replace(edit moved, blank))
   }
 
   @ends.truncate(index)

@@ -223,6 +223,18 @@ fn translated(
   translate(parse(source), by_name, edits, policy)
 }
 
+test "an edit in a folder goes to the right place, however often the folder has moved" {
+  edits: List<ViewEdit<Text>> = [
+    :move([0], [1]),
+    :insert([1, 2], parse_view("x")),
+    :delete([1, 0]),
+    :move([1], [0]),
+    :insert([0, 1], parse_view("y")),
+  ]
+  done = translated("root(a(div(b c) note d) e)", edits)
+  expect show(done.source) == "root(a(div(c y x) note d) e)" and done.lost == []
+}
+
 test "a join lets a deletion leave a folder with one child" {
   expect translated("root(A(x y))", [:delete([0, 1])]) fails :view_differs([0])
   done = translated("root(A(x y))", [:delete([0, 1]), :join([0])])
