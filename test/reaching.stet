@@ -3,7 +3,7 @@
 import random
 import treeview { Nesting, Policy, Role, Side, Tree }
 
-type Name = root | thread | trash | footer | link | div | comment | x | y
+type Name = root | thread | trash | footer | done | link | div | comment | x | y
 
 type Node = Tree<Name>
 type ViewEdit = treeview.ViewEdit<Name>
@@ -94,6 +94,29 @@ fn edits_in_moved_folders() {
   check("empty threads", threads([]), chat(0, 100_000), threads(List.filled(20_000, node(:y))))
 }
 
+fn edits_below_rows_taken_out() {
+  count = 40_000
+  (wrapped, emptied) = (List.filled(count, node(:div, [node(:x)])), List.filled(count, node(:div)))
+  drags = List.filled_by(count, at => ViewEdit.move([count - 1 - at], [count - 1 - at, at]))
+  trash = node(:trash, List.filled(count, node(:x)))
+  check("drags", wrapped + [node(:trash)], drags, emptied + [trash])
+  check(
+    "drags from beside comments",
+    List.filled(count, node(:div, [node(:comment), node(:x)])) + [node(:trash)],
+    drags,
+    List.filled(count, node(:div, [node(:comment)])) + [trash],
+    Policy { drops_emptied_wrappers: true },
+  )
+
+  var deletions = List<ViewEdit>()
+  for row in reverse 0..count {
+    deletions.push(:delete([row]))
+    deletions.push(:update([row], [:done]))
+  }
+
+  check("deletions", wrapped + [node(:footer)], deletions, emptied + [node(:done)])
+}
+
 // A drawn list has a round for each row of a thread. A round disturbs the thread, and then visits
 // one of its rows. No position in it could mean more than a few places.
 const round_count = 10_000
@@ -178,4 +201,5 @@ fn main() {
   }
 
   edits_in_moved_folders()
+  edits_below_rows_taken_out()
 }
