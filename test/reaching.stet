@@ -125,7 +125,15 @@ const round_count = 10_000
 type Layout = plain | commented | wrapped | wrapped_with_comments | in_one_wrapper | in_pages
 type Holder = bare | wrapper | chain | parent
 
-type Disturbance = move_up_and_back | move_in_and_out
+type Disturbance =
+  | move_up_and_back
+  | move_in_and_out
+  | delete_last
+  | delete_first
+  | delete_any
+  | drag_down
+  | drag_up
+
 type Visit = update | add_child | add_sibling | lend | recut | skip
 
 fn rows_of(layout: Layout) -> List<Node> {
@@ -155,10 +163,23 @@ fn source_of(layout: Layout, holder: Holder) -> Node {
   node(:root, [node(:trash), held])
 }
 
-fn disturb(disturbance: Disturbance) -> List<ViewEdit> {
+// The thread has so many of its rows left.
+fn disturb(
+  edit rng: random.Rng,
+  disturbance: Disturbance,
+  thread: [Int],
+  edit row_count: Int,
+) -> List<ViewEdit> {
+  (last, gone) = (row_count - 1, round_count - row_count)
+  if disturbance is not :move_up_and_back | :move_in_and_out { row_count -= 1 }
   match disturbance {
     :move_up_and_back => [:move([1], [0]), :move([0], [1])]
     :move_in_and_out => [:move([1], [0, 0]), :move([0, 0], [1])]
+    :delete_last => [:delete(thread + [last])]
+    :delete_first => [:delete(thread + [0])]
+    :delete_any => [:delete(thread + [rng.between(0, last)])]
+    :drag_down => [:move(thread + [last], thread + [last, gone])]
+    :drag_up => [:move(thread + [last], [0, gone])]
   }
 }
 
@@ -182,11 +203,11 @@ fn check_drawn_list(edit rng: random.Rng, disturbance: Disturbance) {
   policy = rng.choice(policies()) else panic("there are policies")
 
   thread = [1, 0][..if holder == :parent { 2 } else { 1 }]
-  var edits = List<ViewEdit>()
+  var edits = List<ViewEdit>(), row_count = round_count
   for _ in 0..round_count {
-    edits.append(disturb(disturbance))
-    footer = round_count + 1
-    row = if rng.chance(0.5) { footer } else { rng.below(round_count) }
+    edits.append(disturb(edit rng, disturbance, thread, edit row_count))
+    footer = row_count + 1
+    row = if row_count == 0 or rng.chance(0.5) { footer } else { rng.below(row_count) }
     edits.append(visit_row(visit, thread + [row], thread + [footer + 1]))
   }
 
@@ -196,7 +217,7 @@ fn check_drawn_list(edit rng: random.Rng, disturbance: Disturbance) {
 
 fn main() {
   var rng = random.new(1)
-  for _ in 0..30 {
+  for _ in 0..20 {
     for disturbance in Disturbance.all { check_drawn_list(edit rng, disturbance) }
   }
 
