@@ -31,6 +31,8 @@
 13. Unless I ask to drop emptied wrappers, every list keeps the answer and the speed that it had
     before there was that choice.
 14. A wrapper that I took no row out of stays, unless something around it goes.
+15. Reaching a row isn't slow just because an earlier edit in my list moved its folder, or took out
+    a row above it.
 
 ## Other rules
 - "Its only child" is counted in the view. A hidden sibling doesn't break a chain, and a dissolved

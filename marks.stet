@@ -55,7 +55,7 @@ fn hide<T: Owned + Copy>(node: Tree<T>) -> Marked<T> {
 }
 
 // How many children a node gives to its parent in the view.
-fn width<T: Owned>(node: Marked<T>) -> Int {
+pub fn width<T: Owned>(node: Marked<T>) -> Int {
   claim result == shows(shape(node)).size
 
   // A wrapper shows what its children do.

@@ -9,6 +9,8 @@ const block_size = 16
 pub type Sums { pub readonly counts: List<Int> = [], blocks: Box<Sums>? = none }
   claim are_totals(totals_in(@blocks), @counts)
 
+pub fn Sums.new() -> Sums { Sums {} }
+
 // Passes the first counts, as far as they add up to no more than limit. Returns how many it passed,
 // and their total.
 pub fn Sums.leap(self, limit: Int) -> (Int, Int) {

@@ -1,8 +1,9 @@
 // Remembers how many visible nodes come before each child in a marked source, so that a long list
 // of edits doesn't count the same siblings again for each one.
 //
-// Children are only counted as far as an edit has reached, and an edit forgets just the counts that
-// it may change. So a tally can be blank or partial, but it's never wrong.
+// Children are only counted as far as an edit has reached, so a tally can be blank or partial, but
+// it's never wrong. An edit corrects the counts that it changes, and doesn't drop any, since a list
+// could then have the same siblings counted again after each of its edits.
 
 part proofs/tally
 
@@ -10,6 +11,7 @@ import ./markings { Marking, below, shows }
 import ./marks { Mark, Marked }
 import ./shapes { shape }
 import ./spots { shown_before }
+import ./sums { Sums }
 
 // A marked source, or a part that was taken out of one. It can only be edited along with its tally.
 pub type Tallied<T: Owned> { pub readonly root: Marked<T>, tally: Tally = blank }
@@ -23,7 +25,7 @@ pub fn Tallied.insert(edit self, path: [Int], take part: Tallied<T>) {
   Tallied { root, tally } = take part
   var moved = take tally
   @tally.count_along(@root, path)
-  _ = @tally.prepare_for(:insertion, @root, path, edit moved)
+  _ = @tally.prepare_for(:insertion(marks.width(root)), @root, path, edit moved)
   @root.insert(path, root) catch _ { panic("a place that was found is in the source") }
 }
 
@@ -77,13 +79,12 @@ pub fn Cursor.leap(self, limit: Int) -> (Int, Int) {
   claim 0 <= result.0 <= @node.children.size and result.1 == shown_before(shape(@node), result.0)
   claim result.0 == 0 or result.1 <= limit
 
-  count = @tally.ends.partition_point(end => end <= limit)
-  (count, @tally.shown_by(count))
+  @tally.widths.leap(limit)
 }
 
 type Tally {
-  // For each of the first so many children, how many visible nodes there are up to its end.
-  ends: List<Int> = [],
+  // How many visible nodes each of the first so many children has.
+  widths: Sums = Sums(),
   // The tallies of the first so many children.
   inner: List<Tally> = [],
 }
@@ -92,15 +93,10 @@ const blank = Tally {}
 
 // Whether all that a tally remembers is true of a node.
 spec fn Tally.fits<T: Owned>(self, node: Marking<T>) -> Bool {
-  @ends.size <= node.children.size
+  @widths.counts.size <= node.children.size
     and @inner.size <= node.children.size
-    and (every index, end in @ends { end == shown_before(node, index + 1) })
+    and (every index, width in @widths.counts { width == shows(node.children[index]).size })
     and every index, child in @inner { child.fits(node.children[index]) }
-}
-
-// How many nodes the first so many children show. They have to have been counted.
-fn Tally.shown_by(self, count: Int) -> Int {
-  if count == 0 { 0 } else { @ends[count - 1] }
 }
 
 // Counts the children that come before each step of a path.
@@ -119,75 +115,61 @@ fn Tally.count_along<T: Owned>(edit self, node: Marked<T>, path: [Int]) {
 // Makes sure that a node's first so many children have been counted.
 fn Tally.count_children<T: Owned>(edit self, node: Marked<T>, count: Int) {
   claim if (old self).fits(shape(node)) { @fits(shape(node)) }
+  claim @widths.counts.size >= count
 
-  while @ends.size < count {
-    decreases count - @ends.size
-
-    index = @ends.size
+  for index in @widths.counts.size..count {
     child = node.children[index]
-    proof spots.split_at(shape(node), index)
     width = match child.value.role {
       :shown | :merged => 1
       :hidden => 0
       :dissolved => {
         @inner.grow_to(index + 1, blank)
         @inner[index].count_children(child, child.children.size)
-        @inner[index].shown_by(child.children.size)
+        @inner[index].widths.counts.sum()
       }
     }
 
-    @ends.push(@shown_by(index) + width)
+    @widths.push(width)
   }
 }
 
-type Change = insertion | removal
+// An insertion has the new node's width.
+type Change = insertion(Int) | removal
 
-// Forgets the counts that may be wrong once a node is inserted or removed at a path. Returns
-// whether that may change how many visible children this node has. The path has to have been
+// Corrects the counts for a node that's about to be inserted or removed, at a path that has been
 // counted along. An insertion takes that node's own tally from moved, and a removal leaves it
-// there.
+// there. Returns how many visible children this node gains.
 fn Tally.prepare_for<T: Owned>(
   edit self,
   change: Change,
   node: Marked<T>,
   path: [Int],
   edit moved: Tally,
-) -> Bool {
-  spec marked = shape(node)
-
-  claim every added: Marking<T> {
-    if (old self).fits(marked) and changed(marked, change, path, added) is some(after) {
-      @fits(after)
-        and after.value.role == marked.value.role
-        and (result or below(after).size == below(marked).size)
-    }
-  } by {
-    if changed(marked, change, path, added) is some(after) {
-      same_counts(marked, after, if result { path[0] } else { marked.children.size })
-    }
-  }
-
+) -> Int {
   index = path[0]
+  is_counted = index < @widths.counts.size
   if path.size > 1 {
     child = node.children[index]
-    is_resized = @inner[index].prepare_for(change, child, path[1..], edit moved)
-    if not is_resized or child.value.role != :dissolved { return false }
-  } else if change == :removal {
-    moved = if index < @inner.size { @inner.remove(index) } else { blank }
-  } else if index < @inner.size or moved != blank {
-    @inner.grow_to(index, blank)
-    @inner.insert(index, replace(edit moved, blank))
+    growth = @inner[index].prepare_for(change, child, path[1..], edit moved)
+    if growth == 0 or child.value.role != :dissolved { return 0 }
+    if is_counted { @widths.add(index, growth) }
+    return growth
   }
 
-  @ends.truncate(index)
-  true
-}
+  match change {
+    :insertion(width) => {
+      if is_counted { @widths.insert(index, width) }
+      if index < @inner.size or moved != blank {
+        @inner.grow_to(index, blank)
+        @inner.insert(index, replace(edit moved, blank))
+      }
 
-spec fn changed<T: Owned>(
-  node: Marking<T>,
-  change: Change,
-  path: [Int],
-  added: Marking<T>,
-) -> Marking<T>? {
-  if change == :insertion { node.inserted(path, added) } else { node.removed(path) }
+      width
+    }
+    :removal => {
+      if is_counted { @widths.remove(index) }
+      moved = if index < @inner.size { @inner.remove(index) } else { blank }
+      -marks.width(node.children[index])
+    }
+  }
 }

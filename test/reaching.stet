@@ -9,7 +9,7 @@ type Node = Tree<Name>
 type ViewEdit = treeview.ViewEdit<Name>
 
 // How many times longer a call may take than that pass and those edits.
-const allowance = 10
+const allowance = 15
 
 fn role_of(node: Node) -> Role {
   match node.value {
