@@ -28,6 +28,17 @@ fn paste(row_count: Size, parent: [Int], start: Int) -> List<ViewEdit> {
   }))
 }
 
+// The same, with an insert of a child after each row.
+fn paste_with_children(row_count: Size) -> List<ViewEdit> {
+  var edits = List<ViewEdit>()
+  for at, row in paste(row_count, [], 0) {
+    edits.push(row)
+    edits.append(paste(1, [at], 0))
+  }
+
+  edits
+}
+
 fn is_quick(source: Node, edits: [ViewEdit], policy: Policy) -> Bool {
   start = Clock.monotonic()
   done = treeview.translate(source, role_of, edits, policy)
@@ -62,7 +73,14 @@ fn cases() -> List<Case> {
   replacement = List.filled_by(row_count, at => ViewEdit.delete([row_count - 1 - at])) + inserts
   rows = List.filled_by(row_count, at => Node { value: new_row(at) })
   in_first_div = [div(rows)] + List.filled(row_count - 1, div())
+  parents = rows.map(row => Node { value: row.value, children: [rows[0]] })
   [
+    Case {
+      name: "with children",
+      before: List.filled(row_count, div()),
+      edits: paste_with_children(row_count),
+      after: [div(parents)] + List.filled(row_count - 1, div()),
+    },
     Case {
       name: "over wrapped rows",
       before: List.filled(row_count, div([shown()])),
