@@ -235,6 +235,21 @@ test "an edit in a folder goes to the right place, however often the folder has 
   expect show(done.source) == "root(a(div(c y x) note d) e)" and done.lost == []
 }
 
+test "a pasted row goes beside the last, after an insert under that one" {
+  edits: List<ViewEdit<Text>> = [
+    :insert([0], parse_view("y")),
+    :insert([0, 0], parse_view("z")),
+    :insert([1], parse_view("w")),
+  ]
+  (policy, wanted) = each<(Policy, Text)>(
+    (Policy {}, "root(div note div(div(y(z) w)))"),
+    (Policy { nesting: :outermost }, "root(y(z) w div note div(div))"),
+  )
+
+  done = translated("root(div note div(div))", edits, policy)
+  expect show(done.source) == wanted and done.lost == []
+}
+
 test "a join lets a deletion leave a folder with one child" {
   expect translated("root(A(x y))", [:delete([0, 1])]) fails :view_differs([0])
   done = translated("root(A(x y))", [:delete([0, 1]), :join([0])])

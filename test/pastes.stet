@@ -1,5 +1,6 @@
 // Pastes many rows among wrappers and hidden nodes. That should cost about as much as one pass over
 // the source, plus making the source edits that come back.
+import random
 import treeview { Nesting, Policy, Role, Side, Tree }
 
 data Item { role: Role, id: Int = 0 }
@@ -7,7 +8,7 @@ data Item { role: Role, id: Int = 0 }
 type Node = Tree<Item>
 type ViewEdit = treeview.ViewEdit<Item>
 
-// How many times longer translate may take than that pass and those edits.
+// How many times longer translate or complete may take than that pass and those edits.
 const allowance = 10
 
 fn role_of(node: Node) -> Role { node.value.role }
@@ -39,13 +40,40 @@ fn paste_with_children(row_count: Size) -> List<ViewEdit> {
   edits
 }
 
+// Follows each row of a paste with up to three inserts, each anywhere under that row.
+fn with_drawn_inserts(edit rng: random.Rng, rows: [ViewEdit]) -> List<ViewEdit> {
+  var edits = List<ViewEdit>()
+  for row in rows {
+    :insert(path, _) = row else panic("a paste only inserts")
+    edits.push(row)
+    var drawn = shown()
+    for _ in 0..rng.below(4) {
+      place = drawn_place(edit rng, drawn)
+      drawn = drawn.edited([:insert(place, shown())])
+      edits.push(:insert(path[..] + place, Tree { value: [new_row(0)] }))
+    }
+  }
+
+  edits
+}
+
+fn drawn_place(edit rng: random.Rng, node: Node) -> List<Int> {
+  index = rng.between(0, node.children.size)
+  if index == node.children.size or rng.chance(0.3) { return [index] }
+  [index] + drawn_place(edit rng, node.children[index])
+}
+
 fn is_quick(source: Node, edits: [ViewEdit], policy: Policy) -> Bool {
   start = Clock.monotonic()
   done = treeview.translate(source, role_of, edits, policy)
   translated = Clock.monotonic()
+  completion = treeview.complete(source, role_of, edits, policy)
+  completed = Clock.monotonic()
   unedited = treeview.translate(source, role_of, [])
   if unedited.source.edited(done.edits) != done.source { panic("wrong answer") }
-  translated - start <= (Clock.monotonic() - translated) * allowance
+  usual = Clock.monotonic() - completed
+  if completion.translation != done { panic("wrong answer") }
+  max(translated - start, completed - translated) <= usual * allowance
 }
 
 // A busy machine can hold up a run, so there are three tries.
@@ -136,7 +164,7 @@ fn children_of(layout: Layout) -> List<Node> {
 
 // Pastes at the start, middle and end of a list, under each policy. The list ends a chain, and the
 // way to it passes many hidden nodes too.
-fn always_passes(layout: Layout) -> Bool {
+fn always_passes(edit rng: random.Rng, layout: Layout) -> Bool {
   comments = children_of(:comments)
   chain = Node { value: Item { role: :merged }, children: comments + [shown(children_of(layout))] }
   source = shown(comments + [chain])
@@ -145,9 +173,12 @@ fn always_passes(layout: Layout) -> Bool {
   var is_slow = false
   for start in Set.of([0, size / 2, size]) {
     edits = paste(layout_size, [0], start)
+    nested = with_drawn_inserts(edit rng, edits)
     for nesting in Nesting.all {
       for side in Side.all {
-        if not passes("{layout} at {start}", source, edits, Policy { nesting, side }) {
+        policy = Policy { nesting, side }
+        if not passes("{layout} at {start}", source, edits, policy)
+            or not passes("{layout} at {start}, nested", source, nested, policy) {
           is_slow = true
         }
       }
@@ -166,8 +197,9 @@ fn main() {
     if not passes(case.name, source, case.edits, case.policy) { is_slow = true }
   }
 
+  var rng = random.new(1)
   for layout in Layout.all {
-    if not always_passes(layout) { is_slow = true }
+    if not always_passes(edit rng, layout) { is_slow = true }
   }
 
   if is_slow { panic("too slow") }

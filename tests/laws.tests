@@ -180,6 +180,32 @@ test "every paste in every small source agrees with the model" {
   }
 }
 
+// The same rows. The first gets two children and a grandchild, and the second gets one child.
+fn paste_with_children(place: [Int]) -> List<ViewEdit> {
+  var edits = List<ViewEdit>()
+  ways: List<List<TreePath>> = [[[0], [0, 0], [0]], [[0]], []]
+  for at, row in paste(place) {
+    :insert(path, _) = row else panic("a paste only inserts")
+    edits.push(row)
+    for way in ways[at] {
+      edits.push(:insert(path[..] + way, new_node(300 + edits.size, [:shown], [])))
+    }
+  }
+
+  edits
+}
+
+test "every paste of rows with children in every small source agrees with the model" {
+  set_time_limit(120s)
+  policy = Policy { nesting: each(Nesting.all), side: each(Side.all) }
+  for source in all_sources(each(0..=3)) {
+    view = plain.view(source)
+    for edits in plain.places(view).map(place => paste_with_children(place)) {
+      if plain.is_possible(plain.edited_view(view, edits[0])) { check_each(source, edits, policy) }
+    }
+  }
+}
+
 test "a paste agrees with the model, whatever edit interrupts it" {
   set_time_limit(120s)
   policy = each_policy()
