@@ -22,7 +22,9 @@
    earlier in my list.
 7. I'm never refused an edit without a reason that the README states.
 8. Every call ends.
-9. A paste doesn't freeze the editor because of wrappers or hidden nodes that I can't see.
+9. A paste doesn't freeze the editor because of wrappers or hidden nodes that I can't see, except
+   that it may cost what its source edits do when they shift those. A paste is rows at consecutive
+   positions under one parent, each followed by any inserts under that row, at any depth.
 10. Splitting and joining alone never change the source.
 11. A completed list is accepted, and I'm refused only if no splits and joins at its end would get
     my list accepted.

@@ -25,12 +25,20 @@ pub data Draft<T: Owned> {
   tallied: Tallied<T>,
   edits: List<Edit<T>> = [],
   lost: List<Lost<T>> = [],
-  // If the last edit was an insert, this is where a paste would go on.
+  // If the last edit was an insert, this is where the next row of its paste would go.
   caret: Caret? = none,
 }
 
 // A position in the view, and the place that the policy chooses for it.
 pub data Caret { view_path: TreePath, place: TreePath }
+
+// Whether a path of the view is under the row that was pasted just before the caret.
+fn Caret.last_row_holds(self, path: [Int]) -> Bool {
+  last = @view_path.size - 1
+  path.size > @view_path.size
+    and path[..last] == @view_path[..last]
+    and path[last] == @view_path[last] - 1
+}
 
 // Returns false if a label doesn't fit: it's empty, or an update would change its size. The edit
 // has to be one that can be made to the draft's view, and each edit has to have the same policy.
@@ -122,7 +130,12 @@ fn Draft.insert<T: Owned + Copy>(edit self, path: [Int], view: View<T>, policy: 
   proof shapes.insert_then_map(@marking(), place, shape(node), value_of)
   @edits.push(:insert(place, marks.unmark(node)))
   @tallied.insert(place, Tallied(node))
-  @caret = Caret { view_path: next_sibling(path), place: next_sibling(place) }
+
+  // A pasted row has no wrappers or hidden nodes, so the inserts under it need no caret.
+  if not (@caret is some(caret) and caret.last_row_holds(path)) {
+    @caret = Caret { view_path: next_sibling(path), place: next_sibling(place) }
+  }
+
   true
 }
 

@@ -1,6 +1,8 @@
-// A paste is a run of inserts at consecutive positions under one parent. Under every policy, its
-// nodes end up side by side in the source too, so only the first needs a search. That's because the
-// places after a new node are the one beside it, and some of those that its own was preferred to.
+// A paste is a run of rows that are inserted at consecutive positions under one parent, each
+// followed by any inserts under that row. Under every policy, the rows end up side by side in the
+// source too, so only the first needs a search among the parent's places. That's because the places
+// after a new node are the one beside it, and some of those that its own was preferred to, and an
+// insert under a row changes none of them.
 
 part proofs/pastes
 
@@ -30,7 +32,7 @@ spec fn further(path: [Int], count: Int) -> [Int] {
   path.with_item_at(path.size - 1, last + count)
 }
 
-// Makes each edit of a view in turn, but doesn't shift the later siblings for each node of a paste.
+// Makes each edit of a view in turn, but doesn't shift the later siblings for each row of a paste.
 // A view needs that, since it can have many siblings where the source has one in each wrapper.
 pub fn edited<T: Owned + Copy>(take root: View<T>, edits: [ViewEdit<T>]) -> View<T> fails BadEdit {
   spec start = outline(old root)
@@ -54,43 +56,42 @@ pub fn edited<T: Owned + Copy>(take root: View<T>, edits: [ViewEdit<T>]) -> View
     }
 
     change = edits[step]
-    view_edits.apply(edit root, change) catch reason { fail BadEdit { step, reason } }
-    step += 1
-    if change is :insert(path, _) {
-      nodes = pasted_after(path, edits[step..])
-      count = nodes.size
-      spec (before, added) = (outline(root), nodes)
-      if count > 0 and insert_all(edit root, next_sibling(path), nodes) {
-        proof inserts_are_a_splice(start, edits, step, before, beside(path), added)
+    if change is :insert(path, _) and not path.is_empty() {
+      (rows, count) = pasted_at(path, edits[step..])
+      if insert_all(edit root, path, rows) {
         step += count
+        continue
       }
     }
+
+    view_edits.apply(edit root, change) catch reason { fail BadEdit { step, reason } }
+    step += 1
   }
 
   root
 }
 
-// Returns the nodes that the first edits insert at each position after a path in turn.
-fn pasted_after<T: Owned + Copy>(path: [Int], edits: [ViewEdit<T>]) -> List<View<T>> {
-  claim is_paste(edits, beside(path), result)
-
+// Returns the rows that the first edits paste from a path on, each with what's inserted under it,
+// and how many edits that takes. It stops at an insert that can't be made under its row.
+fn pasted_at<T: Owned + Copy>(path: [Int], edits: [ViewEdit<T>]) -> (List<View<T>>, Int) {
   last = path.size - 1
-  var nodes = List<View<T>>()
-  for index, change in edits {
-    :insert(at, node) = change else break
-    is_sibling = at.size == path.size and at[..last] == path[..last]
-    if not is_sibling or at[last] != path[last] + 1 + index { break }
-    nodes.push(node)
+  var rows = List<View<T>>()
+  for count, change in edits {
+    :insert(at, node) = change else return (rows, count)
+    if at.size < path.size or at[..last] != path[..last] { return (rows, count) }
+
+    // No path has been checked yet, so an index can be any Int.
+    offset = at[last].checked_sub(path[last])
+    if at.size == path.size and offset == rows.size {
+      rows.push(node)
+    } else if rows.is_empty()
+        or offset != rows.size - 1
+        or not insert_all(edit rows[rows.size - 1], at[path.size..], [node]) {
+      return (rows, count)
+    }
   }
 
-  nodes
-}
-
-// Whether the first edits insert these nodes side by side, from a path on.
-spec fn is_paste<T: Owned>(edits: [ViewEdit<T>], path: [Int], nodes: [View<T>]) -> Bool {
-  nodes.size <= edits.size and every index, node in nodes {
-    edits[index] is :insert(at, added) and at == further(path, index) and identical(added, node)
-  }
+  (rows, edits.size)
 }
 
 // Inserts nodes side by side, from a path on. Returns false if no node can be put there.

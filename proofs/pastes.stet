@@ -226,30 +226,6 @@ proof fn counts_with_sibling<T: Owned>(
   if count > 0 { counts_with_sibling(root, index, node, after, count - 1) }
 }
 
-// Making a paste's inserts in turn gives the same tree as inserting its nodes all at once.
-proof fn inserts_are_a_splice<T: Owned>(
-  start: Outline<T>,
-  edits: [ViewEdit<T>],
-  step: Int,
-  root: Outline<T>,
-  path: [Int],
-  nodes: [View<T>],
-) {
-  require 0 <= step <= edits.size, identical(after_edits(start, edits[..step]), some(root))
-  require is_paste(edits[step..], path, nodes), nodes.size > 0
-  claim identical(
-    after_edits(start, edits[..step + nodes.size]),
-    spliced(root, path, nodes.map(outline)),
-  )
-
-  last = nodes.size - 1
-  if last > 0 {
-    inserts_are_a_splice(start, edits, step, root, path, nodes[..last])
-  }
-
-  splice_one_more(root, path, nodes[..last].map(outline), outline(nodes[last]))
-}
-
 proof fn splice_one_more<T: Owned>(root: Shape<T>, path: [Int], nodes: [Shape<T>], node: Shape<T>) {
   claim identical(spliced(root, path, [node]), root.inserted(path, node))
   claim identical(

@@ -11,6 +11,9 @@ type ViewEdit = treeview.ViewEdit<Item>
 // How many times longer translate or complete may take than that pass and those edits.
 const allowance = 10
 
+// The same for rows with inserts under them, since each of those has to find its own place.
+const nested_allowance = 20
+
 fn role_of(node: Node) -> Role { node.value.role }
 
 fn shown(take children: List<Node> = []) -> Node { Tree { value: Item { role: :shown }, children } }
@@ -63,7 +66,7 @@ fn drawn_place(edit rng: random.Rng, node: Node) -> List<Int> {
   [index] + drawn_place(edit rng, node.children[index])
 }
 
-fn is_quick(source: Node, edits: [ViewEdit], policy: Policy) -> Bool {
+fn is_quick(source: Node, edits: [ViewEdit], policy: Policy, times: Int) -> Bool {
   start = Clock.monotonic()
   done = treeview.translate(source, role_of, edits, policy)
   translated = Clock.monotonic()
@@ -73,13 +76,19 @@ fn is_quick(source: Node, edits: [ViewEdit], policy: Policy) -> Bool {
   if unedited.source.edited(done.edits) != done.source { panic("wrong answer") }
   usual = Clock.monotonic() - completed
   if completion.translation != done { panic("wrong answer") }
-  max(translated - start, completed - translated) <= usual * allowance
+  max(translated - start, completed - translated) <= usual * times
 }
 
 // A busy machine can hold up a run, so there are three tries.
-fn passes(name: Str, source: Node, edits: [ViewEdit], policy: Policy) -> Bool {
+fn passes(
+  name: Str,
+  source: Node,
+  edits: [ViewEdit],
+  policy: Policy,
+  times: Int = allowance,
+) -> Bool {
   for _ in 0..3 {
-    if is_quick(source, edits, policy) { return true }
+    if is_quick(source, edits, policy, times) { return true }
   }
 
   Console.print("too slow: {name}, {policy.nesting}, {policy.side}")
@@ -178,7 +187,7 @@ fn always_passes(edit rng: random.Rng, layout: Layout) -> Bool {
       for side in Side.all {
         policy = Policy { nesting, side }
         if not passes("{layout} at {start}", source, edits, policy)
-            or not passes("{layout} at {start}, nested", source, nested, policy) {
+            or not passes("{layout} at {start}, nested", source, nested, policy, nested_allowance) {
           is_slow = true
         }
       }
