@@ -23,7 +23,7 @@ pub fn Tallied.cursor(self) -> Cursor<T> { Cursor { node: @root, tally: @tally }
 
 pub fn Tallied.insert(edit self, path: [Int], take part: Tallied<T>) {
   Tallied { root, tally } = take part
-  var moved = take tally
+  var moved: Box<Tally>? = if tally == blank { none } else { Box.of(tally) }
   @tally.count_along(@root, path)
   _ = @tally.prepare_for(:insertion(marks.width(root)), @root, path, edit moved)
   @root.insert(path, root) catch _ { panic("a place that was found is in the source") }
@@ -31,11 +31,12 @@ pub fn Tallied.insert(edit self, path: [Int], take part: Tallied<T>) {
 
 // The node takes its tally with it, so what's under it isn't counted again if it's put back.
 pub fn Tallied.remove(edit self, path: [Int]) -> Tallied<T> {
-  var moved = Tally {}
+  var moved: Box<Tally>? = none
   @tally.count_along(@root, path)
   _ = @tally.prepare_for(:removal, @root, path, edit moved)
   root = @root.remove(path) catch _ { panic("a node that was found is in the source") }
-  Tallied { root, tally: moved }
+  boxed = take moved else return Tallied { root }
+  Tallied { root, tally: take boxed.value }
 }
 
 // The node and its new mark each have to be shown or merged, so that no count changes.
@@ -56,7 +57,7 @@ pub type Cursor<T: Owned> { pub readonly node: read Marked<T>, tally: read Tally
   claim @tally.fits(shape(@node))
 
 pub fn Cursor.child(self, index: Int) -> Cursor<T> {
-  Cursor { node: @node.children[index], tally: @tally.inner.get(index) else blank }
+  Cursor { node: @node.children[index], tally: @tally.of_child(index) }
 }
 
 pub fn Cursor.at(self, path: [Int]) -> Cursor<T> {
@@ -85,8 +86,8 @@ pub fn Cursor.leap(self, limit: Int) -> (Int, Int) {
 type Tally {
   // How many visible nodes each of the first so many children has.
   widths: Sums = Sums(),
-  // The tallies of the first so many children.
-  inner: List<Tally> = [],
+  // The tallies of the first so many children. They're boxed so that they're quick to shift.
+  inner: List<Box<Tally>?> = [],
 }
 
 const blank = Tally {}
@@ -96,7 +97,21 @@ spec fn Tally.fits<T: Owned>(self, node: Marking<T>) -> Bool {
   @widths.counts.size <= node.children.size
     and @inner.size <= node.children.size
     and (every index, width in @widths.counts { width == shows(node.children[index]).size })
-    and every index, child in @inner { child.fits(node.children[index]) }
+    and every index, slot in @inner {
+      if slot is some(child) { child.fits(node.children[index]) } else { true }
+    }
+}
+
+fn Tally.of_child(self, index: Int) -> read Tally {
+  if @inner.get(index) is some(some(child)) { child.value } else { blank }
+}
+
+// The same, to be edited.
+fn Tally.open_child(edit self, index: Size) -> edit Tally {
+  @inner.grow_to(index + 1, none)
+  if @inner[index] is none { @inner[index] = Box.of(blank) }
+  edit child = @inner[index] else panic("it was just made")
+  child.value
 }
 
 // Counts the children that come before each step of a path.
@@ -106,9 +121,7 @@ fn Tally.count_along<T: Owned>(edit self, node: Marked<T>, path: [Int]) {
   [index, ..] = path else return
   @count_children(node, index)
   if path.size > 1 {
-    child = node.children[index]
-    @inner.grow_to(index + 1, blank)
-    @inner[index].count_along(child, path[1..])
+    @open_child(index).count_along(node.children[index], path[1..])
   }
 }
 
@@ -123,9 +136,9 @@ fn Tally.count_children<T: Owned>(edit self, node: Marked<T>, count: Int) {
       :shown | :merged => 1
       :hidden => 0
       :dissolved => {
-        @inner.grow_to(index + 1, blank)
-        @inner[index].count_children(child, child.children.size)
-        @inner[index].widths.counts.sum()
+        edit inside = @open_child(index)
+        inside.count_children(child, child.children.size)
+        inside.widths.counts.sum()
       }
     }
 
@@ -144,13 +157,13 @@ fn Tally.prepare_for<T: Owned>(
   change: Change,
   node: Marked<T>,
   path: [Int],
-  edit moved: Tally,
+  edit moved: Box<Tally>?,
 ) -> Int {
   index = path[0]
   is_counted = index < @widths.counts.size
   if path.size > 1 {
     child = node.children[index]
-    growth = @inner[index].prepare_for(change, child, path[1..], edit moved)
+    growth = @open_child(index).prepare_for(change, child, path[1..], edit moved)
     if growth == 0 or child.value.role != :dissolved { return 0 }
     if is_counted { @widths.add(index, growth) }
     return growth
@@ -159,16 +172,16 @@ fn Tally.prepare_for<T: Owned>(
   match change {
     :insertion(width) => {
       if is_counted { @widths.insert(index, width) }
-      if index < @inner.size or moved != blank {
-        @inner.grow_to(index, blank)
-        @inner.insert(index, replace(edit moved, blank))
+      if index < @inner.size or moved is not none {
+        @inner.grow_to(index, none)
+        @inner.insert(index, moved.take())
       }
 
       width
     }
     :removal => {
       if is_counted { @widths.remove(index) }
-      moved = if index < @inner.size { @inner.remove(index) } else { blank }
+      moved = if index < @inner.size { @inner.remove(index) } else { none }
       -marks.width(node.children[index])
     }
   }

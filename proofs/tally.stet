@@ -25,12 +25,7 @@ proof fn update_keeps_counts<T: Owned>(tally: Tally, node: Marking<T>, path: [In
       and mark.role is :shown | :merged
       and node.updated(path, mark) is some(after) {
     if path.size > 0 {
-      update_keeps_counts(
-        tally.inner.get(path[0]) else blank,
-        node.children[path[0]],
-        path[1..],
-        mark,
-      )
+      update_keeps_counts(tally.of_child(path[0]), node.children[path[0]], path[1..], mark)
     }
 
     same_counts(node, after, node.children.size)
