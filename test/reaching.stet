@@ -1,7 +1,8 @@
 // Times lists whose edits reach rows that earlier edits have shifted. Translating or completing one
 // should cost about as much as a pass over the source, plus making its edits in both trees.
+// Looking up many rows should cost about as much as that pass, plus writing out their paths.
 import random
-import treeview { Nesting, Policy, Role, Side, Tree }
+import treeview { Nesting, Policy, Role, Side, Tree, TreePath }
 
 type Name = root | thread | trash | footer | done | link | div | comment | x | y
 
@@ -117,6 +118,29 @@ fn edits_below_rows_taken_out() {
   check("deletions", wrapped + [node(:footer)], deletions, emptied + [node(:done)])
 }
 
+fn check_lookups(name: Str, source: Node, paths: [TreePath], wanted: [List<TreePath>?]) {
+  for _ in 0..3 {
+    start = Clock.monotonic()
+    found = paths.map(path => treeview.source_paths(source, role_of, path))
+    looked_up = Clock.monotonic()
+    _ = treeview.translate(source, role_of, [])
+    written = wanted.map(answer => copy answer)
+    usual = Clock.monotonic() - looked_up
+    if found != written { panic("wrong answer: {name}") }
+    if looked_up - start <= usual * allowance { return }
+  }
+
+  panic("too slow: {name}")
+}
+
+fn looks_up_every_row() {
+  source = node(:root, List.filled(20_000, node(:div, [node(:x)])))
+  paths = List<TreePath>.filled_by(20_000, row => [row])
+  wanted = List<List<TreePath>?>.filled_by(20_000, row => [[row, 0]])
+  check_lookups("from the first row", source, paths, wanted)
+  check_lookups("from the last row", source, paths.reversed(), wanted.reversed())
+}
+
 // A drawn list has a round for each row of a thread. A round disturbs the thread, and then visits
 // one of its rows. No position in it could mean more than a few places.
 const round_count = 10_000
@@ -216,6 +240,8 @@ fn check_drawn_list(edit rng: random.Rng, disturbance: Disturbance) {
 }
 
 fn main() {
+  looks_up_every_row()
+
   var rng = random.new(1)
   for _ in 0..20 {
     for disturbance in Disturbance.all { check_drawn_list(edit rng, disturbance) }
