@@ -86,4 +86,5 @@ fn look_up<T: Owned + Copy>(
   edited.get(path) is not none
     or view.get(path) is not none
     or treeview.source_paths(source, role_of, path) is not none
+    or treeview.source_paths_of_each(source, role_of, [copy path]).size > 0
 }

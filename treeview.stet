@@ -345,6 +345,20 @@ pub fn source_paths<T: Owned + Copy>(
   chain.paths()
 }
 
+// Returns what source_paths does for each of many paths of the view, in turn.
+pub fn source_paths_of_each<T: Owned + Copy>(
+  source: Tree<T>,
+  role_of: pure fn(Tree<T>) -> Role,
+  view_paths: [TreePath],
+) -> List<List<TreePath>?> {
+  claim result.size == view_paths.size
+  claim every index, view_path in view_paths {
+    result[index] == source_paths(source, role_of, view_path)
+  }
+
+  view_paths.map(view_path => source_paths(source, role_of, view_path))
+}
+
 // A translation whose view hasn't been compared with the edited one yet.
 type Attempt<T: Owned> {
   translation: Translation<T>,

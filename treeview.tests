@@ -16,6 +16,13 @@ test "a path that isn't in the view leads nowhere" {
   expect source_paths(parse("r(#h a(#i) +b(c))"), by_prefix, path) is none
 }
 
+test "many paths are looked up in turn, with repeats and those that aren't in the view" {
+  source = parse("root(note div(a L(note b)) c)")
+  expect source_paths_of_each(source, by_name, [[2], [1], [3], [], [1]])
+    == [[[2]], [[1, 1], [1, 1, 1]], none, [[]], [[1, 1], [1, 1, 1]]]
+  expect source_paths_of_each(source, by_name, []) == []
+}
+
 fn after(source: Str, edits: [ViewEdit<Text>]) -> Text {
   show(translate(parse(source), by_prefix, edits).source)
 }

@@ -121,7 +121,7 @@ fn edits_below_rows_taken_out() {
 fn check_lookups(name: Str, source: Node, paths: [TreePath], wanted: [List<TreePath>?]) {
   for _ in 0..3 {
     start = Clock.monotonic()
-    found = paths.map(path => treeview.source_paths(source, role_of, path))
+    found = treeview.source_paths_of_each(source, role_of, paths)
     looked_up = Clock.monotonic()
     _ = treeview.translate(source, role_of, [])
     written = wanted.map(answer => copy answer)
@@ -187,6 +187,10 @@ fn source_of(layout: Layout, holder: Holder) -> Node {
   node(:root, [node(:trash), held])
 }
 
+fn thread_path(holder: Holder) -> TreePath {
+  if holder == :parent { [1, 0] } else { [1] }
+}
+
 // The thread has so many of its rows left.
 fn disturb(
   edit rng: random.Rng,
@@ -226,7 +230,7 @@ fn check_drawn_list(edit rng: random.Rng, disturbance: Disturbance) {
   visit = Visit.all[rng.below(Visit.all.size)]
   policy = rng.choice(policies()) else panic("there are policies")
 
-  thread = [1, 0][..if holder == :parent { 2 } else { 1 }]
+  thread = thread_path(holder)[..]
   var edits = List<ViewEdit>(), row_count = round_count
   for _ in 0..round_count {
     edits.append(disturb(edit rng, disturbance, thread, edit row_count))
@@ -239,14 +243,31 @@ fn check_drawn_list(edit rng: random.Rng, disturbance: Disturbance) {
   check_speed(name, source_of(layout, holder), edits, policy)
 }
 
-fn main() {
-  looks_up_every_row()
+// Asks for a few paths many times over. About half of those aren't in the view.
+fn check_drawn_lookups(edit rng: random.Rng, layout: Layout, holder: Holder) {
+  source = source_of(layout, holder)
+  choices = List.filled_by(rng.between(1, 4), _ => {
+    row = thread_path(holder) + [rng.below(round_count * 3 / 2)]
+    if rng.chance(0.25) { row + [0] } else { row }
+  })
 
+  answers = choices.map(path => treeview.source_paths(source, role_of, path))
+  picks = List.filled_by(round_count, _ => rng.below(choices.size))
+  paths = picks.map(pick => choices[pick])
+  check_lookups("{layout}, {holder}", source, paths, picks.map(pick => answers[pick]))
+}
+
+fn main() {
   var rng = random.new(1)
+  for layout in Layout.all {
+    for holder in Holder.all { check_drawn_lookups(edit rng, layout, holder) }
+  }
+
   for _ in 0..20 {
     for disturbance in Disturbance.all { check_drawn_list(edit rng, disturbance) }
   }
 
   edits_in_moved_folders()
   edits_below_rows_taken_out()
+  looks_up_every_row()
 }

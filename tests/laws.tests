@@ -340,6 +340,18 @@ test "each node of a view leads back to its own values" (nodes: Nodes) {
   }
 }
 
+test "looking up many paths gives just what looking up each does" (
+  nodes: Nodes,
+  picks: [u8],
+  others: [TreePath],
+) {
+  source = source_from(nodes)
+  choices = [[]] + plain.places(plain.view(source)) + others
+  paths = picks.map(pick => picked(choices, pick))
+  expect treeview.source_paths_of_each(source, role_of, paths)
+    == paths.map(path => treeview.source_paths(source, role_of, path))
+}
+
 test "any edits at all are either refused or give the edited view" (
   nodes: Nodes,
   edits: [ViewEdit],
