@@ -35,6 +35,7 @@
 14. A wrapper that I took no row out of stays, unless something around it goes.
 15. Reaching a row isn't slow just because an earlier edit in my list moved its folder, or took out
     a row above it.
+16. Looking up many rows at once gives just what looking up each one gives.
 
 ## Other rules
 - "Its only child" is counted in the view. A hidden sibling doesn't break a chain, and a dissolved

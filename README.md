@@ -59,6 +59,7 @@ A view is a Tree too. Each of its values is a *label*: a list of the source valu
 | `complete(source, role_of, edits, policy)` | The splits and joins to add at the end of the list so that it's accepted (`added`), and the `translation` of the list with those. Or it fails with a `Refusal`. |
 | `edited_view(view, edits)` | A view after some edits, splits and joins included, with no regard to any source. Or it fails with a `BadEdit`. |
 | `source_paths(source, role_of, path)` | Where a node of the view is in the source: a path for each value of its label. |
+| `source_paths_of_each(source, role_of, paths)` | A list of what `source_paths` returns for each path, in turn, with none for one that isn't in the view. The paths can be in any order, with repeats. It's far quicker than a call for each. |
 | `tree.edited(edits)`, `tree.get(path)` | A tree after a list of `Edit`s, and the node at a path. These work on sources and on views. |
 
 ## Edits

@@ -52,6 +52,10 @@ pub fn Tallied.update(edit self, path: [Int], take mark: Mark<T>) {
 // Counts the siblings on the way to a node, so that finding it again won't pass each of them.
 pub fn Tallied.count_along(edit self, path: [Int]) { @tally.count_along(@root, path) }
 
+// Counts the children of every node that isn't hidden, so that no search has to pass each sibling,
+// even one that finds nothing.
+pub fn Tallied.count_all(edit self) { @tally.count_all(@root) }
+
 // A node of a marked source, with what's been counted of its children.
 pub type Cursor<T: Owned> { pub readonly node: read Marked<T>, tally: read Tally }
   claim @tally.fits(shape(@node))
@@ -123,6 +127,18 @@ fn Tally.count_along<T: Owned>(edit self, node: Marked<T>, path: [Int]) {
   if path.size > 1 {
     @open_child(index).count_along(node.children[index], path[1..])
   }
+}
+
+fn Tally.count_all<T: Owned>(edit self, node: Marked<T>) {
+  claim if (old self).fits(shape(node)) { @fits(shape(node)) }
+
+  for index, child in node.children {
+    if child.value.role != :hidden and not child.children.is_empty() {
+      @open_child(index).count_all(child)
+    }
+  }
+
+  @count_children(node, node.children.size)
 }
 
 // Makes sure that a node's first so many children have been counted.

@@ -345,7 +345,8 @@ pub fn source_paths<T: Owned + Copy>(
   chain.paths()
 }
 
-// Returns what source_paths does for each of many paths of the view, in turn.
+// Returns what source_paths does for each of many paths of the view, in turn, for the cost of about
+// one call.
 pub fn source_paths_of_each<T: Owned + Copy>(
   source: Tree<T>,
   role_of: pure fn(Tree<T>) -> Role,
@@ -356,7 +357,9 @@ pub fn source_paths_of_each<T: Owned + Copy>(
     result[index] == source_paths(source, role_of, view_path)
   }
 
-  view_paths.map(view_path => source_paths(source, role_of, view_path))
+  var tallied = Tallied(marks.mark(source, role_of))
+  tallied.count_all()
+  view_paths.map(view_path => marks.find_chain(tallied.cursor(), view_path)?.paths())
 }
 
 // A translation whose view hasn't been compared with the edited one yet.
