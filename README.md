@@ -194,6 +194,7 @@ Checked on every call, with a proof that no translation is returned without it:
 Only tested:
 - No call panics, unless the tree is too deep or `role_of` does. This is tested on each kind of edit at every position of every source with up to five nodes, and on generated lists of edits, which are also compared with a plain model. `complete` is also compared with a search of every way to cut the view.
 - How long a list of edits takes. test/long_lists.stet and test/pastes.stet compare that with just making them, test/chains.stet times splits, joins and completing, and test/wrappers.stet compares dropping wrappers with keeping them.
+- The depth that each build allows (test/depth.sh).
 - That the examples here print what they say, in a project that imports the package (test/readme.sh).
 - The order of the splits and joins that `complete` returns.
 - The details of a refusal: the path in `:view_differs`, the `reason` in `:bad_edit`, and that `:bad_label` names the first such edit.
@@ -215,4 +216,13 @@ Two things are slow if a list does them thousands of times:
 - **Shifting many siblings.** An insert, a move or a deletion costs time for the siblings after it, so append, and delete from the end. Reversing 20,000 rows by moves takes 2 to 4 s. Dropping a wrapper is a deletion too, and shifts even the siblings that you can't see. If a comment or an empty wrapper follows each of 20,000 wrapped rows, deleting the rows from the end takes 0.4 s, against 0.01 s if the wrappers are kept, and 100,000 take 17 s.
 - **Choosing among many places.** A move, or an insert that doesn't continue a paste, looks at each place that its position could mean, and by default emptied wrappers stay. Replacing 20,000 wrapped rows one at a time, by a deletion and an insert for each, takes 8 to 14 s, and twice the rows take four times as long. Pasting beside 20,000 empty wrappers is as slow if another edit follows each insert. To avoid that, drop emptied wrappers, which brings the replacing down to 0.7 s, or update the rows, or delete them all and then paste the new ones, each with its children.
 
-The code recurses, so a tree's depth is limited by the stack: 10,000 levels are tested, and a million panic.
+### Depth
+The code recurses, so a tree that's too deep for the stack is a panic. The limit depends on how your program is built. Each call is tested with this many levels below the source's root, counting wrappers and hidden nodes:
+
+| Build | Levels |
+|-|-|
+| Native | 10,000 |
+| JavaScript (`--js`) | 1,500 |
+| Wasm (`--wasm`) | 1,000 |
+
+Under Node 22, some calls panic from about 2,100 levels as JavaScript, and from about 1,700 as Wasm. Natively, a million do. A browser, or a native library that's called from another language, may have a smaller stack, and neither is tested.
