@@ -125,6 +125,17 @@ fn Draft.insert<T: Owned + Copy>(edit self, path: [Int], view: View<T>, policy: 
 
   proof if is_root(@marking()) and @caret_fits(policy) {
     pastes.policy_goes_on(policy, @marking(), path, place, shape(node))
+    if @caret is some(caret) and caret.view_path.size < path.size {
+      pastes.policy_stays(
+        policy,
+        @marking(),
+        caret.view_path,
+        caret.place,
+        path,
+        place,
+        shape(node),
+      )
+    }
   }
 
   proof shapes.insert_then_map(@marking(), place, shape(node), value_of)

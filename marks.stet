@@ -156,6 +156,15 @@ pub fn find_chain<T: Owned>(root: Cursor<T>, view_path: [Int]) -> Chain? {
   chain
 }
 
+// The same, as a path for each of those nodes.
+pub fn find_paths<T: Owned>(root: Cursor<T>, view_path: [Int]) -> List<TreePath>? {
+  claim if is_root(shape(root.node)) { spots.are_links(shape(root.node), result, view_path) }
+
+  chain = try find_chain(root, view_path)
+  proof if is_root(shape(root.node)) { chain_is_in_view(shape(root.node), chain, view_path) }
+  chain.paths()
+}
+
 // Whether this is the whole chain at a path of the view.
 pub spec fn Chain.is_at<T: Owned>(self, root: Marking<T>, view_path: [Int]) -> Bool {
   @leads_to(root, view_path, :shown)

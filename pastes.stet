@@ -58,6 +58,7 @@ pub fn edited<T: Owned + Copy>(take root: View<T>, edits: [ViewEdit<T>]) -> View
     change = edits[step]
     if change is :insert(path, _) and not path.is_empty() {
       (rows, count) = pasted_at(path, edits[step..])
+      proof paste_is_a_splice(start, edits, step, count, outline(root), path, rows.map(outline))
       if insert_all(edit root, path, rows) {
         step += count
         continue
@@ -74,9 +75,16 @@ pub fn edited<T: Owned + Copy>(take root: View<T>, edits: [ViewEdit<T>]) -> View
 // Returns the rows that the first edits paste from a path on, each with what's inserted under it,
 // and how many edits that takes. It stops at an insert that can't be made under its row.
 fn pasted_at<T: Owned + Copy>(path: [Int], edits: [ViewEdit<T>]) -> (List<View<T>>, Int) {
+  require not path.is_empty()
+  claim 0 <= result.1 <= edits.size
+  claim if edits is [:insert(at, _), ..] and at == path { result.1 > 0 }
+  claim is_paste(edits[..result.1], path, result.0.map(outline))
+
   last = path.size - 1
   var rows = List<View<T>>()
   for count, change in edits {
+    invariant is_paste(edits[..count], path, rows.map(outline))
+
     :insert(at, node) = change else return (rows, count)
     if at.size < path.size or at[..last] != path[..last] { return (rows, count) }
 
@@ -92,6 +100,22 @@ fn pasted_at<T: Owned + Copy>(path: [Int], edits: [ViewEdit<T>]) -> (List<View<T
   }
 
   (rows, edits.size)
+}
+
+// Whether some edits are a paste from a path on, which leaves these rows.
+spec fn is_paste<T: Owned>(edits: [ViewEdit<T>], path: [Int], rows: [Outline<T>]) -> Bool {
+  identical(pasted(edits, path), some(rows))
+}
+
+spec fn pasted<T: Owned>(edits: [ViewEdit<T>], path: [Int]) -> [Outline<T>]? {
+  change = edits.last() else return []
+  rows = try pasted(edits[..edits.size - 1], path)
+  :insert(at, node) = change else return none
+  if at == further(path, rows.size) { return rows + [outline(node)] }
+
+  last = rows.size - 1
+  if last < 0 or not further(path, last).is_prefix_of(at) { return none }
+  rows[..last] + [try spliced(rows[last], at[path.size..], [outline(node)])]
 }
 
 // Inserts nodes side by side, from a path on. Returns false if no node can be put there.

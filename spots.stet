@@ -6,6 +6,7 @@ part proofs/spots, proofs/spots_edited, proofs/spots_recast
 import ./markings { Marking, below, has_sound_children, is_sound, shows, viewed }
 import ./marks { Mark }
 import ./shapes { Shape }
+import ./tree { TreePath }
 import ./views { Outline, Values }
 
 // A path of the view, and an index in the label there.
@@ -54,6 +55,18 @@ pub spec fn is_link<T: Owned>(root: Marking<T>, path: [Int], view_path: [Int], l
     and found.link == link
     and root.at(path) is some(node)
     and node.value.role is :shown | :merged
+}
+
+// Whether these are the paths of all the links at view_path, or none if the view has no node there.
+pub spec fn are_links<T: Owned>(
+  root: Marking<T>,
+  found: List<TreePath>?,
+  view_path: [Int],
+) -> Bool {
+  seen = viewed(root).at(view_path) else return found is none
+  found is some(paths)
+    and paths.size == seen.value.items.size
+    and every link, path in paths { is_link(root, path, view_path, link) }
 }
 
 // The path that is_link is true of, if there is one.

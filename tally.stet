@@ -84,7 +84,9 @@ pub fn Cursor.leap(self, limit: Int) -> (Int, Int) {
   claim 0 <= result.0 <= @node.children.size and result.1 == shown_before(shape(@node), result.0)
   claim result.0 == 0 or result.1 <= limit
 
-  @tally.widths.leap(limit)
+  (count, shown) = @tally.widths.leap(limit)
+  proof widths_add_up(@tally, shape(@node), count)
+  (count, shown)
 }
 
 type Tally {
@@ -101,9 +103,11 @@ spec fn Tally.fits<T: Owned>(self, node: Marking<T>) -> Bool {
   @widths.counts.size <= node.children.size
     and @inner.size <= node.children.size
     and (every index, width in @widths.counts { width == shows(node.children[index]).size })
-    and every index, slot in @inner {
-      if slot is some(child) { child.fits(node.children[index]) } else { true }
-    }
+    and every index, slot in @inner { slot_fits(slot, node.children[index]) }
+}
+
+spec fn slot_fits<T: Owned>(slot: Box<Tally>?, node: Marking<T>) -> Bool {
+  if slot is some(tally) { tally.fits(node) } else { true }
 }
 
 fn Tally.of_child(self, index: Int) -> read Tally {
@@ -147,6 +151,9 @@ fn Tally.count_children<T: Owned>(edit self, node: Marked<T>, count: Int) {
   claim @widths.counts.size >= count
 
   for index in @widths.counts.size..count {
+    invariant @widths.counts.size == max(index, old @widths.counts.size)
+      and if (old self).fits(shape(node)) { @fits(shape(node)) }
+
     child = node.children[index]
     width = match child.value.role {
       :shown | :merged => 1
@@ -154,6 +161,10 @@ fn Tally.count_children<T: Owned>(edit self, node: Marked<T>, count: Int) {
       :dissolved => {
         edit inside = @open_child(index)
         inside.count_children(child, child.children.size)
+        proof if inside.fits(shape(child)) {
+          widths_add_up(inside, shape(child), child.children.size)
+        }
+
         inside.widths.counts.sum()
       }
     }
@@ -175,6 +186,24 @@ fn Tally.prepare_for<T: Owned>(
   path: [Int],
   edit moved: Box<Tally>?,
 ) -> Int {
+  spec marked = shape(node)
+
+  claim every added: Marking<T> {
+    if (old self).fits(marked)
+        and changed(marked, change, path, added) is some(after)
+        and (if change is :insertion(width) {
+          width == shows(added).size and slot_fits(old moved, added)
+        }) {
+      @fits(after)
+        and after.value.role == marked.value.role
+        and below(after).size == below(marked).size + result
+    }
+  }
+
+  claim if (old self).fits(marked) and change == :removal and marked.at(path) is some(removed) {
+    slot_fits(moved, removed)
+  }
+
   index = path[0]
   is_counted = index < @widths.counts.size
   if path.size > 1 {
@@ -201,4 +230,13 @@ fn Tally.prepare_for<T: Owned>(
       -marks.width(node.children[index])
     }
   }
+}
+
+spec fn changed<T: Owned>(
+  node: Marking<T>,
+  change: Change,
+  path: [Int],
+  added: Marking<T>,
+) -> Marking<T>? {
+  if change == :removal { node.removed(path) } else { node.inserted(path, added) }
 }

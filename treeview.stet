@@ -338,11 +338,16 @@ pub fn source_paths<T: Owned + Copy>(
       and every link, path in paths { spots.is_link(marked, path, view_path, link) }
   }
 
+  // No other answer would do.
+  claim every found: List<TreePath>? {
+    if spots.are_links(marked, found, view_path) { result == found }
+  } by {
+    spots.links_are_unique(marked, result, found, view_path)
+  }
+
   proof markings.marks_show_the_view(source, role_of)
   tallied = Tallied(marks.mark(source, role_of))
-  chain = try marks.find_chain(tallied.cursor(), view_path)
-  proof marks.chain_is_in_view(marked, chain, view_path)
-  chain.paths()
+  marks.find_paths(tallied.cursor(), view_path)
 }
 
 // Returns what source_paths does for each of many paths of the view, in turn, for the cost of about
@@ -354,12 +359,13 @@ pub fn source_paths_of_each<T: Owned + Copy>(
 ) -> List<List<TreePath>?> {
   claim result.size == view_paths.size
   claim every index, view_path in view_paths {
-    result[index] == source_paths(source, role_of, view_path)
+    if source_paths(source, role_of, view_path) returns found { result[index] == found }
   }
 
+  proof markings.marks_show_the_view(source, role_of)
   var tallied = Tallied(marks.mark(source, role_of))
   tallied.count_all()
-  view_paths.map(view_path => marks.find_chain(tallied.cursor(), view_path)?.paths())
+  view_paths.map(view_path => marks.find_paths(tallied.cursor(), view_path))
 }
 
 // A translation whose view hasn't been compared with the edited one yet.

@@ -25,6 +25,61 @@ pub proof fn policy_goes_on<T: Owned>(
   }
 }
 
+// An insert that's deeper in the view than a position doesn't change that position's place.
+pub proof fn policy_stays<T: Owned>(
+  policy: Policy,
+  root: Marking<T>,
+  position: [Int],
+  chosen: [Int],
+  view_path: [Int],
+  path: [Int],
+  node: Marking<T>,
+) {
+  require policy.chooses(root, position, chosen), position.size < view_path.size
+  require is_place(root, path, view_path), node.value.role is :shown | :merged
+  claim root.inserted(path, node) is some(after) and policy.chooses(after, position, chosen)
+
+  next_is_a_place(root, view_path, path, node)
+  if root.inserted(path, node) is some(after) {
+    higher_spots_stay(root, view_path, path, node, after, chosen)
+    prove every other: TreePath {
+      if is_place(after, other, position) { is_place(root, other, position) }
+    } by {
+      higher_spots_stay(root, view_path, path, node, after, other)
+    }
+  }
+}
+
+spec fn is_higher<T: Owned>(root: Marking<T>, path: [Int], view_path: [Int]) -> Bool {
+  spot(root, path) is some(found) and found.path.size < view_path.size
+}
+
+proof fn higher_spots_stay<T: Owned>(
+  root: Marking<T>,
+  view_path: [Int],
+  path: [Int],
+  node: Marking<T>,
+  after: Marking<T>,
+  other: [Int],
+) {
+  require is_place(root, path, view_path), node.value.role is :shown | :merged
+  require identical(root.inserted(path, node), some(after))
+  claim if is_higher(root, other, view_path) or is_higher(after, other, view_path) {
+    spot(after, other) == spot(root, other)
+  }
+
+  if view_path.size > 1 and other.size > 0 and 0 <= other[0] <= root.children.size {
+    index = path[0]
+    (child, changed) = (root.children[index], after.children[index])
+    counts_with_child(root, index, changed, other[0])
+    if spot(child, path[1..]) is some(inner) {
+      next_is_a_place(child, inner.path, path[1..], node)
+      prove shown_before(after, other[0]) == shown_before(root, other[0])
+      higher_spots_stay(child, inner.path, path[1..], node, changed, other[1..])
+    }
+  }
+}
+
 // What a path was before a node was inserted at another.
 spec fn unshifted(other: [Int], path: [Int]) -> [Int] {
   claim result.size == other.size
@@ -224,6 +279,67 @@ proof fn counts_with_sibling<T: Owned>(
     == if count > index { shown_before(root, count - 1) + 1 } else { shown_before(root, count) }
 
   if count > 0 { counts_with_sibling(root, index, node, after, count - 1) }
+}
+
+// Making a paste's inserts in turn gives the same tree as inserting its rows all at once.
+proof fn paste_is_a_splice<T: Owned>(
+  start: Outline<T>,
+  edits: [ViewEdit<T>],
+  step: Int,
+  count: Int,
+  root: Outline<T>,
+  path: [Int],
+  rows: [Outline<T>],
+) {
+  require 0 <= step, 0 < count, step + count <= edits.size, path.size > 0
+  require identical(after_edits(start, edits[..step]), some(root))
+  require is_paste(edits[step..][..count], path, rows)
+  claim identical(after_edits(start, edits[..step + count]), spliced(root, path, rows))
+
+  prove identical(edits[step..][..count][..count - 1], edits[step..][..count - 1])
+
+  if pasted(edits[step..][..count - 1], path) is some(before)
+      and edits[step + count - 1] is :insert(at, node) {
+    if count > 1 {
+      paste_is_a_splice(start, edits, step, count - 1, root, path, before)
+    }
+
+    if at == further(path, before.size) {
+      splice_one_more(root, path, before, outline(node))
+    } else {
+      last = before.size - 1
+      splice_one_more(before[last], at[path.size..], [], outline(node))
+      insert_under_last(root, path, before, at[path.size..], outline(node), rows[last])
+      prove further(path, last) + at[path.size..] == at
+    }
+  }
+}
+
+proof fn insert_under_last<T: Owned>(
+  root: Shape<T>,
+  path: [Int],
+  nodes: [Shape<T>],
+  way: [Int],
+  node: Shape<T>,
+  changed: Shape<T>,
+) {
+  spec last = nodes.size - 1
+
+  require last >= 0, identical(nodes[last].inserted(way, node), some(changed))
+
+  claim identical(
+    spliced(root, path, nodes[..last] + [changed]),
+    if spliced(root, path, nodes) is some(before) {
+      before.inserted(further(path, last) + way, node)
+    } else {
+      none
+    },
+  )
+
+  if path.size > 1 and root.children.get(path[0]) is some(child) {
+    insert_under_last(child, path[1..], nodes, way, node, changed)
+    prove (further(path, last) + way)[1..] == further(path[1..], last) + way
+  }
 }
 
 proof fn splice_one_more<T: Owned>(root: Shape<T>, path: [Int], nodes: [Shape<T>], node: Shape<T>) {

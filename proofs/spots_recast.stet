@@ -20,6 +20,23 @@ pub proof fn link_is_found<T: Owned>(root: Marking<T>, path: [Int], view_path: [
   }
 }
 
+pub proof fn links_are_unique<T: Owned>(
+  root: Marking<T>,
+  a: List<TreePath>?,
+  b: List<TreePath>?,
+  view_path: [Int],
+) {
+  require has_sound_children(root), are_links(root, a, view_path), are_links(root, b, view_path)
+  claim a == b
+
+  if a is some(first) and b is some(second) {
+    prove every link, path in first { path == second[link] } by {
+      link_is_found(root, path, view_path, link)
+      link_is_found(root, second[link], view_path, link)
+    }
+  }
+}
+
 proof fn child_is_found<T: Owned>(node: Marking<T>, position: Int, count: Int, index: Int) {
   require 0 <= index < count <= node.children.size
   require shown_before(node, index) <= position < shown_before(node, index + 1)

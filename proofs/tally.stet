@@ -12,6 +12,16 @@ proof fn same_counts<T: Owned>(a: Marking<T>, b: Marking<T>, count: Int) {
   if count > 0 { same_counts(a, b, count - 1) }
 }
 
+proof fn widths_add_up<T: Owned>(tally: Tally, node: Marking<T>, count: Int) {
+  require tally.fits(node), 0 <= count <= tally.widths.counts.size
+  claim tally.widths.counts[..count].sum() == shown_before(node, count)
+
+  if count > 0 {
+    widths_add_up(tally, node, count - 1)
+    spots.split_at(node, count - 1)
+  }
+}
+
 proof fn update_keeps_counts<T: Owned>(tally: Tally, node: Marking<T>, path: [Int], mark: Mark<T>) {
   claim if node.at(path) is some(before)
       and before.value.role is :shown | :merged
@@ -25,7 +35,8 @@ proof fn update_keeps_counts<T: Owned>(tally: Tally, node: Marking<T>, path: [In
       and mark.role is :shown | :merged
       and node.updated(path, mark) is some(after) {
     if path.size > 0 {
-      update_keeps_counts(tally.of_child(path[0]), node.children[path[0]], path[1..], mark)
+      inside = if tally.inner.get(path[0]) is some(some(child)) { child.value } else { blank }
+      update_keeps_counts(inside, node.children[path[0]], path[1..], mark)
     }
 
     same_counts(node, after, node.children.size)
