@@ -1,15 +1,7 @@
 # Notes
 
 ## Open questions about the spec
-- Should an emptied wrapper go if it holds a hidden node? The ticket that added
-  `drops_emptied_wrappers` says that a wrapper goes with its last row, and doesn't mention hidden
-  nodes. Deleting it would break rule 2 below, and SPEC.md's "Hidden nodes survive unless a shown
-  ancestor is deleted". So it stays, with the wrappers around it, and a new row can still land in
-  it.
-- May dropping a wrapper cost what any deletion in the source does? The same ticket wants long lists
-  about as quick as with the choice off. They are, unless thousands of hidden nodes or empty
-  wrappers follow the dropped ones as siblings, since each deletion shifts those. Making the source
-  edits that come back has to shift them too. README.md has the times, under "Size".
+There are none.
 
 ## Rules that must always hold
 1. After my edit, the source looks exactly like the view that I made, or else I'm refused and
@@ -36,6 +28,8 @@
 15. Reaching a row isn't slow just because an earlier edit in my list moved its folder, or took out
     a row above it.
 16. Looking up many rows at once gives just what looking up each one gives.
+17. A wrapper that holds a hidden node stays, with the wrappers around it, even if I take its last
+    row out and have asked to drop emptied wrappers.
 
 ## Other rules
 - "Its only child" is counted in the view. A hidden sibling doesn't break a chain, and a dissolved
@@ -49,6 +43,9 @@
   refuses an insert beside that child, though `:outermost` accepts it.
 - If a wrapper is only dissolved while it has a child, and would then be shown, deleting that child
   is refused, unless the policy drops the wrapper.
+- A new row can still land in a wrapper that stayed for its hidden node.
+- Dropping a wrapper may cost what any deletion in the source does, even where all that it shifts is
+  hidden nodes and empty wrappers.
 - Whether a node is a wrapper that can be dropped goes by the roles in the source that's passed in,
   however the earlier edits of the list have changed what's under it.
 - A move to where the node already is makes no source edit, whatever the policy.

@@ -175,6 +175,7 @@ Proved:
 - A view is exactly what the table of roles says.
 - `edited` and `edited_view` make each edit in turn, or else name the first one that can't be made. `edited_view` doesn't check labels, so it accepts an empty or resized one that `translate` refuses.
 - `get` finds the node at a path. `source_paths` finds the nodes that a label stands for, and returns none only if the view has no such node.
+- `source_paths_of_each` gives, for each path in turn, just what `source_paths` does.
 - Making the source edits that are returned, in order, gives the source that's returned.
 - Those edits are just the ones that the table of edits calls for, plus the deletion of each wrapper that the policy drops.
 - A hidden node is never changed. It only moves or is deleted along with a node that holds it.
@@ -193,7 +194,7 @@ Checked on every call, with a proof that no translation is returned without it:
 
 Only tested:
 - No call panics, unless the tree is too deep or `role_of` does. This is tested on each kind of edit at every position of every source with up to five nodes, and on generated lists of edits, which are also compared with a plain model. `complete` is also compared with a search of every way to cut the view.
-- How long a list of edits takes. test/long_lists.stet and test/pastes.stet compare that with just making them, test/chains.stet times splits, joins and completing, and test/wrappers.stet compares dropping wrappers with keeping them.
+- How long a list of edits or of paths takes. test/long_lists.stet, test/reaching.stet and test/pastes.stet compare that with a pass over the source and just making the edits, test/chains.stet times splits, joins and completing, and test/wrappers.stet compares dropping wrappers with keeping them.
 - The depth that each build allows (test/depth.sh).
 - That the examples here print what they say, in a project that imports the package (test/readme.sh).
 - The order of the splits and joins that `complete` returns.
@@ -202,9 +203,13 @@ Only tested:
 The claims are in treeview.stet, tree.stet, carrying.stet and proved.stet, and the lemmas are in proofs/. The claims' words are defined in shapes.stet and outlines.stet (edits), markings.stet and views.stet (roles), spots.stet (paths), placement.stet and wrappers.stet (policies), carrying.stet (the table of edits) and cuts.stet (the same values), so a proof is only as right as those. The plain model in tests/ shares none of them.
 
 ## Size
-Each call looks at the whole source, which takes `translate` about 0.1 s for a million nodes with small values, or twice that if the view holds a NaN, so pass many edits in one list. Updating each of 100,000 rows then takes about 0.1 s.
+Each call looks at the whole source, which takes `translate` about 0.1 s for a million nodes with small values, or twice that if the view holds a NaN, so pass many edits in one list. Updating each of 100,000 rows then takes about 0.1 s. Likewise, pass many paths to `source_paths_of_each`, which finds 20,000 wrapped rows in about 0.01 s, and a million in about 1 s.
 
-A *paste* is a run of inserts at consecutive positions under one parent, such as 5, 6 and 7, with no other edit between them. Under every policy, it takes up to about three times as long as one pass over the source plus making the source edits that come back. Deleting 20,000 wrapped rows from the end and pasting as many takes about 0.02 s. If the policy puts them before the 20,000 emptied wrappers, each source edit shifts those, and it takes about 1 s.
+Reaching a row is no slower because an earlier edit moved its folder, or took out a row above it. Dragging 40,000 wrapped rows, from the last, into a folder below them takes about 0.05 s. So does appending 20,000 messages to five threads of 20,000 wrapped rows, and moving a thread after each.
+
+A *paste* is a run of rows that are inserted at consecutive positions under one parent, such as 5, 6 and 7. Each may be followed by any inserts under that row, at any depth, but by no other edit. Under every policy, it takes a few times as long as one pass over the source plus making the source edits that come back. Pasting 20,000 rows with a child each among 20,000 empty wrappers takes about 0.02 s, and so does deleting 20,000 wrapped rows from the end and pasting as many.
+
+**Those source edits may shift siblings that you can't see,** and a paste then costs what they do. If the policy puts the 20,000 rows before the emptied wrappers, it takes about 1 s. Pasting 100,000 rows before 100,000 comments takes about 30 s, and just making its source edits takes nearly as long.
 
 `complete` takes up to about three times as long as `translate`, plus the time to write out the paths that it returns. Joining 20,000 rows takes about 0.02 s, and a million about 0.6 s.
 
@@ -213,8 +218,8 @@ A split or a join costs time for the way down to its row and for the length of i
 Dropping emptied wrappers usually adds little: deleting 20,000 wrapped rows from the end takes about 0.02 s either way, and a million about 0.5 s. The exception is where many siblings follow each wrapper, as below.
 
 Two things are slow if a list does them thousands of times:
-- **Shifting many siblings.** An insert, a move or a deletion costs time for the siblings after it, so append, and delete from the end. Reversing 20,000 rows by moves takes 2 to 4 s. Dropping a wrapper is a deletion too, and shifts even the siblings that you can't see. If a comment or an empty wrapper follows each of 20,000 wrapped rows, deleting the rows from the end takes 0.4 s, against 0.01 s if the wrappers are kept, and 100,000 take 17 s.
-- **Choosing among many places.** A move, or an insert that doesn't continue a paste, looks at each place that its position could mean, and by default emptied wrappers stay. Replacing 20,000 wrapped rows one at a time, by a deletion and an insert for each, takes 8 to 14 s, and twice the rows take four times as long. Pasting beside 20,000 empty wrappers is as slow if another edit follows each insert. To avoid that, drop emptied wrappers, which brings the replacing down to 0.7 s, or update the rows, or delete them all and then paste the new ones, each with its children.
+- **Shifting many siblings.** An insert, a move or a deletion costs time for the siblings after it, so append, and delete from the end. Reversing 20,000 rows by moves takes about 0.5 s. Dropping a wrapper is a deletion too, and shifts even the siblings that you can't see. If a comment or an empty wrapper follows each of 20,000 wrapped rows, deleting the rows from the end takes 0.4 s, against 0.01 s if the wrappers are kept, and 100,000 take 17 s.
+- **Choosing among many places.** A move, or an insert that doesn't continue a paste, looks at each place that its position could mean, and by default emptied wrappers stay. Replacing 20,000 wrapped rows one at a time, by a deletion and an insert for each, takes about 8 s, and twice the rows take four times as long. Pasting beside 20,000 empty wrappers is as slow if each row is followed by an edit that isn't an insert under it. To avoid that, drop emptied wrappers, which brings the replacing down to 0.7 s, or update the rows, or delete them all and then paste the new ones, each with its children.
 
 ### Depth
 The code recurses, so a tree that's too deep for the stack is a panic. The limit depends on how your program is built. Each call is tested with this many levels below the source's root, counting wrappers and hidden nodes:
