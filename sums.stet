@@ -22,8 +22,6 @@ pub fn Sums.leap(self, limit: Int) -> (Int, Int) {
   proof blocks_add_up(totals_in(@blocks), @counts, block_count)
   var total = passed
   for index in block_count * block_size..@counts.size {
-    invariant total == @counts[..index].sum()
-
     if total + @counts[index] > limit { return (index, total) }
     total += @counts[index]
   }

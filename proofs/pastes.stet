@@ -296,8 +296,6 @@ proof fn paste_is_a_splice<T: Owned>(
   require is_paste(edits[step..][..count], path, rows)
   claim identical(after_edits(start, edits[..step + count]), spliced(root, path, rows))
 
-  prove identical(edits[step..][..count][..count - 1], edits[step..][..count - 1])
-
   if pasted(edits[step..][..count - 1], path) is some(before)
       and edits[step + count - 1] is :insert(at, node) {
     if count > 1 {
@@ -338,7 +336,6 @@ proof fn insert_under_last<T: Owned>(
 
   if path.size > 1 and root.children.get(path[0]) is some(child) {
     insert_under_last(child, path[1..], nodes, way, node, changed)
-    prove (further(path, last) + way)[1..] == further(path[1..], last) + way
   }
 }
 

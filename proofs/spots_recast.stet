@@ -31,6 +31,7 @@ pub proof fn links_are_unique<T: Owned>(
 
   if a is some(first) and b is some(second) {
     prove every link, path in first { path == second[link] } by {
+      // Both are the one path that link_path gives.
       link_is_found(root, path, view_path, link)
       link_is_found(root, second[link], view_path, link)
     }

@@ -16,10 +16,7 @@ proof fn widths_add_up<T: Owned>(tally: Tally, node: Marking<T>, count: Int) {
   require tally.fits(node), 0 <= count <= tally.widths.counts.size
   claim tally.widths.counts[..count].sum() == shown_before(node, count)
 
-  if count > 0 {
-    widths_add_up(tally, node, count - 1)
-    spots.split_at(node, count - 1)
-  }
+  if count > 0 { widths_add_up(tally, node, count - 1) }
 }
 
 proof fn update_keeps_counts<T: Owned>(tally: Tally, node: Marking<T>, path: [Int], mark: Mark<T>) {
