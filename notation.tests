@@ -43,13 +43,6 @@ pub fn by_prefix(node: Tree<Text>) -> Role {
   }
 }
 
-// Capitals are merged, a div is dissolved and a note is hidden.
-pub fn by_name(node: Tree<Text>) -> Role {
-  if node.value == "div" { return :dissolved }
-  if node.value.starts_with("note") { return :hidden }
-  if node.value[0] is 'A'..='Z' { :merged } else { :shown }
-}
-
 pub fn parse_view(text: Str) -> View<Text> { split_labels(parse(text)) }
 
 fn split_labels(node: Tree<Text>) -> View<Text> {

@@ -1,4 +1,4 @@
-import ./notation { by_name, by_prefix, parse, parse_view, show, show_view }
+import ./notation { by_prefix, parse, parse_view, show, show_view }
 
 test "a node of the view leads back to the source nodes that it stands for" {
   source = parse("r(#h ~w(a ~x(b)) +c(#i ~y(+d(e(#j f)))) +g)")
@@ -17,14 +17,18 @@ test "a path that isn't in the view leads nowhere" {
 }
 
 test "many paths are looked up in turn, with repeats and those that aren't in the view" {
-  source = parse("root(note div(a L(note b)) c)")
-  expect source_paths_of_each(source, by_name, [[2], [1], [3], [], [1]])
+  source = parse("r(#h ~w(a +l(#h b)) c)")
+  expect source_paths_of_each(source, by_prefix, [[2], [1], [3], [], [1]])
     == [[[2]], [[1, 1], [1, 1, 1]], none, [[]], [[1, 1], [1, 1, 1]]]
-  expect source_paths_of_each(source, by_name, []) == []
+  expect source_paths_of_each(source, by_prefix, []) == []
 }
 
-fn after(source: Str, edits: [ViewEdit<Text>]) -> Text {
-  show(translate(parse(source), by_prefix, edits).source)
+fn translated(
+  source: Str,
+  edits: [ViewEdit<Text>],
+  policy: Policy = Policy {},
+) -> Translation<Text> {
+  translate(parse(source), by_prefix, edits, policy)
 }
 
 test "an empty edit leaves the source identical" {
@@ -34,35 +38,35 @@ test "an empty edit leaves the source identical" {
 }
 
 test "a translation has the source's edits, the new trees and what was lost" {
-  source = parse("r(#h ~w(a b(#i)) c)")
+  source = "r(#h ~w(a b(#i)) c)"
   edits: List<ViewEdit<Text>> = [:move([0], [2]), :delete([0]), :update([], ["s"])]
-  done = translate(source, by_prefix, edits, Policy { nesting: :outermost })
+  done = translated(source, edits, Policy { nesting: :outermost })
   expect done.edits == [:move([1, 0], [3]), :delete([1, 0]), :update([], "s")]
   expect show(done.source) == "s(#h ~w c a)" and show_view(done.view) == "s(c a)"
   expect done.lost == [Lost { step: 1, path: [1, 0, 0], node: parse("#i") }]
 }
 
 test "a hidden node that's moved out first isn't lost" {
-  done = translate(parse("r(a(#h b(#i)))"), by_prefix, [:move([0, 0], [1]), :delete([0])])
+  done = translated("r(a(#h b(#i)))", [:move([0, 0], [1]), :delete([0])])
   expect show(done.source) == "r(b(#i))" and done.lost.map(lost => lost.node.value) == ["#h"]
 }
 
 test "each loss has its own step, and the path that it had just then, even among equal values" {
-  source = parse("r(#h a(#h) ~w(a(#h #h(#h))) a(#h))")
+  source = "r(#h a(#h) ~w(a(#h #h(#h))) a(#h))"
   edits: List<ViewEdit<Text>> = [
     :delete([0]),
     :move([1], [0, 0]),
     :insert([0], parse_view("a")),
     :delete([1]),
   ]
-  done = translate(source, by_prefix, edits, Policy { nesting: :outermost })
+  done = translated(source, edits, Policy { nesting: :outermost })
   expect show(done.source) == "r(a #h ~w)"
   expect done.lost.map(lost => "{lost.step}: {show(lost.node)} at {lost.path}")
     == ["0: #h at [1, 0]", "3: #h at [2, 0, 0, 0]", "3: #h at [2, 0, 1]", "3: #h(#h) at [2, 0, 2]"]
 }
 
 test "a path that's only in the source is refused" {
-  expect after("r(a #h)", [:update([0], ["b"]), :delete([1])]) fails :bad_edit(BadEdit {
+  expect translated("r(a #h)", [:update([0], ["b"]), :delete([1])]) fails :bad_edit(BadEdit {
     step: 1,
     reason: :no_node([1]),
   })
@@ -70,36 +74,37 @@ test "a path that's only in the source is refused" {
 
 test "a label can't be empty, or change its size" {
   empty = View<Text> { value: [] }
-  expect after("r", [:insert([0], empty)]) fails :bad_label(0)
-  expect after("r", [:insert([0], Tree { value: ["a"], children: [empty] })]) fails :bad_label(0)
-  expect after("r(a)", [:update([0], ["b"]), :update([0], [])]) fails :bad_label(1)
-  expect after("r(+a(b))", [:update([0], ["b"])]) fails :bad_label(0)
-  expect after("r(a)", [:update([0], ["+b", "a"])]) fails :bad_label(0)
-  expect after("r(a)", [:update([], ["+b", "r"])]) fails :bad_label(0)
+  expect translated("r", [:insert([0], empty)]) fails :bad_label(0)
+  above_empty = View<Text> { value: ["a"], children: [empty] }
+  expect translated("r", [:insert([0], above_empty)]) fails :bad_label(0)
+  expect translated("r(a)", [:update([0], ["b"]), :update([0], [])]) fails :bad_label(1)
+  expect translated("r(+a(b))", [:update([0], ["b"])]) fails :bad_label(0)
+  expect translated("r(a)", [:update([0], ["+b", "a"])]) fails :bad_label(0)
+  expect translated("r(a)", [:update([], ["+b", "r"])]) fails :bad_label(0)
 }
 
 test "a value that wouldn't be seen is refused" {
   value: Text = each("#x", "~x")
-  expect after("r(a(b))", [:insert([0, 1], parse_view(value))]) fails :view_differs([0])
-  expect after("r(a(b))", [:update([0, 0], [value])]) fails :view_differs([0])
+  expect translated("r(a(b))", [:insert([0, 1], parse_view(value))]) fails :view_differs([0])
+  expect translated("r(a(b))", [:update([0, 0], [value])]) fails :view_differs([0])
 }
 
 test "a chain that wouldn't collapse is refused" {
-  expect after("r", [:insert([0], parse_view("a/b"))]) fails :view_differs([0])
-  expect after("r(+a(b))", [:update([0], ["a", "b"])]) fails :view_differs([0])
+  expect translated("r", [:insert([0], parse_view("a/b"))]) fails :view_differs([0])
+  expect translated("r(+a(b))", [:update([0], ["a", "b"])]) fails :view_differs([0])
 }
 
 test "an edit that would collapse another chain is refused" {
-  expect after("r(x +a(b c))", [:delete([1, 0])]) fails :view_differs([1])
-  expect after("r(x +a(b c))", [:move([1, 0], [0])]) fails :view_differs([2])
-  expect after("r(+a)", [:insert([0, 0], parse_view("b"))]) fails :view_differs([0])
-  expect after("r(a(b))", [:update([0], ["+a"])]) fails :view_differs([0])
+  expect translated("r(x +a(b c))", [:delete([1, 0])]) fails :view_differs([1])
+  expect translated("r(x +a(b c))", [:move([1, 0], [0])]) fails :view_differs([2])
+  expect translated("r(+a)", [:insert([0, 0], parse_view("b"))]) fails :view_differs([0])
+  expect translated("r(a(b))", [:update([0], ["+a"])]) fails :view_differs([0])
 }
 
 test "only the last view has to be one that a source can have" {
-  expect after("r(+a(#h b c))", [:delete([0, 0]), :delete([0, 0])]) == "r(+a(#h))"
-  expect after("r(+a)", [:insert([0, 0], parse_view("b")), :insert([0, 1], parse_view("c"))])
-    == "r(+a(b c))"
+  expect show(translated("r(+a(#h b c))", [:delete([0, 0]), :delete([0, 0])]).source) == "r(+a(#h))"
+  done = translated("r(+a)", [:insert([0, 0], parse_view("b")), :insert([0, 1], parse_view("c"))])
+  expect show(done.source) == "r(+a(b c))"
 }
 
 fn hide_empty_groups(node: Tree<Text>) -> Role {
@@ -179,15 +184,15 @@ test "a refusal says what's wrong" {
 }
 
 test "a paste over deleted rows goes where each policy says" {
-  source = parse("page(~div(a) #comment ~div(~div(b)) ~div(~div(c) #comment))")
-  emptied = "~div #comment ~div(~div) ~div(~div #comment)"
+  source = "r(~w(a) #h ~w(~w(b)) ~w(~w(c) #h))"
+  emptied = "~w #h ~w(~w) ~w(~w #h)"
   (nesting, side, wanted) = each<(Nesting, Side, Text)>(
-    (:innermost, :first, "page(~div #comment ~div(~div(x y)) ~div(~div #comment))"),
-    (:innermost, :last, "page(~div #comment ~div(~div) ~div(~div(x y) #comment))"),
-    (:outermost, :first, "page(x y {emptied})"),
-    (:any_depth, :first, "page(x y {emptied})"),
-    (:outermost, :last, "page({emptied} x y)"),
-    (:any_depth, :last, "page({emptied} x y)"),
+    (:innermost, :first, "r(~w #h ~w(~w(x y)) ~w(~w #h))"),
+    (:innermost, :last, "r(~w #h ~w(~w) ~w(~w(x y) #h))"),
+    (:outermost, :first, "r(x y {emptied})"),
+    (:any_depth, :first, "r(x y {emptied})"),
+    (:outermost, :last, "r({emptied} x y)"),
+    (:any_depth, :last, "r({emptied} x y)"),
   )
 
   edits: List<ViewEdit<Text>> = [
@@ -197,7 +202,7 @@ test "a paste over deleted rows goes where each policy says" {
     :insert([0], parse_view("x")),
     :insert([1], parse_view("y")),
   ]
-  done = translate(source, by_prefix, edits, Policy { nesting, side })
+  done = translated(source, edits, Policy { nesting, side })
   expect show(done.source) == wanted and done.lost == []
 }
 
@@ -207,8 +212,8 @@ test "a deletion between two inserts can give the second a deeper place" {
     :delete([2]),
     :insert([2], parse_view("y")),
   ]
-  done = translate(parse("page(~div(a) b ~div(~div))"), by_prefix, edits)
-  expect show(done.source) == "page(~div(a x) ~div(~div(y)))" and done.lost == []
+  done = translated("r(~w(a) b ~w(~w))", edits)
+  expect show(done.source) == "r(~w(a x) ~w(~w(y)))" and done.lost == []
 }
 
 test "a refusal in or after a paste names its own edit" {
@@ -218,16 +223,8 @@ test "a refusal in or after a paste names its own edit" {
     :insert([2], View<Text> { value: [] }),
     :delete([4]),
   ]
-  expect after("r(~w(a))", edits[..3]) fails :bad_label(2)
-  expect after("r(~w(a))", edits) fails :bad_edit(BadEdit { step: 3, reason: :no_node([4]) })
-}
-
-fn translated(
-  source: Str,
-  edits: [ViewEdit<Text>],
-  policy: Policy = Policy {},
-) -> Translation<Text> {
-  translate(parse(source), by_name, edits, policy)
+  expect translated("r(~w(a))", edits[..3]) fails :bad_label(2)
+  expect translated("r(~w(a))", edits) fails :bad_edit(BadEdit { step: 3, reason: :no_node([4]) })
 }
 
 test "an edit in a folder goes to the right place, however often the folder has moved" {
@@ -238,8 +235,8 @@ test "an edit in a folder goes to the right place, however often the folder has 
     :move([1], [0]),
     :insert([0, 1], parse_view("y")),
   ]
-  done = translated("root(a(div(b c) note d) e)", edits)
-  expect show(done.source) == "root(a(div(c y x) note d) e)" and done.lost == []
+  done = translated("r(a(~w(b c) #h d) e)", edits)
+  expect show(done.source) == "r(a(~w(c y x) #h d) e)" and done.lost == []
 }
 
 test "a pasted row goes beside the last, after an insert under that one" {
@@ -249,50 +246,49 @@ test "a pasted row goes beside the last, after an insert under that one" {
     :insert([1], parse_view("w")),
   ]
   (policy, wanted) = each<(Policy, Text)>(
-    (Policy {}, "root(div note div(div(y(z) w)))"),
-    (Policy { nesting: :outermost }, "root(y(z) w div note div(div))"),
+    (Policy {}, "r(~w #h ~w(~w(y(z) w)))"),
+    (Policy { nesting: :outermost }, "r(y(z) w ~w #h ~w(~w))"),
   )
 
-  done = translated("root(div note div(div))", edits, policy)
+  done = translated("r(~w #h ~w(~w))", edits, policy)
   expect show(done.source) == wanted and done.lost == []
 }
 
 test "a join lets a deletion leave a folder with one child" {
-  expect translated("root(A(x y))", [:delete([0, 1])]) fails :view_differs([0])
-  done = translated("root(A(x y))", [:delete([0, 1]), :join([0])])
-  expect done.edits == [:delete([0, 1])] and show_view(done.view) == "root(A/x)" and done.lost == []
+  expect translated("r(+a(x y))", [:delete([0, 1])]) fails :view_differs([0])
+  done = translated("r(+a(x y))", [:delete([0, 1]), :join([0])])
+  expect done.edits == [:delete([0, 1])] and show_view(done.view) == "r(+a/x)" and done.lost == []
 }
 
 test "a split lets a node go in the middle of a chain, where the policy says" {
-  source = "root(A(div(B(x)) note))"
-  expect show_view(view(parse(source), by_name)) == "root(A/B/x)"
+  source = "r(+a(~w(+b(x)) #h))"
+  expect show_view(view(parse(source), by_prefix)) == "r(+a/+b/x)"
   edits: List<ViewEdit<Text>> = [:split([0], 1), :insert([0, 1], parse_view("y"))]
   done = translated(source, edits)
-  expect show_view(done.view) == "root(A(B/x y))" and done.lost == []
-  expect show(done.source) == "root(A(div(B(x) y) note))"
+  expect show_view(done.view) == "r(+a(+b/x y))" and done.lost == []
+  expect show(done.source) == "r(+a(~w(+b(x) y) #h))"
   expect show(translated(source, edits, Policy { nesting: :outermost, side: :last }).source)
-    == "root(A(div(B(x)) note y))"
+    == "r(+a(~w(+b(x)) #h y))"
 }
 
 test "a chain's tail goes with only what's under its own first value" {
-  done = translated("root(A(note1 B(note2 x)))", [:split([0], 1), :delete([0, 0])])
-  expect done.edits == [:delete([0, 1])] and show(done.source) == "root(A(note1))"
-  expect done.lost == [Lost { step: 1, path: [0, 1, 0], node: parse("note2") }]
-  expect show(translated("root(A(div(note x)))", [:split([0], 1), :move([0, 0], [1])]).source)
-    == "root(A(div(note)) x)"
+  done = translated("r(+a(#h +b(#i x)))", [:split([0], 1), :delete([0, 0])])
+  expect done.edits == [:delete([0, 1])] and show(done.source) == "r(+a(#h))"
+  expect done.lost == [Lost { step: 1, path: [0, 1, 0], node: parse("#i") }]
+  expect show(translated("r(+a(~w(#h x)))", [:split([0], 1), :move([0, 0], [1])]).source)
+    == "r(+a(~w(#h)) x)"
 }
 
 test "each part of a chain can be updated, with a label of its own size" {
-  edits: List<ViewEdit<Text>> = [:split([0], 2), :update([0], ["C", "d"]), :update([0, 0], ["y"])]
-  expect show(translated("root(A(B(x)))", edits).source) == "root(C(d(y)))"
-  expect translated("root(A(x))", [:split([0], 1), :update([0], ["A", "x"])]) fails :bad_label(1)
-  expect show(translated("root(a(x))", [:join([0]), :update([0], ["A", "y"])]).source)
-    == "root(A(y))"
+  edits: List<ViewEdit<Text>> = [:split([0], 2), :update([0], ["+c", "d"]), :update([0, 0], ["y"])]
+  expect show(translated("r(+a(+b(x)))", edits).source) == "r(+c(d(y)))"
+  expect translated("r(+a(x))", [:split([0], 1), :update([0], ["+a", "x"])]) fails :bad_label(1)
+  expect show(translated("r(a(x))", [:join([0]), :update([0], ["+a", "y"])]).source) == "r(+a(y))"
 }
 
 test "a split or a join that the roles don't bear out is refused" {
-  expect translated("root(A(B(x)))", [:split([0], 1)]) fails :view_differs([0])
-  expect translated("root(a(x))", [:join([0])]) fails :view_differs([0])
+  expect translated("r(+a(+b(x)))", [:split([0], 1)]) fails :view_differs([0])
+  expect translated("r(a(x))", [:join([0])]) fails :view_differs([0])
 }
 
 test "a split or a join that can't be made is a bad edit, which is reported before a bad label" {
@@ -303,9 +299,9 @@ test "a split or a join that can't be made is a bad edit, which is reported befo
     (:join([]), :root_chain),
   )
 
-  expect translated("root(A(B(x)))", [change]) fails :bad_edit(BadEdit { step: 0, reason })
-  expect completed("root(A(B(x)))", [change]) fails :bad_edit(BadEdit { step: 0, reason })
-  expect translated("root(A(B(x)))", [:update([], []), change]) fails :bad_edit(BadEdit {
+  expect translated("r(+a(+b(x)))", [change]) fails :bad_edit(BadEdit { step: 0, reason })
+  expect completed("r(+a(+b(x)))", [change]) fails :bad_edit(BadEdit { step: 0, reason })
+  expect translated("r(+a(+b(x)))", [:update([], []), change]) fails :bad_edit(BadEdit {
     step: 1,
     reason,
   })
@@ -317,76 +313,75 @@ test "a split between two inserts doesn't leave the second in the first's place"
     :split([0], 1),
     :insert([0, 1], parse_view("z")),
   ]
-  expect show(translated("root(A(x))", edits).source) == "root(A(x(y) z))"
+  expect show(translated("r(+a(x))", edits).source) == "r(+a(x(y) z))"
 }
 
 // Checks that the completed list translates in just the same way.
 fn completed(source: Str, edits: [ViewEdit<Text>]) -> Completion<Text> {
-  done = complete(parse(source), by_name, edits)
+  done = complete(parse(source), by_prefix, edits)
   again = translated(source, edits + done.added) catch refusal { panic("{refusal}") }
   expect again == done.translation
   done
 }
 
 test "completing a deletion joins the folder that it leaves with one child" {
-  done = completed("root(A(x y))", [:delete([0, 1])])
+  done = completed("r(+a(x y))", [:delete([0, 1])])
   expect done.added == [:join([0])] and done.translation.edits == [:delete([0, 1])]
-  expect show_view(done.translation.view) == "root(A/x)" and done.translation.lost == []
-  expect completed("root(A(x y))", [:delete([0, 1]), :join([0])])
-    == Completion { ..done, added: [] }
+  expect show_view(done.translation.view) == "r(+a/x)" and done.translation.lost == []
+  expect completed("r(+a(x y))", [:delete([0, 1]), :join([0])]) == Completion { ..done, added: [] }
 }
 
 test "completing a move of a chain's tail joins it with its new folder" {
-  done = completed("root(A(note1 B(note2 x)) C)", [:split([0], 1), :move([0, 0], [1, 0])])
+  done = completed("r(+a(#h +b(#i x)) +c)", [:split([0], 1), :move([0, 0], [1, 0])])
   expect done.added == [:join([1])] and done.translation.edits == [:move([0, 1], [1, 0])]
-  expect show(done.translation.source) == "root(A(note1) C(B(note2 x)))"
-  expect show_view(done.translation.view) == "root(A C/B/x)" and done.translation.lost == []
+  expect show(done.translation.source) == "r(+a(#h) +c(+b(#i x)))"
+  expect show_view(done.translation.view) == "r(+a +c/+b/x)" and done.translation.lost == []
 }
 
 test "a row's joins come before its split" {
-  source = "root(A(b(C(x))))"
-  expect show_view(view(parse(source), by_name)) == "root(A/b(C/x))"
-  done = completed(source, [:update([0], ["A", "B"]), :update([0, 0], ["c", "x"])])
+  source = "r(+a(b(+c(x))))"
+  expect show_view(view(parse(source), by_prefix)) == "r(+a/b(+c/x))"
+  done = completed(source, [:update([0], ["+a", "+b"]), :update([0, 0], ["c", "x"])])
   expect done.added == [:join([0]), :split([0], 3)]
   expect done.translation.edits.size == 4
     and done.translation.edits.all(made => made is :update(_, _))
-  expect show_view(done.translation.view) == "root(A/B/c(x))" and done.translation.lost == []
+  expect show_view(done.translation.view) == "r(+a/+b/c(x))" and done.translation.lost == []
 }
 
 test "joins come depth first, from the top row down" {
-  source = "root(A(B(x y) z) C(D(u) v))"
-  expect show_view(view(parse(source), by_name)) == "root(A(B(x y) z) C(D/u v))"
+  source = "r(+a(+b(x y) z) +c(+d(u) v))"
+  expect show_view(view(parse(source), by_prefix)) == "r(+a(+b(x y) z) +c(+d/u v))"
   done = completed(source, [:delete([0, 0, 1]), :delete([0, 1]), :delete([1, 1])])
   expect done.added == [:join([0]), :join([0]), :join([1])]
-  expect show_view(done.translation.view) == "root(A/B/x C/D/u)" and done.translation.lost == []
+  expect show_view(done.translation.view) == "r(+a/+b/x +c/+d/u)" and done.translation.lost == []
 }
 
 test "completing undoes a split that the roles don't bear out" {
-  done = completed("root(A(B(x)))", [:split([0], 1)])
+  done = completed("r(+a(+b(x)))", [:split([0], 1)])
   expect done.added == [:join([0])] and done.translation.edits == []
-  expect done.translation.source == parse("root(A(B(x)))") and done.translation.lost == []
+  expect done.translation.source == parse("r(+a(+b(x)))") and done.translation.lost == []
 }
 
 test "what no splits and joins would mend gets the refusal of the list as it was given" {
-  source = "root(A(B(x)))"
-  note = ViewEdit<Text>.insert([1], parse_view("note"))
-  expect translated(source, [note]) fails :view_differs([])
-  expect completed(source, [note]) fails :view_differs([])
+  source = "r(+a(+b(x)))"
+  unseen = ViewEdit<Text>.insert([1], parse_view("#h"))
+  expect translated(source, [unseen]) fails :view_differs([])
+  expect completed(source, [unseen]) fails :view_differs([])
   expect completed(source, [:update([0], ["x"])]) fails :bad_label(0)
 
   // A join would mend the first difference, but not the second.
-  edits: List<ViewEdit<Text>> = [:delete([0, 1]), :insert([1, 0], parse_view("note"))]
-  expect completed("root(A(x y) b)", edits) fails :view_differs([0])
+  edits: List<ViewEdit<Text>> = [:delete([0, 1]), :insert([1, 0], parse_view("#h"))]
+  expect completed("r(+a(x y) b)", edits) fails :view_differs([0])
 }
 
-fn merged_unless_noted(node: Tree<Text>) -> Role {
-  if node.children.any(child => child.value == "note") { :shown } else { by_name(node) }
+fn shown_above_hidden(node: Tree<Text>) -> Role {
+  if node.children.any(child => by_prefix(child) == :hidden) { :shown } else { by_prefix(node) }
 }
 
 test "completing goes by the roles that nodes have after the edits" {
-  source = parse("root(A(note x y) B(x y))")
-  done = complete(source, merged_unless_noted, [:delete([0, 1]), :delete([1, 1])])
-  expect done.added == [:join([1])] and show_view(done.translation.view) == "root(A(x) B/x)"
+  source = parse("r(+a(#h x y) +b(x y))")
+  done = complete(source, shown_above_hidden, [:delete([0, 1]), :delete([1, 1])])
+  expect done.added == [:join([1])] and show_view(done.translation.view) == "r(+a(x) +b/x)"
 }
 
 fn completed_readings(source: Str, change: ViewEdit<Reading>) -> List<ViewEdit<Reading>> {
@@ -410,70 +405,65 @@ fn check_dropping(source: Str, edits: [ViewEdit<Text>], made: [Edit<Text>], left
 }
 
 test "a wrapper goes with its last row, if the policy says so" {
-  check_dropping("root(div(a) b)", [:delete([0])], [:delete([0, 0]), :delete([0])], "root(b)")
-  expect show(translated("root(div(a) b)", [:delete([0])]).source) == "root(div b)"
+  check_dropping("r(~w(a) b)", [:delete([0])], [:delete([0, 0]), :delete([0])], "r(b)")
+  expect show(translated("r(~w(a) b)", [:delete([0])]).source) == "r(~w b)"
 }
 
 test "one edit drops all the wrappers that are left empty" {
   check_dropping(
-    "root(div(div(a)) div(div(b) c))",
+    "r(~w(~w(a)) ~w(~w(b) c))",
     [:delete([0]), :delete([0])],
     [:delete([0, 0, 0]), :delete([0]), :delete([0, 0, 0]), :delete([0, 0])],
-    "root(div(c))",
+    "r(~w(c))",
   )
 }
 
 test "a move drops a wrapper by the path that it has afterward" {
   check_dropping(
-    "root(div(a) div(b c))",
+    "r(~w(a) ~w(b c))",
     [:move([0], [1])],
     [:move([0, 0], [1, 1]), :delete([0])],
-    "root(div(b a c))",
+    "r(~w(b a c))",
   )
-  check_dropping(
-    "root(b div(a))",
-    [:move([1], [0])],
-    [:move([1, 0], [0]), :delete([2])],
-    "root(a b)",
-  )
+  check_dropping("r(b ~w(a))", [:move([1], [0])], [:move([1, 0], [0]), :delete([2])], "r(a b)")
 }
 
 test "a moved row chooses its place before the wrapper goes" {
   check_dropping(
-    "root(div(a) b(div(c)))",
+    "r(~w(a) b(~w(c)))",
     [:move([0], [0, 1])],
     [:move([0, 0], [1, 0, 1]), :delete([0])],
-    "root(b(div(c a)))",
+    "r(b(~w(c a)))",
   )
 }
 
 test "a wrapper that was empty already stays, unless one around it goes" {
-  check_dropping("root(div a div(b))", [:delete([0])], [:delete([1])], "root(div div(b))")
-  check_dropping("root(div a div(b))", [:move([1], [1])], [], "root(div a div(b))")
-  check_dropping("root(div(div a))", [:delete([0])], [:delete([0, 1]), :delete([0])], "root")
+  check_dropping("r(~w a ~w(b))", [:delete([0])], [:delete([1])], "r(~w ~w(b))")
+  check_dropping("r(~w a ~w(b))", [:move([1], [1])], [], "r(~w a ~w(b))")
+  check_dropping("r(~w(~w a))", [:delete([0])], [:delete([0, 1]), :delete([0])], "r")
 }
 
 test "a later edit finds the wrapper gone" {
   edits: List<ViewEdit<Text>> = [:delete([1]), :insert([1], parse_view("x"))]
   check_dropping(
-    "root(a div(b) c)",
+    "r(a ~w(b) c)",
     edits,
     [:delete([1, 0]), :delete([1]), :insert([1], parse("x"))],
-    "root(a x c)",
+    "r(a x c)",
   )
-  expect show(translated("root(a div(b) c)", edits).source) == "root(a div(x) c)"
+  expect show(translated("r(a ~w(b) c)", edits).source) == "r(a ~w(x) c)"
 }
 
 test "completing drops wrappers too, and a merged node never goes" {
-  done = complete(parse("root(A(x div(y)))"), by_name, [:delete([0, 1])], dropping)
+  done = complete(parse("r(+a(x ~w(y)))"), by_prefix, [:delete([0, 1])], dropping)
   expect done.added == [:join([0])] and done.translation.lost == []
   expect done.translation.edits == [:delete([0, 1, 0]), :delete([0, 1])]
-  expect show(done.translation.source) == "root(A(x))"
+  expect show(done.translation.source) == "r(+a(x))"
   check_dropping(
-    "root(A(div(x)))",
+    "r(+a(~w(x)))",
     [:split([0], 1), :delete([0, 0])],
     [:delete([0, 0, 0]), :delete([0, 0])],
-    "root(A)",
+    "r(+a)",
   )
 }
 
@@ -482,34 +472,29 @@ fn groups_show_when_empty(node: Tree<Text>) -> Role {
 }
 
 test "a wrapper that would be shown once it's empty is dropped, and not refused" {
-  source = parse("root(group(a) b)")
+  source = parse("r(group(a) b)")
   done = translate(source, groups_show_when_empty, [:delete([0])], dropping)
-  expect show(done.source) == "root(b)" and done.lost == []
+  expect show(done.source) == "r(b)" and done.lost == []
   expect translate(source, groups_show_when_empty, [:delete([0])]) fails :view_differs([])
 }
 
 test "a wrapper that holds a hidden node stays, since that node mustn't be lost" {
-  check_dropping("root(div(note a))", [:delete([0])], [:delete([0, 1])], "root(div(note))")
+  check_dropping("r(~w(#h a))", [:delete([0])], [:delete([0, 1])], "r(~w(#h))")
+  check_dropping("r(~w(a ~w(#h)) b)", [:move([0], [1])], [:move([0, 0], [2])], "r(~w(~w(#h)) b a)")
   check_dropping(
-    "root(div(a div(note)) b)",
-    [:move([0], [1])],
-    [:move([0, 0], [2])],
-    "root(div(div(note)) b a)",
-  )
-  check_dropping(
-    "root(div(div(a) note))",
+    "r(~w(~w(a) #h))",
     [:delete([0])],
     [:delete([0, 0, 0]), :delete([0, 0])],
-    "root(div(note))",
+    "r(~w(#h))",
   )
 }
 
 test "a hidden node that goes with the row doesn't keep the wrapper" {
-  done = translated("root(div(a(note)))", [:delete([0])], dropping)
+  done = translated("r(~w(a(#h)))", [:delete([0])], dropping)
   expect done.edits == [:delete([0, 0]), :delete([0])]
-  expect done.lost == [Lost { step: 0, path: [0, 0, 0], node: parse("note") }]
+  expect done.lost == [Lost { step: 0, path: [0, 0, 0], node: parse("#h") }]
 }
 
 test "the root never goes, whatever its role" {
-  check_dropping("div(div(a))", [:delete([0])], [:delete([0, 0]), :delete([0])], "div")
+  check_dropping("~w(~w(a))", [:delete([0])], [:delete([0, 0]), :delete([0])], "~w")
 }
