@@ -1,7 +1,6 @@
 // Lets tests write trees as text, such as "r(a b(c d))". In a view, "a/b" is a label of two values.
 import scan
-import ./tree { Tree }
-import ./views { Role, View }
+import ./treeview { Policy, Role, Translation, Tree, View, ViewEdit }
 
 const word_bytes = ascii_set_where(c => c > ' ' and c != '(' and c != ')')
 
@@ -50,4 +49,13 @@ fn split_labels(node: Tree<Text>) -> View<Text> {
     value: node.value.split('/').map(part => Text(part)),
     children: node.children.map(split_labels),
   }
+}
+
+// Translates edits of a source that has its roles by prefix.
+pub fn translated(
+  source: Str,
+  edits: [ViewEdit<Text>],
+  policy: Policy = Policy {},
+) -> Translation<Text> {
+  treeview.translate(parse(source), by_prefix, edits, policy)
 }

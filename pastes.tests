@@ -1,4 +1,5 @@
-import ./notation { parse_view, show_view }
+import ./notation { parse_view, show, show_view, translated }
+import ./placement { Nesting, Side }
 import ./tree { Edit }
 
 fn inserts(paths: [TreePath]) -> List<ViewEdit<Text>> {
@@ -47,4 +48,72 @@ test "inserts give the tree or the refusal that they do one at a time" {
       }
     }
   }
+}
+
+test "a paste over deleted rows goes where each policy says" {
+  source = "r(~w(a) #h ~w(~w(b)) ~w(~w(c) #h))"
+  emptied = "~w #h ~w(~w) ~w(~w #h)"
+  (nesting, side, wanted) = each<(Nesting, Side, Text)>(
+    (:innermost, :first, "r(~w #h ~w(~w(x y)) ~w(~w #h))"),
+    (:innermost, :last, "r(~w #h ~w(~w) ~w(~w(x y) #h))"),
+    (:outermost, :first, "r(x y {emptied})"),
+    (:any_depth, :first, "r(x y {emptied})"),
+    (:outermost, :last, "r({emptied} x y)"),
+    (:any_depth, :last, "r({emptied} x y)"),
+  )
+
+  edits: List<ViewEdit<Text>> = [
+    :delete([2]),
+    :delete([1]),
+    :delete([0]),
+    :insert([0], parse_view("x")),
+    :insert([1], parse_view("y")),
+  ]
+  done = translated(source, edits, Policy { nesting, side })
+  expect show(done.source) == wanted and done.lost == []
+}
+
+test "a pasted row goes beside the last, after an insert under that one" {
+  edits: List<ViewEdit<Text>> = [
+    :insert([0], parse_view("y")),
+    :insert([0, 0], parse_view("z")),
+    :insert([1], parse_view("w")),
+  ]
+  (policy, wanted) = each<(Policy, Text)>(
+    (Policy {}, "r(~w #h ~w(~w(y(z) w)))"),
+    (Policy { nesting: :outermost }, "r(y(z) w ~w #h ~w(~w))"),
+  )
+
+  done = translated("r(~w #h ~w(~w))", edits, policy)
+  expect show(done.source) == wanted and done.lost == []
+}
+
+test "a deletion between two inserts can give the second a deeper place" {
+  edits: List<ViewEdit<Text>> = [
+    :insert([1], parse_view("x")),
+    :delete([2]),
+    :insert([2], parse_view("y")),
+  ]
+  done = translated("r(~w(a) b ~w(~w))", edits)
+  expect show(done.source) == "r(~w(a x) ~w(~w(y)))" and done.lost == []
+}
+
+test "a split between two inserts doesn't leave the second in the first's place" {
+  edits: List<ViewEdit<Text>> = [
+    :insert([0, 0], parse_view("y")),
+    :split([0], 1),
+    :insert([0, 1], parse_view("z")),
+  ]
+  expect show(translated("r(+a(x))", edits).source) == "r(+a(x(y) z))"
+}
+
+test "a refusal in or after a paste names its own edit" {
+  edits: List<ViewEdit<Text>> = [
+    :insert([0], parse_view("x")),
+    :insert([1], parse_view("y")),
+    :insert([2], View<Text> { value: [] }),
+    :delete([4]),
+  ]
+  expect translated("r(~w(a))", edits[..3]) fails :bad_label(2)
+  expect translated("r(~w(a))", edits) fails :bad_edit(BadEdit { step: 3, reason: :no_node([4]) })
 }
