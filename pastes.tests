@@ -1,4 +1,4 @@
-import ./notation { parse_view, show, show_view, translated }
+import ./notation { parse, parse_view, show, show_view, translated }
 import ./placement { Nesting, Side }
 import ./tree { Edit }
 
@@ -86,6 +86,21 @@ test "a pasted row goes beside the last, after an insert under that one" {
 
   done = translated("r(~w #h ~w(~w))", edits, policy)
   expect show(done.source) == wanted and done.lost == []
+}
+
+test "a pasted row can be a chain, whose children go under its last node" {
+  edits: List<ViewEdit<Text>> = [
+    :insert([0], parse_view("+l/y")),
+    :insert([0, 0], parse_view("z")),
+    :insert([1], parse_view("w")),
+  ]
+  done = translated("r(~w #h)", edits)
+  expect done.edits == [
+    :insert([0, 0], parse("+l(y)")),
+    :insert([0, 0, 0, 0], parse("z")),
+    :insert([0, 1], parse("w")),
+  ]
+  expect show(done.source) == "r(~w(+l(y(z)) w) #h)" and done.lost == []
 }
 
 test "a deletion between two inserts can give the second a deeper place" {

@@ -71,6 +71,29 @@ test "an edit in a folder goes to the right place, however often the folder has 
   expect show(done.source) == "r(a(~w(c y x) #h d) e)" and done.lost == []
 }
 
+test "an update sets each value of its label, even one that's equal to the old value" {
+  expect translated("r(+l(#h b))", [:update([0], ["+l", "b"])]).edits
+    == [:update([0], "+l"), :update([0, 1], "b")]
+
+  zero = Tree { value: 1.0, children: [Tree { value: 0.0 }] }
+  done = translate(zero, _ => :shown, [:update([0], [-0.0])])
+  expect done.edits.size == 1 and done.source.children[0].value.bits() == (-0.0).bits()
+  expect done.source.children[0].value.bits() != (0.0).bits() and done.lost == []
+}
+
+fn refuses_to_classify(node: Tree<Text>) -> Role {
+  if node.value is "r" | "secret" { panic("{node.value} was classified") }
+  by_prefix(node)
+}
+
+test "no role is asked for the root, or for what's under a hidden node" {
+  source = parse("r(#h(secret) a(#h(secret)))")
+  done = translate(source, refuses_to_classify, [:delete([0])])
+  expect show(done.source) == "r(#h(secret))"
+  expect done.lost == [Lost { step: 0, path: [1, 0], node: parse("#h(secret)") }]
+  expect source_paths_of_each(source, refuses_to_classify, [[0], [0, 0]]) == [[[1]], none]
+}
+
 test "a path that's only in the source is refused" {
   expect translated("r(a #h)", [:update([0], ["b"]), :delete([1])]) fails :bad_edit(BadEdit {
     step: 1,
@@ -87,6 +110,12 @@ test "a label can't be empty, or change its size" {
   expect translated("r(+a(b))", [:update([0], ["b"])]) fails :bad_label(0)
   expect translated("r(a)", [:update([0], ["+b", "a"])]) fails :bad_label(0)
   expect translated("r(a)", [:update([], ["+b", "r"])]) fails :bad_label(0)
+}
+
+test "editing the view alone doesn't check labels" {
+  label = each<Label<Text>>([], ["b", "c"])
+  expect edited_view(parse_view("r(a)"), [:update([0], label)]).children[0].value == label
+  expect translated("r(a)", [:update([0], label)]) fails :bad_label(0)
 }
 
 test "a value that wouldn't be seen is refused" {
@@ -124,6 +153,18 @@ test "an edit that changes an ancestor's role is refused" {
     :delete([0, 0]),
     :delete([0, 0]),
   ]) fails :view_differs([])
+}
+
+fn dissolve_lone_groups(node: Tree<Text>) -> Role {
+  if node.value == "one" and node.children.size == 1 { :dissolved } else { :shown }
+}
+
+test "no other place is tried when the policy's gives the wrong view" {
+  source = parse("r(one(a))")
+  edits: List<ViewEdit<Text>> = [:insert([1], parse_view("x"))]
+  expect translate(source, dissolve_lone_groups, edits) fails :view_differs([])
+  done = translate(source, dissolve_lone_groups, edits, Policy { nesting: :outermost })
+  expect show(done.source) == "r(one(a) x)" and done.lost == []
 }
 
 test "a refusal says what's wrong" {

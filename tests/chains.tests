@@ -113,6 +113,17 @@ test "what no splits and joins would mend gets the refusal of the list as it was
   expect completed("r(+a(x y) b)", edits) fails :view_differs([0])
 }
 
+test "completing doesn't mend a bad edit, even one that an earlier split would have" {
+  expect completed("r(+l(x))", [:delete([0, 0])]) fails :bad_edit(BadEdit {
+    step: 0,
+    reason: :no_node([0, 0]),
+  })
+
+  done = completed("r(+l(x))", [:split([0], 1), :delete([0, 0])])
+  expect done.added == [] and show(done.translation.source) == "r(+l)"
+  expect done.translation.lost == []
+}
+
 fn shown_above_hidden(node: Tree<Text>) -> Role {
   if node.children.any(child => by_prefix(child) == :hidden) { :shown } else { by_prefix(node) }
 }

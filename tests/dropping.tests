@@ -84,6 +84,18 @@ test "a wrapper that would be shown once it's empty is dropped, and not refused"
   expect translate(source, groups_show_when_empty, [:delete([0])]) fails :view_differs([])
 }
 
+fn dissolve_pairs(node: Tree<Text>) -> Role {
+  if node.value == "pair" and node.children.size == 2 { :dissolved } else { :shown }
+}
+
+test "a wrapper is dropped by the role that it had in the source that was passed in" {
+  source = parse("r(pair(a b))")
+  done = translate(source, dissolve_pairs, [:delete([0]), :delete([0])], dropping)
+  expect done.edits == [:delete([0, 0]), :delete([0, 0]), :delete([0])]
+  expect show(done.source) == "r" and done.lost == []
+  expect translate(source, dissolve_pairs, [:delete([0])], dropping) fails :view_differs([0])
+}
+
 test "a wrapper that holds a hidden node stays, since that node mustn't be lost" {
   check_dropping("r(~w(#h a))", [:delete([0])], [:delete([0, 1])], "r(~w(#h))")
   check_dropping("r(~w(a ~w(#h)) b)", [:move([0], [1])], [:move([0, 0], [2])], "r(~w(~w(#h)) b a)")
@@ -92,6 +104,15 @@ test "a wrapper that holds a hidden node stays, since that node mustn't be lost"
     [:delete([0])],
     [:delete([0, 0, 0]), :delete([0, 0])],
     "r(~w(#h))",
+  )
+}
+
+test "a new row can land in a wrapper that stayed for its hidden node" {
+  check_dropping(
+    "r(a ~w(#h b) c)",
+    [:delete([1]), :insert([1], parse_view("x"))],
+    [:delete([1, 1]), :insert([1, 0], parse("x"))],
+    "r(a ~w(x #h) c)",
   )
 }
 
