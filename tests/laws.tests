@@ -2,11 +2,14 @@
 import treeview {
   Edit, Label, Lost, Nesting, Policy, Role, Side, Translation, Tree, TreePath, View,
 }
-import ./plain { Item }
+import ./plain { Item, Tag }
 
 type ViewEdit = treeview.ViewEdit<Item>
 
 fn role_of(node: Tree<Item>) -> Role { node.value.role }
+
+// Its tag is the one that usually has this role.
+fn new_item(id: Int, role: Role) -> Item { Item { id, role, tag: Tag.all[Int(role)] } }
 
 // Checks each rule for a list of edits whose paths and label sizes are valid. Returns none if the
 // list is rightly refused.
@@ -73,14 +76,14 @@ fn check_dropped(source: Tree<Item>, change: ViewEdit, policy: Policy, done: Tra
 // Every source with this many nodes under its root, which are numbered in the order they're
 // written.
 fn all_sources(size: Int) -> List<Tree<Item>> {
-  if size == 0 { return [Tree { value: Item { id: 0, role: :shown } }] }
+  if size == 0 { return [Tree { value: new_item(0, :shown) }] }
   all_sources(size - 1).flat_map(source => {
     last = plain.paths(source).last() else panic("a tree has a root")
     var grown = List<Tree<Item>>()
     for depth in 0..=last.size {
       place = last[..depth] + [plain.at(source, last[..depth]).children.size]
       for role in Role.all {
-        grown.push(plain.edited(source, :insert(place, Tree { value: Item { id: size, role } })))
+        grown.push(plain.edited(source, :insert(place, Tree { value: new_item(size, role) })))
       }
     }
 
@@ -106,16 +109,14 @@ fn all_edits(view: View<Item>) -> List<ViewEdit> {
 }
 
 fn new_node(first_id: Int, roles: [Role], children: [View<Item>]) -> View<Item> {
-  Tree {
-    value: List.filled_by(roles.size, at => Item { id: first_id + at, role: roles[at] }),
-    children,
-  }
+  Tree { value: List.filled_by(roles.size, at => new_item(first_id + at, roles[at])), children }
 }
 
 // A node's label, with another role for one of its values.
 fn relabeled(view: View<Item>, path: [Int], pick: Int, role: Role) -> Label<Item> {
   var label = plain.at(view, path).value
-  label[pick % label.size].role = role
+  edit item = label[pick % label.size]
+  item = new_item(item.id, role)
   label
 }
 
@@ -153,13 +154,21 @@ test "every edit after every split or join of every small source keeps each rule
   }
 }
 
-// Inserts rows at three consecutive positions, from a place in the view on.
-fn paste(place: [Int]) -> List<ViewEdit> {
+// Inserts rows at three consecutive positions, from a place in the view on. With children, the
+// first row is followed by two children and a grandchild, and the second by one child.
+fn paste(place: [Int], with_children: Bool = false) -> List<ViewEdit> {
+  ways: List<List<TreePath>> = [[[0], [0, 0], [0]], [[0]], []]
   last = place.size - 1
-  List.filled_by(
-    3,
-    at => ViewEdit.insert(place[..last] + [place[last] + at], new_node(200 + at, [:shown], [])),
-  )
+  var edits = List<ViewEdit>()
+  for at, under_row in ways {
+    row = place[..last] + [place[last] + at]
+    paths = if with_children { [row] + under_row.map(way => row + way) } else { [row] }
+    for path in paths {
+      edits.push(:insert(path, new_node(200 + edits.size, [:shown], [])))
+    }
+  }
+
+  edits
 }
 
 // Each edit has to lead to a view that's possible.
@@ -169,38 +178,13 @@ fn check_each(source: Tree<Item>, edits: [ViewEdit], policy: Policy) {
   expect treeview.translate(source, role_of, edits, policy).source == wanted
 }
 
-test "every paste in every small source agrees with the model" {
+test "every paste in every small source agrees with the model, with or without children" {
   set_time_limit(120s)
   policy = Policy { nesting: each(Nesting.all), side: each(Side.all) }
-  for source in all_sources(each(0..=4)) {
+  (with_children, max_size) = each((false, 4), (true, 3))
+  for source in all_sources(each(0..=max_size)) {
     view = plain.view(source)
-    for edits in plain.places(view).map(place => paste(place)) {
-      if plain.is_possible(plain.edited_view(view, edits[0])) { check_each(source, edits, policy) }
-    }
-  }
-}
-
-// The same rows. The first gets two children and a grandchild, and the second gets one child.
-fn paste_with_children(place: [Int]) -> List<ViewEdit> {
-  var edits = List<ViewEdit>()
-  ways: List<List<TreePath>> = [[[0], [0, 0], [0]], [[0]], []]
-  for at, row in paste(place) {
-    :insert(path, _) = row else panic("a paste only inserts")
-    edits.push(row)
-    for way in ways[at] {
-      edits.push(:insert(path[..] + way, new_node(300 + edits.size, [:shown], [])))
-    }
-  }
-
-  edits
-}
-
-test "every paste of rows with children in every small source agrees with the model" {
-  set_time_limit(120s)
-  policy = Policy { nesting: each(Nesting.all), side: each(Side.all) }
-  for source in all_sources(each(0..=3)) {
-    view = plain.view(source)
-    for edits in plain.places(view).map(place => paste_with_children(place)) {
+    for edits in plain.places(view).map(place => paste(place, with_children)) {
       if plain.is_possible(plain.edited_view(view, edits[0])) { check_each(source, edits, policy) }
     }
   }
@@ -242,9 +226,9 @@ type Steps = List<Step> where it.size <= 12
 fn picked<T: Owned + Copy>(choices: [T], pick: u8) -> T { choices[Int(pick) % choices.size] }
 
 fn source_from(nodes: Nodes) -> Tree<Item> {
-  var source = Tree { value: Item { id: 0, role: :shown } }
+  var source = Tree { value: new_item(0, :shown) }
   for index, (pick, role) in nodes {
-    node = Tree { value: Item { id: index + 1, role } }
+    node = Tree { value: new_item(index + 1, role) }
     source = plain.edited(source, :insert(picked(plain.places(source), pick), node))
   }
 
@@ -364,9 +348,14 @@ test "any edits at all are either refused or give the edited view" (
   expect plain.view(done.source) == wanted
 }
 
-// A node's role changes with its number of children, so an edit can change the roles above it.
+// Each tag has a role of its own. With by_shape, that changes with the node's number of children,
+// so an edit can change the roles above it.
+fn role_for(tag: Tag, child_count: Int, by_shape: Bool) -> Role {
+  Role.all[(Int(tag) + (if by_shape { child_count / 2 } else { 0 })) % Role.all.size]
+}
+
 fn role_by_shape(node: Tree<Item>) -> Role {
-  Role.all[(Int(node.value.role) + node.children.size / 2) % Role.all.size]
+  role_for(node.value.tag, node.children.size, by_shape: true)
 }
 
 test "the rules hold when a role depends on what's under the node" (
@@ -394,10 +383,14 @@ test "the rules hold when a role depends on what's under the node" (
 }
 
 // A value with no id, so that most are equal to many others. If level is a NaN, none is.
-data Value { role: Role, level: F64 }
+data Value { tag: Tag, level: F64 }
 
 fn role_of_value(node: Tree<Value>, by_shape: Bool) -> Role {
-  Role.all[(Int(node.value.role) + (if by_shape { node.children.size / 2 } else { 0 })) % 4]
+  role_for(node.value.tag, node.children.size, by_shape)
+}
+
+fn value_of(item: Item, has_nan: Bool) -> Value {
+  Value { tag: item.tag, level: if has_nan { F64.nan() } else { 0.0 } }
 }
 
 fn mapped<A: Owned, B: Owned>(tree: Tree<A>, convert: pure fn(A) -> B) -> Tree<B> {
@@ -427,13 +420,13 @@ fn with_labels<A: Owned, B: Owned>(
   }
 }
 
-// Gives each item the role that its value plays in the view. The model then keeps to those through
+// Gives each item the role that its tag plays in the view. The model then keeps to those through
 // a list of edits, so it can pass through a view that no source has.
 fn classified(source: Tree<Item>, by_shape: Bool) -> Tree<Item> {
   var root = Tree { value: Item { ..source.value, role: :shown } }
   for child in source.children {
     var node = classified(child, by_shape)
-    role = role_of_value(mapped(child, item => Value { role: item.value, level: 0.0 }), by_shape)
+    role = role_for(child.value.tag, child.children.size, by_shape)
     if role != :merged or plain.view(node).children.size == 1 { node.value.role = role }
     root.children.push(node)
   }
@@ -441,17 +434,16 @@ fn classified(source: Tree<Item>, by_shape: Bool) -> Tree<Item> {
   root
 }
 
-// A new label is a chain to the model, whatever its values are.
+// A new label is a chain to the model, whatever its tags are.
 fn as_chain(label: Label<Item>) -> Label<Item> {
   List.filled_by(label.size, at => Item {
-    id: label[at].id,
+    ..new_item(label[at].id, label[at].role),
     role: if at < label.size - 1 { :merged } else { :shown },
-    value: label[at].role,
   })
 }
 
 // All that a list of edits does, as the model has it.
-data Outcome { source: Tree<Item>, edits: List<Edit<Item>> = [], lost: List<Lost<Role>> = [] }
+data Outcome { source: Tree<Item>, edits: List<Edit<Item>> = [], lost: List<Lost<Tag>> = [] }
 
 fn Outcome.after(self, step: Int, change: ViewEdit, policy: Policy) -> Outcome {
   var next = Outcome { ..self, source: plain.recast(@source, change) }
@@ -461,7 +453,7 @@ fn Outcome.after(self, step: Int, change: ViewEdit, policy: Policy) -> Outcome {
     next.edits.push(made)
     :delete(deleted) = made else continue
     for path in plain.hidden_paths(before).filter(path => plain.is_under(path, deleted)) {
-      next.lost.push(Lost { step, path, node: mapped(plain.at(before, path), item => item.value) })
+      next.lost.push(Lost { step, path, node: mapped(plain.at(before, path), item => item.tag) })
     }
   }
 
@@ -476,15 +468,13 @@ test "a list of edits makes exactly the model's edits and losses, among equal va
   has_nan: Bool,
   keeps_refused: Bool,
 ) {
-  level = if has_nan { F64.nan() } else { 0.0 }
-  start =
-    classified(mapped(source_from(nodes), item => Item { ..item, value: item.role }), by_shape)
-  source = mapped(start, item => Value { role: item.value, level })
+  start = classified(source_from(nodes), by_shape)
+  source = mapped(start, item => value_of(item, has_nan))
   var model = Outcome { source: start }, edits = List<treeview.ViewEdit<Value>>()
   for number, step in steps {
     change = with_labels(edit_from(step, number, plain.view(model.source)) else continue, as_chain)
     next = model.after(edits.size, change, policy)
-    edits.push(with_labels(change, label => label.map(item => Value { role: item.value, level })))
+    edits.push(with_labels(change, label => label.map(item => value_of(item, has_nan))))
 
     wanted = mapped(plain.view(next.source), label => keys(label, has_nan))
     actual = mapped(plain.view(classified(next.source, by_shape)), label => keys(label, has_nan))
@@ -504,13 +494,13 @@ test "a list of edits makes exactly the model's edits and losses, among equal va
     }
 
     expect actual == wanted
-    expect mapped(done.source, value => value.role) == mapped(next.source, item => item.value)
-    expect done.edits.map(made => mapped_edit(made, value => value.role))
-      == next.edits.map(made => mapped_edit(made, item => item.value))
+    expect mapped(done.source, value => value.tag) == mapped(next.source, item => item.tag)
+    expect done.edits.map(made => mapped_edit(made, value => value.tag))
+      == next.edits.map(made => mapped_edit(made, item => item.tag))
     expect done.lost.map(lost => Lost {
       step: lost.step,
       path: lost.path,
-      node: mapped(lost.node, value => value.role),
+      node: mapped(lost.node, value => value.tag),
     }) == next.lost
 
     model = next
@@ -529,7 +519,7 @@ fn first_difference(wanted: View<Int>, actual: View<Int>, has_nan: Bool) -> Tree
 
 // Equal values can stand in for each other, but one with a NaN is only the same as its own node's.
 fn keys(label: Label<Item>, has_nan: Bool) -> List<Int> {
-  label.map(item => if has_nan { item.id } else { Int(item.value) })
+  label.map(item => if has_nan { item.id } else { Int(item.tag) })
 }
 
 // Prints the whole translation, so that two that hold a NaN can be compared.
@@ -601,17 +591,10 @@ fn fewest_cuts(source: Tree<Value>, by_shape: Bool, edits: [treeview.ViewEdit<Va
   none
 }
 
-// The view that a source of Values has, with an id on each value.
-fn view_of_items(items: Tree<Item>, by_shape: Bool) -> View<Item> {
-  marked = classified(mapped(items, item => Item { ..item, value: item.role }), by_shape)
-  mapped(plain.view(marked), label => label.map(item => Item { id: item.id, role: item.value }))
-}
-
 fn check_completion(items: Tree<Item>, by_shape: Bool, has_nan: Bool, changes: [ViewEdit]) {
-  level = if has_nan { F64.nan() } else { 0.0 }
-  source = mapped(items, item => Value { role: item.role, level })
+  source = mapped(items, item => value_of(item, has_nan))
   edits = changes.map(change => {
-    with_labels(change, label => label.map(item => Value { role: item.role, level }))
+    with_labels(change, label => label.map(item => value_of(item, has_nan)))
   })
 
   expect checked_cuts(source, by_shape, edits, Policy {})?.size
@@ -622,7 +605,7 @@ test "every edit of every small source is completed or refused just as a search 
   set_time_limit(120s)
   (by_shape, has_nan) = (each(false, true), each(false, true))
   for source in all_sources(each(0..=4)) {
-    for change in all_edits(view_of_items(source, by_shape)) {
+    for change in all_edits(plain.view(classified(source, by_shape))) {
       check_completion(source, by_shape, has_nan, [change])
     }
   }
@@ -640,7 +623,7 @@ test "a list of edits among many chains is completed or refused just as a search
 ) {
   roles: List<Role> = [:merged, :merged, :merged, :merged, :shown, :dissolved, :hidden]
   source = source_from(nodes.map(((place, role)) => (place, picked(roles, role))))
-  var view = view_of_items(source, by_shape), edits = List<ViewEdit>()
+  var view = plain.view(classified(source, by_shape)), edits = List<ViewEdit>()
   for number, step in steps {
     change = edit_from(step, number, view) else continue
     view = plain.edited_view(view, change)

@@ -3,8 +3,12 @@
 // finds places by trying them all.
 import treeview { Edit, Policy, Role, Tree, TreePath, View, ViewEdit }
 
-// The model goes by role. A test that gives the package other values keeps those in value.
-pub data Item { id: Int, role: Role, value: Role = :shown }
+// The model goes by an item's role, and only carries its tag along. That's for tests in which the
+// package has to work out each role from a tag.
+pub data Item { id: Int, role: Role, tag: Tag }
+
+// These are usually shown, hidden, dissolved and merged, in the order of Role's cases.
+pub type Tag = text | comment | div | link
 
 pub fn view(source: Tree<Item>) -> View<Item> {
   Tree { value: [source.value], children: source.children.flat_map(visible) }
