@@ -1,11 +1,8 @@
 // Completes lists that change many rows, which should cost a few times what translating them does.
 // And it splits and joins a chain many times, which shouldn't cost more for what's under it.
-import treeview { Completion, Role, Tree, View }
-
-type Entry = shown | folder | wrapper | note
-
-type Node = Tree<Entry>
-type ViewEdit = treeview.ViewEdit<Entry>
+import treeview { Tree }
+import ./kit/timing { Timing, check, check_speed, timed }
+import ./kit/trees { Node, ViewEdit, comment, div, label, link, nested, new_row, role_of, row }
 
 const row_count = 20_000
 const depth = 10_000
@@ -13,86 +10,68 @@ const depth = 10_000
 // How many times longer the work may take than what it's compared with.
 const allowance = 10
 
-fn role_of(node: Node) -> Role {
-  match node.value {
-    :shown => :shown
-    :folder => :merged
-    :wrapper => :dissolved
-    :note => :hidden
-  }
-}
-
-fn node(value: Entry, take children: List<Node> = []) -> Node { Tree { value, children } }
-
-fn check(is_right: Bool) {
-  if not is_right { panic("wrong answer") }
-}
-
 // Returns how long it takes to accept or refuse a list.
 fn time_to_translate(source: Node, edits: [ViewEdit]) -> Duration {
-  start = Clock.monotonic()
-  _ = treeview.translate(source, role_of, edits) catch _ { return Clock.monotonic() - start }
-  Clock.monotonic() - start
+  timed(() => {
+    _ = treeview.translate(source, role_of, edits) catch _ { return }
+  }).1
 }
 
-// A busy machine can hold up a run, so there are three tries.
-fn completed(name: Str, source: Node, edits: [ViewEdit]) -> Completion<Entry> {
-  for _ in 0..3 {
-    start = Clock.monotonic()
-    done = treeview.complete(source, role_of, edits)
-    (time, usual) = (Clock.monotonic() - start, time_to_translate(source, edits))
-    Console.print("{name}: {time} to complete, {usual} to refuse")
-    if time <= usual * allowance and time < 1s { return done }
-  }
+// Compares completing a list with refusing it, and never allows it a whole second.
+fn check_completing(name: Str, source: Node, edits: [ViewEdit], added: [ViewEdit]) {
+  check_speed(name, () => {
+    (done, time) = timed(() => treeview.complete(source, role_of, edits))
+    check(done.added == added)
+    Timing { time, limit: min(time_to_translate(source, edits) * allowance, 1s) }
+  })
+}
 
-  panic("too slow")
+// Returns the new source, once it has checked that translate agrees with complete.
+fn completed(source: Node, edits: [ViewEdit]) -> Node {
+  done = treeview.complete(source, role_of, edits)
+  check(done.translation == treeview.translate(source, role_of, edits + done.added))
+  done.translation.source
 }
 
 fn completes_many_rows() {
-  leaf = node(:shown)
-  folders = node(:shown, List.filled(row_count, node(:folder, [leaf, leaf])))
+  folders = row(List.filled(row_count, link([row(), row()])))
   deletions = List.filled_by(row_count, at => ViewEdit.delete([at, 1]))
-  joined = completed("joins of many rows", folders, deletions)
-  check(joined.added == List.filled_by(row_count, at => ViewEdit.join([at])))
-  check(joined.translation == treeview.translate(folders, role_of, deletions + joined.added))
+  joins = List.filled_by(row_count, at => ViewEdit.join([at]))
+  check_completing("joins of many rows", folders, deletions, joins)
 
-  chains = joined.translation.source
-  updates = List.filled_by(row_count, at => ViewEdit.update([at], [:shown, :shown]))
-  split = completed("splits of many rows", chains, updates)
-  check(split.added == List.filled_by(row_count, at => ViewEdit.split([at], 1)))
-  check(split.translation == treeview.translate(chains, role_of, updates + split.added))
+  chains = completed(folders, deletions)
+  updates = List.filled_by(row_count, at => ViewEdit.update([at], label([:shown, :shown])))
+  splits = List.filled_by(row_count, at => ViewEdit.split([at], 1))
+  check_completing("splits of many rows", chains, updates, splits)
+  _ = completed(chains, updates)
 }
 
 fn completes_one_long_chain() {
-  var rows = View<Entry> { value: [:shown] }
-  for _ in 0..depth { rows = Tree { value: [:folder], children: [rows] } }
-  done = completed("joins of one long chain", node(:shown), [:insert([0], rows)])
-  check(done.added == List.filled(depth, ViewEdit.join([0])))
+  var rows = new_row()
+  for _ in 0..depth { rows = Tree { value: label([:merged]), children: [rows] } }
+  joins = List.filled(depth, ViewEdit.join([0]))
+  check_completing("joins of one long chain", row(), [:insert([0], rows)], joins)
 }
 
 fn completes_one_deep_row() {
-  var source = node(:folder, [node(:shown), node(:shown)])
-  for _ in 0..depth { source = node(:shown, [source]) }
+  source = nested(depth, :shown, link([row(), row()]))
   deletion = ViewEdit.delete(List.filled(depth + 1, 0))
   join = ViewEdit.join(List.filled(depth, 0))
-  check(completed("a join of one deep row", source, [deletion]).added == [join])
+  check_completing("a join of one deep row", source, [deletion], [join])
 }
 
 // Compares the splits and joins of a chain with a pass over the source, plus those of a bare one.
 fn cuts_above(name: Str, take children: List<Node>) {
-  source = node(:shown, [node(:folder, children)])
-  bare = node(:shown, [node(:folder, [node(:shown)])])
+  source = row([link(children)])
+  bare = row([link([row()])])
   cuts =
     List.filled_by(row_count, at => if at % 2 == 0 { ViewEdit.split([0], 1) } else { :join([0]) })
   check(treeview.translate(source, role_of, cuts).source == source)
-  for _ in 0..3 {
+  check_speed("splits and joins above {name}", () => {
     time = time_to_translate(source, cuts)
     usual = time_to_translate(source, []) + time_to_translate(bare, cuts)
-    Console.print("splits and joins above {name}: {time}, against {usual}")
-    if time <= usual * allowance { return }
-  }
-
-  panic("too slow")
+    Timing { time, limit: usual * allowance }
+  })
 }
 
 fn main() {
@@ -101,7 +80,7 @@ fn main() {
   completes_one_deep_row()
 
   many = 100_000
-  cuts_above("many rows", [node(:shown, List.filled(many, node(:shown)))])
-  cuts_above("many hidden nodes", List.filled(many, node(:note)) + [node(:shown)])
-  cuts_above("many wrappers", [node(:wrapper, List.filled(many, node(:wrapper)) + [node(:shown)])])
+  cuts_above("many rows", [row(List.filled(many, row()))])
+  cuts_above("many hidden nodes", List.filled(many, comment()) + [row()])
+  cuts_above("many wrappers", [div(List.filled(many, div()) + [row()])])
 }

@@ -1,12 +1,9 @@
 // Pastes many rows among wrappers and hidden nodes. That should cost about as much as one pass over
 // the source, plus making the source edits that come back.
 import random
-import treeview { Nesting, Policy, Role, Side, Tree }
-
-data Item { role: Role, id: Int = 0 }
-
-type Node = Tree<Item>
-type ViewEdit = treeview.ViewEdit<Item>
+import treeview { Nesting, Policy, Side }
+import ./kit/timing { check, check_speed, time_list }
+import ./kit/trees { Node, ViewEdit, comment, div, link, new_row, role_of, row }
 
 // How many times longer translate or complete may take than that pass and those edits.
 const allowance = 10
@@ -14,29 +11,16 @@ const allowance = 10
 // The same for rows with inserts under them, since each of those has to find its own place.
 const nested_allowance = 20
 
-fn role_of(node: Node) -> Role { node.value.role }
-
-fn shown(take children: List<Node> = []) -> Node { Tree { value: Item { role: :shown }, children } }
-
-fn div(take children: List<Node> = []) -> Node {
-  Tree { value: Item { role: :dissolved }, children }
-}
-
-fn comment() -> Node { Tree { value: Item { role: :hidden } } }
-
-fn new_row(at: Int) -> Item { Item { role: :shown, id: at + 1 } }
-
+// Each row has an id of its own, from 1 on.
 fn paste(row_count: Size, parent: [Int], start: Int) -> List<ViewEdit> {
-  List.filled_by(row_count, at => ViewEdit.insert(parent + [start + at], Tree {
-    value: [new_row(at)],
-  }))
+  List.filled_by(row_count, at => ViewEdit.insert(parent + [start + at], new_row(at + 1)))
 }
 
 // The same, with an insert of a child after each row.
 fn paste_with_children(row_count: Size) -> List<ViewEdit> {
   var edits = List<ViewEdit>()
-  for at, row in paste(row_count, [], 0) {
-    edits.push(row)
+  for at, change in paste(row_count, [], 0) {
+    edits.push(change)
     edits.append(paste(1, [at], 0))
   }
 
@@ -46,14 +30,14 @@ fn paste_with_children(row_count: Size) -> List<ViewEdit> {
 // Follows each row of a paste with up to three inserts, each anywhere under that row.
 fn with_drawn_inserts(edit rng: random.Rng, rows: [ViewEdit]) -> List<ViewEdit> {
   var edits = List<ViewEdit>()
-  for row in rows {
-    :insert(path, _) = row else panic("a paste only inserts")
-    edits.push(row)
-    var drawn = shown()
+  for change in rows {
+    :insert(path, _) = change else panic("a paste only inserts")
+    edits.push(change)
+    var drawn = row()
     for _ in 0..rng.below(4) {
       place = drawn_place(edit rng, drawn)
-      drawn = drawn.edited([:insert(place, shown())])
-      edits.push(:insert(path[..] + place, Tree { value: [new_row(0)] }))
+      drawn = drawn.edited([:insert(place, row())])
+      edits.push(:insert(path[..] + place, new_row(1)))
     }
   }
 
@@ -66,33 +50,11 @@ fn drawn_place(edit rng: random.Rng, node: Node) -> List<Int> {
   [index] + drawn_place(edit rng, node.children[index])
 }
 
-fn is_quick(source: Node, edits: [ViewEdit], policy: Policy, times: Int) -> Bool {
-  start = Clock.monotonic()
-  done = treeview.translate(source, role_of, edits, policy)
-  translated = Clock.monotonic()
-  completion = treeview.complete(source, role_of, edits, policy)
-  completed = Clock.monotonic()
-  unedited = treeview.translate(source, role_of, [])
-  if unedited.source.edited(done.edits) != done.source { panic("wrong answer") }
-  usual = Clock.monotonic() - completed
-  if completion.translation != done { panic("wrong answer") }
-  max(translated - start, completed - translated) <= usual * times
-}
-
-// A busy machine can hold up a run, so there are three tries.
-fn passes(
-  name: Str,
-  source: Node,
-  edits: [ViewEdit],
-  policy: Policy,
-  times: Int = allowance,
-) -> Bool {
-  for _ in 0..3 {
-    if is_quick(source, edits, policy, times) { return true }
-  }
-
-  Console.print("too slow: {name}, {policy.nesting}, {policy.side}")
-  false
+fn check_paste(name: Str, source: Node, edits: [ViewEdit], policy: Policy, times: Int) {
+  check_speed(
+    "{name}, {policy.nesting}, {policy.side}",
+    () => time_list(source, edits, policy, :source_edits, times),
+  )
 }
 
 // The page's children before and after some edits.
@@ -108,9 +70,9 @@ fn cases() -> List<Case> {
   row_count = 20_000
   inserts = paste(row_count, [], 0)
   replacement = List.filled_by(row_count, at => ViewEdit.delete([row_count - 1 - at])) + inserts
-  rows = List.filled_by(row_count, at => Node { value: new_row(at) })
+  rows = List.filled_by(row_count, at => row(id: at + 1))
   in_first_div = [div(rows)] + List.filled(row_count - 1, div())
-  parents = rows.map(row => Node { value: row.value, children: [rows[0]] })
+  parents = List.filled_by(row_count, at => row([row(id: 1)], id: at + 1))
   [
     Case {
       name: "with children",
@@ -120,7 +82,7 @@ fn cases() -> List<Case> {
     },
     Case {
       name: "over wrapped rows",
-      before: List.filled(row_count, div([shown()])),
+      before: List.filled(row_count, div([row()])),
       edits: replacement,
       after: in_first_div,
     },
@@ -138,7 +100,7 @@ fn cases() -> List<Case> {
     },
     Case {
       name: "over wrapped rows",
-      before: List.filled(row_count, div([shown()])),
+      before: List.filled(row_count, div([row()])),
       edits: replacement,
       after: rows + List.filled(row_count, div()),
       policy: Policy { nesting: :outermost },
@@ -166,50 +128,40 @@ fn children_of(layout: Layout) -> List<Node> {
     :nested_wrappers => List.filled(layout_size, div([div([comment()])]))
     :in_one_wrapper => [div([div()] + comments)]
     :deepest_at_the_ends => [div([div()])] + wrappers + [div([div()])]
-    :between_wrapped_rows => [div([shown()])] + comments + [div([shown()])]
-    :wrapped_rows => List.filled(layout_size, div([shown()]))
+    :between_wrapped_rows => [div([row()])] + comments + [div([row()])]
+    :wrapped_rows => List.filled(layout_size, div([row()]))
   }
 }
 
 // Pastes at the start, middle and end of a list, under each policy. The list ends a chain, and the
 // way to it passes many hidden nodes too.
-fn always_passes(edit rng: random.Rng, layout: Layout) -> Bool {
+fn pastes_everywhere(edit rng: random.Rng, layout: Layout) {
   comments = children_of(:comments)
-  chain = Node { value: Item { role: :merged }, children: comments + [shown(children_of(layout))] }
-  source = shown(comments + [chain])
+  chain = link(comments + [row(children_of(layout))])
+  source = row(comments + [chain])
   size = treeview.view(source, role_of).children[0].children.size
 
-  var is_slow = false
   for start in Set.of([0, size / 2, size]) {
     edits = paste(layout_size, [0], start)
     nested = with_drawn_inserts(edit rng, edits)
     for nesting in Nesting.all {
       for side in Side.all {
         policy = Policy { nesting, side }
-        if not passes("{layout} at {start}", source, edits, policy)
-            or not passes("{layout} at {start}, nested", source, nested, policy, nested_allowance) {
-          is_slow = true
-        }
+        check_paste("{layout} at {start}", source, edits, policy, allowance)
+        check_paste("{layout} at {start}, nested", source, nested, policy, nested_allowance)
       }
     }
   }
-
-  not is_slow
 }
 
 fn main() {
-  var is_slow = false
   for case in cases() {
-    source = shown(case.before)
+    source = row(case.before)
+    check_paste(case.name, source, case.edits, case.policy, allowance)
     done = treeview.translate(source, role_of, case.edits, case.policy)
-    if done.source != shown(case.after) or not done.lost.is_empty() { panic("wrong answer") }
-    if not passes(case.name, source, case.edits, case.policy) { is_slow = true }
+    check(done.source == row(case.after) and done.lost == [])
   }
 
   var rng = random.new(1)
-  for layout in Layout.all {
-    if not always_passes(edit rng, layout) { is_slow = true }
-  }
-
-  if is_slow { panic("too slow") }
+  for layout in Layout.all { pastes_everywhere(edit rng, layout) }
 }

@@ -2,52 +2,24 @@
 // should cost about as much as a pass over the source, plus making its edits in both trees.
 // Looking up many rows should cost about as much as that pass, plus writing out their paths.
 import random
-import treeview { Nesting, Policy, Role, Side, Tree, TreePath }
-
-type Name = root | thread | trash | footer | done | link | div | comment | x | y
-
-type Node = Tree<Name>
-type ViewEdit = treeview.ViewEdit<Name>
+import treeview { Nesting, Policy, Side, TreePath }
+import ./kit/timing { Timing, check, check_speed, time_list, timed }
+import ./kit/trees { Node, ViewEdit, comment, div, link, new_row, role_of, row }
 
 // How many times longer a call may take than that pass and those edits.
 const allowance = 15
 
-fn role_of(node: Node) -> Role {
-  match node.value {
-    :div => :dissolved
-    :comment => :hidden
-    :link => :merged
-    else => :shown
-  }
-}
+// The ids that tell some rows from the rest, whose id is 0.
+const thread_id = 1
+const trash_id = 2
+const footer_id = 3
+const new_id = 4
 
-fn node(value: Name, take children: List<Node> = []) -> Node { Tree { value, children } }
-
-fn is_quick(source: Node, edits: [ViewEdit], policy: Policy) -> Bool {
-  start = Clock.monotonic()
-  done = treeview.translate(source, role_of, edits, policy)
-  translated = Clock.monotonic()
-  completion = treeview.complete(source, role_of, edits, policy)
-  completed = Clock.monotonic()
-  unedited = treeview.translate(source, role_of, [])
-  view = treeview.edited_view(take unedited.view, edits)
-  edited = (take unedited.source).edited(done.edits)
-  usual = Clock.monotonic() - completed
-
-  if view != done.view or edited != done.source or completion.translation != done {
-    panic("wrong answer")
-  }
-
-  max(translated - start, completed - translated) <= usual * allowance
-}
-
-// A busy machine can hold up a run, so there are three tries.
-fn check_speed(name: Str, source: Node, edits: [ViewEdit], policy: Policy) {
-  for _ in 0..3 {
-    if is_quick(source, edits, policy) { return }
-  }
-
-  panic("too slow: {name}, {policy}")
+fn check_list(name: Str, source: Node, edits: [ViewEdit], policy: Policy) {
+  check_speed(
+    "{name}, {policy}",
+    () => time_list(source, edits, policy, :edits_in_both_trees, allowance),
+  )
 }
 
 fn policies() -> List<Policy> {
@@ -65,78 +37,87 @@ fn policies() -> List<Policy> {
 
 // Checks the root's children after a list that takes a source edit for each of its own, and then
 // the list's speed under every policy.
-fn check(name: Str, before: [Node], edits: [ViewEdit], after: [Node], policy: Policy = Policy {}) {
-  source = node(:root, before)
-  done = treeview.translate(source, role_of, edits, policy)
-  if done.source != node(:root, after) or done.edits.size != edits.size or done.lost != [] {
-    panic("wrong answer: {name}")
-  }
+fn check_case(
+  name: Str,
+  before: [Node],
+  edits: [ViewEdit],
+  after: [Node],
+  policy: Policy = Policy {},
+) {
+  source = row(before)
+  for other in policies() { check_list(name, source, edits, other) }
 
-  for other in policies() { check_speed(name, source, edits, other) }
+  done = treeview.translate(source, role_of, edits, policy)
+  check(done.source == row(after) and done.edits.size == edits.size and done.lost == [])
 }
 
 // Appends each message to the first of five threads, and then moves that to the bottom.
 fn chat(row_count: Size, message_count: Size) -> List<ViewEdit> {
   var edits = List<ViewEdit>()
   for at in 0..message_count {
-    edits.push(:insert([0, row_count + at / 5], Tree { value: [:y] }))
+    edits.push(:insert([0, row_count + at / 5], new_row(new_id)))
     edits.push(:move([0], [4]))
   }
 
   edits
 }
 
-fn threads(rows: [Node]) -> List<Node> { List.filled(5, node(:thread, rows)) }
+fn threads(rows: [Node]) -> List<Node> { List.filled(5, row(rows, thread_id)) }
 
 fn edits_in_moved_folders() {
-  wrapped = List.filled(20_000, node(:div, [node(:x)]))
-  last = node(:div, [node(:x)] + List.filled(4_000, node(:y)))
-  check("wrapped threads", threads(wrapped), chat(20_000, 20_000), threads(wrapped[1..] + [last]))
-  check("empty threads", threads([]), chat(0, 100_000), threads(List.filled(20_000, node(:y))))
+  wrapped = List.filled(20_000, div([row()]))
+  last = div([row()] + List.filled(4_000, row(id: new_id)))
+  check_case(
+    "wrapped threads",
+    threads(wrapped),
+    chat(20_000, 20_000),
+    threads(wrapped[1..] + [last]),
+  )
+  check_case(
+    "empty threads",
+    threads([]),
+    chat(0, 100_000),
+    threads(List.filled(20_000, row(id: new_id))),
+  )
 }
 
 fn edits_below_rows_taken_out() {
   count = 40_000
-  (wrapped, emptied) = (List.filled(count, node(:div, [node(:x)])), List.filled(count, node(:div)))
+  (wrapped, emptied) = (List.filled(count, div([row()])), List.filled(count, div()))
   drags = List.filled_by(count, at => ViewEdit.move([count - 1 - at], [count - 1 - at, at]))
-  trash = node(:trash, List.filled(count, node(:x)))
-  check("drags", wrapped + [node(:trash)], drags, emptied + [trash])
-  check(
+  trash = row(List.filled(count, row()), trash_id)
+  check_case("drags", wrapped + [row(id: trash_id)], drags, emptied + [trash])
+  check_case(
     "drags from beside comments",
-    List.filled(count, node(:div, [node(:comment), node(:x)])) + [node(:trash)],
+    List.filled(count, div([comment(), row()])) + [row(id: trash_id)],
     drags,
-    List.filled(count, node(:div, [node(:comment)])) + [trash],
+    List.filled(count, div([comment()])) + [trash],
     Policy { drops_emptied_wrappers: true },
   )
 
   var deletions = List<ViewEdit>()
-  for row in reverse 0..count {
-    deletions.push(:delete([row]))
-    deletions.push(:update([row], [:done]))
+  for at in reverse 0..count {
+    deletions.push(:delete([at]))
+    deletions.push(:update([at], new_row(new_id).value))
   }
 
-  check("deletions", wrapped + [node(:footer)], deletions, emptied + [node(:done)])
+  check_case("deletions", wrapped + [row(id: footer_id)], deletions, emptied + [row(id: new_id)])
 }
 
 fn check_lookups(name: Str, source: Node, paths: [TreePath], wanted: [List<TreePath>?]) {
-  for _ in 0..3 {
-    start = Clock.monotonic()
-    found = treeview.source_paths_of_each(source, role_of, paths)
-    looked_up = Clock.monotonic()
-    _ = treeview.translate(source, role_of, [])
-    written = wanted.map(answer => copy answer)
-    usual = Clock.monotonic() - looked_up
-    if found != written { panic("wrong answer: {name}") }
-    if looked_up - start <= usual * allowance { return }
-  }
-
-  panic("too slow: {name}")
+  check_speed(name, () => {
+    (found, time) = timed(() => treeview.source_paths_of_each(source, role_of, paths))
+    (_, passing) = timed(() => treeview.translate(source, role_of, []))
+    (written, writing) = timed(() => wanted.map(answer => copy answer))
+    check(found == written)
+    Timing { time, limit: (passing + writing) * allowance }
+  })
 }
 
 fn looks_up_every_row() {
-  source = node(:root, List.filled(20_000, node(:div, [node(:x)])))
-  paths = List<TreePath>.filled_by(20_000, row => [row])
-  wanted = List<List<TreePath>?>.filled_by(20_000, row => [[row, 0]])
+  source = row(List.filled(20_000, div([row()])))
+  paths = List<TreePath>.filled_by(20_000, at => [at])
+  wanted = List<List<TreePath>?>.filled_by(20_000, at => [[at, 0]])
   check_lookups("from the first row", source, paths, wanted)
   check_lookups("from the last row", source, paths.reversed(), wanted.reversed())
 }
@@ -161,30 +142,29 @@ type Disturbance =
 type Visit = update | add_child | add_sibling | lend | recut | skip
 
 fn rows_of(layout: Layout) -> List<Node> {
-  rows = List.filled(round_count, node(:x))
-  wrapped = rows.map(row => node(:div, [row]))
+  wrapped = List.filled(round_count, div([row()]))
   match layout {
-    :plain => rows
-    :commented => rows.flat_map(row => [copy row, node(:comment)])
+    :plain => List.filled(round_count, row())
+    :commented => List.filled_by(2 * round_count, at => if at % 2 == 0 { row() } else { comment() })
     :wrapped => wrapped
-    :wrapped_with_comments => rows.map(row => node(:div, [node(:comment), row]))
-    :in_one_wrapper => [node(:div, wrapped)]
-    :in_pages => List.filled(4, node(:div, wrapped[..round_count / 4]))
+    :wrapped_with_comments => List.filled(round_count, div([comment(), row()]))
+    :in_one_wrapper => [div(wrapped)]
+    :in_pages => List.filled(4, div(wrapped[..round_count / 4]))
   }
 }
 
 // In the view, the root has a trash folder and then the thread, which ends with a trash folder of
 // its own and a footer.
 fn source_of(layout: Layout, holder: Holder) -> Node {
-  thread = node(:thread, rows_of(layout) + [node(:trash), node(:footer)])
+  thread = row(rows_of(layout) + [row(id: trash_id), row(id: footer_id)], thread_id)
   held = match holder {
     :bare => thread
-    :wrapper => node(:div, [thread])
-    :chain => node(:link, List.filled(round_count, node(:comment)) + [thread])
-    :parent => node(:thread, [thread])
+    :wrapper => div([thread])
+    :chain => link(List.filled(round_count, comment()) + [thread])
+    :parent => row([thread], thread_id)
   }
 
-  node(:root, [node(:trash), held])
+  row([row(id: trash_id), held])
 }
 
 fn thread_path(holder: Holder) -> TreePath {
@@ -212,14 +192,14 @@ fn disturb(
 }
 
 // Each leaves the view with the rows that it had. The end is the position after the footer.
-fn visit_row(visit: Visit, row: [Int], end: [Int]) -> List<ViewEdit> {
-  (child, added) = (row + [0], treeview.View<Name> { value: [:y] })
+fn visit_row(visit: Visit, path: [Int], end: [Int]) -> List<ViewEdit> {
+  (child, added) = (path + [0], new_row(new_id))
   match visit {
-    :update => [:update(row, [:y])]
+    :update => [:update(path, added.value)]
     :add_child => [:insert(child, added), :delete(child)]
     :add_sibling => [:insert(end, added), :delete(end)]
     :lend => [:insert(end, added), :move(end, child), :delete(child)]
-    :recut => [:insert(child, added), :join(row), :split(row, 1), :delete(child)]
+    :recut => [:insert(child, added), :join(path), :split(path, 1), :delete(child)]
     :skip => []
   }
 }
@@ -235,20 +215,20 @@ fn check_drawn_list(edit rng: random.Rng, disturbance: Disturbance) {
   for _ in 0..round_count {
     edits.append(disturb(edit rng, disturbance, thread, edit row_count))
     footer = row_count + 1
-    row = if row_count == 0 or rng.chance(0.5) { footer } else { rng.below(row_count) }
-    edits.append(visit_row(visit, thread + [row], thread + [footer + 1]))
+    at = if row_count == 0 or rng.chance(0.5) { footer } else { rng.below(row_count) }
+    edits.append(visit_row(visit, thread + [at], thread + [footer + 1]))
   }
 
   name = "{layout}, {holder}, {disturbance}, {visit}"
-  check_speed(name, source_of(layout, holder), edits, policy)
+  check_list(name, source_of(layout, holder), edits, policy)
 }
 
 // Asks for a few paths many times over. About half of those aren't in the view.
 fn check_drawn_lookups(edit rng: random.Rng, layout: Layout, holder: Holder) {
   source = source_of(layout, holder)
   choices = List.filled_by(rng.between(1, 4), _ => {
-    row = thread_path(holder) + [rng.below(round_count * 3 / 2)]
-    if rng.chance(0.25) { row + [0] } else { row }
+    path = thread_path(holder) + [rng.below(round_count * 3 / 2)]
+    if rng.chance(0.25) { path + [0] } else { path }
   })
 
   answers = choices.map(path => treeview.source_paths(source, role_of, path))
