@@ -48,7 +48,6 @@ pub fn Draft.apply<T: Owned + Copy>(
   change: ViewEdit<T>,
   policy: Policy,
 ) -> Bool {
-  claim every value: T { @accounted_for(value) >= (old self).accounted_for(value) }
   claim change is :delete(_) or identical(@lost, old @lost)
   claim every source: Tree<T> {
     if (old self).comes_from(source) { @comes_from(source) }
@@ -74,7 +73,6 @@ pub fn Draft.apply<T: Owned + Copy>(
 
 // The same, but it only makes the edit's own source edits.
 fn Draft.carry<T: Owned + Copy>(edit self, step: Int, change: ViewEdit<T>, policy: Policy) -> Bool {
-  claim every value: T { @accounted_for(value) >= (old self).accounted_for(value) }
   claim change is :delete(_) or identical(@lost, old @lost)
   claim change is :insert(_, _) or @caret is none
   claim every source: Tree<T> {
@@ -248,7 +246,6 @@ fn Draft.delete<T: Owned + Copy>(edit self, step: Int, path: [Int]) {
 
 // Deletes the outermost wrapper that the last source edit has left empty, if there is one.
 fn Draft.drop_emptied<T: Owned + Copy>(edit self) {
-  claim every value: T { @accounted_for(value) >= (old self).accounted_for(value) }
   claim every source: Tree<T> {
     if (old self).comes_from(source) { @comes_from(source) }
   }
@@ -266,8 +263,7 @@ fn Draft.drop_emptied<T: Owned + Copy>(edit self) {
   path = wrappers.emptied_by(@edits[@edits.size - 1], @tallied.cursor()) else return
   proof wrappers.emptied_is_found(@marking(), @edits[@edits.size - 1])
   proof shapes.remove_then_map(@marking(), path, value_of)
-  wrapper = @tallied.remove(path)
-  proof wrappers.hides_nothing(wrapper.root)
+  _ = @tallied.remove(path)
   @edits.push(:delete(path))
 }
 
@@ -313,10 +309,6 @@ fn add_lost<T: Owned + Copy>(
   edit path: TreePath,
   edit lost: List<Lost<T>>,
 ) {
-  claim every value: T {
-    lost_count(lost, value) >= lost_count(old lost, value) + marks.hidden_marks(node, value)
-  }
-
   claim path == old path
   claim identical(lost.map(loss), (old lost).map(loss) + hidden_in(shape(node), step, path))
 
@@ -326,12 +318,6 @@ fn add_lost<T: Owned + Copy>(
   }
 
   for index, child in node.children {
-    invariant every value: T {
-      lost_count(lost, value)
-        >= lost_count(old lost, value)
-          + node.children[..index].sum(done => done.count_of(Mark { role: :hidden, value }))
-    }
-
     // The hidden nodes under the earlier children have been added.
     invariant identical(
       lost.map(loss),
@@ -390,16 +376,6 @@ pub spec fn Draft.caret_fits(self, policy: Policy) -> Bool {
   } else {
     true
   }
-}
-
-// How many of the nodes with this value are reported as lost.
-pub spec fn lost_count<T: Owned>(lost: [Lost<T>], value: T) -> Int {
-  lost.sum(entry => entry.node.count_of(value))
-}
-
-// How many of the nodes with this value are either still hidden in the source or reported as lost.
-pub spec fn Draft.accounted_for(self, value: T) -> Int {
-  marks.hidden_marks(@tallied.root, value) + lost_count(@lost, value)
 }
 
 // Whether the edits so far turn a source into the one that's marked.

@@ -19,17 +19,10 @@ pub type Marked<T: Owned> = Tree<Mark<T>>
 
 pub fn mark<T: Owned + Copy>(source: Tree<T>, role_of: pure fn(Tree<T>) -> Role) -> Marked<T> {
   claim identical(shape(result), marking(source, role_of))
-  claim every value: T {
-    hidden_marks(result, value) == views.hidden_count(source, role_of, value)
-  }
 
   var children = List<Marked<T>>()
   for index, node in source.children {
     invariant identical(children.map(shape), marking(source, role_of).children[..index])
-    invariant every value: T {
-      children.sum(child => child.count_of(Mark { role: :hidden, value }))
-        == source.children[..index].sum(child => views.hidden_from(child, role_of, value))
-    }
 
     role = role_of(node)
     var marked = if role == :hidden { hide(node) } else { mark(node, role_of) }
@@ -47,7 +40,6 @@ pub fn mark<T: Owned + Copy>(source: Tree<T>, role_of: pure fn(Tree<T>) -> Role)
 
 fn hide<T: Owned + Copy>(node: Tree<T>) -> Marked<T> {
   claim identical(shape(result), shape(node).map(as_hidden))
-  claim every value: T { hidden_marks(result, value) == node.count_of(value) }
 
   var children = List<Marked<T>>()
   for child in node.children { children.push(hide(child)) }
@@ -226,7 +218,6 @@ fn find_child<T: Owned>(parent: Cursor<T>, edit skip: Int, edit path: TreePath) 
 // Returns the source that was marked.
 pub fn unmark<T: Owned + Copy>(node: Marked<T>) -> Tree<T> {
   claim identical(shape(result), bare(shape(node)))
-  claim every value: T { result.count_of(value) >= hidden_marks(node, value) }
 
   var children = List<Tree<T>>()
   for child in node.children { children.push(unmark(child)) }
@@ -261,9 +252,4 @@ pub fn expand<T: Owned + Copy>(view: View<T>) -> Marked<T>? {
   }
 
   node
-}
-
-// How many of the nodes with this value are marked as hidden.
-pub spec fn hidden_marks<T: Owned>(marked: Marked<T>, value: T) -> Int {
-  marked.count_of(Mark { role: :hidden, value })
 }

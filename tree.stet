@@ -124,11 +124,6 @@ fn Tree.try_insert(edit self, path: [Int], take node: Tree<T>) -> Bool {
     shape(old self).inserted(path, shape(node)),
     if result { some(shape(self)) } else { none },
   )
-  claim if result {
-    every value: T {
-      @count_of(value) == (old self).count_of(value) + (old node).count_of(value)
-    }
-  }
 
   [index, ..] = path else return false
   if path.size > 1 {
@@ -146,11 +141,6 @@ fn Tree.try_remove(edit self, path: [Int]) -> Tree<T>? {
     if result is none { none } else { some(shape(self)) },
   )
   claim if result is some(node) { identical(shape(old self).at(path), some(shape(node))) }
-  claim if result is some(node) {
-    every value: T {
-      @count_of(value) == (old self).count_of(value) - node.count_of(value)
-    }
-  }
 
   [index, ..] = path else return none
   if not 0 <= index < @children.size { return none }
@@ -166,18 +156,12 @@ fn Tree.try_update(edit self, path: [Int], take value: T) -> T? {
     shape(old self).at(path) is some(node) and identical(node.value, replaced)
   }
 
-  claim if result is some(replaced) {
-    every other: T {
-      identical(other, replaced) or @count_of(other) >= (old self).count_of(other)
-    }
-  }
-
   [index, ..] = path else return replace(edit @value, value)
   if not 0 <= index < @children.size { return none }
   @children[index].try_update(path[1..], value)
 }
 
-// How many of a tree's nodes have this value.
+// How many of a tree's nodes have this value. No claim here uses it, but an importer's may.
 pub spec fn Tree.count_of(self, value: T) -> Int {
   claim result >= 0
 

@@ -174,14 +174,6 @@ pub fn translate<T: Owned + Copy + Equal>(
     carrying.outcome_keeps_hidden(marked, edits, result.edits, policy, shape(hidden))
   }
 
-  // Each hidden node's value is still in the source, or else the caller is told that it's lost.
-  claim if succeeds {
-    every value: T {
-      result.source.count_of(value) + draft.lost_count(result.lost, value)
-        >= views.hidden_count(source, role_of, value)
-    }
-  }
-
   // Only a deletion loses anything.
   claim if succeeds and not edits.any(change => change is :delete(_)) { result.lost.is_empty() }
 

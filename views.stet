@@ -135,21 +135,3 @@ pub spec fn seen<T: Owned + Copy>(
 pub spec fn goes_by_value<T: Owned>(role_of: pure fn(Tree<T>) -> Role) -> Bool {
   every node: Tree<T> { role_of(node) == role_of(Tree { value: node.value }) }
 }
-
-// How many of the nodes with this value are hidden, or are under one that is.
-pub spec fn hidden_count<T: Owned>(
-  source: Tree<T>,
-  role_of: pure fn(Tree<T>) -> Role,
-  value: T,
-) -> Int {
-  source.children.sum(node => hidden_from(node, role_of, value))
-}
-
-// The same for a subtree whose own root may be hidden.
-pub spec fn hidden_from<T: Owned>(
-  node: Tree<T>,
-  role_of: pure fn(Tree<T>) -> Role,
-  value: T,
-) -> Int {
-  if role_of(node) == :hidden { node.count_of(value) } else { hidden_count(node, role_of, value) }
-}

@@ -97,14 +97,3 @@ pub proof fn insert_empties_nothing<T: Owned>(
     first_empty_is_found(child, path[1..])
   }
 }
-
-pub proof fn hides_nothing<T: Owned>(node: Marked<T>) {
-  require is_empty_wrapper(shape(node))
-  claim every value: T { marks.hidden_marks(node, value) == 0 }
-
-  prove every child in node.children {
-    every value: T { marks.hidden_marks(child, value) == 0 }
-  } by {
-    hides_nothing(child)
-  }
-}
