@@ -58,10 +58,7 @@ pub fn Draft.apply<T: Owned + Copy>(
       and if result {
         @has_settled(old self, change, policy)
           and @caret_fits(policy)
-          and identical(
-            @lost.map(loss),
-            (old @lost).map(loss) + losses((old self).marking(), step, @edits[old @edits.size..]),
-          )
+          and @has_reported(old self, step)
       }
   }
 
@@ -73,24 +70,6 @@ pub fn Draft.apply<T: Owned + Copy>(
 
 // The same, but it only makes the edit's own source edits.
 fn Draft.carry<T: Owned + Copy>(edit self, step: Int, change: ViewEdit<T>, policy: Policy) -> Bool {
-  claim change is :delete(_) or identical(@lost, old @lost)
-  claim change is :insert(_, _) or @caret is none
-  claim every source: Tree<T> {
-    if (old self).comes_from(source) { @comes_from(source) }
-  }
-
-  claim if is_root((old self).marking()) and (old self).caret_fits(policy) {
-    result == labels_fit(viewed((old self).marking()), change)
-      and if result {
-        @has_carried(old self, change, policy)
-          and @caret_fits(policy)
-          and identical(
-            @lost.map(loss),
-            (old @lost).map(loss) + losses((old self).marking(), step, @edits[old @edits.size..]),
-          )
-      }
-  }
-
   if change is not :insert(_, _) { @caret = none }
   match change {
     :insert(path, node) => return @insert(path, node, policy)
@@ -187,6 +166,8 @@ fn Draft.update<T: Owned + Copy>(edit self, path: [Int], label: [T]) -> Bool {
       }
   }
 
+  claim every step: Int { @has_reported(old self, step) }
+
   chain = chain_at(@tallied.cursor(), path)
   proof if is_root(@marking()) { marks.chain_is_in_view(@marking(), chain, path) }
   targets = chain.paths()
@@ -195,6 +176,7 @@ fn Draft.update<T: Owned + Copy>(edit self, path: [Int], label: [T]) -> Bool {
   if label.size != targets.size { return false }
 
   for index, target in targets {
+    invariant old @edits.size <= @edits.size and @edits[old @edits.size..] is not [:delete(_), ..]
     invariant if is_root((old self).marking()) {
       chain.is_at(@marking(), path)
         and identical(
@@ -232,10 +214,7 @@ fn Draft.delete<T: Owned + Copy>(edit self, step: Int, path: [Int]) {
     every policy: Policy { @has_carried(old self, :delete(path), policy) }
   }
 
-  claim identical(
-    @lost.map(loss),
-    (old @lost).map(loss) + losses((old self).marking(), step, @edits[old @edits.size..]),
-  )
+  claim @has_reported(old self, step)
 
   var origin = chain_at(@tallied.cursor(), path).first()
   proof shapes.remove_then_map(@marking(), origin, value_of)
@@ -402,6 +381,15 @@ pub spec fn Draft.has_carried(self, before: Draft<T>, change: ViewEdit<T>, polic
     and identical(
       carried(before.marking(), change, @edits[before.edits.size..], policy),
       some(@marking()),
+    )
+}
+
+// Whether the losses since an earlier draft are just those of the source edits since then.
+pub spec fn Draft.has_reported(self, before: Draft<T>, step: Int) -> Bool {
+  before.edits.size <= @edits.size
+    and identical(
+      @lost.map(loss),
+      before.lost.map(loss) + losses(before.marking(), step, @edits[before.edits.size..]),
     )
 }
 
