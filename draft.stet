@@ -3,10 +3,10 @@
 // Nodes aren't classified again from one edit to the next, and only a split or a join changes the
 // role in a mark. So a list of edits may pass through a view that no source has, such as a merged
 // node beside its only child, as long as it doesn't end there. That's for the caller to check.
+import ./carets { Caret }
 import ./carrying { Loss, carried, hidden_before, hidden_in, labels_fit, losses, relabeled }
 import ./markings { Marking, bare, is_root, value_of, viewed }
 import ./marks { Chain, Mark, Marked }
-import ./pastes { next_sibling }
 import ./placement { Policy }
 import ./shapes { Shape, shape }
 import ./spots
@@ -27,17 +27,6 @@ pub data Draft<T: Owned> {
   lost: List<Lost<T>> = [],
   // If the last edit was an insert, this is where the next row of its paste would go.
   caret: Caret? = none,
-}
-
-// A position in the view, and the place that the policy chooses for it.
-pub data Caret { view_path: TreePath, place: TreePath }
-
-// Whether a path of the view is under the row that was pasted just before the caret.
-fn Caret.last_row_holds(self, path: [Int]) -> Bool {
-  last = @view_path.size - 1
-  path.size > @view_path.size
-    and path[..last] == @view_path[..last]
-    and path[last] == @view_path[last] - 1
 }
 
 // Returns false if a label doesn't fit: it's empty, or an update would change its size. The edit
@@ -101,9 +90,9 @@ fn Draft.insert<T: Owned + Copy>(edit self, path: [Int], view: View<T>, policy: 
   }
 
   proof if is_root(@marking()) and @caret_fits(policy) {
-    pastes.policy_goes_on(policy, @marking(), path, place, shape(node))
+    carets.policy_goes_on(policy, @marking(), path, place, shape(node))
     if @caret is some(caret) and caret.view_path.size < path.size {
-      pastes.policy_stays(
+      carets.policy_stays(
         policy,
         @marking(),
         caret.view_path,
@@ -121,7 +110,7 @@ fn Draft.insert<T: Owned + Copy>(edit self, path: [Int], view: View<T>, policy: 
 
   // A pasted row has no wrappers or hidden nodes, so the inserts under it need no caret.
   if not (@caret is some(caret) and caret.last_row_holds(path)) {
-    @caret = Caret { view_path: next_sibling(path), place: next_sibling(place) }
+    @caret = Caret.after(path, place)
   }
 
   true

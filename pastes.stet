@@ -1,36 +1,13 @@
 // A paste is a run of rows that are inserted at consecutive positions under one parent, each
-// followed by any inserts under that row. Under every policy, the rows end up side by side in the
-// source too, so only the first needs a search among the parent's places. That's because the places
-// after a new node are the one beside it, and some of those that its own was preferred to, and an
-// insert under a row changes none of them.
+// followed by any inserts under that row.
 
 part proofs/pastes
 
-import ./markings { Marking, below, has_sound_children, is_root, shows }
 import ./outlines { after_edit, after_edits }
-import ./placement { Policy, is_before }
-import ./shapes { Shape }
-import ./spots { is_place, shown_before, spot }
-import ./tree { BadEdit, TreePath }
+import ./shapes { Shape, further }
+import ./tree { BadEdit }
 import ./view_edits { ViewEdit }
 import ./views { Outline, View, outline }
-
-// Returns the path just after this one, under the same parent. It can't be the root's.
-pub fn next_sibling(take path: TreePath) -> TreePath {
-  claim result == beside(old path)
-
-  path[path.size - 1] += 1
-  path
-}
-
-// The same, as proofs see it.
-pub spec fn beside(path: [Int]) -> [Int] { further(path, 1) }
-
-// The path that's so many siblings further on.
-spec fn further(path: [Int], count: Int) -> [Int] {
-  last = path.last() else return path
-  path.with_item_at(path.size - 1, last + count)
-}
 
 // Makes each edit of a view in turn, but doesn't shift the later siblings for each row of a paste.
 // A view needs that, since it can have many siblings where the source has one in each wrapper.

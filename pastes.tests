@@ -1,6 +1,6 @@
 import ./notation { parse, parse_view, show, show_view, translated }
-import ./placement { Nesting, Side }
-import ./tree { Edit }
+import ./placement { Nesting, Policy, Side }
+import ./tree { Edit, TreePath }
 
 fn inserts(paths: [TreePath]) -> List<ViewEdit<Text>> {
   List.filled_by(paths.size, step => ViewEdit<Text>.insert(paths[step], parse_view("{step}")))

@@ -68,3 +68,9 @@ pub spec fn Shape.with_child(self, index: Int, child: Shape<T>) -> Shape<T> {
 pub spec fn Shape.map<T: Owned, U: Owned>(self, convert: pure fn(T) -> U) -> Shape<U> {
   Shape { value: convert(@value), children: @children.map(child => child.map(convert)) }
 }
+
+// The path that's so many siblings further on.
+pub spec fn further(path: [Int], count: Int) -> [Int] {
+  last = path.last() else return path
+  path.with_item_at(path.size - 1, last + count)
+}
