@@ -12,6 +12,13 @@ pub spec fn after_edits<T: Owned>(view: Outline<T>, edits: [ViewEdit<T>]) -> Out
   after_edit(try after_edits(view, edits[..edits.size - 1]), last)
 }
 
+// Whether the edits before a step can be made, and the one at that step can't.
+pub spec fn is_first_bad_edit<T: Owned>(view: Outline<T>, edits: [ViewEdit<T>], step: Int) -> Bool {
+  0 <= step < edits.size
+    and after_edits(view, edits[..step]) is some(before)
+    and after_edit(before, edits[step]) is none
+}
+
 pub spec fn after_edit<T: Owned>(view: Outline<T>, change: ViewEdit<T>) -> Outline<T>? {
   match change {
     :insert(path, node) => view.inserted(path, outline(node))

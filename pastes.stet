@@ -1,52 +1,26 @@
 // A paste is a run of rows that are inserted at consecutive positions under one parent, each
-// followed by any inserts under that row.
+// followed by any inserts under that row. Its rows are put in the view all at once, so that the
+// later siblings are shifted just once. A view needs that, since it can have many siblings where
+// the source has one in each wrapper.
 
 part proofs/pastes
 
-import ./outlines { after_edit, after_edits }
+import ./outlines { after_edits }
 import ./shapes { Shape, further }
-import ./tree { BadEdit }
 import ./view_edits { ViewEdit }
 import ./views { Outline, View, outline }
 
-// Makes each edit of a view in turn, but doesn't shift the later siblings for each row of a paste.
-// A view needs that, since it can have many siblings where the source has one in each wrapper.
-pub fn edited<T: Owned + Copy>(take root: View<T>, edits: [ViewEdit<T>]) -> View<T> fails BadEdit {
-  spec start = outline(old root)
+// Makes the paste that a list of edits begins with, and returns how many edits that took. It's 0 if
+// the first edit isn't an insert that can be made, and then the view is unchanged.
+pub fn insert_first<T: Owned + Copy>(edit view: View<T>, edits: [ViewEdit<T>]) -> Int {
+  claim 0 <= result <= edits.size
+  claim identical(after_edits(outline(old view), edits[..result]), some(outline(view)))
 
-  claim succeeds == (after_edits(start, edits) is not none)
-  claim if succeeds { identical(some(outline(result)), after_edits(start, edits)) }
-
-  claim if fails problem {
-    0 <= problem.step < edits.size
-      and after_edits(start, edits[..problem.step]) is some(before)
-      and after_edit(before, edits[problem.step]) is none
-  }
-
-  var step = 0
-  while step < edits.size {
-    decreases edits.size - step
-    invariant identical(some(outline(root)), after_edits(start, edits[..step]))
-
-    proof if after_edits(start, edits) is not none {
-      outlines.first_edits_can_be_made(start, edits, step + 1)
-    }
-
-    change = edits[step]
-    if change is :insert(path, _) and not path.is_empty() {
-      (rows, count) = pasted_at(path, edits[step..])
-      proof paste_is_a_splice(start, edits, step, count, outline(root), path, rows.map(outline))
-      if insert_all(edit root, path, rows) {
-        step += count
-        continue
-      }
-    }
-
-    view_edits.apply(edit root, change) catch reason { fail BadEdit { step, reason } }
-    step += 1
-  }
-
-  root
+  [:insert(path, _), ..] = edits else return 0
+  if path.is_empty() { return 0 }
+  (rows, count) = pasted_at(path, edits)
+  proof paste_is_a_splice(outline(view), edits[..count], path, rows.map(outline))
+  if insert_all(edit view, path, rows) { count } else { 0 }
 }
 
 // Returns the rows that the first edits paste from a path on, each with what's inserted under it,

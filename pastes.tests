@@ -1,6 +1,7 @@
 import ./notation { parse, parse_view, show, show_view, translated }
 import ./placement { Nesting, Policy, Side }
-import ./tree { Edit, TreePath }
+import ./tree { BadEdit, Edit, TreePath }
+import ./view_edits { edited }
 
 fn inserts(paths: [TreePath]) -> List<ViewEdit<Text>> {
   List.filled_by(paths.size, step => ViewEdit<Text>.insert(paths[step], parse_view("{step}")))

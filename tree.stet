@@ -72,13 +72,25 @@ pub fn Tree.edited<T: Owned + Copy>(take self, edits: [Edit<T>]) -> Tree<T> fail
   }
 
   var tree = take self
-  for step, change in edits {
-    invariant identical(some(shape(tree)), start.after_all(edits[..step]))
+  make_in_turn(edits.size, step => {
+    invariant step <= edits.size and identical(some(shape(tree)), start.after_all(edits[..step]))
 
-    tree.apply(change) catch reason { fail BadEdit { step, reason } }
-  }
+    tree.apply(edits[step])
+    1
+  })
 
   tree
+}
+
+// Makes so many edits in order, and fails with the step of the first that's refused. make_from
+// makes the edit at a step, and perhaps some after it, and returns how many it made.
+pub fn make_in_turn(count: Size, make_from: fn(Int) -> Int fails Reason) fails BadEdit {
+  var step = 0
+  while step < count {
+    decreases count - step
+
+    step += make_from(step) catch reason { fail BadEdit { step, reason } }
+  }
 }
 
 // Returns the node at a path, if there is one.

@@ -10,8 +10,7 @@ import ./cuts
 import ./draft { Draft }
 import ./markings { Marking, bare, is_root, marking, viewed }
 import ./marks
-import ./outlines { after_edit, after_edits, are_cuts }
-import ./pastes
+import ./outlines { after_edits, are_cuts, is_first_bad_edit }
 import ./placement
 import ./shapes { shape }
 import ./spots
@@ -91,13 +90,9 @@ pub fn edited_view<T: Owned + Copy>(take before: View<T>, edits: [ViewEdit<T>]) 
   }
 
   // A refusal names the first edit that can't be made.
-  claim if fails problem {
-    0 <= problem.step < edits.size
-      and after_edits(start, edits[..problem.step]) is some(reached)
-      and after_edit(reached, edits[problem.step]) is none
-  }
+  claim if fails problem { is_first_bad_edit(start, edits, problem.step) }
 
-  pastes.edited(before, edits)
+  view_edits.edited(before, edits)
 }
 
 // Carries edits of the view back to the source, or refuses them all. Each edit's paths refer to the
@@ -135,12 +130,7 @@ pub fn translate<T: Owned + Copy + Equal>(
 
   // Each refusal has its reason.
   claim (fails :bad_edit(_)) == (after_edits(first_view, edits) is none)
-  claim if fails :bad_edit(problem) {
-    0 <= problem.step < edits.size
-      and after_edits(first_view, edits[..problem.step]) is some(before)
-      and after_edit(before, edits[problem.step]) is none
-  }
-
+  claim if fails :bad_edit(problem) { is_first_bad_edit(first_view, edits, problem.step) }
   claim if fails :bad_label(step) {
     0 <= step < edits.size
       and after_edits(first_view, edits[..step]) is some(before)

@@ -1,7 +1,8 @@
 // The edits that can be made to a view.
-import ./outlines { after_edit, recut_at }
+import ./outlines { after_edit, after_edits, recut_at }
+import ./pastes
 import ./shapes { shape }
-import ./tree { Reason, Tree, TreePath }
+import ./tree { BadEdit, Reason, Tree, TreePath }
 import ./views { Label, View, outline }
 
 // The first four mean what they do in an Edit.
@@ -19,8 +20,29 @@ pub type ViewEdit<T: Owned> =
 // What a split or a join does to its own node.
 pub type Cut = split(Int) | join
 
+// Makes each edit in turn, and each paste all at once. treeview.edited_view has its claims.
+pub fn edited<T: Owned + Copy>(take view: View<T>, edits: [ViewEdit<T>]) -> View<T> fails BadEdit {
+  spec start = outline(view)
+  tree.make_in_turn(edits.size, step => {
+    invariant step <= edits.size
+      and identical(some(outline(view)), after_edits(start, edits[..step]))
+
+    proof if after_edits(start, edits) is not none {
+      outlines.first_edits_can_be_made(start, edits, step + 1)
+    }
+
+    count = pastes.insert_first(edit view, edits[step..])
+    proof outlines.edits_in_two_parts(start, edits[..step + count], step)
+    if count > 0 { return count }
+    apply(edit view, edits[step])
+    1
+  })
+
+  view
+}
+
 // A move that fails may already have taken its subtree out, so the caller has to drop the view.
-pub fn apply<T: Owned + Copy>(edit view: View<T>, change: ViewEdit<T>) fails Reason {
+fn apply<T: Owned + Copy>(edit view: View<T>, change: ViewEdit<T>) fails Reason {
   claim identical(
     after_edit(outline(old view), change),
     if succeeds { some(outline(view)) } else { none },

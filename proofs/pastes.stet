@@ -2,25 +2,17 @@ part of pastes
 
 // Making a paste's inserts in turn gives the same tree as inserting its rows all at once.
 proof fn paste_is_a_splice<T: Owned>(
-  start: Outline<T>,
-  edits: [ViewEdit<T>],
-  step: Int,
-  count: Int,
   root: Outline<T>,
+  edits: [ViewEdit<T>],
   path: [Int],
   rows: [Outline<T>],
 ) {
-  require 0 <= step, 0 < count, step + count <= edits.size, path.size > 0
-  require identical(after_edits(start, edits[..step]), some(root))
-  require is_paste(edits[step..][..count], path, rows)
-  claim identical(after_edits(start, edits[..step + count]), spliced(root, path, rows))
+  require edits.size > 0, path.size > 0, is_paste(edits, path, rows)
+  claim identical(after_edits(root, edits), spliced(root, path, rows))
 
-  if pasted(edits[step..][..count - 1], path) is some(before)
-      and edits[step + count - 1] is :insert(at, node) {
-    if count > 1 {
-      paste_is_a_splice(start, edits, step, count - 1, root, path, before)
-    }
-
+  earlier = edits[..edits.size - 1]
+  if pasted(earlier, path) is some(before) and edits[edits.size - 1] is :insert(at, node) {
+    if earlier.size > 0 { paste_is_a_splice(root, earlier, path, before) }
     if at == further(path, before.size) {
       splice_one_more(root, path, before, outline(node))
     } else {
