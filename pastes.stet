@@ -6,13 +6,13 @@
 part proofs/pastes
 
 import ./outlines { after_edits }
-import ./shapes { Shape, further }
+import ./shapes { Shape, further, shape }
 import ./view_edits { ViewEdit }
-import ./views { Outline, View, outline }
+import ./views { Outline, View, outline, values_of }
 
 // Makes the paste that a list of edits begins with, and returns how many edits that took. It's 0 if
 // the first edit isn't an insert that can be made, and then the view is unchanged.
-pub fn insert_first<T: Owned + Copy>(edit view: View<T>, edits: [ViewEdit<T>]) -> Int {
+pub fn make_first<T: Owned + Copy>(edit view: View<T>, edits: [ViewEdit<T>]) -> Int {
   claim 0 <= result <= edits.size
   claim identical(after_edits(outline(old view), edits[..result]), some(outline(view)))
 
@@ -20,7 +20,8 @@ pub fn insert_first<T: Owned + Copy>(edit view: View<T>, edits: [ViewEdit<T>]) -
   if path.is_empty() { return 0 }
   (rows, count) = pasted_at(path, edits)
   proof paste_is_a_splice(outline(view), edits[..count], path, rows.map(outline))
-  if insert_all(edit view, path, rows) { count } else { 0 }
+  proof shapes.splice_then_map(shape(view), path, rows.map(shape), values_of)
+  if view.try_splice(path, rows) { count } else { 0 }
 }
 
 // Returns the rows that the first edits paste from a path on, each with what's inserted under it,
@@ -41,11 +42,15 @@ fn pasted_at<T: Owned + Copy>(path: [Int], edits: [ViewEdit<T>]) -> (List<View<T
 
     // No path has been checked yet, so an index can be any Int.
     offset = at[last].checked_sub(path[last])
+    proof if rows.last() is some(row) {
+      shapes.insert_then_map(shape(row), at[path.size..], shape(node), values_of)
+    }
+
     if at.size == path.size and offset == rows.size {
       rows.push(node)
     } else if rows.is_empty()
         or offset != rows.size - 1
-        or not insert_all(edit rows[rows.size - 1], at[path.size..], [node]) {
+        or not rows[rows.size - 1].try_insert(at[path.size..], node) {
       return (rows, count)
     }
   }
@@ -66,34 +71,5 @@ spec fn pasted<T: Owned>(edits: [ViewEdit<T>], path: [Int]) -> [Outline<T>]? {
 
   last = rows.size - 1
   if last < 0 or not further(path, last).is_prefix_of(at) { return none }
-  rows[..last] + [try spliced(rows[last], at[path.size..], [outline(node)])]
-}
-
-// Inserts nodes side by side, from a path on. Returns false if no node can be put there.
-fn insert_all<T: Owned>(edit root: View<T>, path: [Int], take nodes: List<View<T>>) -> Bool {
-  claim identical(
-    spliced(outline(old root), path, (old nodes).map(outline)),
-    if result { some(outline(root)) } else { none },
-  )
-  claim result or identical(root, old root)
-
-  [index, ..] = path else return false
-  if path.size > 1 {
-    return 0 <= index < root.children.size
-      and insert_all(edit root.children[index], path[1..], nodes)
-  }
-
-  if not 0 <= index <= root.children.size { return false }
-  root.children.replace_range(index, index, nodes)
-  true
-}
-
-spec fn spliced<T: Owned>(root: Shape<T>, path: [Int], nodes: [Shape<T>]) -> Shape<T>? {
-  index = try path.first()
-  if path.size > 1 {
-    return root.with_child(index, try spliced(try root.children.get(index), path[1..], nodes))
-  }
-
-  if not 0 <= index <= root.children.size { return none }
-  Shape { value: root.value, children: root.children[..index] + nodes + root.children[index..] }
+  rows[..last] + [try rows[last].inserted(at[path.size..], outline(node))]
 }

@@ -41,6 +41,17 @@ pub spec fn Shape.inserted(self, path: [Int], node: Shape<T>) -> Shape<T>? {
   Shape { value: @value, children: @children[..index] + [node] + @children[index..] }
 }
 
+// The same for several nodes, side by side.
+pub spec fn Shape.spliced(self, path: [Int], nodes: [Shape<T>]) -> Shape<T>? {
+  index = try path.first()
+  if path.size > 1 {
+    return @with_child(index, try (try @children.get(index)).spliced(path[1..], nodes))
+  }
+
+  if not 0 <= index <= @children.size { return none }
+  Shape { value: @value, children: @children[..index] + nodes + @children[index..] }
+}
+
 pub spec fn Shape.removed(self, path: [Int]) -> Shape<T>? {
   index = try path.first()
   child = try @children.get(index)

@@ -31,7 +31,7 @@ pub fn edited<T: Owned + Copy>(take view: View<T>, edits: [ViewEdit<T>]) -> View
       outlines.first_edits_can_be_made(start, edits, step + 1)
     }
 
-    count = pastes.insert_first(edit view, edits[step..])
+    count = pastes.make_first(edit view, edits[step..])
     proof outlines.edits_in_two_parts(start, edits[..step + count], step)
     if count > 0 { return count }
     apply(edit view, edits[step])

@@ -8,7 +8,7 @@ proof fn paste_is_a_splice<T: Owned>(
   rows: [Outline<T>],
 ) {
   require edits.size > 0, path.size > 0, is_paste(edits, path, rows)
-  claim identical(after_edits(root, edits), spliced(root, path, rows))
+  claim identical(after_edits(root, edits), root.spliced(path, rows))
 
   earlier = edits[..edits.size - 1]
   if pasted(earlier, path) is some(before) and edits[edits.size - 1] is :insert(at, node) {
@@ -17,7 +17,6 @@ proof fn paste_is_a_splice<T: Owned>(
       splice_one_more(root, path, before, outline(node))
     } else {
       last = before.size - 1
-      splice_one_more(before[last], at[path.size..], [], outline(node))
       insert_under_last(root, path, before, at[path.size..], outline(node), rows[last])
       prove further(path, last) + at[path.size..] == at
     }
@@ -37,8 +36,8 @@ proof fn insert_under_last<T: Owned>(
   require last >= 0, identical(nodes[last].inserted(way, node), some(changed))
 
   claim identical(
-    spliced(root, path, nodes[..last] + [changed]),
-    if spliced(root, path, nodes) is some(before) {
+    root.spliced(path, nodes[..last] + [changed]),
+    if root.spliced(path, nodes) is some(before) {
       before.inserted(further(path, last) + way, node)
     } else {
       none
@@ -51,10 +50,10 @@ proof fn insert_under_last<T: Owned>(
 }
 
 proof fn splice_one_more<T: Owned>(root: Shape<T>, path: [Int], nodes: [Shape<T>], node: Shape<T>) {
-  claim identical(spliced(root, path, [node]), root.inserted(path, node))
+  claim identical(root.spliced(path, [node]), root.inserted(path, node))
   claim identical(
-    spliced(root, path, nodes + [node]),
-    if spliced(root, path, nodes) is some(before) {
+    root.spliced(path, nodes + [node]),
+    if root.spliced(path, nodes) is some(before) {
       before.inserted(further(path, nodes.size), node)
     } else {
       none

@@ -39,6 +39,22 @@ pub proof fn insert_then_map<T: Owned, U: Owned>(
   }
 }
 
+pub proof fn splice_then_map<T: Owned, U: Owned>(
+  root: Shape<T>,
+  path: [Int],
+  nodes: [Shape<T>],
+  convert: pure fn(T) -> U,
+) {
+  claim identical(
+    root.map(convert).spliced(path, nodes.map(node => node.map(convert))),
+    root.spliced(path, nodes).map(after => after.map(convert)),
+  )
+
+  if path.size > 1 and root.children.get(path[0]) is some(child) {
+    splice_then_map(child, path[1..], nodes, convert)
+  }
+}
+
 pub proof fn remove_then_map<T: Owned, U: Owned>(
   root: Shape<T>,
   path: [Int],
