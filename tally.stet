@@ -1,5 +1,6 @@
-// Remembers how many visible nodes come before each child in a marked source, so that a long list
-// of edits doesn't count the same siblings again for each one.
+// Remembers the width of each child in a marked source, which is how many nodes it gives to its
+// parent in the view. Their running total leads to a position, so that a long list of edits doesn't
+// count the same siblings again for each one.
 //
 // Children are only counted as far as an edit has reached, so a tally can be blank or partial, but
 // it's never wrong. An edit corrects the counts that it changes, and doesn't drop any, since a list
@@ -12,6 +13,7 @@ import ./marks { Mark, Marked }
 import ./shapes { shape }
 import ./spots { shown_before }
 import ./sums { Sums }
+import ./views { Role }
 
 // A marked source, or a part that was taken out of one. It can only be edited along with its tally.
 pub type Tallied<T: Owned> { pub readonly root: Marked<T>, tally: Tally = blank }
@@ -23,19 +25,20 @@ pub fn Tallied.cursor(self) -> Cursor<T> { Cursor { node: @root, tally: @tally }
 
 pub fn Tallied.insert(edit self, path: [Int], take part: Tallied<T>) {
   Tallied { root, tally } = take part
-  var moved: Box<Tally>? = if tally == blank { none } else { Box.of(tally) }
+  own: Box<Tally>? = if tally == blank { none } else { Box.of(tally) }
   @tally.count_along(@root, path)
-  _ = @tally.prepare_for(:insertion(marks.width(root)), @root, path, edit moved)
+
+  // The root is in no wrapper, so there's nothing to pass its growth on to.
+  _ = @tally.count_in(@root, path, marks.width(root), own)
   @root.insert(path, root) catch _ { panic("a place that was found is in the source") }
 }
 
 // The node takes its tally with it, so what's under it isn't counted again if it's put back.
 pub fn Tallied.remove(edit self, path: [Int]) -> Tallied<T> {
-  var moved: Box<Tally>? = none
   @tally.count_along(@root, path)
-  _ = @tally.prepare_for(:removal, @root, path, edit moved)
+  (own, _) = @tally.count_out(@root, path)
   root = @root.remove(path) catch _ { panic("a node that was found is in the source") }
-  boxed = take moved else return Tallied { root }
+  boxed = take own else return Tallied { root }
   Tallied { root, tally: take boxed.value }
 }
 
@@ -173,70 +176,71 @@ fn Tally.count_children<T: Owned>(edit self, node: Marked<T>, count: Int) {
   }
 }
 
-// An insertion has the new node's width.
-type Change = insertion(Int) | removal
-
-// Corrects the counts for a node that's about to be inserted or removed, at a path that has been
-// counted along. An insertion takes that node's own tally from moved, and a removal leaves it
-// there. Returns how many visible children this node gains.
-fn Tally.prepare_for<T: Owned>(
+// Counts in a node that's about to be inserted at a path, given its width and its own tally.
+// Returns how many visible children that adds to this node, which a wrapper has to pass on to its
+// parent.
+fn Tally.count_in<T: Owned>(
   edit self,
-  change: Change,
   node: Marked<T>,
   path: [Int],
-  edit moved: Box<Tally>?,
+  width: Int,
+  take own: Box<Tally>?,
 ) -> Int {
-  spec marked = shape(node)
-
   claim every added: Marking<T> {
-    if (old self).fits(marked)
-        and changed(marked, change, path, added) is some(after)
-        and (if change is :insertion(width) {
-          width == shows(added).size and slot_fits(old moved, added)
-        }) {
-      @fits(after)
-        and after.value.role == marked.value.role
-        and below(after).size == below(marked).size + result
+    if (old self).fits(shape(node))
+        and width == shows(added).size
+        and slot_fits(old own, added)
+        and shape(node).inserted(path, added) is some(after) {
+      @fits(after) and has_grown(shape(node), after, result)
     }
-  }
-
-  claim if (old self).fits(marked) and change == :removal and marked.at(path) is some(removed) {
-    slot_fits(moved, removed)
   }
 
   index = path[0]
-  is_counted = index < @widths.counts.size
   if path.size > 1 {
     child = node.children[index]
-    growth = @open_child(index).prepare_for(change, child, path[1..], edit moved)
-    if growth == 0 or child.value.role != :dissolved { return 0 }
-    if is_counted { @widths.add(index, growth) }
-    return growth
+    growth = @open_child(index).count_in(child, path[1..], width, own)
+    return @pass_on(index, child.value.role, growth)
   }
 
-  match change {
-    :insertion(width) => {
-      if is_counted { @widths.insert(index, width) }
-      if index < @inner.size or moved is not none {
-        @inner.grow_to(index, none)
-        @inner.insert(index, moved.take())
-      }
-
-      width
-    }
-    :removal => {
-      if is_counted { @widths.remove(index) }
-      moved = if index < @inner.size { @inner.remove(index) } else { none }
-      -marks.width(node.children[index])
-    }
+  if index < @widths.counts.size { @widths.insert(index, width) }
+  if index < @inner.size or own is not none {
+    @inner.grow_to(index, none)
+    @inner.insert(index, own)
   }
+
+  width
 }
 
-spec fn changed<T: Owned>(
-  node: Marking<T>,
-  change: Change,
-  path: [Int],
-  added: Marking<T>,
-) -> Marking<T>? {
-  if change == :removal { node.removed(path) } else { node.inserted(path, added) }
+// Counts out the node that's about to be removed from a path. Returns its own tally, and this
+// node's growth, as count_in does.
+fn Tally.count_out<T: Owned>(edit self, node: Marked<T>, path: [Int]) -> (Box<Tally>?, Int) {
+  claim if (old self).fits(shape(node))
+      and shape(node).at(path) is some(removed)
+      and shape(node).removed(path) is some(after) {
+    @fits(after) and slot_fits(result.0, removed) and has_grown(shape(node), after, result.1)
+  }
+
+  index = path[0]
+  child = node.children[index]
+  if path.size > 1 {
+    (own, growth) = @open_child(index).count_out(child, path[1..])
+    return (own, @pass_on(index, child.value.role, growth))
+  }
+
+  if index < @widths.counts.size { @widths.remove(index) }
+  own = if index < @inner.size { @inner.remove(index) } else { none }
+  (own, -marks.width(child))
+}
+
+// Corrects a child's width, once it has so many more visible children. Returns how many more this
+// node then has, which is none unless the child is a wrapper.
+fn Tally.pass_on(edit self, index: Size, role: Role, growth: Int) -> Int {
+  if growth == 0 or role != :dissolved { return 0 }
+  if index < @widths.counts.size { @widths.add(index, growth) }
+  growth
+}
+
+// Whether an edit under a node has kept its role, and given it so many more visible children.
+spec fn has_grown<T: Owned>(before: Marking<T>, after: Marking<T>, growth: Int) -> Bool {
+  after.value.role == before.value.role and below(after).size == below(before).size + growth
 }
