@@ -126,12 +126,13 @@ fn Attempt.difference<T: Owned + Copy + Equal>(
     views.has_one_view(@wanted, @translation.view)
   }
 
-  unequal = try views.first_difference(@wanted, @translation.view, skips_nan: false)
-  if views.first_difference(@wanted, @translation.view, skips_nan: true) is some(path) {
-    return path
-  }
+  unequal = try views.first_unequal(@wanted, @translation.view)
 
-  // Values that hold a NaN can't be compared, so they have to be the very same nodes.
+  // That node may only be unequal because it holds a NaN, so a refusal names one that surely
+  // differs if it can.
+  if views.first_sure_difference(@wanted, @translation.view) is some(path) { return path }
+
+  // All that's left is values that can't be compared, so they have to be the very same nodes.
   if @shows_same_nodes(role_of, ignores_cuts: false) { none } else { unequal }
 }
 

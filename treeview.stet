@@ -188,37 +188,10 @@ pub fn translate<T: Owned + Copy + Equal>(
 
   tried = attempt(source, role_of, edits, policy)
   proof {
-    (made, edited) = (tried.translation.edits, tried.translation.source)
-    if are_cuts(edits) {
-      carrying.cuts_make_no_edits(marked, edits, made, policy)
-      shapes.has_one_tree(source, edited)
-    }
-
+    is_the_only_translation(source, role_of, edits, policy, tried)
+    cuts_keep_the_source(source, role_of, edits, policy, tried)
+    possible_view_keeps_its_nodes(source, role_of, edits, policy, tried)
     views.outlines_are_as_equal(tried.wanted, tried.translation.view)
-    prove every done: Translation<T> {
-      if is_called_for(source, role_of, edits, policy, done) { identical(tried.translation, done) }
-    } by {
-      is_the_attempt(source, role_of, edits, policy, tried.translation, done)
-    }
-
-    markings.has_its_own_nodes(marking(edited, role_of))
-    prove every other: Tree<T> {
-      if views.goes_by_value(role_of)
-          and identical(viewed(marking(other, role_of)), views.outline(tried.wanted)) {
-        identical(tried.marking(), marking(edited, role_of))
-      }
-    } by {
-      carrying.possible_view_is_reached(
-        source,
-        role_of,
-        edits,
-        made,
-        policy,
-        tried.marking(),
-        edited,
-        other,
-      )
-    }
   }
 
   if tried.difference(role_of) is some(path) { fail :view_differs(path) }
@@ -285,15 +258,9 @@ pub fn source_paths<T: Owned + Copy>(
 ) -> List<TreePath>? {
   spec marked = marking(source, role_of)
 
-  claim (result is none) == (viewed(marked).at(view_path) is none)
-  claim if result is some(paths) and viewed(marked).at(view_path) is some(seen) {
-    paths.size == seen.value.items.size
-      and every link, path in paths { spots.is_link(marked, path, view_path, link) }
-  }
-
-  // No other answer would do.
+  // It gives the right answer, and no other would do.
   claim every found: List<TreePath>? {
-    if spots.are_links(marked, found, view_path) { result == found }
+    spots.are_links(marked, found, view_path) == (result == found)
   } by {
     spots.links_are_unique(marked, result, found, view_path)
   }

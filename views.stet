@@ -63,19 +63,27 @@ fn collapsed<T: Owned + Copy>(take node: View<T>) -> View<T> {
   Tree { value: value + only.value, children: take only.children }
 }
 
-// Returns the path of the first node whose label or number of children isn't the same in both
-// views. A value that holds a NaN isn't equal even to itself, and skips_nan passes over a pair of
-// those, which may or may not be the same.
-pub fn first_difference<T: Owned + Equal>(a: View<T>, b: View<T>, skips_nan: Bool) -> TreePath? {
-  claim if not skips_nan or a == a { (result is none) == (a == b) }
-  claim if skips_nan and identical(a, b) { result is none }
+// Returns the path of the first node whose label isn't equal in both views, or whose number of
+// children differs. A value that holds a NaN isn't equal even to itself.
+pub fn first_unequal<T: Owned + Equal>(a: View<T>, b: View<T>) -> TreePath? {
+  claim (result is none) == (a == b)
 
-  var path = try way_up_from_difference(a, b, skips_nan)
+  var path = try way_up_from_difference(a, b, skips_nan: false)
   path.reverse()
   path
 }
 
-// The same path backward, so that each level only adds to its end.
+// The same, but it passes over a pair of values that both hold a NaN, since they may be the same.
+pub fn first_sure_difference<T: Owned + Equal>(a: View<T>, b: View<T>) -> TreePath? {
+  claim if a == a { (result is none) == (a == b) }
+  claim if identical(a, b) { result is none }
+
+  var path = try way_up_from_difference(a, b, skips_nan: true)
+  path.reverse()
+  path
+}
+
+// Returns either of those paths backward, so that each level only adds to its end.
 fn way_up_from_difference<T: Owned + Equal>(a: View<T>, b: View<T>, skips_nan: Bool) -> TreePath? {
   claim if not skips_nan or a == a { (result is none) == (a == b) }
   claim if skips_nan and identical(a, b) { result is none }

@@ -22,6 +22,75 @@ proof fn is_the_attempt<T: Owned + Copy>(
   }
 }
 
+proof fn is_the_only_translation<T: Owned + Copy>(
+  source: Tree<T>,
+  role_of: pure fn(Tree<T>) -> Role,
+  edits: [ViewEdit<T>],
+  policy: Policy,
+  tried: Attempt<T>,
+) {
+  require tried.is_of(source, role_of, edits, policy)
+  claim every done: Translation<T> {
+    if is_called_for(source, role_of, edits, policy, done) { identical(tried.translation, done) }
+  } by {
+    is_the_attempt(source, role_of, edits, policy, tried.translation, done)
+  }
+}
+
+proof fn cuts_keep_the_source<T: Owned + Copy>(
+  source: Tree<T>,
+  role_of: pure fn(Tree<T>) -> Role,
+  edits: [ViewEdit<T>],
+  policy: Policy,
+  tried: Attempt<T>,
+) {
+  require tried.is_of(source, role_of, edits, policy)
+  require identical(
+    shape(source).after_all(tried.translation.edits),
+    some(shape(tried.translation.source)),
+  )
+  claim if are_cuts(edits) {
+    identical(tried.translation.source, source) and tried.translation.edits.size == 0
+  }
+
+  if are_cuts(edits) {
+    carrying.cuts_make_no_edits(marking(source, role_of), edits, tried.translation.edits, policy)
+    shapes.has_one_tree(source, tried.translation.source)
+  }
+}
+
+// If roles depend on values alone and some source has the edited view, the new source shows just
+// the nodes that the edits left.
+proof fn possible_view_keeps_its_nodes<T: Owned + Copy>(
+  source: Tree<T>,
+  role_of: pure fn(Tree<T>) -> Role,
+  edits: [ViewEdit<T>],
+  policy: Policy,
+  tried: Attempt<T>,
+) {
+  require tried.is_of(source, role_of, edits, policy)
+
+  spec done = tried.translation
+  claim every other: Tree<T> {
+    if views.goes_by_value(role_of)
+        and identical(viewed(marking(other, role_of)), views.outline(tried.wanted)) {
+      markings.same_nodes(tried.marking(), marking(done.source, role_of))
+    }
+  } by {
+    markings.has_its_own_nodes(marking(done.source, role_of))
+    carrying.possible_view_is_reached(
+      source,
+      role_of,
+      edits,
+      done.edits,
+      policy,
+      tried.marking(),
+      done.source,
+      other,
+    )
+  }
+}
+
 // No splits and joins at its end mend a list with a bad edit or a bad label.
 proof fn cuts_keep_it_possible<T: Owned + Copy>(
   source: Tree<T>,
