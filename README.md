@@ -1,8 +1,19 @@
 # treeview
 
-A Stet package for editors that show a simpler tree than the one they keep. You give each node a role, and it derives the view. It then translates inserts, moves, updates and deletions in that view into edits of the source, or refuses them if the source wouldn't look as edited. You can also split and join its chains, or have it work out where.
+This is a Stet package for editors that show a simpler tree than the one that they keep. A page editor's outline, for example, may leave out comments and layout elements.
 
-Add it to your project with `stet add PATH_TO_THIS_FOLDER you/treeview`.
+The real tree is the *source*, and the simpler one is the *view*. You give each node of the source a role, and the package derives the view. When your user inserts, moves, updates or deletes something in the view, the package translates that into edits of the source. If the source wouldn't then look as the user edited it, it refuses the edit.
+
+## A first example
+Create a project, and add the package to it:
+
+```sh
+stet new outline tool empty
+cd outline
+stet add PATH_TO_THIS_FOLDER you/treeview
+```
+
+Put this program in src/main.stet. It derives a page's view, and then deletes the logo there.
 
 ```stet
 import you/treeview { Role, Tree }
@@ -35,12 +46,10 @@ fn main() {
 }
 ```
 
-demo/main.stet is a longer example, with an insert, moves, a deletion and a refusal.
+Run it with `stet run src/main.stet`, and it prints what its comments say. The other examples here run in the same way. For a longer one, with an insert, moves, a deletion and a refusal, run `stet run demo/main.stet` in this package's folder.
 
-**If you used an earlier version,** rename `Edit<Label<T>>` to `ViewEdit<T>`, and apply a list of those to a view by `edited_view(view, edits)` in place of `view.edited(edits)`. A source's edits are still `Edit<T>`, with the same four kinds. `Reason` has four new cases, which only a split or a join gives.
-
-## Roles
-A `Tree<T>` has a `value` of your own type, and `children`. Your function sees a node and all that's under it. The root is always shown on its own.
+## Roles, rows and chains
+A `Tree<T>` has a `value` of your own type, and `children`. Your `role_of` function sees a node and all that's under it, and returns one of four roles. The root is always shown on its own.
 
 | Role | In the view |
 |-|-|
@@ -49,18 +58,22 @@ A `Tree<T>` has a `value` of your own type, and `children`. Your function sees a
 | `:dissolved` | Its children take its place. |
 | `:merged` | If it has exactly one child in the view, the two are one node. If not, it's shown. |
 
-A view is a Tree too. Each of its values is a *label*: a list of the source values that the node stands for, outermost first. Only a collapsed chain has more than one.
+A *wrapper* is a dissolved node, such as the `div` above. A *row* is a node of the view, at any depth, since an editor's outline shows each on a line.
+
+A view is a Tree too. A row's value is its *label*, which is a list of the source values that it stands for, outermost first. Most rows stand for one node. A *chain* is a row that stands for several, because each but the last was merged with its only child. Above, `link` and `logo` are a chain, whose label is `["link", "logo"]`.
+
+This page writes a tree with each node's children in parentheses, so the example's source is `page(div(title link(comment logo)))`.
 
 ## Calls
-| Call | What it returns |
+| Call | What it does |
 |-|-|
-| `view(source, role_of)` | The view. |
-| `translate(source, role_of, edits, policy)` | The `edits` to make to the source, the new `source` and `view`, and the hidden nodes that were `lost`. Or it fails with a `Refusal`. It never changes its arguments, and the policy is optional. |
-| `complete(source, role_of, edits, policy)` | The splits and joins to add at the end of the list so that it's accepted (`added`), and the `translation` of the list with those. Or it fails with a `Refusal`. |
-| `edited_view(view, edits)` | A view after some edits, splits and joins included, with no regard to any source. Or it fails with a `BadEdit`. |
-| `source_paths(source, role_of, path)` | Where a node of the view is in the source: a path for each value of its label. |
-| `source_paths_of_each(source, role_of, paths)` | A list of what `source_paths` returns for each path, in turn, with none for one that isn't in the view. The paths can be in any order, with repeats. It's far quicker than a call for each. |
-| `tree.edited(edits)`, `tree.get(path)` | A tree after a list of `Edit`s, and the node at a path. These work on sources and on views. |
+| `view(source, role_of)` | It returns the view. |
+| `translate(source, role_of, edits, policy)` | It returns the `edits` to make to the source, the new `source` and `view`, and the hidden nodes that were `lost`, or it fails with a `Refusal`. It never changes its arguments. The policy, which is optional, says where new nodes go. |
+| `complete(source, role_of, edits, policy)` | It works out which chains have to be split or joined for the list to be accepted. It returns the splits and joins to add at the end of the list (`added`) and the `translation` of the list with those, or it fails with a `Refusal`. |
+| `edited_view(view, edits)` | It returns a view after some edits, with no regard to any source, or it fails with a `BadEdit`. |
+| `source_paths(source, role_of, path)` | It returns where a row is in the source, as a path for each value of its label, or none if the view has no such row. |
+| `source_paths_of_each(source, role_of, paths)` | It returns a list of what `source_paths` does for each path, in turn. The paths can be in any order, with repeats. It's far quicker than a call for each. |
+| `tree.edited(edits)`, `tree.get(path)` | These return a tree after a list of `Edit`s, and the node at a path. They work on sources and on views. |
 
 ## Edits
 A path lists the index of each child on the way down, so the root's is `[]`. In a list of edits, each one's paths refer to the tree as the earlier ones left it. A `ViewEdit` is any of these six, and a source's `Edit` is one of the first four.
@@ -74,7 +87,7 @@ A path lists the index of each child on the way down, so the root's is `[]`. In 
 | `:split(path, count)` | The node keeps that many values of its label. It gets one child, with the rest of the label and the old children. | Nothing changes. |
 | `:join(path)` | The node and its only child become one, with both labels, outermost first, and the child's children. | Nothing changes. |
 
-After a split, each part is an ordinary node. A position under the head can mean any place under its last value, and the policy chooses as usual. The tail moves or goes with only what's under its own first value, so wrappers around it and hidden nodes beside it stay with the head.
+After a split, the upper part (the head) and the lower one (the tail) are both ordinary rows. A position under the head can mean any place under its last value, and the policy chooses as usual. The tail moves or goes with only what's under its own first value, so wrappers around it and hidden nodes beside it stay with the head.
 
 Each entry of `lost` has a hidden `node` with all that's under it, the index of the edit that lost it (`step`), and its `path` in the source just before that edit.
 
@@ -170,7 +183,7 @@ The proofs hold for any `role_of` and any policy, and for two types of value: In
 
 Here "hidden" means hidden in the source that you pass in. Two views or values are "the same" if they're `==`, or, since a NaN isn't `==` to itself, if they're identical.
 
-Proved:
+These rules are proved:
 - No call runs forever, unless `role_of` does.
 - A view is exactly what the table of roles says.
 - `edited` and `edited_view` make each edit in turn, or else name the first one that can't be made. `edited_view` doesn't check labels, so it accepts an empty or resized one that `translate` refuses.
@@ -189,39 +202,34 @@ Proved:
 - `complete` refuses a list only if no splits and joins at its end would get it accepted. It then gives the refusal that `translate` does.
 - Completing changes only where chains are cut. The new view has the same values that your edits left, in the same order and nesting.
 
-Checked on every call, with a proof that no translation is returned without it:
+This rule is checked on every call, with a proof that no translation is returned without it:
 - The view of the new source is the same as `edited_view(view, edits)`. For `complete`, `edits` is your list followed by `added`.
 
-Only tested:
+The rest is only tested:
 - No call panics, unless the tree is too deep or `role_of` does. This is tested on each kind of edit at every position of every source with up to five nodes, and on generated lists of edits, which are also compared with a plain model. `complete` is also compared with a search of every way to cut the view.
-- How long a list of edits or of paths takes. test/long_lists.stet, test/reaching.stet and test/pastes.stet compare that with a pass over the source and just making the edits, test/chains.stet times splits, joins and completing, and test/wrappers.stet compares dropping wrappers with keeping them.
-- The depth that each build allows (test/depth.sh).
-- That the examples here print what they say, in a project that imports the package (test/readme.sh).
-- The order of the splits and joins that `complete` returns.
-- The details of a refusal: the path in `:view_differs`, the `reason` in `:bad_edit`, and that `:bad_label` names the first such edit.
+- Calls are as quick as "Speed" says, below. The scripts in test/ compare long lists with other work, such as a pass over the source and just making the edits, and don't check the times that are given here.
+- Each build allows the depth that's given below (test/depth.sh).
+- The examples here print what they say, in a project that imports the package (test/readme.sh).
+- `complete` returns its splits and joins in the order that's given above.
+- A refusal has the right details: the path in `:view_differs`, the `reason` in `:bad_edit`, and the first such edit in `:bad_label`.
 
-The claims are in treeview.stet, tree.stet, carrying.stet and proved.stet, and the lemmas are in proofs/. The claims' words are defined in shapes.stet and outlines.stet (edits), markings.stet and views.stet (roles), spots.stet (paths), placement.stet and wrappers.stet (policies), carrying.stet (the table of edits) and cuts.stet (the same values), so a proof is only as right as those. The plain model in tests/ shares none of them.
+To check all of this, run `stet prove --thorough` and then `stet test --thorough --scripts` in this folder.
 
-## Size
-Each call looks at the whole source, which takes `translate` about 0.1 s for a million nodes with small values, or twice that if the view holds a NaN, so pass many edits in one list. Updating each of 100,000 rows then takes about 0.1 s. Likewise, pass many paths to `source_paths_of_each`, which finds 20,000 wrapped rows in about 0.01 s, and a million in about 1 s.
+The claims are in treeview.stet, tree.stet, carrying.stet and proved.stet, and the lemmas are in proofs/. The claims' words are defined in shapes.stet and outlines.stet (edits), markings.stet and views.stet (roles), spots.stet (paths), placement.stet and wrappers.stet (policies), carrying.stet and translations.stet (the table of edits) and cuts.stet (the same values), so a proof is only as right as those. The plain model in tests/ shares none of them.
 
-Reaching a row is no slower because an earlier edit moved its folder, or took out a row above it. Dragging 40,000 wrapped rows, from the last, into a folder below them takes about 0.05 s. So does appending 20,000 messages to five threads of 20,000 wrapped rows, and moving a thread after each.
+## Speed
+Each call looks at the whole source. That takes `translate` about 0.1 s for a million nodes with small values, or twice that if the view holds a NaN. So pass many edits in one list, and many paths to `source_paths_of_each`.
 
-A *paste* is a run of rows that are inserted at consecutive positions under one parent, such as 5, 6 and 7. Each may be followed by any inserts under that row, at any depth, but by no other edit. Under every policy, it takes a few times as long as one pass over the source plus making the source edits that come back. Pasting 20,000 rows with a child each among 20,000 empty wrappers takes about 0.02 s, and so does deleting 20,000 wrapped rows from the end and pasting as many.
+Most edits in a list are then quick, so that updating 100,000 rows takes about 0.1 s. Reaching a row is no slower because an earlier edit moved its parent, or took out a row above it. `complete` takes up to about three times as long as `translate`, plus the time to write out the paths that it returns.
 
-**Those source edits may shift siblings that you can't see,** and a paste then costs what they do. If the policy puts the 20,000 rows before the emptied wrappers, it takes about 1 s. Pasting 100,000 rows before 100,000 comments takes about 30 s, and just making its source edits takes nearly as long.
+A *paste* is a run of rows that are inserted at consecutive positions under one parent, such as 5, 6 and 7. Each may be followed by any inserts under that row, at any depth, but by no other edit. Under every policy, a paste takes a few times as long as one pass over the source plus making its source edits.
 
-`complete` takes up to about three times as long as `translate`, plus the time to write out the paths that it returns. Joining 20,000 rows takes about 0.02 s, and a million about 0.6 s.
+Three things are slow if a list does them thousands of times, and twice as many take about four times as long:
+- **Shifting many siblings.** An insert, a move or a deletion costs time for the siblings after it, even the hidden nodes and wrappers that you can't see. That includes each row of a paste, and each wrapper that's dropped. Pasting 100,000 rows before 100,000 comments takes about 30 s. To avoid it, append, delete from the end, choose a policy that puts new rows after the hidden nodes, and keep emptied wrappers if many unseen siblings follow them.
+- **Choosing among many places.** A move, or an insert that doesn't continue a paste, looks at each place that its position could mean, and each emptied wrapper adds some. Replacing 20,000 wrapped rows by a deletion and an insert for each takes about 8 s. To avoid it, drop emptied wrappers, or update the rows, or delete them all and then paste the new ones.
+- **Splitting or joining a very long chain.** Each split or join costs time for the way down to its row and for the length of its chain, though none for what's under it. Translating 10,000 joins that build one chain takes about 2 s. To avoid it, leave the joins to `complete`.
 
-A split or a join costs time for the way down to its row and for the length of its chain, and none for what's under it. So translating 10,000 joins that build one chain takes 2 s, though `complete` works them out in 0.01 s.
-
-Dropping emptied wrappers usually adds little: deleting 20,000 wrapped rows from the end takes about 0.02 s either way, and a million about 0.5 s. The exception is where many siblings follow each wrapper, as below.
-
-Two things are slow if a list does them thousands of times:
-- **Shifting many siblings.** An insert, a move or a deletion costs time for the siblings after it, so append, and delete from the end. Reversing 20,000 rows by moves takes about 0.5 s. Dropping a wrapper is a deletion too, and shifts even the siblings that you can't see. If a comment or an empty wrapper follows each of 20,000 wrapped rows, deleting the rows from the end takes 0.4 s, against 0.01 s if the wrappers are kept, and 100,000 take 17 s.
-- **Choosing among many places.** A move, or an insert that doesn't continue a paste, looks at each place that its position could mean, and by default emptied wrappers stay. Replacing 20,000 wrapped rows one at a time, by a deletion and an insert for each, takes about 8 s, and twice the rows take four times as long. Pasting beside 20,000 empty wrappers is as slow if each row is followed by an edit that isn't an insert under it. To avoid that, drop emptied wrappers, which brings the replacing down to 0.7 s, or update the rows, or delete them all and then paste the new ones, each with its children.
-
-### Depth
+## Depth
 The code recurses, so a tree that's too deep for the stack is a panic. The limit depends on how your program is built. Each call is tested with this many levels below the source's root, counting wrappers and hidden nodes:
 
 | Build | Levels |
