@@ -31,10 +31,14 @@ pub fn edited<T: Owned + Copy>(take view: View<T>, edits: [ViewEdit<T>]) -> View
       outlines.first_edits_can_be_made(start, edits, step + 1)
     }
 
-    count = pastes.make_first(edit view, edits[step..])
-    proof outlines.edits_in_two_parts(start, edits[..step + count], step)
-    if count > 0 { return count }
-    apply(edit view, edits[step])
+    change = edits[step]
+    if change is :insert(_, _) {
+      count = pastes.make_first(edit view, edits[step..])
+      proof outlines.edits_in_two_parts(start, edits[..step + count], step)
+      if count > 0 { return count }
+    }
+
+    apply(edit view, change)
     1
   })
 
