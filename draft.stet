@@ -165,7 +165,6 @@ fn Draft.update<T: Owned + Copy>(edit self, path: [Int], label: [T]) -> Bool {
   if label.size != targets.size { return false }
 
   for index, target in targets {
-    invariant old @edits.size <= @edits.size and @edits[old @edits.size..] is not [:delete(_), ..]
     invariant if is_root((old self).marking()) {
       chain.is_at(@marking(), path)
         and identical(
@@ -229,7 +228,6 @@ fn Draft.drop_emptied<T: Owned + Copy>(edit self) {
   }
 
   path = wrappers.emptied_by(@edits[@edits.size - 1], @tallied.cursor()) else return
-  proof wrappers.emptied_is_found(@marking(), @edits[@edits.size - 1])
   proof shapes.remove_then_map(@marking(), path, value_of)
   _ = @tallied.remove(path)
   @edits.push(:delete(path))

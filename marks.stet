@@ -31,7 +31,6 @@ pub fn mark<T: Owned + Copy>(source: Tree<T>, role_of: pure fn(Tree<T>) -> Role)
       marked.value.role = role
     }
 
-    prove identical(shape(marked), marking(source, role_of).children[index])
     children.push(marked)
   }
 

@@ -35,6 +35,7 @@ fn pasted_at<T: Owned + Copy>(path: [Int], edits: [ViewEdit<T>]) -> (List<View<T
   last = path.size - 1
   var rows = List<View<T>>()
   for count, change in edits {
+    // The edits that have been passed are a paste, which leaves these rows.
     invariant is_paste(edits[..count], path, rows.map(outline))
 
     :insert(at, node) = change else return (rows, count)
